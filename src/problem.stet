@@ -1,0 +1,43 @@
+// Why a project is refused.
+import ./location { PathFault }
+
+// The part of a project that a problem is in.
+pub type Place = project | launch | step(Text)
+
+pub type Reason =
+  | bad_name
+  | repeated_name
+  | nothing_to_do
+  | bad_path(Text, PathFault)
+  | bad_user(Text)
+  | bad_variable(Text)
+  | bad_command
+  | bad_image(Text)
+
+pub data Problem { place: Place, reason: Reason }
+
+pub Problem is Shown {
+  fn text(self) -> Text {
+    place = match @place {
+      :project => "the project"
+      :launch => "the launch"
+      :step(name) => "step \"{name}\""
+    }
+
+    "in {place}, {explain(@reason)}"
+  }
+}
+
+fn explain(reason: Reason) -> Text {
+  match reason {
+    :bad_name => "the name is blank or has a control character"
+    :repeated_name => "the name is also an earlier step's"
+    :nothing_to_do => "there are no files and no commands"
+    :bad_path(path, fault) => "the path \"{path}\" {fault.message}"
+    :bad_user(user) => "\"{user}\" isn't a user, or a user:group"
+    :bad_variable(name) =>
+      "the variable \"{name}\" is set twice, or has a name or a value that can't be written"
+    :bad_command => "a command has a zero byte"
+    :bad_image(image) => "\"{image}\" isn't the name of an image"
+  }
+}

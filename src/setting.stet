@@ -1,0 +1,51 @@
+// The user, directory and environment that a step or the launch runs with.
+import ./location { Location }
+import ./problem { Place, Problem }
+
+pub data Setting { user: Text, directory: Location, environment: List<(Text, Text)> }
+
+const letters_and_digits = "abcdefghijklmnopqrstuvwxyzABCDEFGHIJKLMNOPQRSTUVWXYZ0123456789"
+
+// Whether the text is one or more letters, digits and characters from `punctuation`.
+pub fn is_word(text: Str, punctuation: Str) -> Bool {
+  not text.is_empty()
+    and text.bytes.all(byte => letters_and_digits.bytes.has(byte) or punctuation.bytes.has(byte))
+}
+
+pub fn Setting.read(place: Place, user: Str, directory: Str, environment: [(Text, Text)]) -> Setting
+    fails Problem {
+  claim if succeeds { result.user == user and result.environment == environment }
+
+  if not is_user(user) { fail Problem { place, reason: :bad_user(user) } }
+
+  var names = Set<Text>()
+  for (name, value) in environment {
+    if names.has(name) or not is_variable_name(name) or not is_value(place, value) {
+      fail Problem { place, reason: :bad_variable(name) }
+    }
+
+    names.add(name)
+  }
+
+  location = Location.absolute(directory) catch fault {
+    fail Problem { place, reason: :bad_path(directory, fault) }
+  }
+
+  Setting { user, directory: location, environment }
+}
+
+pub fn Setting.is_root(self) -> Bool { @user == "root" or @user == "0" }
+
+fn is_user(text: Str) -> Bool {
+  (user, group) = text.cut(':')
+  is_account_name(user) and (group is not some(name) or is_account_name(name))
+}
+
+fn is_account_name(name: Str) -> Bool { is_word(name, "_.-") and not name.starts_with("-") }
+
+fn is_variable_name(name: Str) -> Bool { is_word(name, "_") and name.get(0) is not some('0'..='9') }
+
+// The launch's values go in ENV instructions, which have no way to write a line break.
+fn is_value(place: Place, value: Str) -> Bool {
+  not value.bytes.has(0) and not (place is :launch and (value.has('\n') or value.has('\r')))
+}

@@ -1,0 +1,94 @@
+// A step that has been checked, and the questions that the planner asks about its paths.
+import ./declared { Frequency, Step }
+import ./location { Location, has_control_character }
+import ./problem { Place, Problem }
+import ./setting { Setting }
+
+pub data ContextFile { source: Location, destination: Location }
+
+pub data Task {
+  name: Text,
+  changes: Frequency,
+  files: List<ContextFile>,
+  commands: List<Text>,
+  reads: List<Location>,
+  // This includes the destinations of `files`.
+  writes: List<Location>,
+  setting: Setting,
+  needs_build_image: Bool,
+}
+
+const account_files: List<Location> = [
+  Location.root().follow("etc/passwd") else panic("it's below the root"),
+  Location.root().follow("etc/group") else panic("it's below the root"),
+]
+
+pub fn read_tasks(steps: [Step]) -> List<Task> fails Problem {
+  var tasks = List<Task>(), names = Set<Text>()
+  for step in steps {
+    if names.has(step.name) {
+      fail Problem { place: :step(step.name), reason: :repeated_name }
+    }
+
+    names.add(step.name)
+    tasks.push(Task.read(step))
+  }
+
+  tasks
+}
+
+pub fn Task.read(step: Step) -> Task fails Problem {
+  place = Place.step(step.name)
+  if step.name.is_blank() or has_control_character(step.name) {
+    fail Problem { place, reason: :bad_name }
+  }
+
+  if step.files.is_empty() and step.commands.is_empty() {
+    fail Problem { place, reason: :nothing_to_do }
+  }
+
+  check_command(place, step.commands)
+  setting = Setting.read(place, step.user, step.directory, step.environment)
+  files = step.files.map(((source, destination)) => ContextFile {
+    source: locate_source(place, source),
+    destination: locate(place, setting.directory, destination),
+  })
+
+  Task {
+    name: step.name,
+    changes: step.changes,
+    commands: step.commands,
+    reads: step.reads.map(path => locate(place, setting.directory, path)),
+    writes: files.map(file => file.destination)
+      + step.writes.map(path => locate(place, setting.directory, path)),
+    files,
+    setting,
+    needs_build_image: step.needs_build_image,
+  }
+}
+
+pub fn check_command(place: Place, words: [Text]) fails Problem {
+  if words.any(word => word.bytes.has(0)) { fail Problem { place, reason: :bad_command } }
+}
+
+fn locate(place: Place, directory: Location, path: Str) -> Location fails Problem {
+  directory.resolve(path) catch fault { fail Problem { place, reason: :bad_path(path, fault) } }
+}
+
+fn locate_source(place: Place, path: Str) -> Location fails Problem {
+  Location.in_context(path) catch fault { fail Problem { place, reason: :bad_path(path, fault) } }
+}
+
+pub fn Task.writes_to(self, path: Location) -> Bool { @writes.any(own => own.overlaps(path)) }
+
+// Whether the task could notice a change to `path`, or could change it. Besides what it declares,
+// a task needs its directory to exist, and its user to have an account.
+pub fn Task.touches(self, path: Location) -> Bool {
+  @writes_to(path)
+    or @reads.any(own => own.overlaps(path))
+    or path.contains(@setting.directory)
+    or (not @setting.is_root() and account_files.any(file => file.overlaps(path)))
+}
+
+// Whether what this task writes makes a difference to `other`, if this one runs first.
+pub fn Task.affects(self, other: Task) -> Bool { @writes.any(path => other.touches(path)) }
