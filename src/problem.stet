@@ -13,6 +13,8 @@ pub type Reason =
   | bad_variable(Text)
   | bad_command
   | bad_image(Text)
+  // Each of these steps has to come after the next, and the last after the first.
+  | cycle(List<Text>)
 
 pub data Problem { place: Place, reason: Reason }
 
@@ -39,5 +41,6 @@ fn explain(reason: Reason) -> Text {
       "the variable \"{name}\" is set twice, or has a name or a value that can't be written"
     :bad_command => "a command has a zero byte"
     :bad_image(image) => "\"{image}\" isn't the name of an image"
+    :cycle(names) => "each of these steps has to come after another of them: {names.join(", ")}"
   }
 }
