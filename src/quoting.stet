@@ -1,0 +1,54 @@
+// Writes text so that a shell or a Dockerfile's parser reads it back unchanged.
+import json
+import shlex
+import ./location { Location }
+import ./setting { is_word }
+
+// A script that sets the variables, and then runs the commands until one fails. The variables are
+// set here since an ENV instruction can't be undone, and would reach every later step.
+pub fn shell_script(environment: [(Text, Text)], commands: [Text]) -> Text {
+  exports = environment.map(((name, value)) => "export {name}={shlex.quote(value)}")
+  (exports + commands.map(as_one_command)).join(" && ")
+}
+
+// Without the eval, a `;`, a `||` or a comment could hide the failure of the command before it, or
+// swallow the one after.
+fn as_one_command(command: Str) -> Text {
+  is_simple = is_word(command, " -_./:=,+@%*") and not command.is_blank()
+  if is_simple and not command.starts_with("-") and not command.starts_with("+") {
+    command
+  } else {
+    "eval {shlex.quote(command)}"
+  }
+}
+
+// The form of RUN, COPY and ENTRYPOINT that can hold any argument on one line.
+pub fn json_array(words: [Text]) -> Text { "[{words.map(word => json.encode(word)).join(", ")}]" }
+
+// An argument of WORKDIR or ENV, where Docker expands variables and removes quotes.
+pub fn docker_word(text: Str) -> Text {
+  if is_plain(text) { text } else { "\"{escape(text, `"$\`)}\"" }
+}
+
+// The arguments of a COPY. Docker treats them as it does a `docker_word`, even in an array, and
+// then reads the source as a pattern.
+pub fn copy_arguments(source: Str, destination: Location) -> Text {
+  if is_plain(source) and is_plain(destination.path()) { return "{source} {destination.path()}" }
+
+  // The ./ keeps a name from being taken for a flag, a URL or a here-document.
+  prefix = if source.starts_with("/") or is_plain(source) { "" } else { "./" }
+  pattern = prefix + source.replace("[", "[[]")
+  json_array([escape(pattern, `"'$`), escape(destination.path(), `"'$`)])
+}
+
+fn is_plain(text: Str) -> Bool { is_word(text, "/._-+") and not text.starts_with("-") }
+
+fn escape(text: Str, special: Str) -> Text {
+  var escaped = ""
+  for char in text.chars {
+    if special.chars.has(char) { escaped.push('\\') }
+    escaped.push_char(char)
+  }
+
+  escaped
+}

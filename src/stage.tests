@@ -1,0 +1,59 @@
+import ./declared { Step }
+
+fn stage_of(steps: [Step]) -> Stage {
+  var stage = Stage.new("debian", "final")
+  for step in steps { stage.add_task(Task.read(step)) }
+  stage
+}
+
+test "no step inherits the user, directory or variables of the one before" {
+  install = Step {
+    name: "install",
+    changes: :weekly,
+    files: [(".", ".")],
+    commands: ["make install"],
+    user: "app",
+    directory: "/my app",
+    environment: [("MODE", "fast")],
+  }
+
+  plain = Step { name: "plain", changes: :weekly, files: [("a/b", "/b")], commands: ["ldconfig"] }
+  expect stage_of([install, plain, Step { ..plain, name: "again", files: [] }]).text() == """
+    FROM debian AS final
+
+    # install
+    COPY --chown=app [".", "/my app"]
+    USER app
+    WORKDIR "/my app"
+    RUN ["/bin/sh", "-c", "export MODE=fast && make install"]
+
+    # plain
+    COPY a/b /b
+    USER root
+    WORKDIR /
+    RUN ["/bin/sh", "-c", "ldconfig"]
+
+    # again
+    RUN ["/bin/sh", "-c", "ldconfig"]
+
+    """
+}
+
+test "the launch has its own setting" {
+  setting = Setting.read(:launch, "65532", "/srv", [("GREETING", "hi $there")])
+  expect stage_of([]).text_with_launch(setting, ["/srv/run", "--port=80"]) == """
+    FROM debian AS final
+
+    # How a container starts
+    USER 65532
+    WORKDIR /srv
+    ENV GREETING="hi \\$there"
+    ENTRYPOINT ["/srv/run", "--port=80"]
+
+    """
+}
+
+test "a launch with no command keeps the image's own" {
+  setting = Setting.read(:launch, "root", "/", [])
+  expect not stage_of([]).text_with_launch(setting, []).contains("ENTRYPOINT")
+}
