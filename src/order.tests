@@ -1,9 +1,6 @@
-import ./declared { Frequency, Step }
+import ./declared { Step }
+import ./examples { step }
 import ./task { read_tasks }
-
-fn step(name: Str, changes: Frequency, reads: List<Text> = [], writes: List<Text> = []) -> Step {
-  Step { name, changes, commands: ["true"], reads, writes }
-}
 
 fn ordered(steps: [Step]) -> Text {
   running_order(read_tasks(steps)).map(index => steps[index].name).join(" ")
