@@ -1,0 +1,123 @@
+// Derives the copies from the build stage to the final one.
+//
+// Both stages follow one running order. In the final stage, a task that ran only in the build stage
+// is replaced by a copy of what it wrote, as that was just after it ran. If a later build task
+// writes there too before anything in the final stage has used it, one copy does for both.
+import ./location { Location }
+import ./placement { Placed }
+
+pub data Transfer {
+  path: Location,
+  // The position of the build task that it follows, in both stages.
+  after: Int,
+}
+
+// Returns the transfers in the order that they're made.
+pub fn derive_transfers(tasks: [Placed], build_only: [Location]) -> List<Transfer> {
+  claim every transfer in result { not is_marked(transfer.path, build_only) }
+  claim is_all_delivered(tasks, tasks.size, build_only, result)
+
+  // A transfer is open until a task in the final stage touches it. Open ones never overlap.
+  var settled = List<Transfer>(), open = List<Transfer>()
+  for at, placed in tasks {
+    invariant every transfer in settled { not is_marked(transfer.path, build_only) }
+    invariant every transfer in open { not is_marked(transfer.path, build_only) }
+    invariant every transfer in open { is_open(tasks, transfer, at) }
+    invariant is_all_delivered(tasks, at, build_only, settled + open)
+
+    if placed.placement.is_in_final {
+      settled.append(open.filter(transfer => placed.task.touches(transfer.path)))
+      open.retain(transfer => not placed.task.touches(transfer.path))
+      continue
+    }
+
+    for index, path in placed.task.writes {
+      invariant every transfer in open { not is_marked(transfer.path, build_only) }
+      invariant every transfer in open { is_open(tasks, transfer, at + 1) }
+      invariant is_all_delivered(tasks, at, build_only, settled + open)
+      invariant every done in placed.task.writes[..index] {
+        is_marked(done, build_only) or any transfer in open { delivers(tasks, transfer, at, done) }
+      }
+
+      if not is_marked(path, build_only) { absorb(edit open, path, at) }
+    }
+  }
+
+  (settled + open).sorted_by(transfer => transfer.after)
+}
+
+// Adds a transfer that covers `path`, in place of those that it overlaps.
+fn absorb(edit open: List<Transfer>, path: Location, after: Int) {
+  claim any added in open { added.after == after and added.path.contains(path) }
+  claim every before in old open {
+    open.has(before)
+      or any added in open { added.after == after and added.path.contains(before.path) }
+  }
+
+  claim every now in open {
+    (old open).has(now)
+      or (now.after == after
+        and (now.path == path or any before in old open { before.path == now.path }))
+  }
+
+  outer = open.first_where(transfer => transfer.path.contains(path))?.path else path
+  open.retain(transfer => not outer.contains(transfer.path))
+  open.push(Transfer { path: outer, after })
+}
+
+pub fn is_marked(path: Location, build_only: [Location]) -> Bool {
+  build_only.any(marked => marked.contains(path))
+}
+
+// The paths to take out of the build stage before the copy is made.
+pub fn Transfer.exclusions(self, build_only: [Location]) -> List<Location> {
+  claim every marked in build_only { result.has(marked) == @path.contains(marked) }
+
+  build_only.filter(marked => @path.contains(marked))
+}
+
+// The paths to take out of the final stage before the copy is made. A COPY only adds and replaces,
+// so it would leave the files that the build has since deleted.
+pub fn Transfer.stale_paths(self, tasks: [Placed], earlier: [Transfer]) -> List<Location> {
+  var written = earlier.map(transfer => transfer.path)
+  for at, placed in tasks {
+    if at < @after and placed.placement.is_in_final { written.extend(placed.task.writes) }
+  }
+
+  if written.any(path => path.contains(@path)) { return [@path] }
+  Set.of(written.filter(path => @path.contains(path))).keys()
+}
+
+// All that the first `count` tasks wrote in the build stage is delivered, unless it's marked.
+pub spec fn is_all_delivered(
+  tasks: [Placed],
+  count: Int,
+  build_only: [Location],
+  transfers: [Transfer],
+) -> Bool {
+  every at, placed in tasks {
+    every path in placed.task.writes {
+      if at < count and not placed.placement.is_in_final and not is_marked(path, build_only) {
+        any transfer in transfers { delivers(tasks, transfer, at, path) }
+      }
+    }
+  }
+}
+
+// The transfer covers a path that was written at `at`, and is made after that, but before any later
+// task in the final stage touches the path.
+spec fn delivers(tasks: [Placed], transfer: Transfer, at: Int, path: Location) -> Bool {
+  transfer.path.contains(path)
+    and at <= transfer.after < tasks.size
+    and is_untouched(tasks, path, at, transfer.after + 1)
+}
+
+spec fn is_untouched(tasks: [Placed], path: Location, start: Int, end: Int) -> Bool {
+  every at, placed in tasks {
+    if start <= at < end and placed.placement.is_in_final { not placed.task.touches(path) }
+  }
+}
+
+spec fn is_open(tasks: [Placed], transfer: Transfer, now: Int) -> Bool {
+  transfer.after < now and is_untouched(tasks, transfer.path, transfer.after, now)
+}
