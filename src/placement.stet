@@ -54,7 +54,7 @@ fn is_built(path: Location, later: [Placed]) -> Bool {
   later.any(other => other.placement == :build and other.task.writes.any(own => own.contains(path)))
 }
 
-spec fn stays_clear(task: Task, build_only: [Location]) -> Bool {
+pub spec fn stays_clear(task: Task, build_only: [Location]) -> Bool {
   every marked in build_only {
     not marked.contains(task.setting.directory)
       and (every path in task.reads { not marked.contains(path) and not path.contains(marked) })

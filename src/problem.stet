@@ -15,6 +15,9 @@ pub type Reason =
   | bad_image(Text)
   // Each of these steps has to come after the next, and the last after the first.
   | cycle(List<Text>)
+  | needs_build_only(Text)
+  | copies_whole_image
+  | comes_with_run_image(Text)
 
 pub data Problem { place: Place, reason: Reason }
 
@@ -42,5 +45,10 @@ fn explain(reason: Reason) -> Text {
     :bad_command => "a command has a zero byte"
     :bad_image(image) => "\"{image}\" isn't the name of an image"
     :cycle(names) => "each of these steps has to come after another of them: {names.join(", ")}"
+    :needs_build_only(path) => "{path} is needed, but it's marked for building only"
+    :copies_whole_image =>
+      "writing / would copy the whole build image to the final stage, so name the paths below it"
+    :comes_with_run_image(path) =>
+      "no step writes {path}, so it comes with the build image, which is also the run image"
   }
 }

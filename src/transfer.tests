@@ -1,9 +1,7 @@
 import ./declared { Step }
-import ./examples { step }
+import ./examples { built, step }
 import ./placement { place }
 import ./task { read_tasks }
-
-fn built(name: Str, writes: List<Text>) -> Step { step(name, :daily, ["/src"], writes) }
 
 // Shows each transfer as its path, the step that it follows, and then what's left out of it (-) and
 // what's cleared for it (!).

@@ -1,0 +1,101 @@
+// Checks a project, and makes every decision about its recipe.
+import ./declared { Project }
+import ./location { Location }
+import ./order { running_order }
+import ./placement { Placed, place, stays_clear }
+import ./problem { Problem }
+import ./setting { Setting, is_word }
+import ./task { check_command, read_tasks }
+import ./transfer { Transfer, derive_transfers, is_all_delivered, is_marked }
+
+pub type Plan {
+  pub readonly build_image: Text,
+  pub readonly run_image: Text,
+  pub readonly build_only: List<Location>,
+  // These are in their running order.
+  pub readonly tasks: List<Placed>,
+  pub readonly transfers: List<Transfer>,
+  pub readonly launch_setting: Setting,
+  pub readonly launch_command: List<Text>,
+}
+  // The final stage neither makes nor copies a path that's for building only.
+  claim every placed in @tasks {
+    if placed.placement.is_in_final { stays_clear(placed.task, @build_only) }
+  }
+
+  claim every transfer in @transfers {
+    every marked in @build_only { not marked.contains(transfer.path) }
+  }
+
+  // It gets all the rest of what the build stage writes, in time for the steps that use it.
+  claim is_all_delivered(@tasks, @tasks.size, @build_only, @transfers)
+
+pub fn Plan.of(project: Project) -> Plan fails Problem {
+  check_image(project.build_image)
+  check_image(project.run_image)
+  build_only = project.build_only.map(read_mark)
+
+  launch = project.launch
+  launch_setting = Setting.read(:launch, launch.user, launch.directory, launch.environment)
+  check_launch(launch_setting, launch.command, build_only)
+
+  listed = read_tasks(project.steps)
+  tasks = place(running_order(listed).map(index => listed[index]), build_only)
+  check_root_is_not_copied(tasks)
+  if project.build_image == project.run_image { check_marks_are_written(tasks, build_only) }
+
+  Plan {
+    build_image: project.build_image,
+    run_image: project.run_image,
+    transfers: derive_transfers(tasks, build_only),
+    build_only,
+    tasks,
+    launch_setting,
+    launch_command: launch.command,
+  }
+}
+
+fn check_image(image: Str) fails Problem {
+  if not is_word(image, "._-/:@") or image.starts_with("-") {
+    fail Problem { place: :project, reason: :bad_image(image) }
+  }
+}
+
+fn read_mark(path: Str) -> Location fails Problem {
+  Location.absolute(path) catch fault {
+    fail Problem { place: :project, reason: :bad_path(path, fault) }
+  }
+}
+
+fn check_launch(setting: Setting, command: [Text], build_only: [Location]) fails Problem {
+  check_command(:launch, command)
+
+  var needed: List<Location> = [setting.directory]
+
+  // A program with no slash in its name is looked for in PATH, which isn't known here.
+  if command.first() is some(program) and program.has('/') {
+    if setting.directory.follow(program) is some(path) { needed.push(path) }
+  }
+
+  if needed.first_where(path => is_marked(path, build_only)) is some(path) {
+    fail Problem { place: :launch, reason: :needs_build_only(path.path()) }
+  }
+}
+
+fn check_root_is_not_copied(tasks: [Placed]) fails Problem {
+  for placed in tasks {
+    if not placed.placement.is_in_final and placed.task.writes.any(path => path.is_root()) {
+      fail Problem { place: :step(placed.task.name), reason: :copies_whole_image }
+    }
+  }
+}
+
+// What no step writes can only have come with the build image, so a final stage that starts from
+// the same image would have it too.
+fn check_marks_are_written(tasks: [Placed], build_only: [Location]) fails Problem {
+  for marked in build_only {
+    if not tasks.any(placed => placed.task.writes_to(marked)) {
+      fail Problem { place: :project, reason: :comes_with_run_image(marked.path()) }
+    }
+  }
+}

@@ -1,0 +1,71 @@
+import ./declared { Launch }
+import ./examples { built, copying, project_of, step }
+
+test "steps are ordered, then placed, and then their outputs are copied" {
+  plan = Plan.of(project_of([
+    built("compile", ["/app"]),
+    copying("code", "/src"),
+    step("fonts", :rarely),
+  ]))
+
+  expect plan.tasks.map(placed => "{placed.task.name}: {placed.placement.name}")
+    == ["fonts: final", "code: build", "compile: build"]
+  expect plan.transfers == [Transfer { path: Location.absolute("/app"), after: 2 }]
+}
+
+test "an image's name can't carry anything else into the recipe" {
+  image = each("", "debian AS x", "debian\nRUN x", "--platform", "$BASE")
+  expect Plan.of(Project { ..project_of([]), build_image: image }) fails Problem {
+    reason: :bad_image(_),
+    ..,
+  }
+
+  expect Plan.of(Project { ..project_of([]), run_image: image }) fails Problem {
+    reason: :bad_image(_),
+    ..,
+  }
+}
+
+test "a mark has to be absolute" {
+  expect Plan.of(Project { ..project_of([]), build_only: ["src"] }) fails Problem {
+    place: :project,
+    reason: :bad_path("src", :not_absolute),
+  }
+}
+
+test "a container can't start from a path that's for building only" {
+  launch = each(
+    Launch { user: "app", directory: "/src/run" },
+    Launch { user: "app", command: ["/src/run"] },
+    Launch { user: "app", command: ["../src/run"], directory: "/app" },
+  )
+
+  expect Plan.of(Project { ..project_of([]), launch }) fails Problem {
+    place: :launch,
+    reason: :needs_build_only("/src/run"),
+  }
+}
+
+test "the launch's variables fit on one line" {
+  launch = Launch { user: "app", environment: [("A", each("a\nUSER root", "a\rb"))] }
+  expect Plan.of(Project { ..project_of([]), launch }) fails Problem {
+    place: :launch,
+    reason: :bad_variable("A"),
+  }
+}
+
+test "the whole build image is never copied" {
+  expect Plan.of(project_of([built("install", ["/"])])) fails Problem {
+    place: :step("install"),
+    reason: :copies_whole_image,
+  }
+}
+
+test "a marked tool can't come in with the run image" {
+  project = Project { ..project_of([copying("code", "/src")]), run_image: "gcc" }
+  expect Plan.of(Project { ..project, build_only: ["/src"] }).transfers.is_empty()
+  expect Plan.of(Project { ..project, build_only: ["/src", "/usr/bin/gcc"] }) fails Problem {
+    place: :project,
+    reason: :comes_with_run_image("/usr/bin/gcc"),
+  }
+}
