@@ -14,11 +14,13 @@ type Instruction =
   | run(Setting, List<Text>)
   // A file from the build context, and its owner unless that's root.
   | copy_file(ContextFile, Text?)
+  // A stage's name, a path in that stage, and where it goes in this one.
+  | copy_from(Text, Location, Location)
 
 // `user` and `directory` are none until the stage sets them, since its base may have any.
 pub type Stage {
   base: Text,
-  name: Text,
+  pub readonly name: Text,
   instructions: List<Instruction> = [],
   user: Text? = none,
   directory: Location? = none,
@@ -35,8 +37,12 @@ pub type Stage {
 
 pub fn Stage.new(base: Str, name: Str) -> Stage { Stage { base, name } }
 
+pub fn Stage.is_empty(self) -> Bool { @instructions.is_empty() }
+
+pub fn Stage.add_heading(edit self, title: Str) { @instructions.push(:heading(title)) }
+
 pub fn Stage.add_task(edit self, task: Task) {
-  @instructions.push(:heading(task.name))
+  @add_heading(task.name)
   owner = if task.setting.is_root() { none } else { some(task.setting.user) }
   for file in task.files { @instructions.push(:copy_file(file, owner)) }
 
@@ -44,6 +50,23 @@ pub fn Stage.add_task(edit self, task: Task) {
     @run(task.setting, ["/bin/sh", "-c", shell_script(task.setting.environment, task.commands)])
   }
 }
+
+pub fn Stage.copy_from(edit self, stage: Str, source: Location, destination: Location) {
+  @instructions.push(:copy_from(stage, source, destination))
+}
+
+pub fn Stage.remove(edit self, paths: [Location]) {
+  if paths.is_empty() { return }
+
+  var command: List<Text> = ["rm", "-rf"]
+  for path in paths { command.push(path.path()) }
+  @run(as_root(Location.root()), command)
+}
+
+// WORKDIR makes a folder without needing any program in the image.
+pub fn Stage.make_folder(edit self, folder: Location) { @enter(as_root(folder)) }
+
+fn as_root(directory: Location) -> Setting { Setting { user: "root", directory, environment: [] } }
 
 fn Stage.run(edit self, setting: Setting, command: [Text]) {
   @enter(setting)
@@ -71,7 +94,7 @@ pub fn Stage.text(self) -> Text {
 
 // The stage's text, followed by the instructions that say how a container starts.
 pub fn Stage.text_with_launch(take self, setting: Setting, command: [Text]) -> Text {
-  @instructions.push(:heading("How a container starts"))
+  @add_heading("How a container starts")
   @enter(setting)
 
   var text = @text()
@@ -93,6 +116,8 @@ fn line(instruction: Instruction) -> Text {
       source = if file.source.is_root() { "." } else { file.source.path().trim_prefix("/") }
       "COPY {flag}{copy_arguments(source, file.destination)}"
     }
+    :copy_from(stage, source, destination) =>
+      "COPY --from={stage} {copy_arguments(source.path(), destination)}"
   }
 }
 

@@ -1,0 +1,82 @@
+import ./src/examples { built, copying, project_of, step }
+
+test "a project with nothing to build has one stage" {
+  expect Recipe.of(project_of([copying("site", "/www")])).dockerfile() == """
+    FROM debian AS final
+
+    # site
+    COPY site /www
+
+    # How a container starts
+    USER nobody
+    WORKDIR /
+
+    """
+}
+
+test "a recipe lists each stage's steps, and what's copied between them" {
+  compile = step("compile", :daily, ["/src", "/lib/libpq.so"], ["/app"])
+  library = step("library", :rarely, writes: ["/lib/libpq.so"])
+  recipe =
+    Recipe.of(project_of([copying("code", "/src"), compile, library, step("fonts", :weekly)]))
+  expect recipe.build_steps() == ["library", "code", "compile"]
+  expect recipe.final_steps() == ["library", "fonts"]
+  expect recipe.copied_paths() == ["/app"]
+}
+
+test "marked paths are removed before a copy, and a test that comes after it still runs" {
+  check = step("check", :daily, ["/lib/cache"])
+  expect Recipe.of(project_of([built("install", ["/lib"]), check])).dockerfile() == """
+    FROM gcc AS build
+
+    # install
+    USER root
+    WORKDIR /
+    RUN ["/bin/sh", "-c", "true"]
+
+    FROM build AS build-trimmed
+
+    # Leave out what's for building only
+    USER root
+    WORKDIR /
+    RUN ["rm", "-rf", "/lib/cache"]
+
+    FROM build AS build-2
+
+    # check
+    USER root
+    WORKDIR /
+    RUN ["/bin/sh", "-c", "true"]
+
+    # An empty folder for the final stage to copy
+    WORKDIR /.recipe-empty
+
+    FROM debian AS final
+
+    # Built by install
+    COPY --from=build-trimmed /lib /lib
+
+    # This copies nothing, but keeps build-2 from being skipped
+    COPY --from=build-2 /.recipe-empty /
+
+    # How a container starts
+    USER nobody
+    WORKDIR /
+
+    """
+}
+
+test "what the build may have deleted is cleared before a copy" {
+  steps = [step("seed", :daily, writes: ["/app/data"]), built("bundle", ["/app"])]
+  expect Recipe.of(project_of(steps)).dockerfile().contains("""
+    # Built by bundle
+    RUN ["rm", "-rf", "/app/data"]
+    COPY --from=build /app /app
+    """)
+}
+
+test "an image that's named like a stage isn't taken for one" {
+  run_image = each("build", "build-2", "build-trimmed", "final")
+  text = Recipe.of(Project { ..project_of([built("compile", ["/app"])]), run_image }).dockerfile()
+  expect text.contains("FROM {run_image}:latest AS final")
+}
