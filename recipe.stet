@@ -3,14 +3,16 @@
 //
 //     built = recipe.Recipe.of(project)   // This fails with a Problem that says where and why.
 //     io.save("Dockerfile", built.dockerfile())
+//     slow = built.repeated_by("go.mod")  // The steps that a change to this file would repeat.
 
 pub module
 
 import ./src/declared
 import ./src/dockerfile as writer
-import ./src/location
+import ./src/location { Location }
 import ./src/plan { Plan }
 import ./src/problem
+import ./src/repeats { repeated_tasks }
 
 pub type Project = declared.Project
 pub type Step = declared.Step
@@ -42,4 +44,18 @@ pub fn Recipe.final_steps(self) -> List<Text> {
 // The paths that are copied from the build stage to the final one, in order.
 pub fn Recipe.copied_paths(self) -> List<Text> {
   @plan.transfers.map(transfer => "{transfer.path.path()}")
+}
+
+// The names of the steps that run again if this file is changed, added or removed, in order. The
+// path is relative to the build context, and a folder stands for everything in it.
+//
+// Docker may repeat fewer, if the file is in .dockerignore or the build makes the same bytes again.
+pub fn Recipe.repeated_by(self, file: Str) -> List<Text> fails PathFault {
+  is_repeated = repeated_tasks(@plan.tasks, @plan.transfers, Location.of_real_file(file))
+  var names = List<Text>()
+  for at, placed in @plan.tasks {
+    if is_repeated[at] { names.push(placed.task.name) }
+  }
+
+  names
 }

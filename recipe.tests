@@ -80,3 +80,38 @@ test "an image that's named like a stage isn't taken for one" {
   text = Recipe.of(Project { ..project_of([built("compile", ["/app"])]), run_image }).dockerfile()
   expect text.contains("FROM {run_image}:latest AS final")
 }
+
+fn web_app() -> Recipe {
+  Recipe.of(project_of([
+    copying("code", "/src/code", :every_build),
+    copying("lock", "/src/lock", :weekly),
+    step("fetch", :rarely, ["/src/lock"], ["/lib/modules"]),
+    step("compile", :rarely, ["/src", "/lib/modules"], ["/app"]),
+    copying("fonts", "/fonts", :monthly),
+    copying("pages", "/pages", :daily),
+    step("warm up", :rarely, ["/app"], ["/warm"]),
+  ]))
+}
+
+test "a changed source repeats what's built from it, and nothing more stable" {
+  file = each("code/main.c", "./code/deep/*odd?.c", "code", "lock/../code/")
+  expect web_app().repeated_by(file) == ["code", "compile", "warm up"]
+}
+
+test "a changed copy from the build repeats all that follows it in the final stage" {
+  expect web_app().repeated_by("lock") == ["lock", "fetch", "pages", "code", "compile", "warm up"]
+}
+
+test "a file that only the final stage uses doesn't repeat the build" {
+  expect web_app().repeated_by("fonts/serif.ttf") == ["fonts", "pages", "warm up"]
+}
+
+test "a file that no step copies repeats nothing" {
+  expect web_app().repeated_by(each("README.md", "code.txt", "lockfile")) == []
+}
+
+test "a path that can't be in the context is refused, and not said to repeat nothing" {
+  expect web_app().repeated_by("/code/main.c") fails :not_relative
+  expect web_app().repeated_by("../code") fails :above_top
+  expect web_app().repeated_by("") fails :empty
+}

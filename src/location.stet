@@ -14,6 +14,10 @@ pub table PathFault | message: Str {
   bad_character     | "has a backslash or a control character"
 }
 
+pub PathFault is Shown {
+  fn text(self) -> Text { "the path {@message}" }
+}
+
 pub fn Location.root() -> Location { Location { key: "/" } }
 
 pub fn Location.absolute(path: Str) -> Location fails PathFault {
@@ -25,6 +29,13 @@ pub fn Location.absolute(path: Str) -> Location fails PathFault {
 pub fn Location.in_context(path: Str) -> Location fails PathFault {
   if path.starts_with("/") { fail :not_relative }
   Location.root().resolve(path)
+}
+
+// Like `in_context`, for a file that may be anywhere in a copied folder, and so may have any name.
+pub fn Location.of_real_file(path: Str) -> Location fails PathFault {
+  if path.is_empty() { fail :empty }
+  if path.starts_with("/") { fail :not_relative }
+  Location.root().follow(path) else fail :above_top
 }
 
 // Reads a path that's either absolute or relative to this folder.

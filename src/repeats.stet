@@ -1,0 +1,75 @@
+// Works out which tasks lose their cached results when a file in the build context changes.
+import ./location { Location }
+import ./placement { Placed }
+import ./transfer { Transfer }
+
+// Returns a flag for each task. A stage's cache is lost from its first changed instruction onward.
+// A copy from a repeated part of the build counts as changed, since its bytes may have.
+pub fn repeated_tasks(tasks: [Placed], transfers: [Transfer], file: Location) -> List<Bool> {
+  claim result.size == tasks.size
+
+  // A task that copies the file in is repeated, and so is every later one in the same stage.
+  claim every at, placed in tasks {
+    every first in 0..=at {
+      if copies_in(tasks[first], file) and share_a_stage(tasks[first], placed) { result[at] }
+    }
+  }
+
+  // Nothing before the first such task is.
+  claim every at in 0..tasks.size {
+    if result[at] {
+      any first in 0..=at { copies_in(tasks[first], file) }
+    }
+  }
+
+  var is_repeated = List<Bool>(), is_build_stale = false, is_final_stale = false
+  for at, placed in tasks {
+    invariant is_repeated.size == at
+    invariant every earlier in tasks[..at] {
+      if copies_in(earlier, file) {
+        (is_build_stale or not earlier.placement.is_in_build)
+          and (is_final_stale or not earlier.placement.is_in_final)
+      }
+    }
+
+    invariant every done in 0..at {
+      every first in 0..=done {
+        if copies_in(tasks[first], file) and share_a_stage(tasks[first], tasks[done]) {
+          is_repeated[done]
+        }
+      }
+    }
+
+    invariant if is_build_stale or is_final_stale {
+      any first in 0..at { copies_in(tasks[first], file) }
+    }
+
+    invariant every done in 0..at {
+      if is_repeated[done] {
+        any first in 0..=done { copies_in(tasks[first], file) }
+      }
+    }
+
+    stages = placed.placement
+    if copies_in(placed, file) {
+      is_build_stale = is_build_stale or stages.is_in_build
+      is_final_stale = is_final_stale or stages.is_in_final
+    }
+
+    is_repeated.push(
+      (stages.is_in_build and is_build_stale) or (stages.is_in_final and is_final_stale)
+    )
+    if is_build_stale and transfers.any(transfer => transfer.after == at) { is_final_stale = true }
+  }
+
+  is_repeated
+}
+
+fn copies_in(placed: Placed, file: Location) -> Bool {
+  placed.task.files.any(own => own.source.overlaps(file))
+}
+
+spec fn share_a_stage(one: Placed, other: Placed) -> Bool {
+  (one.placement.is_in_build and other.placement.is_in_build)
+    or (one.placement.is_in_final and other.placement.is_in_final)
+}
