@@ -1,0 +1,43 @@
+// Gives the RUN instructions of a recipe to the real /bin/sh, to check their quoting.
+import exec
+import json
+import recipe { Launch, Project, Recipe, Step }
+
+// Returns what the step printed, and then its exit code.
+fn run_step(commands: List<Text>, environment: List<(Text, Text)> = []) -> Text {
+  project = Project {
+    build_image: "debian",
+    run_image: "debian",
+    steps: [Step { name: "only", changes: :daily, commands, environment }],
+    launch: Launch { user: "root" },
+  }
+
+  text = Recipe.of(project).dockerfile()
+  line = text.lines().first_where(line => line.starts_with("RUN ")) else panic("there's a RUN")
+  ran = exec.run(exec.any_command(json.decode<List<Text>>(line[4..])), timeout: 30s)
+  "{ran.unchecked_output.utf8_lossy()}[{ran.code()}]"
+}
+
+fn check(found: Str, expected: Str) {
+  if found != expected { panic("expected {expected}, but found {found}") }
+}
+
+fn main() {
+  // A value arrives exactly as it was declared, even in a child process.
+  for value in ["", "a b", `it's "$HOME" \ $(exit 9)`, "two\nlines\n", "~", "a:~", "*", "é #x"] {
+    check(run_step([`sh -c 'printf %s "$VALUE"'`], [("VALUE", value)]), "{value}[0]")
+  }
+
+  // Nothing in a later command hides an earlier one's failure.
+  for later in ["printf a; printf b", "false || printf b", "true\nprintf b", "true & printf b"] {
+    check(run_step(["false", later]), "[1]")
+  }
+
+  // Nothing in an earlier command swallows a later one.
+  for earlier in ["true # note", "true || false", "true;", "", " ", "cat <<END\nEND", "A=1"] {
+    check(run_step([earlier, "printf b"]), "b[0]")
+  }
+
+  // A step's commands share one shell.
+  check(run_step(["cd /dev", `A="x y"`, `printf %s "$PWD $A"`, "exit 3"]), "/dev x y[3]")
+}
