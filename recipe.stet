@@ -7,6 +7,8 @@
 
 pub module
 
+must only panic explicitly
+
 import ./src/declared
 import ./src/dockerfile as writer
 import ./src/location { Location }
