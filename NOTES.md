@@ -17,3 +17,23 @@
 5. Nothing else is lost: every step runs, and the final image has the last version of what it wrote.
 6. Stable work never sits behind a step that changes more often, unless it has to wait.
 7. When I ask what a changed file repeats, no step that would run again is left out.
+
+## Other rules
+- Steps that change equally often, and are both ready, keep the order of the list.
+- A step never overwrites a path before an earlier step has read it, unless it's that step's supplier.
+- A step that edits a path in place, or reads files that it copies in itself, waits for no later writer of it.
+- If a supplier is listed late and also overlaps its reader's output, the two are refused as a cycle.
+- A step keeps its listed order with the steps that write its directory or a folder above it. One that has to own its directory should declare that it writes it.
+- A step that isn't root's keeps its listed order with those that write /etc/passwd or /etc/group.
+- A step that only copies files runs in the build stage alone if later build steps replace all of them.
+- Before a copy, `rm` removes what the final stage had already written there, so that deleted files stay deleted.
+- Build steps that ship nothing, such as tests, still run: the final stage copies an empty folder from them.
+- A build step that writes / is refused, since the whole build image would be copied. With any path marked, so is copying files to /.
+- If the two images are the same, a marked path that no step writes is refused.
+- A launch whose directory, or whose program's path, is marked is refused.
+- The launch's command is written as ENTRYPOINT, so it replaces the run image's own.
+- An image with no tag that's named like a stage, such as `build`, is written with `:latest`.
+- A step needs a name of its own, and some files or commands.
+- A declared path can't have a backslash or a control character, begin with `~` or `$`, or climb above its top folder.
+- A variable's name is letters, digits and underscores, doesn't begin with a digit, and is set once in a step or the launch.
+- `repeated_by` may name too many steps: it ignores .dockerignore, and supposes that a repeated step writes different bytes.
