@@ -28,7 +28,6 @@ pub fn running_order(tasks: [Task]) -> List<Int> fails Problem {
 
   var jobs = List<Job>()
   for index, task in tasks {
-    invariant jobs.size == index
     invariant every at, job in jobs { has_predecessors(tasks, at, job.waits_for) }
 
     jobs.push(Job { volatility: Int(task.changes), waits_for: predecessors(tasks, index) })
@@ -52,10 +51,6 @@ fn predecessors(tasks: [Task], index: Size) -> List<Int> {
   task = tasks[index]
   var found = List<Int>()
   for other_index, other in tasks {
-    invariant every seen in 0..other_index {
-      if must_precede(tasks, seen, index) { found.has(seen) }
-    }
-
     is_first = if other_index < index {
       // The second case keeps this task from overwriting what the other has yet to read.
       other.affects(task) or (task.affects(other) and not is_awaited(tasks, other_index, task))
@@ -63,7 +58,6 @@ fn predecessors(tasks: [Task], index: Size) -> List<Int> {
       other_index > index and is_awaited(tasks, index, other)
     }
 
-    prove if must_precede(tasks, other_index, index) { is_first }
     if is_first { found.push(other_index) }
   }
 

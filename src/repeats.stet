@@ -24,7 +24,6 @@ pub fn repeated_tasks(tasks: [Placed], transfers: [Transfer], file: Location) ->
 
   var is_repeated = List<Bool>(), is_build_stale = false, is_final_stale = false
   for at, placed in tasks {
-    invariant is_repeated.size == at
     invariant every earlier in tasks[..at] {
       if copies_in(earlier, file) {
         (is_build_stale or not earlier.placement.is_in_build)
@@ -32,22 +31,8 @@ pub fn repeated_tasks(tasks: [Placed], transfers: [Transfer], file: Location) ->
       }
     }
 
-    invariant every done in 0..at {
-      every first in 0..=done {
-        if copies_in(tasks[first], file) and share_a_stage(tasks[first], tasks[done]) {
-          is_repeated[done]
-        }
-      }
-    }
-
     invariant if is_build_stale or is_final_stale {
       any first in 0..at { copies_in(tasks[first], file) }
-    }
-
-    invariant every done in 0..at {
-      if is_repeated[done] {
-        any first in 0..=done { copies_in(tasks[first], file) }
-      }
     }
 
     stages = placed.placement

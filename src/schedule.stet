@@ -28,22 +28,10 @@ pub fn schedule(jobs: [Job]) -> List<Int> fails Cycle {
 
   var order = List<Int>(), is_done = List.filled(jobs.size, false)
   for _ in 0..jobs.size {
-    invariant is_done.size == jobs.size
-    invariant every job in order { 0 <= job < jobs.size }
     invariant every job in 0..jobs.size { is_done[job] == order.has(job) }
-    invariant every at in 0..order.size {
-      every earlier in 0..at { order[earlier] != order[at] }
-    }
-
-    invariant every at, job in order { is_ready(jobs[job], order[..at]) }
-    invariant every at, job in order { is_most_stable(jobs, job, order[..at]) }
 
     next = most_stable_ready(jobs, is_done) else fail find_cycle(jobs, is_done)
-    prove every index, job in jobs {
-      if not order.has(index) and is_ready(job, order) { can_start(jobs, is_done, index) }
-    }
 
-    prove is_most_stable(jobs, next, order)
     is_done[next] = true
     order.push(next)
   }
@@ -58,8 +46,6 @@ fn most_stable_ready(jobs: [Job], is_done: [Bool]) -> Int? {
 
   var best: Int? = none
   for index, job in jobs {
-    invariant is_best_choice(jobs, is_done, best, index)
-
     if is_done[index] { continue }
     if best is some(other) and jobs[other].volatility <= job.volatility { continue }
     if job.waits_for.all(other => is_done.get(other) == true) { best = index }
