@@ -82,11 +82,14 @@ These are about the plan, for the paths that the steps declare.
 - Each command is under the USER and WORKDIR that it was added to its stage with.
 - A step that copies a changed file is said to repeat, as is every later one in its stage, and no
   step before the first that copies it.
-- No index or sum can panic. The few explicit panics mark cases that only a bug here could reach.
+- No index is out of range. The five explicit panics, each for a case that only a bug here could
+  cause, are checked at run time.
 
 ## What's only tested
-Reading paths, joining the parts above, turning the plan into text, removing files before a copy,
-each step's variables, and the repeats that pass from one stage to the other.
+- Reading and comparing paths, and the test of whether a step uses a path. The proofs rely on these.
+- Joining the parts above, and that a sound project isn't refused.
+- Turning the plan into text, with each step's variables and the removals before a copy.
+- The repeats that pass from one stage to the other.
 
 Thousands of random recipes are built by a small imitation of Docker, and compared with running the
 steps as listed: the files, what each command saw, and what missed the cache. The quoting of
