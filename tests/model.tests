@@ -4,7 +4,7 @@
 import fnv
 import random
 import recipe { Frequency, Launch, Project, Recipe, Step }
-import ./toy_docker { Files, Image, build, copy_files, digest, is_under }
+import ./toy_docker { File, Files, Image, build, copy_files, digest, is_under }
 
 // There are only a few, so that steps often overlap.
 const folders: List<Text> = [
@@ -73,17 +73,17 @@ fn run_script(steps: [Step], script: Str, user: Str, directory: Str, edit files:
     match (fnv.hash_64(folder, saw) >> 20) % 4 {
       0 => files.retain((path, _) => not is_under(path, folder))
       1 => {}
-      else => files["{folder}/made"] = saw
+      else => files["{folder}/made"] = File { contents: saw, owner: user }
     }
   }
 
   saw
 }
 
-fn build_image_files() -> Files { Map.of_pairs([(tool, u64(1))]) }
+fn build_image_files() -> Files { Map.of_pairs([(tool, File { contents: 1 })]) }
 
 fn context(changed: Str = "") -> Files {
-  Map.of(context_files, path => (path, fnv.hash_64("{path} {path == changed}")))
+  Map.of(context_files, path => (path, File { contents: fnv.hash_64("{path} {path == changed}") }))
 }
 
 fn docker_build(project: Project, dockerfile: Str, changed: Str = "") -> Image {
@@ -100,7 +100,7 @@ fn run_as_listed(steps: [Step]) -> (Files, Map<Text, u64>) {
   var files = build_image_files(), saw = Map<Text, u64>()
   for step in steps {
     for (source, destination) in step.files {
-      copy_files(context(), source, edit files, destination)
+      copy_files(context(), source, edit files, destination, step.user)
     }
 
     if not step.commands.is_empty() {
