@@ -1,0 +1,92 @@
+// Builds small projects in the toy Docker, to see where the files that they copy in end up.
+import fnv
+import recipe { Launch, Project, Recipe, Step }
+import ./toy_docker { File, Files, Image, build }
+
+const context_files: List<Text> = [
+  "package.json", "package-lock.json", ".npmrc", "a.txt", "b.txt", "other/a.txt", "public/logo.png",
+  "conf/prod.toml", "my notes.txt",
+]
+
+fn copy_of(source: Str, owner: Str = "root") -> File {
+  File { contents: fnv.hash_64(source), owner }
+}
+
+fn recipe_of(steps: [Step], build_only: List<Text> = []) -> Recipe {
+  launch = Launch { user: "nobody" }
+  Recipe.of(Project { build_image: "node", run_image: "slim", build_only, steps, launch })
+}
+
+// The only command is `npm ci`, which makes node_modules if it finds all the files that it needs.
+fn image_of(planned: Recipe, needed: List<Text> = []) -> Image {
+  images: Map<Text, Image> = Map.of_pairs([("node", Image {}), ("slim", Image {})])
+  context: Files = Map.of(context_files, path => (path, copy_of(path)))
+  build(planned.dockerfile(), images, context, (_, _, directory, edit files) => {
+    if needed.all(path => files.has(path)) { files["{directory}/node_modules/m"] = copy_of("m") }
+    0
+  })
+}
+
+fn copying(files: List<(Text, Text)>) -> Step { Step { name: "copy", changes: :daily, files } }
+
+fn deps(directory: Str, files: List<(Text, Text)>) -> Step {
+  Step { ..copying(files), name: "deps", directory, commands: ["npm ci"], writes: ["node_modules"] }
+}
+
+test "files copied to the step's directory, or to a folder above it, land inside" {
+  (directory, first, second) =
+    each(("/app", "./", "./"), ("/app", ".", "/app"), ("/app/web", "..", "/app"))
+
+  planned = recipe_of([deps(directory, [("package.json", first), ("package-lock.json", second)])])
+  expect image_of(planned, ["/app/package.json", "/app/package-lock.json"]).files == Map.of_pairs([
+    ("/app/package.json", copy_of("package.json")),
+    ("/app/package-lock.json", copy_of("package-lock.json")),
+    ("{directory}/node_modules/m", copy_of("m")),
+  ])
+
+  expect planned.build_steps() == [] and planned.final_steps() == ["deps"]
+  expect planned.repeated_by("package.json") == ["deps"]
+}
+
+test "two files copied to one folder are both kept" {
+  planned = recipe_of([copying([("a.txt", "/srv/conf/"), ("b.txt", "/srv/conf/")])])
+  expect image_of(planned).files.keys() == ["/srv/conf/a.txt", "/srv/conf/b.txt"]
+}
+
+test "a folder copied to a folder has its contents land inside" {
+  planned = recipe_of([copying([("public", "/srv/www/")])])
+  expect image_of(planned).files.keys() == ["/srv/www/logo.png"]
+}
+
+test "any other destination is the exact path that the source gets" {
+  planned = recipe_of([copying([("conf/prod.toml", "/etc/app.toml")])])
+  expect planned.dockerfile().lines().has("COPY conf/prod.toml /etc/app.toml")
+  expect image_of(planned).files.keys() == ["/etc/app.toml"]
+}
+
+test "a marked file that's copied to a folder stays in the build stage" {
+  planned = recipe_of([deps("/app", [(".npmrc", "./"), ("package.json", "./")])], ["/app/.npmrc"])
+  expect planned.build_steps() == ["deps"] and planned.final_steps() == []
+  expect planned.copied_paths() == ["/app"]
+
+  image = image_of(planned, ["/app/.npmrc", "/app/package.json"])
+  expect image.files.keys() == ["/app/package.json", "/app/node_modules/m"]
+  expect not image.ever_had.has("/app/.npmrc")
+}
+
+test "a file copied to a folder keeps its owner, and the spaces in both names" {
+  planned = recipe_of([Step { ..copying([("my notes.txt", "/srv/my docs/")]), user: "1000" }])
+  expect image_of(planned).files
+    == Map.of_pairs([("/srv/my docs/my notes.txt", copy_of("my notes.txt", "1000"))])
+}
+
+test "a step that replaces a file in a copied folder stays after the copy" {
+  first = Step { ..copying([("a.txt", "/srv/conf/"), ("b.txt", "/srv/conf/")]), name: "first" }
+  second = Step { name: "second", changes: :rarely, files: [("other/a.txt", "/srv/conf/a.txt")] }
+  planned = recipe_of([first, second])
+  expect planned.final_steps() == ["first", "second"]
+  expect image_of(planned).files == Map.of_pairs([
+    ("/srv/conf/a.txt", copy_of("other/a.txt")),
+    ("/srv/conf/b.txt", copy_of("b.txt")),
+  ])
+}
