@@ -3,8 +3,8 @@
 // of the files that it may write.
 import fnv
 import random
-import recipe { Frequency, Launch, Project, Recipe, Step }
-import ./toy_docker { File, Files, Image, build, copy_files, digest, is_under }
+import recipe { Frequency, Launch, Problem, Project, Recipe, Step }
+import ./toy_docker { File, Files, Image, build, digest, is_under, name_of }
 
 // There are only a few, so that steps often overlap.
 const folders: List<Text> = [
@@ -12,9 +12,47 @@ const folders: List<Text> = [
 ]
 
 const tool = "/b/tool"
-const context_files: List<Text> = ["p/file", "p/x/file", "q/file", "unused/file"]
+const context_files: List<Text> = ["p/file", "p/x/file", "q/file", "q/my file", "unused/file"]
 
 fn pick(edit rng: random.Rng, items: [Text]) -> Text { items[rng.below(items.size)] }
+
+// The absolute path that a step means, or none if it climbs above the root.
+fn meant_by(step: Step, path: Str) -> Text? {
+  whole = if path.starts_with("/") { "{path}" } else { "{step.directory}/{path}" }
+  var names = List<Str>()
+  for name in whole.split('/') {
+    if name == ".." { _ = try names.pop() } else if name != "" and name != "." { names.push(name) }
+  }
+
+  "/{names.join("/")}"
+}
+
+fn target_of(step: Step, destination: Str) -> Text {
+  meant_by(step, destination) else panic("{destination} is above the root")
+}
+
+// A file or a folder, and either its exact path or any way to name a folder for it to go in.
+fn random_copy(edit rng: random.Rng, step: Step) -> (Text, Text) {
+  source = pick(edit rng, ["p", "p/x", "q", "p/file", "q/file", "q/my file"])
+  folder = pick(edit rng, folders)
+  if rng.chance(0.5) {
+    return (source, if context_files.has(source) { "{folder}/renamed" } else { folder })
+  }
+
+  spellings: List<Text> = [
+    "{folder}/",
+    "{folder}/.",
+    "{folder}/y/..",
+    "x/",
+    ".",
+    "./",
+    "..",
+    step.directory,
+  ]
+
+  // A copy to / is refused, since these projects all mark a path.
+  (source, pick(edit rng, spellings.filter(path => meant_by(step, path) is some(to) and to != "/")))
+}
 
 fn random_step(edit rng: random.Rng, name: Str) -> Step {
   var step = Step {
@@ -26,7 +64,7 @@ fn random_step(edit rng: random.Rng, name: Str) -> Step {
   }
 
   if rng.chance(0.4) {
-    step.files = [(pick(edit rng, ["p", "p/x", "q"]), pick(edit rng, folders))]
+    step.files = List.filled_by(1 + rng.below(2), _ => random_copy(edit rng, step))
   }
 
   if step.files.is_empty() or rng.chance(0.3) {
@@ -39,7 +77,9 @@ fn random_step(edit rng: random.Rng, name: Str) -> Step {
   step
 }
 
-fn outputs(step: Step) -> List<Text> { step.writes + step.files.map(file => file.1) }
+fn outputs(step: Step) -> List<Text> {
+  step.writes + step.files.map(file => target_of(step, file.1))
+}
 
 fn is_written(path: Str, steps: [Step]) -> Bool {
   steps.any(step => outputs(step).any(own => is_under(own, path) or is_under(path, own)))
@@ -95,14 +135,26 @@ fn docker_build(project: Project, dockerfile: Str, changed: Str = "") -> Image {
   })
 }
 
+// Puts a step's files where it says that they go, by README.md's rule and not by Docker's.
+fn copy_in(step: Step, edit files: Files) {
+  for (source, destination) in step.files {
+    target = target_of(step, destination)
+    names_a_folder =
+      ["/", "/.", "/.."].any(end => destination.ends_with(end)) or is_under(step.directory, target)
+    for path, file in context() {
+      if not is_under(path, source) { continue }
+
+      inside = if path == source and names_a_folder { name_of(path) } else { path[source.size..] }
+      files[target_of(step, "{target}/{inside}")] = File { ..file, owner: step.user }
+    }
+  }
+}
+
 // Returns the files at the end, and what each step's commands saw.
 fn run_as_listed(steps: [Step]) -> (Files, Map<Text, u64>) {
   var files = build_image_files(), saw = Map<Text, u64>()
   for step in steps {
-    for (source, destination) in step.files {
-      copy_files(context(), source, edit files, destination, step.user)
-    }
-
+    copy_in(step, edit files)
     if not step.commands.is_empty() {
       exports = step.environment.map(((name, value)) => "export {name}={value} && ").join("")
       script = "{exports}run {step.name}"
@@ -135,6 +187,33 @@ test "the image is what the listed order gives, and no layer ever has a marked p
       runs = image.layers.filter(layer => layer.step == name).filter_map(layer => layer.saw)
       expect not runs.is_empty() and runs.all(seen => seen == expected)
     }
+  }
+}
+
+test "however a destination is spelled, a copy is where it says, and leaves the step's directory" {
+  names: List<Text> = ["", ".", "..", "...", "a", "a.", "x"]
+  destination = each("", "/", "/a/", "../") + each(names) + each("", "/") + each(names)
+  step = Step {
+    name: "s",
+    changes: :daily,
+    files: [(each("p", "p/file", "q/my file"), destination)],
+    directory: each("/", "/a", "/a/x"),
+    needs_build_image: each(false, true),
+  }
+
+  launch = Launch { user: "app", directory: step.directory }
+  project = Project { build_image: "tools", run_image: "slim", steps: [step], launch }
+  target = if destination.is_empty() { none } else { meant_by(step, destination) }
+  if target is none {
+    expect Recipe.of(project) fails Problem { reason: :bad_path(_, _), .. }
+  } else if target == "/" and step.needs_build_image {
+    expect Recipe.of(project) fails Problem { reason: :copies_whole_image, .. }
+  } else {
+    var files: Files = Map()
+    copy_in(step, edit files)
+
+    // The toy stops at the launch's WORKDIR if a file has taken its place.
+    expect docker_build(project, Recipe.of(project).dockerfile()).files == files
   }
 }
 

@@ -40,7 +40,7 @@ fn check_folder(files: Files, folder: Str) {
 
 // Like COPY, this adds and replaces files, and never deletes one. A single file goes inside a
 // destination that ends in a slash or is already a folder, and takes the name of any other.
-pub fn copy_files(from: Files, source: Str, edit to: Files, destination: Str, owner: Text? = none) {
+fn copy_files(from: Files, source: Str, edit to: Files, destination: Str, owner: Text? = none) {
   var target: Text = destination.trim_suffix("/")
   is_folder = destination.ends_with("/") or to.any((path, _) => path.starts_with("{target}/"))
   if from.has(source) and is_folder { target.add("/{name_of(source)}") }
