@@ -20,8 +20,10 @@ pub data Step {
   name: Text,
   // How often the step's own commands or files change, leaving aside the steps that it waits for.
   changes: Frequency,
-  // Each is a file or folder in the build context, and the path that it gets in the image, as in
-  // ("go.mod", "/src/go.mod"). That path counts as written.
+  // Each is a file or folder in the build context, and its destination in the image, all of which
+  // counts as written. A destination names a folder to copy into if it ends in "/", "/." or "/..",
+  // or is `directory` or a folder above that, as in ("go.mod", "./"). Any other is the exact path
+  // that the source gets, as in ("go.mod", "/src/go.mod").
   files: List<(Text, Text)> = [],
   // These run one after another in a single /bin/sh, and the first that fails stops the build.
   commands: List<Text> = [],

@@ -84,6 +84,9 @@ pub fn Location.path(self) -> Str {
   if @is_root() { "/" } else { @key.trim_suffix("/") }
 }
 
+// The path with a slash at its end.
+pub fn Location.folder_path(self) -> Str { @key }
+
 pub fn has_control_character(text: Str) -> Bool {
   text.bytes.any(byte => byte < ' ' or byte == 0x7f)
 }

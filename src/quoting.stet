@@ -1,7 +1,6 @@
 // Writes text so that a shell or a Dockerfile's parser reads it back unchanged.
 import json
 import shlex
-import ./location { Location }
 import ./setting { is_word }
 
 // A script that sets the variables, and then runs the commands until one fails. The variables are
@@ -32,13 +31,13 @@ pub fn docker_word(text: Str) -> Text {
 
 // The arguments of a COPY. Docker treats them as it does a `docker_word`, even in an array, and
 // then reads the source as a pattern.
-pub fn copy_arguments(source: Str, destination: Location) -> Text {
-  if is_plain(source) and is_plain(destination.path()) { return "{source} {destination.path()}" }
+pub fn copy_arguments(source: Str, destination: Str) -> Text {
+  if is_plain(source) and is_plain(destination) { return "{source} {destination}" }
 
   // The ./ keeps a name from being taken for a flag, a URL or a here-document.
   prefix = if source.starts_with("/") or is_plain(source) { "" } else { "./" }
   pattern = prefix + source.replace("[", "[[]")
-  json_array([escape(pattern, `"'$`), escape(destination.path(), `"'$`)])
+  json_array([escape(pattern, `"'$`), escape(destination, `"'$`)])
 }
 
 fn is_plain(text: Str) -> Bool { is_word(text, "/._-+") and not text.starts_with("-") }

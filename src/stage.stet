@@ -114,10 +114,18 @@ fn line(instruction: Instruction) -> Text {
     :copy_file(file, owner) => {
       flag = owner.map(user => "--chown={user} ") else ""
       source = if file.source.is_root() { "." } else { file.source.path().trim_prefix("/") }
-      "COPY {flag}{copy_arguments(source, file.destination)}"
+
+      // Without the slash, Docker gives a file the name of a folder that doesn't exist yet.
+      destination = if file.is_into_folder {
+        file.destination.folder_path()
+      } else {
+        file.destination.path()
+      }
+
+      "COPY {flag}{copy_arguments(source, destination)}"
     }
     :copy_from(stage, source, destination) =>
-      "COPY --from={stage} {copy_arguments(source.path(), destination)}"
+      "COPY --from={stage} {copy_arguments(source.path(), destination.path())}"
   }
 }
 

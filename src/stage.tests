@@ -22,7 +22,7 @@ test "no step inherits the user, directory or variables of the one before" {
     FROM debian AS final
 
     # install
-    COPY --chown=app [".", "/my app"]
+    COPY --chown=app [".", "/my app/"]
     USER app
     WORKDIR "/my app"
     RUN ["/bin/sh", "-c", "export MODE=fast && make install"]

@@ -4,7 +4,12 @@ import ./location { Location, has_control_character }
 import ./problem { Place, Problem }
 import ./setting { Setting }
 
-pub data ContextFile { source: Location, destination: Location }
+pub data ContextFile {
+  source: Location,
+  destination: Location,
+  // Whether the destination names a folder to copy into, and not the exact path for the source.
+  is_into_folder: Bool,
+}
 
 pub data Task {
   name: Text,
@@ -49,10 +54,9 @@ pub fn Task.read(step: Step) -> Task fails Problem {
 
   check_command(place, step.commands)
   setting = Setting.read(place, step.user, step.directory, step.environment)
-  files = step.files.map(((source, destination)) => ContextFile {
-    source: locate_source(place, source),
-    destination: locate(place, setting.directory, destination),
-  })
+  files = step.files.map(
+    ((source, destination)) => read_file(place, setting.directory, source, destination)
+  )
 
   Task {
     name: step.name,
@@ -69,6 +73,20 @@ pub fn Task.read(step: Step) -> Task fails Problem {
 
 pub fn check_command(place: Place, words: [Text]) fails Problem {
   if words.any(word => word.bytes.has(0)) { fail Problem { place, reason: :bad_command } }
+}
+
+fn read_file(place: Place, directory: Location, source: Str, destination: Str) -> ContextFile
+    fails Problem {
+  from = locate_source(place, source)
+  to = locate(place, directory, destination)
+
+  // A Location has dropped these endings, so they're looked for in what the caller wrote.
+  is_spelled_as_folder = ["/", "/.", "/.."].any(ending => destination.ends_with(ending))
+  ContextFile {
+    source: from,
+    destination: to,
+    is_into_folder: is_spelled_as_folder or to.contains(directory),
+  }
 }
 
 fn locate(place: Place, directory: Location, path: Str) -> Location fails Problem {
