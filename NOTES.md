@@ -17,6 +17,7 @@
 5. Nothing else is lost: every step runs, and the final image has the last version of what it wrote.
 6. Stable work never sits behind a step that changes more often, unless it has to wait.
 7. When I ask what a changed file repeats, no step that would run again is left out.
+8. Every file that I copy in is where I said, and it never takes the place of a folder that I named.
 
 ## Other rules
 - Steps that change equally often, and are both ready, keep the order of the list.
@@ -28,7 +29,7 @@
 - A step that only copies files runs in the build stage alone if later build steps replace all of them.
 - Before a copy, `rm` removes what the final stage had already written there, so that deleted files stay deleted.
 - Build steps that ship nothing, such as tests, still run: the final stage copies an empty folder from them.
-- A build step that writes / is refused, since the whole build image would be copied. With any path marked, so is copying files to /.
+- A build step that writes / is refused, since the whole build image would be copied. With any path marked, so is copying files to /, which includes `./` in a step whose directory is /.
 - If the two images are the same, a marked path that no step writes is refused.
 - A launch whose directory, or whose program's path, is marked is refused.
 - The launch's command is written as ENTRYPOINT, so it replaces the run image's own.

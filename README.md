@@ -46,6 +46,27 @@ fn main() {
 larger example, which `stet build demo/main.stet -o tmp/demo` builds. `tmp/demo` prints its recipe,
 and `tmp/demo go.mod` says what that file repeats.
 
+## Where a copied file lands
+A destination in `files` names a folder if it ends in `/`, `/.` or `/..`, or if it's the step's own
+directory or a folder above that. A file copied there lands inside under its own name, whether or
+not the folder exists yet, and a folder has its contents land inside. Any other destination is the
+exact path that the source gets.
+
+| In a step whose directory is /app | The image gets | What counts as written |
+|-|-|-|
+| `("package.json", "./")` | /app/package.json | /app |
+| `("conf/a.txt", "/srv/conf/")` | /srv/conf/a.txt | /srv/conf |
+| `("public", "/srv/www/")` | public/logo.png as /srv/www/logo.png | /srv/www |
+| `("package.json", "package.json")` | /app/package.json | /app/package.json |
+
+The package can't tell whether a source is a file, so **the whole destination counts as written.**
+The step keeps its order with all that use that folder, and runs only in the build stage if anything
+in it is marked. A build step then ships the rest of the folder too. Spelling out the file's full
+path, as in the last row, keeps the output narrow.
+
+End any other folder with `/`, even if it's the launch's directory or another step's. Without it, a
+file takes that name, unless Docker finds a folder already there and puts the file inside.
+
 ## How it decides
 The final image gets what the steps would write if they ran in one image, less the paths in
 `build_only`.
@@ -89,11 +110,13 @@ These are about the plan, for the paths that the steps declare.
 - Reading and comparing paths, and the test of whether a step uses a path. The proofs rely on these.
 - Joining the parts above, and that a sound project isn't refused.
 - Turning the plan into text, with each step's variables and the removals before a copy.
+- Which destinations name a folder, and where a copied file lands.
 - The repeats that pass from one stage to the other.
 
 Thousands of random recipes are built by a small imitation of Docker, and compared with running the
-steps as listed: the files, what each command saw, and what missed the cache. The quoting of
-commands is tried in a real /bin/sh. **No recipe has been built by a real Docker engine,** so
-Dockerfile quoting and caching follow Docker's rules as they were understood here.
+steps as listed: the files and their owners, what each command saw, and what missed the cache. The
+quoting of commands is tried in a real /bin/sh. **No recipe has been built by a real Docker
+engine,** so Dockerfile quoting, copying and caching follow Docker's rules as they were understood
+here.
 
 Planning time grows with about the square of the number of steps, and 2,000 take under a second.
