@@ -1,14 +1,5 @@
 # Notes
 
-## Open questions
-- **Who supplies an input?** SPEC.md doesn't say whether steps are listed in a working order. Here
-  a read is supplied by the earlier steps that write any part of it, and a later writer stays later.
-  Only if nothing earlier writes it do the later writers supply it, and move ahead. So a step that
-  reads /src, listed between the copies of /src/a and /src/b, sees only the first.
-- **What belongs in the final image?** SPEC.md only says what doesn't. Here it's every path that a
-  step writes and that isn't marked for building only.
-- **Which format?** SPEC.md names none. Here a recipe is a Dockerfile for Linux images.
-
 ## Rules that must always hold
 1. Every step comes after the steps that supply its inputs.
 2. Steps that write overlapping paths keep their order.
@@ -20,6 +11,9 @@
 8. Every file that I copy in is where I said, and it never takes the place of a folder that I named.
 
 ## Other rules
+- A read is supplied by the earlier steps that write any part of it, and by later ones only if there are none.
+- Every path that a step writes ships in the final image, unless it's marked for building only.
+- A recipe is a Dockerfile for Linux images.
 - Steps that change equally often, and are both ready, keep the order of the list.
 - A step never overwrites a path before an earlier step has read it, unless it's that step's supplier.
 - A step that edits a path in place, or reads files that it copies in itself, waits for no later writer of it.

@@ -46,6 +46,16 @@ fn main() {
 larger example, which `stet build demo/main.stet -o tmp/demo` builds. `tmp/demo` prints its recipe,
 and `tmp/demo go.mod` says what that file repeats.
 
+## Listing steps
+**List the steps in an order that would work** if they ran one after another. What a step reads is
+supplied by the earlier steps that write any part of it, and by later ones only if there are none.
+So a supplier that's listed late:
+- moves ahead of its reader, if no earlier step writes any part of the path that's read.
+- stays behind if one does, and the reader doesn't see its output. A step that reads /src, listed
+  between the copies of /src/a and /src/b, sees only the first.
+- stays behind too if the reader writes all of that path itself, or copies files to any part of it.
+- is refused as a cycle, if it would move ahead but its output overlaps the reader's.
+
 ## Where a copied file lands
 A destination in `files` names a folder if it ends in `/`, `/.` or `/..`, or if it's the step's own
 directory or a folder above that. A file copied there lands inside under its own name, whether or
