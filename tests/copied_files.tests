@@ -21,8 +21,11 @@ fn recipe_of(steps: [Step], build_only: List<Text> = []) -> Recipe {
 fn image_of(planned: Recipe, needed: List<Text> = []) -> Image {
   images: Map<Text, Image> = Map.of_pairs([("node", Image {}), ("slim", Image {})])
   context: Files = Map.of(context_files, path => (path, copy_of(path)))
-  build(planned.dockerfile(), images, context, (_, _, directory, edit files) => {
-    if needed.all(path => files.has(path)) { files["{directory}/node_modules/m"] = copy_of("m") }
+  build(planned.dockerfile(), images, context, (_, _, directory, edit tree) => {
+    if needed.all(path => tree.files.has(path)) {
+      tree.put("{directory}/node_modules/m", copy_of("m"))
+    }
+
     0
   })
 }
@@ -38,11 +41,12 @@ test "files copied to the step's directory, or to a folder above it, land inside
     each(("/app", "./", "./"), ("/app", ".", "/app"), ("/app/web", "..", "/app"))
 
   planned = recipe_of([deps(directory, [("package.json", first), ("package-lock.json", second)])])
-  expect image_of(planned, ["/app/package.json", "/app/package-lock.json"]).files == Map.of_pairs([
-    ("/app/package.json", copy_of("package.json")),
-    ("/app/package-lock.json", copy_of("package-lock.json")),
-    ("{directory}/node_modules/m", copy_of("m")),
-  ])
+  expect image_of(planned, ["/app/package.json", "/app/package-lock.json"]).tree.files
+    == Map.of_pairs([
+      ("/app/package.json", copy_of("package.json")),
+      ("/app/package-lock.json", copy_of("package-lock.json")),
+      ("{directory}/node_modules/m", copy_of("m")),
+    ])
 
   expect planned.build_steps() == [] and planned.final_steps() == ["deps"]
   expect planned.repeated_by("package.json") == ["deps"]
@@ -50,18 +54,18 @@ test "files copied to the step's directory, or to a folder above it, land inside
 
 test "two files copied to one folder are both kept" {
   planned = recipe_of([copying([("a.txt", "/srv/conf/"), ("b.txt", "/srv/conf/")])])
-  expect image_of(planned).files.keys() == ["/srv/conf/a.txt", "/srv/conf/b.txt"]
+  expect image_of(planned).tree.files.keys() == ["/srv/conf/a.txt", "/srv/conf/b.txt"]
 }
 
 test "a folder copied to a folder has its contents land inside" {
   planned = recipe_of([copying([("public", "/srv/www/")])])
-  expect image_of(planned).files.keys() == ["/srv/www/logo.png"]
+  expect image_of(planned).tree.files.keys() == ["/srv/www/logo.png"]
 }
 
 test "any other destination is the exact path that the source gets" {
   planned = recipe_of([copying([("conf/prod.toml", "/etc/app.toml")])])
   expect planned.dockerfile().lines().has("COPY conf/prod.toml /etc/app.toml")
-  expect image_of(planned).files.keys() == ["/etc/app.toml"]
+  expect image_of(planned).tree.files.keys() == ["/etc/app.toml"]
 }
 
 test "a marked file that's copied to a folder stays in the build stage" {
@@ -70,13 +74,13 @@ test "a marked file that's copied to a folder stays in the build stage" {
   expect planned.copied_paths() == ["/app"]
 
   image = image_of(planned, ["/app/.npmrc", "/app/package.json"])
-  expect image.files.keys() == ["/app/package.json", "/app/node_modules/m"]
+  expect image.tree.files.keys() == ["/app/package.json", "/app/node_modules/m"]
   expect not image.ever_had.has("/app/.npmrc")
 }
 
 test "a file copied to a folder keeps its owner, and the spaces in both names" {
   planned = recipe_of([Step { ..copying([("my notes.txt", "/srv/my docs/")]), user: "1000" }])
-  expect image_of(planned).files
+  expect image_of(planned).tree.files
     == Map.of_pairs([("/srv/my docs/my notes.txt", copy_of("my notes.txt", "1000"))])
 }
 
@@ -85,7 +89,7 @@ test "a step that replaces a file in a copied folder stays after the copy" {
   second = Step { name: "second", changes: :rarely, files: [("other/a.txt", "/srv/conf/a.txt")] }
   planned = recipe_of([first, second])
   expect planned.final_steps() == ["first", "second"]
-  expect image_of(planned).files == Map.of_pairs([
+  expect image_of(planned).tree.files == Map.of_pairs([
     ("/srv/conf/a.txt", copy_of("other/a.txt")),
     ("/srv/conf/b.txt", copy_of("b.txt")),
   ])

@@ -1,15 +1,18 @@
 // Builds random projects from their recipes, and compares each with running its steps as they're
 // listed, in one image. A command's output depends on all that it can see, and it also deletes some
-// of the files that it may write.
+// of the files and folders that it may write.
 import fnv
 import random
 import recipe { Frequency, Launch, Problem, Project, Recipe, Step }
-import ./toy_docker { File, Files, Image, build, digest, is_under, name_of }
+import ./toy_docker { File, Files, Image, Tree, build, is_under, name_of }
 
 // There are only a few, so that steps often overlap.
 const folders: List<Text> = [
   "/a", "/a/x", "/a/x/x", "/a/y", "/ab", "/b", "/b/x", "/c", "/d", "/etc/passwd",
 ]
+
+// A command may also declare one of these, which it writes as a single file.
+const lone_files: List<Text> = ["/a/x/out", "/c/out"]
 
 const tool = "/b/tool"
 const context_files: List<Text> = ["p/file", "p/x/file", "q/file", "q/my file", "unused/file"]
@@ -69,8 +72,8 @@ fn random_step(edit rng: random.Rng, name: Str) -> Step {
 
   if step.files.is_empty() or rng.chance(0.3) {
     step.commands = ["run {name}"]
-    step.reads = rng.sample(folders + [tool], rng.below(3))
-    step.writes = rng.sample(folders, rng.below(3))
+    step.reads = rng.sample(folders + lone_files + [tool], rng.below(3))
+    step.writes = rng.sample(folders + lone_files, rng.below(3))
     if rng.chance(0.3) { step.environment = [("MODE", name)] }
   }
 
@@ -98,29 +101,42 @@ fn random_project(seed: Int) -> Project {
   Project {
     build_image: "tools",
     run_image: "slim",
-    build_only: rng.sample(folders, rng.below(3)) + [tool],
+    build_only: rng.sample(folders + lone_files, rng.below(3)) + [tool],
     steps,
     launch: Launch { user: "app", directory: "/srv" },
   }
 }
 
-fn run_script(steps: [Step], script: Str, user: Str, directory: Str, edit files: Files) -> u64 {
+fn run_script(steps: [Step], script: Str, user: Str, directory: Str, edit tree: Tree) -> u64 {
   step = steps.first_where(step => script.ends_with("run {step.name}")) else panic("no such step")
   accounts: List<Text> = if user == "root" { [] } else { ["/etc/passwd"] }
-  seen = digest(files, step.reads + outputs(step) + accounts)
-  saw = fnv.hash_64("{script} as {user} in {directory}", seen)
+  visible = step.reads + outputs(step) + accounts
+
+  // Any other folder may have been made on the way to something else, which no step declares.
+  empty_folders = tree.folders.keys()
+    .filter(path => name_of(path) == "empty" and visible.any(own => is_under(path, own)))
+    .sorted()
+
+  saw = fnv.hash_64("{script} as {user} in {directory} {empty_folders}", tree.digest(visible))
+  made = File { contents: saw, owner: user }
   for folder in folders.filter(folder => step.writes.any(own => is_under(folder, own))) {
-    match (fnv.hash_64(folder, saw) >> 20) % 4 {
-      0 => files.retain((path, _) => not is_under(path, folder))
+    match (fnv.hash_64(folder, saw) >> 20) % 5 {
+      0 => tree.remove(folder)
       1 => {}
-      else => files["{folder}/made"] = File { contents: saw, owner: user }
+      2 => tree.make_folder("{folder}/empty")
+      else => tree.put("{folder}/made", made)
     }
+  }
+
+  // README.md asks that each output exists after its step.
+  for path in step.writes {
+    if lone_files.has(path) { tree.put(path, made) } else { tree.make_folder(path) }
   }
 
   saw
 }
 
-fn build_image_files() -> Files { Map.of_pairs([(tool, File { contents: 1 })]) }
+fn build_image_tree() -> Tree { Tree.of(Map.of_pairs([(tool, File { contents: 1 })])) }
 
 fn context(changed: Str = "") -> Files {
   Map.of(context_files, path => (path, File { contents: fnv.hash_64("{path} {path == changed}") }))
@@ -128,15 +144,15 @@ fn context(changed: Str = "") -> Files {
 
 fn docker_build(project: Project, dockerfile: Str, changed: Str = "") -> Image {
   var images = Map<Text, Image>()
-  images["tools"] = Image { files: build_image_files(), key: 1 }
+  images["tools"] = Image { tree: build_image_tree(), key: 1 }
   images["slim"] = Image { key: 2 }
-  build(dockerfile, images, context(changed), (script, user, directory, edit files) => {
-    run_script(project.steps, script, user, directory, edit files)
+  build(dockerfile, images, context(changed), (script, user, directory, edit tree) => {
+    run_script(project.steps, script, user, directory, edit tree)
   })
 }
 
 // Puts a step's files where it says that they go, by README.md's rule and not by Docker's.
-fn copy_in(step: Step, edit files: Files) {
+fn copy_in(step: Step, edit tree: Tree) {
   for (source, destination) in step.files {
     target = target_of(step, destination)
     names_a_folder =
@@ -145,40 +161,59 @@ fn copy_in(step: Step, edit files: Files) {
       if not is_under(path, source) { continue }
 
       inside = if path == source and names_a_folder { name_of(path) } else { path[source.size..] }
-      files[target_of(step, "{target}/{inside}")] = File { ..file, owner: step.user }
+      tree.put(target_of(step, "{target}/{inside}"), File { ..file, owner: step.user })
     }
   }
 }
 
-// Returns the files at the end, and what each step's commands saw.
-fn run_as_listed(steps: [Step]) -> (Files, Map<Text, u64>) {
-  var files = build_image_files(), saw = Map<Text, u64>()
+// Returns what the steps wrote, and what each step's commands saw.
+fn run_as_listed(steps: [Step]) -> (Tree, Map<Text, u64>) {
+  var tree = build_image_tree(), saw = Map<Text, u64>()
   for step in steps {
-    copy_in(step, edit files)
+    copy_in(step, edit tree)
     if not step.commands.is_empty() {
       exports = step.environment.map(((name, value)) => "export {name}={value} && ").join("")
       script = "{exports}run {step.name}"
-      saw[step.name] = run_script(steps, script, step.user, step.directory, edit files)
+      saw[step.name] = run_script(steps, script, step.user, step.directory, edit tree)
     }
   }
 
-  (files, saw)
+  (tree, saw)
 }
 
 fn is_marked(project: Project, path: Str) -> Bool {
   project.build_only.any(marked => is_under(path, marked))
 }
 
+// A folder that's made on the way to a step's directory, the launch's, or an output.
+fn is_on_the_way(project: Project, folder: Str) -> Bool {
+  is_under(project.launch.directory, folder)
+    or project.steps.any(
+      step => is_under(step.directory, folder)
+        or outputs(step).any(path => path != folder and is_under(path, folder))
+    )
+}
+
 test "the image is what the listed order gives, and no layer ever has a marked path" {
   for seed in 0..3000 {
     project = random_project(seed)
     image = docker_build(project, Recipe.of(project).dockerfile())
-    (files, saw) = run_as_listed(project.steps)
+    (written, saw) = run_as_listed(project.steps)
 
-    var shipped = copy files
-    shipped.retain((path, _) => not is_marked(project, path))
-    expect image.files == shipped
+    var shipped = copy written
+    for marked in project.build_only { shipped.remove(marked) }
+    expect image.tree.files == shipped.files
     expect not image.ever_had.any(path => is_marked(project, path))
+
+    // No folder is lost, unless it only led to a marked path, and none that was deleted comes back.
+    for folder in shipped.folders.difference(image.tree.folders) {
+      expect project.build_only.any(marked => is_under(marked, folder))
+    }
+
+    for folder in image.tree.folders.difference(shipped.folders) {
+      expect is_on_the_way(project, folder)
+    }
+
     expect image.user == "app" and image.directory == "/srv"
 
     // Every step ran, and in each stage it had the right inputs, user, directory and variables.
@@ -209,11 +244,11 @@ test "however a destination is spelled, a copy is where it says, and leaves the 
   } else if target == "/" and step.needs_build_image {
     expect Recipe.of(project) fails Problem { reason: :copies_whole_image, .. }
   } else {
-    var files: Files = Map()
-    copy_in(step, edit files)
+    var tree = Tree {}
+    copy_in(step, edit tree)
 
     // The toy stops at the launch's WORKDIR if a file has taken its place.
-    expect docker_build(project, Recipe.of(project).dockerfile()).files == files
+    expect docker_build(project, Recipe.of(project).dockerfile()).tree.files == tree.files
   }
 }
 

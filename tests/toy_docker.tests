@@ -1,6 +1,5 @@
 // A small imitation of `docker build`, which knows only the Dockerfile's text and shares no code
-// with the package. It knows no escapes or patterns in a path. A file's contents are just a number,
-// and a folder exists while there's a file in it.
+// with the package. It knows no escapes or patterns in a path. A file's contents are just a number.
 import fnv
 import json
 
@@ -8,12 +7,18 @@ pub data File { contents: u64, owner: Text = "root" }
 
 pub type Files = Map<Text, File>
 
+// All that's below the root, by its absolute path.
+pub data Tree { files: Files = Map(), folders: Set<Text> = Set() }
+
+// Why a build stops.
+pub type Stopped = not_a_folder(Text) | is_a_folder(Text) | no_such_source(Text)
+
 // One instruction that a step caused, with its key in the cache, and what it saw if it was a RUN.
 pub data Layer { step: Text, key: u64, saw: u64? = none }
 
 pub data Image {
-  files: Files = Map(),
-  // Every file that any of its layers has had.
+  tree: Tree = Tree {},
+  // Every file and folder that any of its layers has had.
   ever_had: Set<Text> = Set(),
   user: Text = "the base image's user",
   directory: Text = "/the/base/image/directory",
@@ -26,30 +31,57 @@ pub fn is_under(path: Str, folder: Str) -> Bool {
   folder == "/" or path == folder or path.starts_with("{folder}/")
 }
 
-pub fn digest(files: Files, folders: [Text]) -> u64 {
-  seen = files.keys().filter(path => folders.any(folder => is_under(path, folder))).sorted()
-  fnv.hash_64("{seen.map(path => "{path}={files.get(path) else panic("it's a key")}")}")
-}
-
 pub fn name_of(path: Str) -> Str { path.cut_last('/').1 else path }
 
-// A build stops if it needs a folder where there's a file.
-fn check_folder(files: Files, folder: Str) {
-  if files.any((path, _) => is_under(folder, path)) { panic("{folder} is not a directory") }
+pub fn Tree.of(files: Files) -> Tree {
+  var tree = Tree {}
+  for path, file in files { tree.put("/{path.trim_prefix("/")}", file) }
+  tree
+}
+
+pub fn Tree.digest(self, folders: [Text]) -> u64 {
+  seen = @files.keys().filter(path => folders.any(folder => is_under(path, folder))).sorted()
+  fnv.hash_64("{seen.map(path => "{path}={@files.get(path) else panic("it's a key")}")}")
+}
+
+// Makes the folders above it too.
+pub fn Tree.make_folder(edit self, folder: Str) fails Stopped {
+  var path = ""
+  for name in folder.split('/').filter(name => not name.is_empty()) {
+    path.add("/{name}")
+    if @files.has(path) { fail :not_a_folder(path) }
+    @folders.add(path)
+  }
+}
+
+pub fn Tree.put(edit self, path: Str, file: File) fails Stopped {
+  if @folders.has(path) { fail :is_a_folder(path) }
+  @make_folder(path.cut_last('/').0)
+  @files[path] = file
+}
+
+pub fn Tree.remove(edit self, top: Str) {
+  @files.retain((path, _) => not is_under(path, top))
+  @folders.retain(path => not is_under(path, top))
 }
 
 // Like COPY, this adds and replaces files, and never deletes one. A single file goes inside a
 // destination that ends in a slash or is already a folder, and takes the name of any other.
-fn copy_files(from: Files, source: Str, edit to: Files, destination: Str, owner: Text? = none) {
+fn copy_files(from: Tree, source: Str, edit to: Tree, destination: Str, owner: Text? = none) {
   var target: Text = destination.trim_suffix("/")
-  is_folder = destination.ends_with("/") or to.any((path, _) => path.starts_with("{target}/"))
-  if from.has(source) and is_folder { target.add("/{name_of(source)}") }
+  if from.files.has(source) {
+    if destination.ends_with("/") or to.folders.has(target) { target.add("/{name_of(source)}") }
+  } else if not from.folders.has(source) {
+    fail Stopped.no_such_source(source)
+  }
 
-  for path, file in from {
+  for path in from.folders {
+    if is_under(path, source) { to.make_folder("{target}{path[source.size..]}") }
+  }
+
+  for path, file in from.files {
     if is_under(path, source) {
-      landing = "{target}{path[source.size..]}"
-      check_folder(to, landing.cut_last('/').0)
-      to[landing] = File { ..file, owner: owner else file.owner }
+      to.put("{target}{path[source.size..]}", File { ..file, owner: owner else file.owner })
     }
   }
 }
@@ -62,16 +94,17 @@ fn array_in(line: Str) -> List<Text> {
 fn copy_paths(line: Str) -> (Text, Text) {
   words = if line.has('[') { array_in(line) } else { line.words().map(word => "{word}") }
   [.., source, destination] = words else panic("can't read {line}")
-  (source.trim_prefix("./"), destination)
+  ("/{source.trim_prefix("./").trim_prefix("/")}", destination)
 }
 
 // `shell` runs a script as a user in a directory, and returns a digest of all that it saw.
 pub fn build(
   dockerfile: Str,
   take images: Map<Text, Image>,
-  context: Files,
-  shell: fn(Str, Str, Str, edit Files) -> u64,
+  context_files: Files,
+  shell: fn(Str, Str, Str, edit Tree) -> u64 fails Stopped,
 ) -> Image {
+  context = Tree.of(context_files)
   var image = Image {}, name = "", step = ""
   for line in dockerfile.lines().filter(line => not line.is_empty()) {
     image.key = fnv.hash_64(line, image.key)
@@ -85,47 +118,51 @@ pub fn build(
       }
       ["USER", user] => image.user = user
       ["WORKDIR", directory] => {
-        check_folder(image.files, directory)
+        image.tree.make_folder(directory)
         image.directory = directory
       }
       ["COPY", flag, ..] if flag.starts_with("--from=") => {
         (source, destination) = copy_paths(line)
         from = images.get(flag.trim_prefix("--from=")) else panic("no such stage: {line}")
-        copy_files(from.files, source, edit image.files, destination)
+        copy_files(from.tree, source, edit image.tree, destination)
         image.key = fnv.hash_64("{from.key}", image.key)
         image.layers.extend(from.layers)
       }
       ["COPY", flag, ..] => {
         (source, destination) = copy_paths(line)
-        copy_files(context, source, edit image.files, destination, flag.strip_prefix("--chown="))
-        image.key = fnv.hash_64("{digest(context, [source])}", image.key)
+        copy_files(context, source, edit image.tree, destination, flag.strip_prefix("--chown="))
+        image.key = fnv.hash_64("{context.digest([source])}", image.key)
         image.layers.push(Layer { step, key: image.key })
       }
       ["RUN", ..] => {
         command = array_in(line)
         if command is ["/bin/sh", "-c", script] {
-          saw = shell(script, image.user, image.directory, edit image.files)
+          saw = shell(script, image.user, image.directory, edit image.tree)
           image.layers.push(Layer { step, key: image.key, saw })
         } else {
           if command[..2] != ["rm", "-rf"] or image.user != "root" { panic("can't run {line}") }
-          image.files.retain((path, _) => not command[2..].any(folder => is_under(path, folder)))
+          for path in command[2..] { image.tree.remove(path) }
         }
       }
       else => panic("can't read {line}")
     }
 
-    image.ever_had.extend(image.files.keys())
+    image.ever_had.extend(image.tree.files.keys())
+    image.ever_had.add_all(image.tree.folders)
   }
 
   image
 }
 
-// The files that these instructions give an empty image, each with its owner.
-fn files_after(instructions: Str) -> List<Text> {
+// What these instructions give an empty image.
+fn tree_after(instructions: Str) -> Tree {
   context = Map.of(["a", "dir/b", "my c"], path => ("{path}", File { contents: 0 }))
   images: Map<Text, Image> = Map.of_pairs([("empty", Image {})])
-  image = build("FROM empty AS final\n{instructions}", images, context, (_, _, _, edit _) => 0)
-  image.files.map((path, file) => "{path}: {file.owner}")
+  build("FROM empty AS first\n{instructions}", images, context, (_, _, _, edit _) => 0).tree
+}
+
+fn files_after(instructions: Str) -> List<Text> {
+  tree_after(instructions).files.map((path, file) => "{path}: {file.owner}")
 }
 
 test "the toy copies files and folders by Docker's rules" {
@@ -135,4 +172,20 @@ test "the toy copies files and folders by Docker's rules" {
   expect files_after("COPY dir {each("/x", "/x/")}") == ["/x/b: root"]
   expect files_after("COPY dir /x\nCOPY a /x") == ["/x/b: root", "/x/a: root"]
   expect files_after(`COPY --chown=7 ["./my c", "/x y/"]`) == ["/x y/my c: 7"]
+}
+
+test "the toy keeps empty folders, whether WORKDIR or a copy made them" {
+  expect tree_after("WORKDIR /x/y").folders.keys() == ["/x", "/x/y"]
+  expect files_after("WORKDIR /x\nCOPY a /x") == ["/x/a: root"]
+
+  second = "WORKDIR /x/y\nFROM empty AS second\nCOPY --from=first"
+  expect tree_after("{second} /x /z").folders.keys() == ["/z", "/z/y"]
+  expect tree_after("{second} /x/y /").folders.is_empty()
+}
+
+test "the toy stops at a missing source, or where a file and a folder collide" {
+  expect tree_after("COPY b /x") fails :no_such_source("/b")
+  expect tree_after("FROM empty AS second\nCOPY --from=first /x /x") fails :no_such_source("/x")
+  expect tree_after("COPY a /x\nWORKDIR /x/y") fails :not_a_folder("/x")
+  expect tree_after("WORKDIR /x/b\nCOPY dir /x") fails :is_a_folder("/x/b")
 }
