@@ -3,6 +3,7 @@
 // A COPY sees only how a stage ended. So the build stage is cut wherever something is copied from
 // it, and carries on in a new stage that starts from the old one, which costs nothing.
 import ./location { Location }
+import ./placement { Placed }
 import ./plan { Plan }
 import ./stage { Stage }
 
@@ -31,6 +32,7 @@ pub fn dockerfile(plan: Plan) -> Text {
   // BuildKit skips a stage that nothing is copied from, so tests at the end would never run.
   if not build.is_empty() {
     build.add_heading("An empty folder for the final stage to copy")
+    if plan.tasks.any(placed => may_fill_empty_folder(placed)) { build.remove([empty_folder]) }
     build.make_folder(empty_folder)
     texts.push(build.text())
     final.add_heading("This copies nothing, but keeps {build.name} from being skipped")
@@ -39,6 +41,13 @@ pub fn dockerfile(plan: Plan) -> Text {
 
   texts.push(final.text_with_launch(plan.launch_setting, plan.launch_command))
   texts.join("\n")
+}
+
+// Whatever a task left there would be copied to the top of the final image, marked or not.
+fn may_fill_empty_folder(placed: Placed) -> Bool {
+  placed.placement.is_in_build
+    and (placed.task.writes_to(empty_folder)
+      or empty_folder.contains(placed.task.setting.directory))
 }
 
 // A branch of the build stage without the marked paths that the copies after `at` would include.

@@ -1,0 +1,77 @@
+// Builds small projects in the toy Docker, to see which folders reach the final image.
+import recipe { Launch, Project, Recipe, Step }
+import ./toy_docker { File, Files, Image, build }
+
+// The only commands are `mkdir`, `touch` and `rm`, each with one absolute path.
+fn image_of(steps: [Step], build_only: List<Text> = []) -> Image {
+  launch = Launch { user: "nobody" }
+  planned = Recipe.of(Project { build_image: "gcc", run_image: "slim", build_only, steps, launch })
+  images: Map<Text, Image> = Map.of_pairs([("gcc", Image {}), ("slim", Image {})])
+  context: Files = Map.of_pairs([("key", File { contents: 1 })])
+  build(planned.dockerfile(), images, context, (script, _, _, edit tree) => {
+    for command in script.split_text(" && ") {
+      match command.words().list() {
+        ["mkdir", path] => tree.make_folder(path)
+        ["touch", path] => tree.put(path, File { contents: 0 })
+        ["rm", path] => tree.remove(path)
+        else => panic("can't run {command}")
+      }
+    }
+
+    0
+  })
+}
+
+fn step(name: Str, commands: List<Text>, writes: List<Text>) -> Step {
+  Step { name, changes: :daily, commands, writes }
+}
+
+fn built(name: Str, commands: List<Text>, writes: List<Text>) -> Step {
+  Step { ..step(name, commands, writes), needs_build_image: true }
+}
+
+test "a marked folder that a step only works in isn't shipped with the folder above it" {
+  compile = Step { ..step("compile", ["touch /app/run"], ["/app"]), directory: "/app/src" }
+  expect image_of([compile], ["/app/src"]).ever_had == Set.of(["/app", "/app/run"])
+}
+
+test "an output that's an empty folder is shipped" {
+  expect image_of([built("logs", ["mkdir /logs"], ["/logs"])]).tree.folders.keys() == ["/logs"]
+}
+
+test "an output that doesn't exist after its step stops the build" {
+  expect image_of([built("logs", ["mkdir /log"], ["/logs"])]) fails :no_such_source("/logs")
+}
+
+test "nothing that a step leaves in the recipe's own empty folder is shipped" {
+  secret = each(
+    Step { name: "file in it", changes: :daily, files: [("key", "/.recipe-empty/key")] },
+    Step { name: "file in its place", changes: :daily, files: [("key", "/.recipe-empty")] },
+    Step { ..step("works in it", ["rm /none"], []), directory: "/.recipe-empty/src" },
+  )
+
+  expect image_of([secret], ["/.recipe-empty", "/src"]).ever_had.is_empty()
+}
+
+test "a step may still ship a folder that's named like the recipe's own" {
+  steps = [
+    built("odd", ["touch /.recipe-empty/src/a"], ["/.recipe-empty"]),
+    built("check", ["rm /none"], []),
+  ]
+
+  expect image_of(steps, ["/src"]).tree.files.keys() == ["/.recipe-empty/src/a"]
+}
+
+// NOTES.md has an open question about these two.
+test "a folder that the final stage made on the way to an output outlasts its deletion" {
+  seed = step("seed", ["touch /app/data/a"], ["/app/data/a"])
+  tree = image_of([seed, built("clean", ["rm /app/data"], ["/app"])]).tree
+  expect tree.files.is_empty() and tree.folders.keys() == ["/app", "/app/data"]
+}
+
+test "a file can replace a folder from the final stage, if that folder was declared as written" {
+  pack = built("pack", ["rm /app/data", "touch /app/data"], ["/app/data"])
+  (declared, landing) = each(("/app/data", "/app/data"), ("/app/data/a", "/app/data/data"))
+  seed = step("seed", ["touch /app/data/a"], [declared])
+  expect image_of([seed, pack]).tree.files.keys() == [landing]
+}
