@@ -107,6 +107,42 @@ fn random_project(seed: Int) -> Project {
   }
 }
 
+// Another way to write a plain path, which starts from the root or from `directory`.
+fn respell(edit rng: random.Rng, path: Str, directory: Str? = none) -> Text {
+  var spelling = "/", rest = path
+  if directory is some(start) and rng.chance(0.6) {
+    if start != "/" and is_under(path, start) {
+      (spelling, rest) = ("./", path[start.size..])
+    } else {
+      spelling = "../".repeat(start.trim_suffix("/").count("/"))
+    }
+  }
+
+  for name in rest.split('/').filter(name => not name.is_empty()) {
+    spelling.add(pick(edit rng, ["", "", "./", ".//", "x/../", "b/.../../../"]))
+    spelling.add("{name}/")
+  }
+
+  spelling.add(pick(edit rng, ["", "", ".", "y/.."]))
+  if spelling.size > 1 and rng.chance(0.5) { spelling.trim_suffix("/") } else { spelling }
+}
+
+// The same project, with its paths written in other ways. The package is given this one and the
+// model the plain one, so that they can't share a mistake in reading them.
+fn respelled(take project: Project, seed: Int) -> Project {
+  var rng = random.new(seed)
+  for edit mark in project.build_only { mark = respell(edit rng, mark) }
+  project.launch.directory = respell(edit rng, project.launch.directory)
+  for edit step in project.steps {
+    for edit path in step.reads { path = respell(edit rng, path, step.directory) }
+    for edit path in step.writes { path = respell(edit rng, path, step.directory) }
+    for edit file in step.files { file.0 = respell(edit rng, file.0).trim_prefix("/") }
+    step.directory = respell(edit rng, step.directory)
+  }
+
+  project
+}
+
 fn run_script(steps: [Step], script: Str, user: Str, directory: Str, edit tree: Tree) -> u64 {
   step = steps.first_where(step => script.ends_with("run {step.name}")) else panic("no such step")
   accounts: List<Text> = if user == "root" { [] } else { ["/etc/passwd"] }
@@ -197,7 +233,7 @@ fn is_on_the_way(project: Project, folder: Str) -> Bool {
 test "the image is what the listed order gives, and no layer ever has a marked path" {
   for seed in 0..3000 {
     project = random_project(seed)
-    image = docker_build(project, Recipe.of(project).dockerfile())
+    image = docker_build(project, Recipe.of(respelled(project, seed)).dockerfile())
     (written, saw) = run_as_listed(project.steps)
 
     var shipped = copy written
@@ -223,6 +259,11 @@ test "the image is what the listed order gives, and no layer ever has a marked p
       expect not runs.is_empty() and runs.all(seen => seen == expected)
     }
   }
+}
+
+test "how a path is spelled makes no difference to the recipe" (seed: Int) {
+  project = random_project(seed)
+  expect Recipe.of(respelled(project, seed)).dockerfile() == Recipe.of(project).dockerfile()
 }
 
 test "however a destination is spelled, a copy is where it says, and leaves the step's directory" {
@@ -255,7 +296,7 @@ test "however a destination is spelled, a copy is where it says, and leaves the 
 test "the steps that a file is said to repeat are those that miss the cache" {
   for seed in 3000..4000 {
     project = random_project(seed)
-    planned = Recipe.of(project)
+    planned = Recipe.of(respelled(project, seed))
     text = planned.dockerfile()
     cache = Set.of(docker_build(project, text).layers.map(layer => layer.key))
     for file in context_files {
@@ -272,4 +313,18 @@ test "the random projects reach each kind of stage and copy" {
   }
 
   expect texts.count(text => text.cut_text("AS final").1?.contains(`"rm"`) == true) >= 30
+}
+
+test "the random projects spell their reads, writes and marks in each way" {
+  projects = List.filled_by(300, seed => respelled(random_project(seed), seed))
+  steps = projects.flat_map(project => project.steps)
+  (reads, writes) = (steps.flat_map(step => step.reads), steps.flat_map(step => step.writes))
+  for paths in [reads, writes, projects.flat_map(project => project.build_only)] {
+    for sign in ["//", "/./", "/../"] { expect paths.count(path => path.contains(sign)) >= 30 }
+    for end in ["/", "/.", "/.."] { expect paths.count(path => path.ends_with(end)) >= 30 }
+  }
+
+  for start in ["a", "./", "../"] {
+    expect [reads, writes].all(paths => paths.count(path => path.starts_with(start)) >= 30)
+  }
 }
