@@ -2,146 +2,11 @@
 // listed, in one image. A command's output depends on all that it can see, and it also deletes some
 // of the files and folders that it may write.
 import fnv
-import random
-import recipe { Frequency, Launch, Problem, Project, Recipe, Step }
+import recipe { Launch, Problem, Project, Recipe, Step }
+import ./random_projects {
+  context_files, folders, lone_files, meant_by, outputs, random_project, respelled, target_of, tool,
+}
 import ./toy_docker { File, Files, Image, Tree, build, is_under, name_of }
-
-// There are only a few, so that steps often overlap.
-const folders: List<Text> = [
-  "/a", "/a/x", "/a/x/x", "/a/y", "/ab", "/b", "/b/x", "/c", "/d", "/etc/passwd",
-]
-
-// A command may also declare one of these, which it writes as a single file.
-const lone_files: List<Text> = ["/a/x/out", "/c/out"]
-
-const tool = "/b/tool"
-const context_files: List<Text> = ["p/file", "p/x/file", "q/file", "q/my file", "unused/file"]
-
-fn pick(edit rng: random.Rng, items: [Text]) -> Text { items[rng.below(items.size)] }
-
-// The absolute path that a step means, or none if it climbs above the root.
-fn meant_by(step: Step, path: Str) -> Text? {
-  whole = if path.starts_with("/") { "{path}" } else { "{step.directory}/{path}" }
-  var names = List<Str>()
-  for name in whole.split('/') {
-    if name == ".." { _ = try names.pop() } else if name != "" and name != "." { names.push(name) }
-  }
-
-  "/{names.join("/")}"
-}
-
-fn target_of(step: Step, destination: Str) -> Text {
-  meant_by(step, destination) else panic("{destination} is above the root")
-}
-
-// A file or a folder, and either its exact path or any way to name a folder for it to go in.
-fn random_copy(edit rng: random.Rng, step: Step) -> (Text, Text) {
-  source = pick(edit rng, ["p", "p/x", "q", "p/file", "q/file", "q/my file"])
-  folder = pick(edit rng, folders)
-  if rng.chance(0.5) {
-    return (source, if context_files.has(source) { "{folder}/renamed" } else { folder })
-  }
-
-  spellings: List<Text> = [
-    "{folder}/",
-    "{folder}/.",
-    "{folder}/y/..",
-    "x/",
-    ".",
-    "./",
-    "..",
-    step.directory,
-  ]
-
-  // A copy to / is refused, since these projects all mark a path.
-  (source, pick(edit rng, spellings.filter(path => meant_by(step, path) is some(to) and to != "/")))
-}
-
-fn random_step(edit rng: random.Rng, name: Str) -> Step {
-  var step = Step {
-    name,
-    changes: Frequency.all[rng.below(Frequency.all.size)],
-    user: pick(edit rng, ["root", "root", "root", "ann", "bob"]),
-    directory: pick(edit rng, ["/", "/", "/work", "/a/x"]),
-    needs_build_image: rng.chance(0.15),
-  }
-
-  if rng.chance(0.4) {
-    step.files = List.filled_by(1 + rng.below(2), _ => random_copy(edit rng, step))
-  }
-
-  if step.files.is_empty() or rng.chance(0.3) {
-    step.commands = ["run {name}"]
-    step.reads = rng.sample(folders + lone_files + [tool], rng.below(3))
-    step.writes = rng.sample(folders + lone_files, rng.below(3))
-    if rng.chance(0.3) { step.environment = [("MODE", name)] }
-  }
-
-  step
-}
-
-fn outputs(step: Step) -> List<Text> {
-  step.writes + step.files.map(file => target_of(step, file.1))
-}
-
-fn is_written(path: Str, steps: [Step]) -> Bool {
-  steps.any(step => outputs(step).any(own => is_under(own, path) or is_under(path, own)))
-}
-
-// The steps are listed in a working order: none reads what only a later one writes.
-fn random_project(seed: Int) -> Project {
-  var rng = random.new(seed)
-  var steps = List.filled_by(rng.below(12), index => random_step(edit rng, "s{index}"))
-  for at in 0..steps.size {
-    steps[at].reads = steps[at].reads.filter(
-      path => is_written(path, steps[..at]) or not is_written(path, steps[at + 1..])
-    )
-  }
-
-  Project {
-    build_image: "tools",
-    run_image: "slim",
-    build_only: rng.sample(folders + lone_files, rng.below(3)) + [tool],
-    steps,
-    launch: Launch { user: "app", directory: "/srv" },
-  }
-}
-
-// Another way to write a plain path, which starts from the root or from `directory`.
-fn respell(edit rng: random.Rng, path: Str, directory: Str? = none) -> Text {
-  var spelling = "/", rest = path
-  if directory is some(start) and rng.chance(0.6) {
-    if start != "/" and is_under(path, start) {
-      (spelling, rest) = ("./", path[start.size..])
-    } else {
-      spelling = "../".repeat(start.trim_suffix("/").count("/"))
-    }
-  }
-
-  for name in rest.split('/').filter(name => not name.is_empty()) {
-    spelling.add(pick(edit rng, ["", "", "./", ".//", "x/../", "b/.../../../"]))
-    spelling.add("{name}/")
-  }
-
-  spelling.add(pick(edit rng, ["", "", ".", "y/.."]))
-  if spelling.size > 1 and rng.chance(0.5) { spelling.trim_suffix("/") } else { spelling }
-}
-
-// The same project, with its paths written in other ways. The package is given this one and the
-// model the plain one, so that they can't share a mistake in reading them.
-fn respelled(take project: Project, seed: Int) -> Project {
-  var rng = random.new(seed)
-  for edit mark in project.build_only { mark = respell(edit rng, mark) }
-  project.launch.directory = respell(edit rng, project.launch.directory)
-  for edit step in project.steps {
-    for edit path in step.reads { path = respell(edit rng, path, step.directory) }
-    for edit path in step.writes { path = respell(edit rng, path, step.directory) }
-    for edit file in step.files { file.0 = respell(edit rng, file.0).trim_prefix("/") }
-    step.directory = respell(edit rng, step.directory)
-  }
-
-  project
-}
 
 fn run_script(steps: [Step], script: Str, user: Str, directory: Str, edit tree: Tree) -> u64 {
   step = steps.first_where(step => script.ends_with("run {step.name}")) else panic("no such step")
@@ -303,28 +168,5 @@ test "the steps that a file is said to repeat are those that miss the cache" {
       missed = docker_build(project, text, file).layers.filter(layer => not cache.has(layer.key))
       expect Set.of(planned.repeated_by(file)) == Set.of(missed.map(layer => layer.step))
     }
-  }
-}
-
-test "the random projects reach each kind of stage and copy" {
-  texts = List.filled_by(300, seed => Recipe.of(random_project(seed)).dockerfile())
-  for sign in ["AS build-3", "-trimmed", "/.recipe-empty"] {
-    expect texts.count(text => text.contains(sign)) >= 30
-  }
-
-  expect texts.count(text => text.cut_text("AS final").1?.contains(`"rm"`) == true) >= 30
-}
-
-test "the random projects spell their reads, writes and marks in each way" {
-  projects = List.filled_by(300, seed => respelled(random_project(seed), seed))
-  steps = projects.flat_map(project => project.steps)
-  (reads, writes) = (steps.flat_map(step => step.reads), steps.flat_map(step => step.writes))
-  for paths in [reads, writes, projects.flat_map(project => project.build_only)] {
-    for sign in ["//", "/./", "/../"] { expect paths.count(path => path.contains(sign)) >= 30 }
-    for end in ["/", "/.", "/.."] { expect paths.count(path => path.ends_with(end)) >= 30 }
-  }
-
-  for start in ["a", "./", "../"] {
-    expect [reads, writes].all(paths => paths.count(path => path.starts_with(start)) >= 30)
   }
 }
