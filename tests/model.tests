@@ -3,8 +3,10 @@
 // of the files and folders that it may write.
 import fnv
 import recipe { Launch, Problem, Project, Recipe, Step }
+import ./listing { working_order }
 import ./random_projects {
-  context_files, folders, lone_files, meant_by, outputs, random_project, respelled, target_of, tool,
+  project_in_any_order, context_files, folders, lone_files, meant_by, outputs, random_project,
+  respelled, target_of, tool,
 }
 import ./toy_docker { File, Files, Image, Tree, build, is_under, name_of }
 
@@ -95,35 +97,53 @@ fn is_on_the_way(project: Project, folder: Str) -> Bool {
     )
 }
 
+// Builds the project's recipe, and compares that with running its steps in the given order.
+fn check_image(project: Project, in_order: [Step], seed: Int) {
+  image = docker_build(project, Recipe.of(respelled(project, seed)).dockerfile())
+  (written, saw) = run_as_listed(in_order)
+
+  var shipped = copy written
+  for marked in project.build_only { shipped.remove(marked) }
+  expect image.tree.files == shipped.files
+  expect not image.ever_had.any(path => is_marked(project, path))
+
+  // No folder is lost, unless it only led to a marked path, and none that was deleted comes back.
+  for folder in shipped.folders.difference(image.tree.folders) {
+    expect project.build_only.any(marked => is_under(marked, folder))
+  }
+
+  for folder in image.tree.folders.difference(shipped.folders) {
+    expect is_on_the_way(project, folder)
+  }
+
+  expect image.user == "app" and image.directory == "/srv"
+
+  // Every step ran, and in each stage it had the right inputs, user, directory and variables.
+  expect project.steps.all(step => image.layers.any(layer => layer.step == step.name))
+  for name, expected in saw {
+    runs = image.layers.filter(layer => layer.step == name).filter_map(layer => layer.saw)
+    expect not runs.is_empty() and runs.all(seen => seen == expected)
+  }
+}
+
 test "the image is what the listed order gives, and no layer ever has a marked path" {
   for seed in 0..3000 {
     project = random_project(seed)
-    image = docker_build(project, Recipe.of(respelled(project, seed)).dockerfile())
-    (written, saw) = run_as_listed(project.steps)
+    check_image(project, project.steps, seed)
+  }
+}
 
-    var shipped = copy written
-    for marked in project.build_only { shipped.remove(marked) }
-    expect image.tree.files == shipped.files
-    expect not image.ever_had.any(path => is_marked(project, path))
-
-    // No folder is lost, unless it only led to a marked path, and none that was deleted comes back.
-    for folder in shipped.folders.difference(image.tree.folders) {
-      expect project.build_only.any(marked => is_under(marked, folder))
-    }
-
-    for folder in image.tree.folders.difference(shipped.folders) {
-      expect is_on_the_way(project, folder)
-    }
-
-    expect image.user == "app" and image.directory == "/srv"
-
-    // Every step ran, and in each stage it had the right inputs, user, directory and variables.
-    expect project.steps.all(step => image.layers.any(layer => layer.step == step.name))
-    for name, expected in saw {
-      runs = image.layers.filter(layer => layer.step == name).filter_map(layer => layer.saw)
-      expect not runs.is_empty() and runs.all(seen => seen == expected)
+test "with suppliers listed late, the image is what it would be if they were moved ahead" {
+  var checked_count = 0
+  for seed in 0..10_000 {
+    project = project_in_any_order(seed)
+    if working_order(project.steps) is some(in_order) and in_order != project.steps {
+      check_image(project, in_order, seed)
+      checked_count += 1
     }
   }
+
+  expect checked_count >= 1000
 }
 
 test "how a path is spelled makes no difference to the recipe" (seed: Int) {
@@ -158,15 +178,23 @@ test "however a destination is spelled, a copy is where it says, and leaves the 
   }
 }
 
+fn check_repeats(project: Project, seed: Int) {
+  planned = Recipe.of(respelled(project, seed))
+  text = planned.dockerfile()
+  cache = Set.of(docker_build(project, text).layers.map(layer => layer.key))
+  for file in context_files {
+    missed = docker_build(project, text, file).layers.filter(layer => not cache.has(layer.key))
+    expect Set.of(planned.repeated_by(file)) == Set.of(missed.map(layer => layer.step))
+  }
+}
+
 test "the steps that a file is said to repeat are those that miss the cache" {
   for seed in 3000..4000 {
-    project = random_project(seed)
-    planned = Recipe.of(respelled(project, seed))
-    text = planned.dockerfile()
-    cache = Set.of(docker_build(project, text).layers.map(layer => layer.key))
-    for file in context_files {
-      missed = docker_build(project, text, file).layers.filter(layer => not cache.has(layer.key))
-      expect Set.of(planned.repeated_by(file)) == Set.of(missed.map(layer => layer.step))
+    check_repeats(random_project(seed), seed)
+
+    project = project_in_any_order(seed)
+    if working_order(project.steps) is some(in_order) and in_order != project.steps {
+      check_repeats(project, seed)
     }
   }
 }

@@ -81,20 +81,16 @@ pub fn outputs(step: Step) -> List<Text> {
   step.writes + step.files.map(file => target_of(step, file.1))
 }
 
+pub fn overlap(one: Str, other: Str) -> Bool { is_under(one, other) or is_under(other, one) }
+
 fn is_written(path: Str, steps: [Step]) -> Bool {
-  steps.any(step => outputs(step).any(own => is_under(own, path) or is_under(path, own)))
+  steps.any(step => outputs(step).any(own => overlap(own, path)))
 }
 
-// The steps are listed in a working order: none reads what only a later one writes.
-pub fn random_project(seed: Int) -> Project {
+// A step may read what only later ones write, and steps may wait for each other.
+pub fn project_in_any_order(seed: Int) -> Project {
   var rng = random.new(seed)
-  var steps = List.filled_by(rng.below(12), index => random_step(edit rng, "s{index}"))
-  for at in 0..steps.size {
-    steps[at].reads = steps[at].reads.filter(
-      path => is_written(path, steps[..at]) or not is_written(path, steps[at + 1..])
-    )
-  }
-
+  steps = List.filled_by(rng.below(12), index => random_step(edit rng, "s{index}"))
   Project {
     build_image: "tools",
     run_image: "slim",
@@ -102,6 +98,19 @@ pub fn random_project(seed: Int) -> Project {
     steps,
     launch: Launch { user: "app", directory: "/srv" },
   }
+}
+
+// The steps are listed in a working order: none reads what only a later one writes.
+pub fn random_project(seed: Int) -> Project {
+  var project = project_in_any_order(seed)
+  edit steps = project.steps
+  for at in 0..steps.size {
+    steps[at].reads = steps[at].reads.filter(
+      path => is_written(path, steps[..at]) or not is_written(path, steps[at + 1..])
+    )
+  }
+
+  project
 }
 
 // Another way to write a plain path, which starts from the root or from `directory`.
