@@ -156,6 +156,7 @@ pub spec fn Location.names(self) -> [[u8]] { names_in(@key) }
 
 // Whether this is where `path` leads, from the folder with the names in `start`.
 pub spec fn Location.is_at(self, start: [[u8]], path: [u8]) -> Bool {
+  opaque
   destination_of(start, path) == @names()
 }
 

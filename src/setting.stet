@@ -14,7 +14,7 @@ pub fn is_word(text: Str, punctuation: Str) -> Bool {
 
 pub fn Setting.read(place: Place, user: Str, directory: Str, environment: [(Text, Text)]) -> Setting
     fails Problem {
-  claim if succeeds { result.user == user and result.environment == environment }
+  claim if succeeds { result.is_read_from(user, directory, environment) }
 
   if not is_user(user) { fail Problem { place, reason: :bad_user(user) } }
 
@@ -48,4 +48,13 @@ fn is_variable_name(name: Str) -> Bool { is_word(name, "_") and name.get(0) is n
 // The launch's values go in ENV instructions, which have no way to write a line break.
 fn is_value(place: Place, value: Str) -> Bool {
   not value.bytes.has(0) and not (place is :launch and (value.has('\n') or value.has('\r')))
+}
+
+pub spec fn Setting.is_read_from(
+  self,
+  user: Str,
+  directory: Str,
+  environment: [(Text, Text)],
+) -> Bool {
+  @user == user and @directory.is_at([], directory) and @environment == environment
 }

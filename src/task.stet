@@ -29,6 +29,8 @@ const account_files: List<Location> = [
 ]
 
 pub fn read_tasks(steps: [Step]) -> List<Task> fails Problem {
+  claim if succeeds { are_read_from(result, steps) }
+
   var tasks = List<Task>(), names = Set<Text>()
   for step in steps {
     if names.has(step.name) {
@@ -43,6 +45,8 @@ pub fn read_tasks(steps: [Step]) -> List<Task> fails Problem {
 }
 
 pub fn Task.read(step: Step) -> Task fails Problem {
+  claim if succeeds { result.is_read_from(step) }
+
   place = Place.step(step.name)
   if step.name.is_blank() or has_control_character(step.name) {
     fail Problem { place, reason: :bad_name }
@@ -77,6 +81,8 @@ pub fn check_command(place: Place, words: [Text]) fails Problem {
 
 fn read_file(place: Place, directory: Location, source: Str, destination: Str) -> ContextFile
     fails Problem {
+  claim if succeeds { result.is_read_from(directory, source, destination) }
+
   from = locate_source(place, source)
   to = locate(place, directory, destination)
 
@@ -90,6 +96,8 @@ fn read_file(place: Place, directory: Location, source: Str, destination: Str) -
 }
 
 fn locate(place: Place, directory: Location, path: Str) -> Location fails Problem {
+  claim if succeeds { result.is_at(directory.names(), path) }
+
   directory.resolve(path) catch fault { fail Problem { place, reason: :bad_path(path, fault) } }
 }
 
@@ -110,3 +118,62 @@ pub fn Task.touches(self, path: Location) -> Bool {
 
 // Whether what this task writes makes a difference to `other`, if this one runs first.
 pub fn Task.affects(self, other: Task) -> Bool { @writes.any(path => other.touches(path)) }
+
+// The claims about order and stages share those three questions with the code, so here each is
+// answered again, in terms of single files.
+pub proof fn questions_are_about_files(task: Task, path: Location, other: Task) {
+  claim task.writes_to(path) == any file: Location { path.contains(file) and may_write(task, file) }
+  claim task.touches(path) == any file: Location { path.contains(file) and may_use(task, file) }
+  claim task.affects(other) == any file: Location { may_write(task, file) and may_use(other, file) }
+}
+
+spec fn may_write(task: Task, file: Location) -> Bool {
+  any own in task.writes { own.contains(file) }
+}
+
+spec fn may_use(task: Task, file: Location) -> Bool {
+  is_root = task.setting.user == "root" or task.setting.user == "0"
+  is_account =
+    file.folder_path().starts_with("/etc/passwd/") or file.folder_path().starts_with("/etc/group/")
+  may_write(task, file)
+    or (any own in task.reads { own.contains(file) })
+    or file == task.setting.directory
+    or (is_account and not is_root)
+}
+
+pub spec fn are_read_from(tasks: [Task], steps: [Step]) -> Bool {
+  tasks.size == steps.size and every at, task in tasks { task.is_read_from(steps[at]) }
+}
+
+// The task has all that the step declared, and nothing else. Its paths start from its directory.
+pub spec fn Task.is_read_from(self, step: Step) -> Bool {
+  opaque
+  directory = @setting.directory
+  @name == step.name
+    and @changes == step.changes
+    and @commands == step.commands
+    and @needs_build_image == step.needs_build_image
+    and @setting.is_read_from(step.user, step.directory, step.environment)
+    and @files.size == step.files.size
+    and (every at, file in @files {
+      file.is_read_from(directory, step.files[at].0, step.files[at].1)
+    })
+    and are_at(@reads, directory, step.reads)
+    and @files.map(file => file.destination).is_prefix_of(@writes)
+    and are_at(@writes[@files.size..], directory, step.writes)
+}
+
+spec fn are_at(locations: [Location], directory: Location, paths: [Text]) -> Bool {
+  locations.size == paths.size
+    and every at, location in locations { location.is_at(directory.names(), paths[at]) }
+}
+
+spec fn ContextFile.is_read_from(self, directory: Location, source: Str, destination: Str) -> Bool {
+  @source.is_at([], source)
+    and @destination.is_at(directory.names(), destination)
+    and @is_into_folder
+      == (destination.ends_with("/")
+        or destination.ends_with("/.")
+        or destination.ends_with("/..")
+        or @destination.contains(directory))
+}
