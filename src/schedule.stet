@@ -75,6 +75,21 @@ fn find_cycle(jobs: [Job], is_done: [Bool]) -> Cycle {
   panic("a trail that's longer than the list has a repeat")
 }
 
+// Jobs that only wait for earlier ones have no cycle.
+pub proof fn cycle_has_a_forward_wait(jobs: [Job], cycle: [Int]) {
+  require is_cycle(jobs, cycle)
+
+  claim any index, job in jobs {
+    any other in job.waits_for { other >= index }
+  }
+
+  if every index, job in jobs {
+    every other in job.waits_for { other < index }
+  } {
+    prove every at in 0..cycle.size { cycle[at] <= cycle[0] }
+  }
+}
+
 pub spec fn has_each_once(order: [Int], count: Int) -> Bool {
   order.size == count and (every job in order { 0 <= job < count }) and every at in 0..order.size {
     every earlier in 0..at { order[earlier] != order[at] }
@@ -92,7 +107,7 @@ pub spec fn is_most_stable(jobs: [Job], chosen: Int, done: [Int]) -> Bool {
   }
 }
 
-spec fn is_cycle(jobs: [Job], cycle: [Int]) -> Bool {
+pub spec fn is_cycle(jobs: [Job], cycle: [Int]) -> Bool {
   cycle.size > 0
     and is_waiting(jobs, cycle[cycle.size - 1], cycle[0])
     and every at in 1..cycle.size { is_waiting(jobs, cycle[at - 1], cycle[at]) }
