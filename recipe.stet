@@ -28,7 +28,11 @@ pub type PathFault = location.PathFault
 // A project whose steps have been put in order and divided between the stages.
 pub type Recipe { plan: Plan }
 
-pub fn Recipe.of(project: Project) -> Recipe fails Problem { Recipe { plan: Plan.of(project) } }
+pub fn Recipe.of(project: Project) -> Recipe fails Problem {
+  claim if succeeds { result.plan.is_for(project) }
+
+  Recipe { plan: Plan.of(project) }
+}
 
 // The recipe's text. The same project always gives the same text.
 pub fn Recipe.dockerfile(self) -> Text { writer.dockerfile(@plan) }

@@ -22,14 +22,11 @@ pub fn place(tasks: [Task], build_only: [Location]) -> List<Placed> {
     if placed.placement.is_in_final { stays_clear(placed.task, build_only) }
   }
 
-  // The build stage runs every task that one of its own depends on.
-  claim every at in 0..tasks.size {
-    every later in at + 1..tasks.size {
-      if result[later].placement.is_in_build and tasks[at].affects(tasks[later]) {
-        result[at].placement.is_in_build
-      }
-    }
+  claim every placed in result {
+    not (placed.task.needs_build_image and placed.placement.is_in_final)
   }
+
+  claim build_has_what_it_needs(result)
 
   var placed = tasks.map(task => Placed { task, placement: :final })
   for at in reverse 0..tasks.size {
@@ -59,5 +56,16 @@ pub spec fn stays_clear(task: Task, build_only: [Location]) -> Bool {
     not marked.contains(task.setting.directory)
       and (every path in task.reads { not marked.contains(path) and not path.contains(marked) })
       and every path in task.writes { not marked.contains(path) and not path.contains(marked) }
+  }
+}
+
+// The build stage runs every task that one of its own depends on.
+pub spec fn build_has_what_it_needs(tasks: [Placed]) -> Bool {
+  every at in 0..tasks.size {
+    every later in at + 1..tasks.size {
+      if tasks[later].placement.is_in_build and tasks[at].task.affects(tasks[later].task) {
+        tasks[at].placement.is_in_build
+      }
+    }
   }
 }

@@ -1,11 +1,11 @@
 // Checks a project, and makes every decision about its recipe.
 import ./declared { Project }
 import ./location { Location }
-import ./order { running_order }
-import ./placement { Placed, place, stays_clear }
+import ./order { keeps_dependencies, puts_stable_first, running_order }
+import ./placement { Placed, build_has_what_it_needs, place, stays_clear }
 import ./problem { Problem }
 import ./setting { Setting, is_word }
-import ./task { check_command, read_tasks }
+import ./task { Task, are_read_from, check_command, read_tasks }
 import ./transfer { Transfer, derive_transfers, is_all_delivered, is_marked }
 
 pub type Plan {
@@ -17,7 +17,19 @@ pub type Plan {
   pub readonly transfers: List<Transfer>,
   pub readonly launch_setting: Setting,
   pub readonly launch_command: List<Text>,
+  // The tasks as they were listed, and the place in that list of each one in `tasks`.
+  listed: ProofOnly<List<Task>>,
+  order: ProofOnly<List<Int>>,
 }
+  claim keeps_dependencies(@listed, @order) and puts_stable_first(@listed, @order)
+  claim @tasks.size == @order.size
+    and every at, placed in @tasks { @listed.get(@order[at]) == placed.task }
+
+  claim build_has_what_it_needs(@tasks)
+  claim every placed in @tasks {
+    not (placed.task.needs_build_image and placed.placement.is_in_final)
+  }
+
   // The final stage neither makes nor copies a path that's for building only.
   claim every placed in @tasks {
     if placed.placement.is_in_final { stays_clear(placed.task, @build_only) }
@@ -27,10 +39,14 @@ pub type Plan {
     every marked in @build_only { not marked.contains(transfer.path) }
   }
 
+  claim not is_marked(@launch_setting.directory, @build_only)
+
   // It gets all the rest of what the build stage writes, in time for the steps that use it.
   claim is_all_delivered(@tasks, @tasks.size, @build_only, @transfers)
 
 pub fn Plan.of(project: Project) -> Plan fails Problem {
+  claim if succeeds { result.is_for(project) }
+
   check_image(project.build_image)
   check_image(project.run_image)
   build_only = project.build_only.map(read_mark)
@@ -40,7 +56,8 @@ pub fn Plan.of(project: Project) -> Plan fails Problem {
   check_launch(launch_setting, launch.command, build_only)
 
   listed = read_tasks(project.steps)
-  tasks = place(running_order(listed).map(index => listed[index]), build_only)
+  order = running_order(listed)
+  tasks = place(order.map(index => listed[index]), build_only)
   check_root_is_not_copied(tasks)
   if project.build_image == project.run_image { check_marks_are_written(tasks, build_only) }
 
@@ -52,6 +69,8 @@ pub fn Plan.of(project: Project) -> Plan fails Problem {
     tasks,
     launch_setting,
     launch_command: launch.command,
+    listed: proof_only(listed),
+    order: proof_only(order),
   }
 }
 
@@ -62,6 +81,8 @@ fn check_image(image: Str) fails Problem {
 }
 
 fn read_mark(path: Str) -> Location fails Problem {
+  claim if succeeds { result.is_at([], path) }
+
   Location.absolute(path) catch fault {
     fail Problem { place: :project, reason: :bad_path(path, fault) }
   }
@@ -98,4 +119,16 @@ fn check_marks_are_written(tasks: [Placed], build_only: [Location]) fails Proble
       fail Problem { place: :project, reason: :comes_with_run_image(marked.path()) }
     }
   }
+}
+
+// The plan's steps, marks, images and launch are the ones that the project declared.
+pub spec fn Plan.is_for(self, project: Project) -> Bool {
+  launch = project.launch
+  are_read_from(@listed, project.steps)
+    and @build_only.size == project.build_only.size
+    and (every at, marked in @build_only { marked.is_at([], project.build_only[at]) })
+    and @build_image == project.build_image
+    and @run_image == project.run_image
+    and @launch_setting.is_read_from(launch.user, launch.directory, launch.environment)
+    and @launch_command == launch.command
 }
