@@ -6,7 +6,9 @@ import ./placement { Placed, build_has_what_it_needs, place, stays_clear }
 import ./problem { Problem }
 import ./setting { Setting, is_word }
 import ./task { Task, are_read_from, check_command, read_tasks }
-import ./transfer { Transfer, derive_transfers, is_all_delivered, is_marked }
+import ./transfer {
+  Transfer, are_in_order, derive_transfers, is_all_delivered, is_called_for, is_marked,
+}
 
 pub type Plan {
   pub readonly build_image: Text,
@@ -43,6 +45,8 @@ pub type Plan {
 
   // It gets all the rest of what the build stage writes, in time for the steps that use it.
   claim is_all_delivered(@tasks, @tasks.size, @build_only, @transfers)
+  claim are_in_order(@transfers)
+    and every transfer in @transfers { is_called_for(@tasks, transfer) }
 
 pub fn Plan.of(project: Project) -> Plan fails Problem {
   claim if succeeds { result.is_for(project) }

@@ -16,6 +16,8 @@ pub data Transfer {
 pub fn derive_transfers(tasks: [Placed], build_only: [Location]) -> List<Transfer> {
   claim every transfer in result { not is_marked(transfer.path, build_only) }
   claim is_all_delivered(tasks, tasks.size, build_only, result)
+  claim every transfer in result { is_called_for(tasks, transfer) }
+  claim are_in_order(result)
 
   // A transfer is open until a task in the final stage touches it. Open ones never overlap.
   var settled = List<Transfer>(), open = List<Transfer>()
@@ -23,6 +25,8 @@ pub fn derive_transfers(tasks: [Placed], build_only: [Location]) -> List<Transfe
     invariant every transfer in settled { not is_marked(transfer.path, build_only) }
     invariant every transfer in open { not is_marked(transfer.path, build_only) }
     invariant every transfer in open { is_open(tasks, transfer, at) }
+    invariant every transfer in settled { is_called_for(tasks, transfer) }
+    invariant every transfer in open { is_called_for(tasks, transfer) }
     invariant is_all_delivered(tasks, at, build_only, settled + open)
 
     if placed.placement.is_in_final {
@@ -34,6 +38,7 @@ pub fn derive_transfers(tasks: [Placed], build_only: [Location]) -> List<Transfe
     for index, path in placed.task.writes {
       invariant every transfer in open { not is_marked(transfer.path, build_only) }
       invariant every transfer in open { is_open(tasks, transfer, at + 1) }
+      invariant every transfer in open { is_called_for(tasks, transfer) }
       invariant is_all_delivered(tasks, at, build_only, settled + open)
       invariant every done in placed.task.writes[..index] {
         is_marked(done, build_only) or any transfer in open { delivers(tasks, transfer, at, done) }
@@ -79,13 +84,63 @@ pub fn Transfer.exclusions(self, build_only: [Location]) -> List<Location> {
 // The paths to take out of the final stage before the copy is made. A COPY only adds and replaces,
 // so it would leave the files that the build has since deleted.
 pub fn Transfer.stale_paths(self, tasks: [Placed], earlier: [Transfer]) -> List<Location> {
+  claim @is_cleared_by(result, tasks, earlier)
+
   var written = earlier.map(transfer => transfer.path)
   for at, placed in tasks {
+    invariant every file: Location {
+      (any path in written { path.contains(file) })
+        == is_in_final_stage(file, tasks, min(at, @after), earlier)
+    }
+
     if at < @after and placed.placement.is_in_final { written.extend(placed.task.writes) }
   }
 
   if written.any(path => path.contains(@path)) { return [@path] }
   Set.of(written.filter(path => @path.contains(path))).keys()
+}
+
+// Removing these paths takes out just what the final stage had put where the copy goes.
+pub spec fn Transfer.is_cleared_by(
+  self,
+  paths: [Location],
+  tasks: [Placed],
+  earlier: [Transfer],
+) -> Bool {
+  opaque
+  every file: Location {
+    (any path in paths { path.contains(file) })
+      == (@path.contains(file) and is_in_final_stage(file, tasks, @after, earlier))
+  }
+}
+
+// One of these transfers may have put the file there, or one of the first `count` tasks.
+spec fn is_in_final_stage(
+  file: Location,
+  tasks: [Placed],
+  count: Int,
+  transfers: [Transfer],
+) -> Bool {
+  (any transfer in transfers { transfer.path.contains(file) }) or any at, placed in tasks {
+    at < count
+      and placed.placement.is_in_final
+      and any path in placed.task.writes { path.contains(file) }
+  }
+}
+
+// It follows a task, and copies a path that was written by then in the build stage alone.
+pub spec fn is_called_for(tasks: [Placed], transfer: Transfer) -> Bool {
+  0 <= transfer.after < tasks.size and any at, placed in tasks {
+    at <= transfer.after
+      and not placed.placement.is_in_final
+      and placed.task.writes.has(transfer.path)
+  }
+}
+
+pub spec fn are_in_order(transfers: [Transfer]) -> Bool {
+  every at, transfer in transfers {
+    every earlier in 0..at { transfers[earlier].after <= transfer.after }
+  }
 }
 
 // All that the first `count` tasks wrote in the build stage is delivered, unless it's marked.
