@@ -10,7 +10,8 @@ pub module
 must only panic explicitly
 
 import ./src/declared
-import ./src/dockerfile as writer
+import ./src/instructions { stage_text }
+import ./src/layout { lay_out }
 import ./src/location { Location }
 import ./src/plan { Plan }
 import ./src/problem
@@ -35,7 +36,7 @@ pub fn Recipe.of(project: Project) -> Recipe fails Problem {
 }
 
 // The recipe's text. The same project always gives the same text.
-pub fn Recipe.dockerfile(self) -> Text { writer.dockerfile(@plan) }
+pub fn Recipe.dockerfile(self) -> Text { lay_out(@plan).map(stage_text).join("\n") }
 
 // The names of the steps that run in the build stage, in order.
 pub fn Recipe.build_steps(self) -> List<Text> {

@@ -1,9 +1,7 @@
 import ./declared { Step }
 
-fn stage_of(steps: [Step]) -> Stage {
-  var stage = Stage.new("debian", "final")
-  for step in steps { stage.add_task(Task.read(step)) }
-  stage
+fn final_text(work: [Work]) -> Text {
+  stage_text(Stage { base: :image("debian"), name: :final, work })
 }
 
 test "no step inherits the user, directory or variables of the one before" {
@@ -18,7 +16,8 @@ test "no step inherits the user, directory or variables of the one before" {
   }
 
   plain = Step { name: "plain", changes: :weekly, files: [("a/b", "/b")], commands: ["ldconfig"] }
-  expect stage_of([install, plain, Step { ..plain, name: "again", files: [] }]).text() == """
+  steps = [install, plain, Step { ..plain, name: "again", files: [] }]
+  expect final_text(steps.map(step => Work.step(Task.read(step)))) == """
     FROM debian AS final
 
     # install
@@ -41,7 +40,7 @@ test "no step inherits the user, directory or variables of the one before" {
 
 test "the launch has its own setting" {
   setting = Setting.read(:launch, "65532", "/srv", [("GREETING", "hi $there")])
-  expect stage_of([]).text_with_launch(setting, ["/srv/run", "--port=80"]) == """
+  expect final_text([:launch(setting, ["/srv/run", "--port=80"])]) == """
     FROM debian AS final
 
     # How a container starts
@@ -55,5 +54,5 @@ test "the launch has its own setting" {
 
 test "a launch with no command keeps the image's own" {
   setting = Setting.read(:launch, "root", "/", [])
-  expect not stage_of([]).text_with_launch(setting, []).contains("ENTRYPOINT")
+  expect not final_text([:launch(setting, [])]).contains("ENTRYPOINT")
 }

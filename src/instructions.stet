@@ -1,0 +1,238 @@
+// Turns a stage's work into instructions, and those into text.
+import ./location { Location }
+import ./quoting { copy_arguments, docker_word, json_array, shell_script }
+import ./setting { Setting }
+import ./stage { Stage, StageName, Work, directory_of }
+import ./task { ContextFile, Task }
+
+type Instruction =
+  // A blank line and a comment.
+  | heading(Text)
+  | user(Text)
+  | directory(Location)
+  | run(Program)
+  // A file from the build context, and its owner unless that's root.
+  | copy_file(ContextFile, Text?)
+  // A stage, a path in that stage, and where it goes in this one.
+  | copy_from(StageName, Location, Location)
+  // A container's variables and command. No other has an ENV, which would reach every later step.
+  | start(List<(Text, Text)>, List<Text>)
+
+// A script has variables, and commands to run with them.
+type Program = script(List<(Text, Text)>, List<Text>) | remove(List<Location>)
+
+// `user` and `directory` are none until the stage sets them, since its base may have any.
+type Writer {
+  instructions: List<Instruction> = [],
+  user: Text? = none,
+  directory: Location? = none,
+}
+  claim @user == user_after(@instructions) and @directory == directory_after(@instructions)
+
+pub fn stage_text(stage: Stage) -> Text {
+  "FROM {stage.base} AS {stage.name}\n" + instructions_for(stage.work).map(text_of).join("")
+}
+
+fn instructions_for(all_work: [Work]) -> List<Instruction> {
+  // They do all that was asked, in order, and nothing else. Each step's commands run with its own
+  // variables, as its own user and in its own directory, whatever came before.
+  claim actions_in(result) == all_work.flat_map(actions_for)
+
+  // WORKDIR makes its folder, so there's none that the work didn't call for.
+  claim every folder: Location {
+    if result.has(:directory(folder)) {
+      any work in all_work { directory_of(work) == folder }
+    }
+  }
+
+  var writer = Writer {}
+  for at, work in all_work {
+    invariant actions_in(writer.instructions) == all_work[..at].flat_map(actions_for)
+    invariant every folder: Location {
+      if writer.instructions.has(:directory(folder)) {
+        any done in all_work[..at] { directory_of(done) == folder }
+      }
+    }
+
+    writer.add(work)
+  }
+
+  writer.instructions
+}
+
+fn Writer.add(edit self, work: Work) {
+  claim @has_added(old self, actions_for(work), directory_of(work))
+
+  match work {
+    :comment(title) => @instructions.push(:heading(title))
+    :step(task) => @add_task(task)
+    :transfer(stale, source, transfer) => {
+      @remove(stale)
+      @instructions.push(:copy_from(source, transfer.path, transfer.path))
+    }
+    :removal(paths) => @remove(paths)
+    // WORKDIR makes a folder without needing any program in the image.
+    :new_folder(folder) => @enter("root", folder)
+    :unpacking(source, folder) => @instructions.push(:copy_from(source, folder, Location.root()))
+    :launch(setting, command) => {
+      @instructions.push(:heading("How a container starts"))
+      @enter(setting.user, setting.directory)
+      @instructions.push(:start(setting.environment, command))
+    }
+  }
+}
+
+fn Writer.add_task(edit self, task: Task) {
+  claim @has_added(old self, actions_of_step(task), task.setting.directory)
+
+  setting = task.setting
+  @instructions.push(:heading(task.name))
+  owner = if setting.is_root() { none } else { some(setting.user) }
+  for at, file in task.files {
+    invariant @has_added(
+      old self,
+      task.files[..at].map(done => Action.copying(:copy_file(done, owner))),
+      none,
+    )
+
+    @instructions.push(:copy_file(file, owner))
+  }
+
+  if not task.commands.is_empty() {
+    @enter(setting.user, setting.directory)
+    @instructions.push(:run(:script(setting.environment, task.commands)))
+  }
+}
+
+fn Writer.remove(edit self, paths: [Location]) {
+  claim @has_added(old self, actions_to_remove(paths), Location.root())
+
+  if paths.is_empty() { return }
+
+  @enter("root", Location.root())
+  @instructions.push(:run(:remove(paths)))
+}
+
+// The user comes first, so that it owns the directory if Docker has to create it.
+fn Writer.enter(edit self, user: Str, directory: Location) {
+  claim @user == user and @directory == directory
+  claim @has_added(old self, [], directory)
+
+  if @user != user {
+    @instructions.push(:user(user))
+    @user = user
+  }
+
+  if @directory != directory {
+    @instructions.push(:directory(directory))
+    @directory = directory
+  }
+}
+
+fn text_of(instruction: Instruction) -> Text {
+  match instruction {
+    :heading(title) => "\n# {title}\n"
+    :user(user) => "USER {user}\n"
+    :directory(directory) => "WORKDIR {docker_word(directory.path())}\n"
+    :run(program) => "RUN {json_array(words_of(program))}\n"
+    :copy_file(file, owner) => {
+      flag = owner.map(user => "--chown={user} ") else ""
+      source = if file.source.is_root() { "." } else { file.source.path().trim_prefix("/") }
+
+      // Without the slash, Docker gives a file the name of a folder that doesn't exist yet.
+      destination = if file.is_into_folder {
+        file.destination.folder_path()
+      } else {
+        file.destination.path()
+      }
+
+      "COPY {flag}{copy_arguments(source, destination)}\n"
+    }
+    :copy_from(stage, source, destination) =>
+      "COPY --from={stage} {copy_arguments(source.path(), destination.path())}\n"
+    :start(environment, command) => {
+      var text = ""
+      for (name, value) in environment { text.add("ENV {name}={docker_word(value)}\n") }
+
+      // A CMD would only be passed as arguments, if the run image has an entry point of its own.
+      if not command.is_empty() { text.add("ENTRYPOINT {json_array(command)}\n") }
+      text
+    }
+  }
+}
+
+fn words_of(program: Program) -> List<Text> {
+  match program {
+    :script(environment, commands) => ["/bin/sh", "-c", shell_script(environment, commands)]
+    :remove(paths) => {
+      var words: List<Text> = ["rm", "-rf"]
+      for path in paths { words.push(path.path()) }
+      words
+    }
+  }
+}
+
+// An instruction that does something, with the USER and WORKDIR that it's under if they matter.
+spec type Action = under(Text?, Location?, Instruction) | copying(Instruction)
+
+spec fn actions_for(work: Work) -> [Action] {
+  match work {
+    :comment(_) | :new_folder(_) => []
+    :step(task) => actions_of_step(task)
+    :transfer(stale, source, transfer) =>
+      actions_to_remove(stale) + [:copying(:copy_from(source, transfer.path, transfer.path))]
+    :removal(paths) => actions_to_remove(paths)
+    :unpacking(source, folder) => [:copying(:copy_from(source, folder, Location.root()))]
+    :launch(setting, command) => [
+      :under(setting.user, setting.directory, :start(setting.environment, command)),
+    ]
+  }
+}
+
+spec fn actions_of_step(task: Task) -> [Action] {
+  Setting { user, directory, environment } = task.setting
+  owner = if user == "root" or user == "0" { none } else { some(user) }
+  copies = task.files.map(file => Action.copying(:copy_file(file, owner)))
+  if task.commands.is_empty() { return copies }
+  copies + [:under(user, directory, :run(:script(environment, task.commands)))]
+}
+
+spec fn actions_to_remove(paths: [Location]) -> [Action] {
+  if paths.is_empty() { [] } else { [:under("root", Location.root(), :run(:remove(paths)))] }
+}
+
+// Reads the instructions as Docker does, where a USER or a WORKDIR holds until the next.
+spec fn actions_in(instructions: [Instruction]) -> [Action] {
+  last = instructions.last() else return []
+  before = instructions[..instructions.size - 1]
+  match last {
+    :heading(_) | :user(_) | :directory(_) => actions_in(before)
+    :copy_file(_, _) | :copy_from(_, _, _) => actions_in(before) + [:copying(last)]
+    :run(_) | :start(_, _) =>
+      actions_in(before) + [:under(user_after(before), directory_after(before), last)]
+  }
+}
+
+// The new instructions take just these actions, and enter no other directory than this.
+spec fn Writer.has_added(self, before: Writer, actions: [Action], directory: Location?) -> Bool {
+  actions_in(@instructions) == actions_in(before.instructions) + actions
+    and every folder: Location {
+      if @instructions.has(:directory(folder)) {
+        before.instructions.has(:directory(folder)) or directory == folder
+      }
+    }
+}
+
+spec fn user_after(instructions: [Instruction]) -> Text? {
+  last = try instructions.last()
+  if last is :user(user) { user } else { user_after(instructions[..instructions.size - 1]) }
+}
+
+spec fn directory_after(instructions: [Instruction]) -> Location? {
+  last = try instructions.last()
+  if last is :directory(directory) {
+    directory
+  } else {
+    directory_after(instructions[..instructions.size - 1])
+  }
+}
