@@ -16,10 +16,18 @@ const empty_folder: Location = Location.root().follow(".recipe-empty") else pani
 // Returns the stages in the order that they're written, which ends with the final one.
 pub fn lay_out(plan: Plan) -> List<Stage> {
   claim result is [.., last] and is_final_stage(plan, last)
+  claim result is [.., last]
+    and copies_from_the_right_stages(plan, result[..result.size - 1], last.work)
+  claim result is [.., last] and skips_no_build_task(plan, last.work)
+  claim have_different_names(result)
 
   var stages = List<Stage>(), final = List<Work>(), part = 1
   var build = Stage { base: :image(plan.build_image), name: :build(part) }
   for at, placed in plan.tasks {
+    invariant 1 <= part <= at + 1 and build.name == :build(part) and come_before(stages, part)
+    invariant history_of(plan, stages, build) == build_work(plan.tasks[..at])
+    invariant copies_from_the_right_stages(plan, stages, final)
+    invariant if build.work.is_empty() { are_followed_by_transfers(plan, at) }
     invariant tasks_in(final) == final_tasks(plan.tasks[..at])
     invariant has_transfers_before(plan, final, at) and is_in_place(plan, final)
 
@@ -28,8 +36,7 @@ pub fn lay_out(plan: Plan) -> List<Stage> {
     if placed.placement.is_in_final { final.push(:step(placed.task)) }
     if not plan.transfers.any(transfer => transfer.after == at) { continue }
 
-    stages.push(build)
-    source = add_trimmed_stage(edit stages, plan, at, part)
+    source = end_part(edit stages, build, part, plan, at)
     final.push(:comment("Built by {placed.task.name}"))
     add_transfers(edit final, plan, at, source)
 
@@ -40,19 +47,82 @@ pub fn lay_out(plan: Plan) -> List<Stage> {
   prove if plan.transfers.last() is some(last) { last.after < plan.tasks.size }
   prove transfers_in(final) == plan.transfers
 
-  // BuildKit skips a stage that nothing is copied from, so tests at the end would never run.
   if not build.work.is_empty() {
-    build.work.push(:comment("An empty folder for the final stage to copy"))
-    if plan.tasks.any(may_fill_empty_folder) { build.work.push(:removal([empty_folder])) }
-    build.work.push(:new_folder(empty_folder))
-    final.push(:comment("This copies nothing, but keeps {build.name} from being skipped"))
-    final.push(:unpacking(build.name, empty_folder))
-    stages.push(build)
+    end_last_part(edit stages, build, plan)
+    final.push(
+      :comment("This copies nothing, but keeps {StageName.build(part)} from being skipped")
+    )
+    final.push(:unpacking(:build(part), empty_folder))
   }
 
   final.push(:launch(plan.launch_setting, plan.launch_command))
   stages.push(Stage { base: :image(plan.run_image), name: :final, work: final })
   stages
+}
+
+// Ends a part of the build stage after the task at `at`, and returns the stage to copy from.
+//
+// That's a branch without the marked paths, if the copies would include any. Removing those from
+// the final stage would be too late, since its layers would still have them.
+fn end_part(
+  edit stages: List<Stage>,
+  take build: Stage,
+  part: Int,
+  plan: Plan,
+  at: Int,
+) -> StageName {
+  proved require build.name == :build(part) and come_before(stages, part)
+  proved require 0 <= at < plan.tasks.size
+  proved require history_of(plan, stages, build) == build_work(plan.tasks[..at + 1])
+
+  claim keeps_histories(plan, old stages, stages) and come_before(stages, part + 1)
+  claim history(plan, stages, :build(part)) == build_work(plan.tasks[..at + 1])
+  claim every transfer in plan.transfers {
+    if transfer.after == at {
+      history(plan, stages, result) is some(done) and is_source_of(plan, done, transfer)
+    }
+  }
+
+  exclusions = plan.transfers
+    .filter(transfer => transfer.after == at)
+    .flat_map(transfer => transfer.exclusions(plan.build_only))
+  prove every path in exclusions { plan.build_only.has(path) }
+  prove every transfer in plan.transfers {
+    every marked in plan.build_only {
+      if transfer.after == at and transfer.path.contains(marked) { exclusions.has(marked) }
+    }
+  }
+
+  proof new_stage(plan, stages, build)
+  stages.push(build)
+  if exclusions.is_empty() { return :build(part) }
+
+  trimmed = Stage {
+    base: :stage(:build(part)),
+    name: :trimmed(part),
+    work: [:comment("Leave out what's for building only"), :removal(exclusions)],
+  }
+
+  proof new_stage(plan, stages, trimmed)
+  stages.push(trimmed)
+  :trimmed(part)
+}
+
+// BuildKit skips a stage that nothing is copied from, so tests at the end would never run.
+fn end_last_part(edit stages: List<Stage>, take build: Stage, plan: Plan) {
+  proved require every stage in stages { stage.name != build.name }
+  proved require history_of(plan, stages, build) == build_work(plan.tasks)
+
+  claim keeps_histories(plan, old stages, stages)
+  claim stages is [.., last] and stages == old stages + [last] and last.name == (old build).name
+  claim history(plan, stages, (old build).name) is some(done)
+    and ends_with_empty_folder(plan, done, empty_folder)
+
+  build.work.push(:comment("An empty folder for the final stage to copy"))
+  if plan.tasks.any(may_fill_empty_folder) { build.work.push(:removal([empty_folder])) }
+  build.work.push(:new_folder(empty_folder))
+  proof new_stage(plan, stages, build)
+  stages.push(build)
 }
 
 // Whatever a task left there would be copied to the top of the final image, marked or not.
@@ -62,33 +132,17 @@ fn may_fill_empty_folder(placed: Placed) -> Bool {
       or empty_folder.contains(placed.task.setting.directory))
 }
 
-// Adds a branch of the build stage without the marked paths that the copies after `at` would
-// include, if there are any. Removing those from the final stage would be too late, since its
-// layers would still have them. Returns the stage to copy from.
-fn add_trimmed_stage(edit stages: List<Stage>, plan: Plan, at: Int, part: Int) -> StageName {
-  exclusions = plan.transfers
-    .filter(transfer => transfer.after == at)
-    .flat_map(transfer => transfer.exclusions(plan.build_only))
-  if exclusions.is_empty() { return :build(part) }
-
-  stages.push(Stage {
-    base: :stage(:build(part)),
-    name: :trimmed(part),
-    work: [:comment("Leave out what's for building only"), :removal(exclusions)],
-  })
-
-  :trimmed(part)
-}
-
 fn add_transfers(edit final: List<Work>, plan: Plan, at: Int, source: StageName) {
   proved require 0 <= at < plan.tasks.size and tasks_in(final) == final_tasks(plan.tasks[..at + 1])
   proved require has_transfers_before(plan, final, at) and is_in_place(plan, final)
 
   claim tasks_in(final) == tasks_in(old final)
+    and only_adds_transfers(plan, old final, final, at, source)
   claim has_transfers_before(plan, final, at + 1) and is_in_place(plan, final)
 
   for index, transfer in plan.transfers {
     invariant tasks_in(final) == tasks_in(old final) and is_in_place(plan, final)
+    invariant only_adds_transfers(plan, old final, final, at, source)
     invariant transfers_in(final).is_prefix_of(plan.transfers)
     invariant every other_index, other in plan.transfers {
       (other_index < transfers_in(final).size)
@@ -126,6 +180,95 @@ spec fn is_in_place(plan: Plan, work: [Work]) -> Bool {
       and transfer.is_cleared_by(stale, plan.tasks, transfers_in(before))
     :removal(_) | :new_folder(_) | :launch(_, _) => false
   }
+}
+
+spec fn copies_from_the_right_stages(plan: Plan, stages: [Stage], all_work: [Work]) -> Bool {
+  every work in all_work {
+    match work {
+      :transfer(_, source, transfer) =>
+        history(plan, stages, source) is some(done) and is_source_of(plan, done, transfer)
+      :unpacking(source, folder) =>
+        history(plan, stages, source) is some(done) and ends_with_empty_folder(plan, done, folder)
+      else => true
+    }
+  }
+}
+
+// The build's tasks have run in order, just as far as the transfer. Then every marked path in the
+// copy was removed, and nothing unmarked.
+spec fn is_source_of(plan: Plan, done: [Work], transfer: Transfer) -> Bool {
+  if not (0 <= transfer.after < plan.tasks.size) { return false }
+  built = build_work(plan.tasks[..transfer.after + 1])
+  marks_inside = plan.build_only.filter(marked => transfer.path.contains(marked))
+  built.is_prefix_of(done) and match done[built.size..] {
+    [] => marks_inside.is_empty()
+    [:comment(_), :removal(paths)] => (every marked in marks_inside { paths.has(marked) })
+      and every path in paths { plan.build_only.has(path) }
+    else => false
+  }
+}
+
+// All the build's tasks have run in order, and nothing that they left is in the folder.
+spec fn ends_with_empty_folder(plan: Plan, done: [Work], folder: Location) -> Bool {
+  built = build_work(plan.tasks)
+  built.is_prefix_of(done) and match done[built.size..] {
+    [:comment(_), :removal([removed]), :new_folder(made)] => removed == folder and made == folder
+    [:comment(_), :new_folder(made)] => made == folder and every placed in plan.tasks {
+      if placed.placement.is_in_build { leaves_alone(placed.task, folder) }
+    }
+    else => false
+  }
+}
+
+spec fn leaves_alone(task: Task, folder: Location) -> Bool {
+  not folder.contains(task.setting.directory)
+    and every path in task.writes { not path.overlaps(folder) }
+}
+
+// The final stage copies from a stage that has run each one.
+spec fn skips_no_build_task(plan: Plan, final: [Work]) -> Bool {
+  are_followed_by_transfers(plan, plan.tasks.size) or any work in final { work is :unpacking(_, _) }
+}
+
+spec fn are_followed_by_transfers(plan: Plan, count: Int) -> Bool {
+  every at, placed in plan.tasks {
+    if at < count and placed.placement.is_in_build {
+      any transfer in plan.transfers { at <= transfer.after }
+    }
+  }
+}
+
+// All the work behind the stage of this name, found as Docker would find it. This is none unless
+// its bases lead back, through earlier stages, to the build image.
+spec fn history(plan: Plan, stages: [Stage], name: StageName) -> [Work]? {
+  claim if result is not none {
+    any stage in stages { stage.name == name }
+  }
+
+  decreases (stages.size, 0)
+
+  last = try stages.last()
+  before = stages[..stages.size - 1]
+  if last.name == name { history_of(plan, before, last) } else { history(plan, before, name) }
+}
+
+spec fn history_of(plan: Plan, before: [Stage], stage: Stage) -> [Work]? {
+  decreases (before.size, 1)
+
+  match stage.base {
+    :image(image) => if image == plan.build_image { stage.work } else { none }
+    :stage(base) => (try history(plan, before, base)) + stage.work
+  }
+}
+
+spec fn have_different_names(stages: [Stage]) -> Bool {
+  every at, stage in stages {
+    every earlier in 0..at { stages[earlier].name != stage.name }
+  }
+}
+
+spec fn build_work(tasks: [Placed]) -> [Work] {
+  tasks.filter(placed => placed.placement.is_in_build).map(placed => Work.step(placed.task))
 }
 
 spec fn final_tasks(tasks: [Placed]) -> [Task] {
