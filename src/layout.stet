@@ -4,12 +4,12 @@
 // it, and carries on in a new stage that starts from the old one, which costs nothing.
 part proofs/layout
 
-import ./location { Location }
+import ./location { Location, compared_by_names }
 import ./placement { Placed }
 import ./plan { Plan }
-import ./stage { Stage, StageName, Work }
+import ./stage { Stage, StageName, Work, directory_of }
 import ./task { Task }
-import ./transfer { Transfer }
+import ./transfer { Transfer, is_marked }
 
 const empty_folder: Location = Location.root().follow(".recipe-empty") else panic("it's a name")
 
@@ -155,6 +155,37 @@ fn add_transfers(edit final: List<Work>, plan: Plan, at: Int, source: StageName)
       final.push(:transfer(stale, source, transfer))
     }
   }
+}
+
+// The harm that all of this is to prevent: a marked file or folder in any layer of the final stage.
+pub proof fn marked_paths_stay_out(plan: Plan, path: Location) {
+  require is_marked(path, plan.build_only)
+
+  claim if lay_out(plan) returns stages {
+    stages is [.., final]
+      and every work in final.work { not may_make(plan, stages[..stages.size - 1], work, path) }
+  }
+
+  if lay_out(plan) returns stages {
+    final_stage_is_clean(plan, stages[..stages.size - 1], stages[stages.size - 1], path)
+  }
+}
+
+// Writing a path or entering it also makes the folders above it.
+spec fn may_make(plan: Plan, stages: [Stage], work: Work, path: Location) -> Bool {
+  (directory_of(work) is some(directory) and path.contains(directory)) or match work {
+    :step(task) => any own in task.writes { own.overlaps(path) }
+    :transfer(_, source, transfer) => path.contains(transfer.path)
+      or (transfer.path.contains(path)
+        and not (history(plan, stages, source) is some(done) and ends_by_removing(done, path)))
+    :unpacking(source, folder) => not (history(plan, stages, source) is some(done)
+      and ends_with_empty_folder(plan, done, folder))
+    :comment(_) | :removal(_) | :new_folder(_) | :launch(_, _) => false
+  }
+}
+
+spec fn ends_by_removing(done: [Work], path: Location) -> Bool {
+  done is [.., :removal(paths)] and any removed in paths { removed.contains(path) }
 }
 
 // It starts from the run image, has the plan's tasks and transfers in their order, and ends with

@@ -15,7 +15,14 @@ pub fn repeated_tasks(tasks: [Placed], transfers: [Transfer], file: Location) ->
     }
   }
 
-  // Nothing before the first such task is.
+  // So is each in the final stage that comes after a copy from a repeated part of the build.
+  claim every at, placed in tasks {
+    if placed.placement.is_in_final and follows_a_changed_copy(tasks, transfers, file, at) {
+      result[at]
+    }
+  }
+
+  // Nothing before the first task that copies it is.
   claim every at in 0..tasks.size {
     if result[at] {
       any first in 0..=at { copies_in(tasks[first], file) }
@@ -34,6 +41,8 @@ pub fn repeated_tasks(tasks: [Placed], transfers: [Transfer], file: Location) ->
     invariant if is_build_stale or is_final_stale {
       any first in 0..at { copies_in(tasks[first], file) }
     }
+
+    invariant if follows_a_changed_copy(tasks, transfers, file, at) { is_final_stale }
 
     stages = placed.placement
     if copies_in(placed, file) {
@@ -57,4 +66,17 @@ fn copies_in(placed: Placed, file: Location) -> Bool {
 spec fn share_a_stage(one: Placed, other: Placed) -> Bool {
   (one.placement.is_in_build and other.placement.is_in_build)
     or (one.placement.is_in_final and other.placement.is_in_final)
+}
+
+spec fn follows_a_changed_copy(
+  tasks: [Placed],
+  transfers: [Transfer],
+  file: Location,
+  at: Int,
+) -> Bool {
+  any first, placed in tasks {
+    placed.placement.is_in_build
+      and copies_in(placed, file)
+      and any transfer in transfers { first <= transfer.after < at }
+  }
 }

@@ -1,4 +1,4 @@
-// What holds partway through laying out a plan.
+// What holds partway through laying out a plan, and lemmas about the result.
 part of layout
 
 spec fn has_transfers_before(plan: Plan, work: [Work], at: Int) -> Bool {
@@ -46,4 +46,61 @@ proof fn new_stage(plan: Plan, stages: [Stage], new: Stage) {
   claim history(plan, stages + [new], new.name) == history_of(plan, stages, new)
 
   prove (stages + [new])[..stages.size] == stages
+}
+
+proof fn only_has_its_own_work(plan: Plan, all_work: [Work]) {
+  require is_in_place(plan, all_work)
+
+  claim every work in all_work { work is not :new_folder(_) and work is not :launch(_, _) }
+
+  if not all_work.is_empty() { only_has_its_own_work(plan, all_work[..all_work.size - 1]) }
+}
+
+proof fn is_listed(all_work: [Work], work: Work) {
+  require all_work.has(work)
+
+  claim if work is :step(task) { tasks_in(all_work).has(task) }
+  claim if work is :transfer(_, _, transfer) { transfers_in(all_work).has(transfer) }
+}
+
+proof fn final_stage_is_clean(plan: Plan, stages: [Stage], final: Stage, path: Location) {
+  require is_marked(path, plan.build_only) and is_final_stage(plan, final)
+  require copies_from_the_right_stages(plan, stages, final.work)
+
+  claim every work in final.work { not may_make(plan, stages, work, path) }
+
+  // If the root were marked, the launch's directory would be too.
+  compared_by_names(Location.root(), plan.launch_setting.directory)
+  prove not path.contains(Location.root())
+
+  before_launch = final.work[..final.work.size - 1]
+  only_has_its_own_work(plan, before_launch)
+  prove every work in final.work { not may_make(plan, stages, work, path) } by {
+    is_listed(final.work, work)
+    prove work == final.work.last() or before_launch.has(work)
+    if work is :step(task) {
+      prove final_tasks(plan.tasks).has(task)
+      prove any placed in plan.tasks { placed.task == task and placed.placement.is_in_final }
+      prove not may_make(plan, stages, work, path)
+    } else if work is :transfer(_, source, transfer)
+        and history(plan, stages, source) is some(done) {
+      prove plan.transfers.has(transfer)
+      removes_marked_path(plan, done, transfer, path)
+      prove not may_make(plan, stages, work, path)
+    }
+  }
+}
+
+proof fn removes_marked_path(plan: Plan, done: [Work], transfer: Transfer, path: Location) {
+  require is_marked(path, plan.build_only) and not is_marked(transfer.path, plan.build_only)
+  require is_source_of(plan, done, transfer)
+
+  claim not path.contains(transfer.path)
+  claim if transfer.path.contains(path) { ends_by_removing(done, path) }
+
+  if transfer.path.contains(path)
+      and plan.build_only.first_where(marked => marked.contains(path)) is some(mark) {
+    prove transfer.path.contains(mark)
+    prove plan.build_only.filter(marked => transfer.path.contains(marked)).has(mark)
+  }
 }
