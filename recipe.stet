@@ -15,7 +15,7 @@ import ./src/layout { lay_out }
 import ./src/location { Location }
 import ./src/plan { Plan }
 import ./src/problem
-import ./src/repeats { repeated_tasks }
+import ./src/repeats { must_repeat, repeated_tasks }
 
 pub type Project = declared.Project
 pub type Step = declared.Step
@@ -58,6 +58,12 @@ pub fn Recipe.copied_paths(self) -> List<Text> {
 //
 // Docker may repeat fewer, if the file is in .dockerignore or the build makes the same bytes again.
 pub fn Recipe.repeated_by(self, file: Str) -> List<Text> fails PathFault {
+  claim if Location.of_real_file(file) returns changed {
+    succeeds and every at, placed in @plan.tasks {
+      if must_repeat(@plan.tasks, @plan.transfers, changed, at) { result.has(placed.task.name) }
+    }
+  }
+
   is_repeated = repeated_tasks(@plan.tasks, @plan.transfers, Location.of_real_file(file))
   var names = List<Text>()
   for at, placed in @plan.tasks {

@@ -8,18 +8,8 @@ import ./transfer { Transfer }
 pub fn repeated_tasks(tasks: [Placed], transfers: [Transfer], file: Location) -> List<Bool> {
   claim result.size == tasks.size
 
-  // A task that copies the file in is repeated, and so is every later one in the same stage.
-  claim every at, placed in tasks {
-    every first in 0..=at {
-      if copies_in(tasks[first], file) and share_a_stage(tasks[first], placed) { result[at] }
-    }
-  }
-
-  // So is each in the final stage that comes after a copy from a repeated part of the build.
-  claim every at, placed in tasks {
-    if placed.placement.is_in_final and follows_a_changed_copy(tasks, transfers, file, at) {
-      result[at]
-    }
+  claim every at in 0..tasks.size {
+    if must_repeat(tasks, transfers, file, at) { result[at] }
   }
 
   // Nothing before the first task that copies it is.
@@ -60,7 +50,19 @@ pub fn repeated_tasks(tasks: [Placed], transfers: [Transfer], file: Location) ->
 }
 
 fn copies_in(placed: Placed, file: Location) -> Bool {
+  claim result
+    == any own in placed.task.files { own.source.contains(file) or file.contains(own.source) }
+
   placed.task.files.any(own => own.source.overlaps(file))
+}
+
+// A task that copies the file in is repeated, and so is every later one in the same stage. So is
+// each in the final stage that comes after a copy from a repeated part of the build.
+pub spec fn must_repeat(tasks: [Placed], transfers: [Transfer], file: Location, at: Int) -> Bool {
+  placed = tasks.get(at) else return false
+  (any first in 0..=at {
+    copies_in(tasks[first], file) and share_a_stage(tasks[first], placed)
+  }) or (placed.placement.is_in_final and follows_a_changed_copy(tasks, transfers, file, at))
 }
 
 spec fn share_a_stage(one: Placed, other: Placed) -> Bool {
