@@ -76,7 +76,7 @@ test "what the build may have deleted is cleared before a copy" {
 }
 
 test "an image that's named like a stage isn't taken for one" {
-  run_image = each("build", "build-2", "build-trimmed", "final")
+  run_image = each("build", "build-2", "build-trimmed", "final", "Build")
   text = Recipe.of(Project { ..project_of([built("compile", ["/app"])]), run_image }).dockerfile()
   expect text.contains("FROM {run_image}:latest AS final")
 }

@@ -28,6 +28,9 @@ fn main() {
     check(run_step([`sh -c 'printf %s "$VALUE"'`], [("VALUE", value)]), "{value}[0]")
   }
 
+  // Every variable is set, and none is expanded in another.
+  check(run_step([`printf %s "$A $B $C"`], [("A", "1"), ("B", "$A"), ("C", "3")]), "1 $A 3[0]")
+
   // Nothing in a later command hides an earlier one's failure.
   for later in ["printf a; printf b", "false || printf b", "true\nprintf b", "true & printf b"] {
     check(run_step(["false", later]), "[1]")

@@ -76,7 +76,7 @@ fn run_as_listed(steps: [Step]) -> (Tree, Map<Text, u64>) {
     copy_in(step, edit tree)
     if not step.commands.is_empty() {
       exports = step.environment.map(((name, value)) => "export {name}={value} && ").join("")
-      script = "{exports}run {step.name}"
+      script = exports + step.commands.join(" && ")
       saw[step.name] = run_script(steps, script, step.user, step.directory, edit tree)
     }
   }
@@ -116,7 +116,12 @@ fn check_image(project: Project, in_order: [Step], seed: Int) {
     expect is_on_the_way(project, folder)
   }
 
-  expect image.user == "app" and image.directory == "/srv"
+  expect project.launch == Launch {
+    command: image.entry_point,
+    user: image.user,
+    directory: image.directory,
+    environment: image.environment,
+  }
 
   // Every step ran, and in each stage it had the right inputs, user, directory and variables.
   expect project.steps.all(step => image.layers.any(layer => layer.step == step.name))

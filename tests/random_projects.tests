@@ -14,6 +14,9 @@ pub const lone_files: List<Text> = ["/a/x/out", "/c/out"]
 pub const tool = "/b/tool"
 pub const context_files: List<Text> = ["p/file", "p/x/file", "q/file", "q/my file", "unused/file"]
 
+const first_commands: List<Text> = ["configure", "make"]
+const variables: List<Text> = ["MODE", "CC", "LANG"]
+
 fn pick(edit rng: random.Rng, items: [Text]) -> Text { items[rng.below(items.size)] }
 
 // The absolute path that a step means, or none if it climbs above the root.
@@ -54,6 +57,20 @@ fn random_copy(edit rng: random.Rng, step: Step) -> (Text, Text) {
   (source, pick(edit rng, spellings.filter(path => meant_by(step, path) is some(to) and to != "/")))
 }
 
+fn random_variables(edit rng: random.Rng, owner: Str) -> List<(Text, Text)> {
+  rng.sample(variables, rng.below(4)).map(name => (name, "{owner}.{name}"))
+}
+
+// It may have the same user or directory as the last step.
+fn random_launch(edit rng: random.Rng) -> Launch {
+  Launch {
+    command: rng.sample(first_commands, rng.below(3)),
+    user: pick(edit rng, ["app", "root", "ann"]),
+    directory: pick(edit rng, ["/srv", "/", "/work"]),
+    environment: random_variables(edit rng, "launch"),
+  }
+}
+
 fn random_step(edit rng: random.Rng, name: Str) -> Step {
   var step = Step {
     name,
@@ -68,10 +85,10 @@ fn random_step(edit rng: random.Rng, name: Str) -> Step {
   }
 
   if step.files.is_empty() or rng.chance(0.3) {
-    step.commands = ["run {name}"]
+    step.commands = rng.sample(first_commands, rng.below(3)) + ["run {name}"]
     step.reads = rng.sample(folders + lone_files + [tool], rng.below(3))
     step.writes = rng.sample(folders + lone_files, rng.below(3))
-    if rng.chance(0.3) { step.environment = [("MODE", name)] }
+    if rng.chance(0.4) { step.environment = random_variables(edit rng, name) }
   }
 
   step
@@ -96,7 +113,7 @@ pub fn project_in_any_order(seed: Int) -> Project {
     run_image: "slim",
     build_only: rng.sample(folders + lone_files, rng.below(3)) + [tool],
     steps,
-    launch: Launch { user: "app", directory: "/srv" },
+    launch: random_launch(edit rng),
   }
 }
 

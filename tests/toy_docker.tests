@@ -1,5 +1,5 @@
 // A small imitation of `docker build`, which knows only the Dockerfile's text and shares no code
-// with the package. It knows no escapes or patterns in a path. A file's contents are just a number.
+// with the package. A file's contents are just a number.
 import fnv
 import json
 
@@ -11,7 +11,7 @@ pub type Files = Map<Text, File>
 pub data Tree { files: Files = Map(), folders: Set<Text> = Set() }
 
 // Why a build stops.
-pub type Stopped = not_a_folder(Text) | is_a_folder(Text) | no_such_source(Text)
+pub type Stopped = not_a_folder(Text) | is_a_folder(Text) | no_such_source(Text) | not_literal(Text)
 
 // One instruction that a step caused, with its key in the cache, and what it saw if it was a RUN.
 pub data Layer { step: Text, key: u64, saw: u64? = none }
@@ -22,6 +22,8 @@ pub data Image {
   ever_had: Set<Text> = Set(),
   user: Text = "the base image's user",
   directory: Text = "/the/base/image/directory",
+  environment: List<(Text, Text)> = [],
+  entry_point: List<Text> = [],
   key: u64 = 0,
   // The work behind this image. BuildKit does no other.
   layers: List<Layer> = [],
@@ -90,11 +92,47 @@ fn array_in(line: Str) -> List<Text> {
   json.decode<List<Text>>(line[line.find_or_end('[')..]) catch _ { panic("not an array: {line}") }
 }
 
-// A COPY's source and destination, which are its last two words or are in an array.
+// Removes quotes and escapes, as Docker does in WORKDIR, ENV and COPY. It would also expand a
+// variable, which a recipe never means.
+fn unquoted(word: Str) -> Text fails Stopped {
+  var text = "", quote: Char? = none, is_escaped = false
+  for char in word.chars {
+    if is_escaped {
+      if quote == '"' and char is not ('"' | '$' | '\\') { text.push('\\') }
+      text.push_char(char)
+      is_escaped = false
+    } else if quote == char {
+      quote = none
+    } else if quote == '\'' {
+      text.push_char(char)
+    } else {
+      match char {
+        '$' => fail :not_literal(word)
+        '\\' => is_escaped = true
+        '"' | '\'' if quote is none => quote = char
+        else => text.push_char(char)
+      }
+    }
+  }
+
+  if is_escaped or quote is not none { fail :not_literal(word) }
+  text
+}
+
+// A COPY's source and destination, which follow its flags or are in an array. The source is a
+// pattern, in which [[] matches a bracket.
 fn copy_paths(line: Str) -> (Text, Text) {
-  words = if line.has('[') { array_in(line) } else { line.words().map(word => "{word}") }
-  [.., source, destination] = words else panic("can't read {line}")
-  ("/{source.trim_prefix("./").trim_prefix("/")}", destination)
+  words = if line.ends_with(`"]`) {
+    array_in(line)
+  } else {
+    line.words().list()[1..].filter(word => not word.starts_with("--")).map(word => "{word}")
+  }
+
+  [source, destination] = words else panic("can't read {line}")
+  pattern = unquoted(source)
+  if pattern.replace("[[]", "").has('[') { fail Stopped.not_literal(source) }
+  path = pattern.replace("[[]", "[")
+  ("/{path.trim_prefix("./").trim_prefix("/")}", unquoted(destination))
 }
 
 // `shell` runs a script as a user in a directory, and returns a digest of all that it saw.
@@ -117,10 +155,15 @@ pub fn build(
         name = next
       }
       ["USER", user] => image.user = user
-      ["WORKDIR", directory] => {
-        image.tree.make_folder(directory)
-        image.directory = directory
+      ["WORKDIR", ..] => {
+        image.directory = unquoted(line.trim_prefix("WORKDIR "))
+        image.tree.make_folder(image.directory)
       }
+      ["ENV", ..] => {
+        (variable, value) = line.trim_prefix("ENV ").cut('=')
+        image.environment.push((variable, unquoted(value else panic("can't read {line}"))))
+      }
+      ["ENTRYPOINT", ..] => image.entry_point = array_in(line)
       ["COPY", flag, ..] if flag.starts_with("--from=") => {
         (source, destination) = copy_paths(line)
         from = images.get(flag.trim_prefix("--from=")) else panic("no such stage: {line}")
@@ -135,6 +178,7 @@ pub fn build(
         image.layers.push(Layer { step, key: image.key })
       }
       ["RUN", ..] => {
+        if not image.environment.is_empty() { panic("an ENV would reach {line}") }
         command = array_in(line)
         if command is ["/bin/sh", "-c", script] {
           saw = shell(script, image.user, image.directory, edit image.tree)
@@ -188,4 +232,11 @@ test "the toy stops at a missing source, or where a file and a folder collide" {
   expect tree_after("FROM empty AS second\nCOPY --from=first /x /x") fails :no_such_source("/x")
   expect tree_after("COPY a /x\nWORKDIR /x/y") fails :not_a_folder("/x")
   expect tree_after("WORKDIR /x/b\nCOPY dir /x") fails :is_a_folder("/x/b")
+}
+
+test "the toy reads quotes, and stops at a variable or a pattern" {
+  expect unquoted(`a\ "b \$\x'"'\$"'`) == `a b $\x'\$"`
+  expect unquoted(each("$a", `"$a"`, "it's", `a\`)) fails :not_literal(_)
+  expect copy_paths(`COPY ["./[[]a]", "/[a]"]`) == ("/[a]", "/[a]")
+  expect copy_paths("COPY [a] /a") fails :not_literal("[a]")
 }
