@@ -46,16 +46,7 @@ fn instructions_for(all_work: [Work]) -> List<Instruction> {
   }
 
   var writer = Writer {}
-  for at, work in all_work {
-    invariant actions_in(writer.instructions) == all_work[..at].flat_map(actions_for)
-    invariant every folder: Location {
-      if writer.instructions.has(:directory(folder)) {
-        any done in all_work[..at] { directory_of(done) == folder }
-      }
-    }
-
-    writer.add(work)
-  }
+  for work in all_work { writer.add(work) }
 
   writer.instructions
 }

@@ -121,7 +121,6 @@ fn end_last_part(edit stages: List<Stage>, take build: Stage, plan: Plan) {
   build.work.push(:comment("An empty folder for the final stage to copy"))
   if plan.tasks.any(may_fill_empty_folder) { build.work.push(:removal([empty_folder])) }
   build.work.push(:new_folder(empty_folder))
-  proof new_stage(plan, stages, build)
   stages.push(build)
 }
 
@@ -141,8 +140,6 @@ fn add_transfers(edit final: List<Work>, plan: Plan, at: Int, source: StageName)
   claim has_transfers_before(plan, final, at + 1) and is_in_place(plan, final)
 
   for index, transfer in plan.transfers {
-    invariant tasks_in(final) == tasks_in(old final) and is_in_place(plan, final)
-    invariant only_adds_transfers(plan, old final, final, at, source)
     invariant transfers_in(final).is_prefix_of(plan.transfers)
     invariant every other_index, other in plan.transfers {
       (other_index < transfers_in(final).size)

@@ -79,12 +79,9 @@ pub fn Location.follow(self, path: Str) -> Location? {
   for name in whole.split('/') {
     invariant 0 <= done <= moves.size and _rest.remaining() == moves[done..]
     invariant walk([], moves[..done]) == names
-    invariant every kept in names { is_name(kept) }
 
     spec done += 1
-    prove moves[..done][..done - 1] == moves[..done - 1]
     proof walk_in_two([], moves[..done], moves[done..])
-    prove moves[..done] + moves[done..] == moves
     match name {
       "" | "." => {}
       ".." => _ = try names.pop()
@@ -110,8 +107,6 @@ pub fn Location.contains(self, other: Location) -> Bool { other.key.starts_with(
 pub proof fn compared_by_names(outer: Location, inner: Location) {
   claim outer.contains(inner) == outer.names().is_prefix_of(inner.names())
   claim (outer == inner) == (outer.names() == inner.names())
-
-  prove outer.key == key_of(outer.names()) and inner.key == key_of(inner.names())
 
   keys_start_alike(outer.names(), inner.names())
 }

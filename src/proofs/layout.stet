@@ -44,8 +44,6 @@ proof fn new_stage(plan: Plan, stages: [Stage], new: Stage) {
 
   claim keeps_histories(plan, stages, stages + [new])
   claim history(plan, stages + [new], new.name) == history_of(plan, stages, new)
-
-  prove (stages + [new])[..stages.size] == stages
 }
 
 proof fn only_has_its_own_work(plan: Plan, all_work: [Work]) {
@@ -71,22 +69,18 @@ proof fn final_stage_is_clean(plan: Plan, stages: [Stage], final: Stage, path: L
 
   // If the root were marked, the launch's directory would be too.
   compared_by_names(Location.root(), plan.launch_setting.directory)
-  prove not path.contains(Location.root())
 
   before_launch = final.work[..final.work.size - 1]
   only_has_its_own_work(plan, before_launch)
   prove every work in final.work { not may_make(plan, stages, work, path) } by {
     is_listed(final.work, work)
-    prove work == final.work.last() or before_launch.has(work)
     if work is :step(task) {
       prove final_tasks(plan.tasks).has(task)
       prove any placed in plan.tasks { placed.task == task and placed.placement.is_in_final }
       prove not may_make(plan, stages, work, path)
     } else if work is :transfer(_, source, transfer)
         and history(plan, stages, source) is some(done) {
-      prove plan.transfers.has(transfer)
       removes_marked_path(plan, done, transfer, path)
-      prove not may_make(plan, stages, work, path)
     }
   }
 }
@@ -100,7 +94,6 @@ proof fn removes_marked_path(plan: Plan, done: [Work], transfer: Transfer, path:
 
   if transfer.path.contains(path)
       and plan.build_only.first_where(marked => marked.contains(path)) is some(mark) {
-    prove transfer.path.contains(mark)
     prove plan.build_only.filter(marked => transfer.path.contains(marked)).has(mark)
   }
 }

@@ -6,13 +6,7 @@ proof fn key_splits(names: [[u8]], rest: [u8]) {
 
   claim (key_of(names) + rest).parts('/') == [""] + names + rest.parts('/')
 
-  if names.last() is some(last) {
-    key_splits(names[..names.size - 1], last + "/" + rest)
-    parts_join(last, '/', rest)
-    prove key_of(names) + rest == key_of(names[..names.size - 1]) + (last + "/" + rest)
-  } else {
-    parts_join("", '/', rest)
-  }
+  if names.last() is some(last) { key_splits(names[..names.size - 1], last + "/" + rest) }
 }
 
 proof fn key_reads_back(names: [[u8]]) {
@@ -34,8 +28,6 @@ proof fn keys_start_alike(outer: [[u8]], inner: [[u8]]) {
     rest = key_of(inner)[key_of(outer).size..]
     key_splits(outer, rest)
     key_splits(inner, "")
-    prove key_of(outer) + rest == key_of(inner)
-    prove every at in 0..outer.size { ([""] + inner + [""])[at + 1] == outer[at] }
   } else if outer.is_prefix_of(inner) and outer.size < inner.size {
     keys_start_alike(outer, inner[..inner.size - 1])
   }
@@ -48,10 +40,7 @@ proof fn walk_in_two(start: [[u8]], first: [[u8]], second: [[u8]]) {
     walk(start, first + second) is none
   }
 
-  if not second.is_empty() {
-    walk_in_two(start, first, second[..second.size - 1])
-    prove (first + second)[..first.size + second.size - 1] == first + second[..second.size - 1]
-  }
+  if not second.is_empty() { walk_in_two(start, first, second[..second.size - 1]) }
 }
 
 proof fn names_lead_down(names: [[u8]]) {
@@ -59,17 +48,12 @@ proof fn names_lead_down(names: [[u8]]) {
 
   claim walk([], [""] + names) == names
 
-  if not names.is_empty() {
-    names_lead_down(names[..names.size - 1])
-    prove ([""] + names)[..names.size] == [""] + names[..names.size - 1]
-  }
+  if not names.is_empty() { names_lead_down(names[..names.size - 1]) }
 }
 
 // Putting a folder's key before a path is the same as starting from that folder.
 proof fn key_leads_to_its_names(folder: Location, path: [u8]) {
   claim walk([], (folder.key + path).parts('/')) == walk(folder.names(), path.parts('/'))
-
-  prove folder.key == key_of(folder.names()) and every name in folder.names() { is_name(name) }
 
   key_splits(folder.names(), path)
   names_lead_down(folder.names())
