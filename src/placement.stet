@@ -11,6 +11,9 @@ pub table Placement | is_in_build: Bool | is_in_final: Bool {
   final             | false             | true
 }
 
+// No task is left out of both stages.
+claim every placement: Placement { placement.is_in_build or placement.is_in_final }
+
 pub data Placed { task: Task, placement: Placement }
 
 // The tasks have to be in their running order, which both stages keep.

@@ -44,7 +44,13 @@ pub fn derive_transfers(tasks: [Placed], build_only: [Location]) -> List<Transfe
         is_marked(done, build_only) or any transfer in open { delivers(tasks, transfer, at, done) }
       }
 
-      if not is_marked(path, build_only) { absorb(edit open, path, at) }
+      if is_marked(path, build_only) { continue }
+
+      spec before = open
+      absorb(edit open, path, at)
+
+      // A transfer that was absorbed is replaced by one that delivers as much.
+      proof still_delivered(tasks, at, build_only, settled, before, open)
     }
   }
 
@@ -71,6 +77,9 @@ fn absorb(edit open: List<Transfer>, path: Location, after: Int) {
 }
 
 pub fn is_marked(path: Location, build_only: [Location]) -> Bool {
+  // The claims on delivery call this too, and would say nothing if it marked too much.
+  claim result == any marked in build_only { marked.contains(path) }
+
   build_only.any(marked => marked.contains(path))
 }
 
@@ -175,4 +184,37 @@ spec fn is_untouched(tasks: [Placed], path: Location, start: Int, end: Int) -> B
 
 spec fn is_open(tasks: [Placed], transfer: Transfer, now: Int) -> Bool {
   transfer.after < now and is_untouched(tasks, transfer.path, transfer.after, now)
+}
+
+proof fn still_delivered(
+  tasks: [Placed],
+  at: Int,
+  build_only: [Location],
+  settled: [Transfer],
+  before: [Transfer],
+  now: [Transfer],
+) {
+  require 0 <= at < tasks.size and is_all_delivered(tasks, at, build_only, settled + before)
+  require every transfer in before { is_open(tasks, transfer, at + 1) }
+  require every transfer in before {
+    now.has(transfer)
+      or any added in now { added.after == at and added.path.contains(transfer.path) }
+  }
+
+  claim is_all_delivered(tasks, at, build_only, settled + now)
+
+  prove every written_at, placed in tasks {
+    every path in placed.task.writes {
+      if (settled + before).any(transfer => delivers(tasks, transfer, written_at, path)) {
+        any transfer in settled + now { delivers(tasks, transfer, written_at, path) }
+      }
+    }
+  } by {
+    if before.first_where(transfer => delivers(tasks, transfer, written_at, path))
+        is some(transfer) {
+      prove is_untouched(tasks, path, transfer.after, at + 1)
+      prove is_untouched(tasks, path, written_at, at + 1)
+      prove any other in now { delivers(tasks, other, written_at, path) }
+    }
+  }
 }
