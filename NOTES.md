@@ -2,9 +2,9 @@
 
 ## Open question
 Should a build step's deletion of a folder reach the final image, if the final stage only made that
-folder on the way to something else? Today it doesn't. After one step writes /app/data/a in the final
-stage, and a build step deletes /app/data, the file is gone but the empty folder stays. If the build
-step writes a file called /app/data, it lands inside that folder, or Docker stops. Declaring
+folder on the way to something else? Today it doesn't. After one step writes /app/data/a in the
+final stage, and a build step deletes /app/data, the file is gone but the empty folder stays. If the
+build step writes a file called /app/data, it lands inside that folder, or Docker stops. Declaring
 /app/data as the first step's output avoids both. Removing such folders could take away one that
 came with the run image, or lose its owner, so they're left.
 

@@ -93,6 +93,9 @@ The final image gets what the steps would write if they ran in one image, less t
   image, so it can't keep out a marked path that the run image already has.
 - Declare narrow outputs. A build step that writes /usr/local ships all of the build image's
   /usr/local that isn't marked. Each output that's shipped has to exist after its step.
+- If a build step deletes a folder, or puts a file in its place, a step in the final stage that
+  wrote there before should declare that whole folder. Otherwise the folder stays, though it's
+  emptied.
 - Paths are literal, with no `*`, `?` or variables. So are the values in `environment`. To extend
   PATH, make `export PATH=/opt/bin:$PATH` the step's first command.
 - Set `needs_build_image` on a step that mustn't run twice, such as one that makes a key. Give a new
@@ -101,31 +104,44 @@ The final image gets what the steps would write if they ran in one image, less t
   that copies in a folder which a build step then writes in.
 
 ## What's proved
-These are about the plan, for the paths that the steps declare.
-- Each step is in the order once, after the steps that supply its inputs, and steps that write
-  overlapping paths keep their order.
-- No step goes next while a more stable one is ready, and a cycle that's reported is a real one
-  among the waits that were found. That no needless wait is found is only tested.
-- No step in the final stage reads, writes or works in a marked path, and no copy is of a marked
-  path or of one below it. The marked paths inside a copy are all listed for removal.
-- The build stage has every step that it depends on. Each unmarked path that it alone writes is
-  copied, before the next step in the final stage that uses it.
-- Each command is under the USER and WORKDIR that it was added to its stage with.
-- A step that copies a changed file is said to repeat, as is every later one in its stage, and no
-  step before the first that copies it.
+These hold for any project, and for the paths that its steps declare. They go from
+what you declared to each stage's list of instructions, and **stop short of the text.**
+- **Paths.** A path is read name by name, so every spelling of it is the same path, and paths are
+  compared by whole names. The planner's test of whether a step uses a path agrees with a separate
+  definition, in terms of single files.
+- **Order.** There's one order, which has each declared step once, and both stages keep it. A step
+  comes after the steps that supply its inputs, and steps that write overlapping paths keep their
+  order. Every step is in a stage that the final image depends on.
+- **Stable work.** No step goes next while a more stable one is ready, and a step waits only for the
+  reasons in NOTES.md. A cycle that's reported is a real one, and needs a supplier that's listed
+  late.
+- **Settings.** A step's RUN is under the USER and WORKDIR that it declared, and is given just its
+  own variables and commands. Its files are copied to the destinations that it gave, with its user
+  as their owner. The launch has its own setting, and comes after every step.
+- **Marked paths.** No step, WORKDIR or copy in the final stage makes a marked file or folder. A
+  copy with a marked path inside is taken from a stage whose last act was to remove it.
+- **Copies.** The build stage has every step that it depends on. Each unmarked path that it alone
+  writes is copied, before the next step in the final stage that uses it, from a stage that has run
+  the build just that far. What's removed first is exactly what the final stage had written there.
+- **Repeats.** A step that copies a changed file is said to repeat. So is every later one in its
+  stage, and every one in the final stage after a copy from the repeated part of the build.
 - No index is out of range. The five explicit panics, each for a case that only a bug here could
   cause, are checked at run time.
 
 ## What's only tested
-- Reading and comparing paths, and the test of whether a step uses a path. The proofs rely on these.
-- Joining the parts above, and that a sound project isn't refused.
-- Turning the plan into text, with each step's variables and the removals before a copy.
-- Which destinations name a folder, and where a copied file lands.
-- The repeats that pass from one stage to the other.
+- Writing the instructions as text: quoting, the stages' names, and the script that sets a step's
+  variables and runs its commands.
+- That a sound project is accepted, and the refusals other than a cycle.
+- That no step is put in the build stage without need, and `repeated_by` names no step without need.
+- The lists that `build_steps`, `final_steps` and `copied_paths` return.
+- What Docker does with a recipe: where a copied file lands, that each copy's source exists, what
+  misses the cache, and that the image is what running the steps in one image would give.
 
 Thousands of random recipes are built by a small imitation of Docker, and compared with running the
-steps as listed: the files and their owners, what each command saw, and what missed the cache. The
-quoting of commands is tried in a real /bin/sh. **No recipe has been built by a real Docker
+steps as listed: the files and their owners, the folders, what each command saw, and what missed the
+cache. Their paths are spelled in many ways, and some have late suppliers or cycles, which a
+separate model of the listing rules decides. Folders' owners, permissions and links aren't imitated.
+The quoting of commands is tried in a real /bin/sh. **No recipe has been built by a real Docker
 engine,** so Dockerfile quoting, copying and caching follow Docker's rules as they were understood
 here.
 
