@@ -22,6 +22,7 @@ pub fn derive_transfers(tasks: [Placed], build_only: [Location]) -> List<Transfe
   // A transfer is open until a task in the final stage touches it. Open ones never overlap.
   var settled = List<Transfer>(), open = List<Transfer>()
   for at, placed in tasks {
+    // Neither list ever has a marked path.
     invariant every transfer in settled { not is_marked(transfer.path, build_only) }
     invariant every transfer in open { not is_marked(transfer.path, build_only) }
     invariant every transfer in open { is_open(tasks, transfer, at) }
