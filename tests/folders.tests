@@ -1,12 +1,13 @@
 // Builds small projects in the toy Docker, to see which folders reach the final image.
 import recipe { Launch, Project, Recipe, Step }
-import ./toy_docker { File, Files, Image, build }
+import ./toy_docker { File, Files, Image, Tree, build }
 
 // The only commands are `mkdir`, `touch` and `rm`, each with one absolute path.
-fn image_of(steps: [Step], build_only: List<Text> = []) -> Image {
+fn image_of(steps: [Step], build_only: List<Text> = [], run_files: List<Text> = []) -> Image {
   launch = Launch { user: "nobody" }
   planned = Recipe.of(Project { build_image: "gcc", run_image: "slim", build_only, steps, launch })
-  images: Map<Text, Image> = Map.of_pairs([("gcc", Image {}), ("slim", Image {})])
+  slim = Image { tree: Tree.of(Map.of(run_files, path => (path, File { contents: 2 }))) }
+  images: Map<Text, Image> = Map.of_pairs([("gcc", Image {}), ("slim", slim)])
   context: Files = Map.of_pairs([("key", File { contents: 1 })])
   build(planned.dockerfile(), images, context, (script, _, _, edit tree) => {
     for command in script.split_text(" && ") {
@@ -60,6 +61,24 @@ test "a step may still ship a folder that's named like the recipe's own" {
   ]
 
   expect image_of(steps, ["/src"]).tree.files.keys() == ["/.recipe-empty/src/a"]
+}
+
+test "the run image keeps its own files in a folder that both stages write" {
+  entry = step("entry", ["touch /usr/bin/entry", "touch /usr/bin/old"], [each("/usr/bin", "/usr")])
+  tools = built("tools", ["touch /usr/bin/tool", "rm /usr/bin/old"], ["/usr/bin"])
+  expect image_of([entry, tools], run_files: ["/usr/bin/python"]).tree.files.keys().sorted()
+    == ["/usr/bin/entry", "/usr/bin/python", "/usr/bin/tool"]
+}
+
+test "the run image keeps its own files in a folder that's copied twice" {
+  steps = [
+    built("tool", ["touch /bin/tool"], ["/bin"]),
+    Step { ..step("use it", ["touch /out"], ["/out"]), reads: ["/bin/tool"] },
+    built("server", ["touch /bin/server", "rm /bin/tool"], ["/bin"]),
+  ]
+
+  expect image_of(steps, run_files: ["/bin/python"]).tree.files.keys().sorted()
+    == ["/bin/python", "/bin/server", "/out"]
 }
 
 // NOTES.md has an open question about these two.
