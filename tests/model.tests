@@ -2,6 +2,7 @@
 // listed, in one image. A command's output depends on all that it can see, and it also deletes some
 // of the files and folders that it may write.
 import fnv
+import random
 import recipe { Launch, Problem, Project, Recipe, Step }
 import ./listing { working_order }
 import ./random_projects {
@@ -9,6 +10,10 @@ import ./random_projects {
   respelled, target_of, tool,
 }
 import ./toy_docker { File, Files, Image, Tree, build, is_under, name_of }
+
+// The name of each file that comes with the run image. No command depends on one, since the build
+// stage wouldn't have it.
+const native = "native"
 
 fn run_script(steps: [Step], script: Str, user: Str, directory: Str, edit tree: Tree) -> u64 {
   step = steps.first_where(step => script.ends_with("run {step.name}")) else panic("no such step")
@@ -20,7 +25,8 @@ fn run_script(steps: [Step], script: Str, user: Str, directory: Str, edit tree: 
     .filter(path => name_of(path) == "empty" and visible.any(own => is_under(path, own)))
     .sorted()
 
-  saw = fnv.hash_64("{script} as {user} in {directory} {empty_folders}", tree.digest(visible))
+  inputs = Tree { files: tree.files.filter((path, _) => name_of(path) != native) }
+  saw = fnv.hash_64("{script} as {user} in {directory} {empty_folders}", inputs.digest(visible))
   made = File { contents: saw, owner: user }
   for folder in folders.filter(folder => step.writes.any(own => is_under(folder, own))) {
     match (fnv.hash_64(folder, saw) >> 20) % 5 {
@@ -41,14 +47,26 @@ fn run_script(steps: [Step], script: Str, user: Str, directory: Str, edit tree: 
 
 fn build_image_tree() -> Tree { Tree.of(Map.of_pairs([(tool, File { contents: 1 })])) }
 
+// It has a file of its own in a few of the folders that steps write, unless they're marked.
+fn random_run_image(project: Project, seed: Int) -> Tree {
+  var rng = random.new(-1 - seed)
+  homes = rng.sample(folders, 1 + rng.below(5)).filter(folder => not is_marked(project, folder))
+  Tree.of(Map.of(homes, folder => ("{folder}/{native}", File { contents: 2 })))
+}
+
 fn context(changed: Str = "") -> Files {
   Map.of(context_files, path => (path, File { contents: fnv.hash_64("{path} {path == changed}") }))
 }
 
-fn docker_build(project: Project, dockerfile: Str, changed: Str = "") -> Image {
+fn docker_build(
+  project: Project,
+  dockerfile: Str,
+  changed: Str = "",
+  run_image: Tree = Tree {},
+) -> Image {
   var images = Map<Text, Image>()
   images["tools"] = Image { tree: build_image_tree(), key: 1 }
-  images["slim"] = Image { key: 2 }
+  images["slim"] = Image { tree: run_image, key: 2 }
   build(dockerfile, images, context(changed), (script, user, directory, edit tree) => {
     run_script(project.steps, script, user, directory, edit tree)
   })
@@ -69,15 +87,22 @@ fn copy_in(step: Step, edit tree: Tree) {
   }
 }
 
-// Returns what the steps wrote, and what each step's commands saw.
-fn run_as_listed(steps: [Step]) -> (Tree, Map<Text, u64>) {
+// Returns what the steps left, and what each step's commands saw. Only a step that's in the final
+// stage can delete one of the run image's files.
+fn run_as_listed(steps: [Step], run_image: Tree, final_steps: [Text]) -> (Tree, Map<Text, u64>) {
   var tree = build_image_tree(), saw = Map<Text, u64>()
+  for path, file in run_image.files { tree.put(path, file) }
   for step in steps {
+    natives = tree.files.filter((path, _) => name_of(path) == native)
     copy_in(step, edit tree)
     if not step.commands.is_empty() {
       exports = step.environment.map(((name, value)) => "export {name}={value} && ").join("")
       script = exports + step.commands.join(" && ")
       saw[step.name] = run_script(steps, script, step.user, step.directory, edit tree)
+    }
+
+    if not final_steps.has(step.name) {
+      for path, file in natives { tree.put(path, file) }
     }
   }
 
@@ -98,9 +123,10 @@ fn is_on_the_way(project: Project, folder: Str) -> Bool {
 }
 
 // Builds the project's recipe, and compares that with running its steps in the given order.
-fn check_image(project: Project, in_order: [Step], seed: Int) {
-  image = docker_build(project, Recipe.of(respelled(project, seed)).dockerfile())
-  (written, saw) = run_as_listed(in_order)
+fn check_image(project: Project, in_order: [Step], seed: Int, run_image: Tree = Tree {}) {
+  planned = Recipe.of(respelled(project, seed))
+  image = docker_build(project, planned.dockerfile(), run_image: run_image)
+  (written, saw) = run_as_listed(in_order, run_image, planned.final_steps())
 
   var shipped = copy written
   for marked in project.build_only { shipped.remove(marked) }
@@ -113,7 +139,7 @@ fn check_image(project: Project, in_order: [Step], seed: Int) {
   }
 
   for folder in image.tree.folders.difference(shipped.folders) {
-    expect is_on_the_way(project, folder)
+    expect is_on_the_way(project, folder) or run_image.folders.has(folder)
   }
 
   expect project.launch == Launch {
@@ -135,6 +161,13 @@ test "the image is what the listed order gives, and no layer ever has a marked p
   for seed in 0..3000 {
     project = random_project(seed)
     check_image(project, project.steps, seed)
+  }
+}
+
+test "the run image's own files stay, unless a step in the final stage deletes them" {
+  for seed in 0..3000 {
+    project = random_project(seed)
+    check_image(project, project.steps, seed, random_run_image(project, seed))
   }
 }
 
