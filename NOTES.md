@@ -13,7 +13,7 @@ came with the run image, or lose its owner, so they're left.
 2. Steps that write overlapping paths keep their order.
 3. Each step runs with its own user, directory and environment, and never with another step's.
 4. A path that I marked for building only never reaches the final stage.
-5. Nothing else is lost: every step runs, and the final image has the last version of what it wrote.
+5. Nothing else is lost: every step runs, the final image has the last version of what it wrote, and a copy never deletes a file that came with the run image.
 6. Stable work never sits behind a step that changes more often, unless it has to wait.
 7. When I ask what a changed file repeats, no step that would run again is left out.
 8. Every file that I copy in is where I said, and it never takes the place of a folder that I named.
@@ -29,7 +29,7 @@ came with the run image, or lose its owner, so they're left.
 - A step keeps its listed order with the steps that write its directory or a folder above it. One that has to own its directory should declare that it writes it.
 - A step that isn't root's keeps its listed order with those that write /etc/passwd or /etc/group.
 - A step that only copies files runs in the build stage alone if later build steps replace all of them.
-- Before a copy, `rm` removes what the final stage had already written there, so that deleted files stay deleted.
+- Before a copy, what the final stage had already written there is removed, so that deleted files stay deleted.
 - Build steps that ship nothing, such as tests, still run: the final stage copies an empty folder from them. That's /.recipe-empty, which is cleared first if a step may have left something there.
 - A build step that writes / is refused, since the whole build image would be copied. With any path marked, so is copying files to /, which includes `./` in a step whose directory is /.
 - If the two images are the same, a marked path that no step writes is refused.

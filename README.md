@@ -93,6 +93,8 @@ The final image gets what the steps would write if they ran in one image, less t
   image, so it can't keep out a marked path that the run image already has.
 - Declare narrow outputs. A build step that writes /usr/local ships all of the build image's
   /usr/local that isn't marked. Each output that's shipped has to exist after its step.
+- A build step can replace a file that came with the run image, but can't delete it. Do that in a
+  step of the final stage.
 - If a build step deletes a folder, or puts a file in its place, a step in the final stage that
   wrote there before should declare that whole folder. Otherwise the folder stays, though it's
   emptied.
@@ -100,6 +102,8 @@ The final image gets what the steps would write if they ran in one image, less t
   PATH, make `export PATH=/opt/bin:$PATH` the step's first command.
 - Set `needs_build_image` on a step that mustn't run twice, such as one that makes a key. Give a new
   user a fixed uid, since copied files keep their owner's number.
+- Where a copy lands on something that the final stage wrote, the recipe uses `RUN --mount` to tell
+  that from the run image's own files. That needs BuildKit, which is the default since Docker 23.
 - If the run image has no shell, set `needs_build_image` on every step that has commands, and on any
   that copies in a folder which a build step then writes in.
 
@@ -122,7 +126,8 @@ what you declared to each stage's list of instructions, and **stop short of the 
   copy with a marked path inside is taken from a stage whose last act was to remove it.
 - **Copies.** The build stage has every step that it depends on. Each unmarked path that it alone
   writes is copied, before the next step in the final stage that uses it, from a stage that has run
-  the build just that far. What's removed first is exactly what the final stage had written there.
+  the build just that far. The paths that are cleared first are exactly those that the final stage
+  had written there.
 - **Repeats.** A step that copies a changed file is said to repeat. So is every later one in its
   stage, and every one in the final stage after a copy from the repeated part of the build.
 - No index is out of range. The five explicit panics, each for a case that only a bug here could
@@ -131,6 +136,7 @@ what you declared to each stage's list of instructions, and **stop short of the 
 ## What's only tested
 - Writing the instructions as text: quoting, the stages' names, and the script that sets a step's
   variables and runs its commands.
+- That clearing a path leaves the run image's own files, and removes the rest.
 - That a sound project is accepted, and the refusals other than a cycle.
 - That no step is put in the build stage without need, and `repeated_by` names no step without need.
 - The lists that `build_steps`, `final_steps` and `copied_paths` return.
@@ -141,7 +147,7 @@ Thousands of random recipes are built by a small imitation of Docker, and compar
 steps as listed: the files and their owners, the folders, what each command saw, and what missed the
 cache. Their paths are spelled in many ways, and some have late suppliers or cycles, which a
 separate model of the listing rules decides. Folders' owners, permissions and links aren't imitated.
-The quoting of commands is tried in a real /bin/sh. **No recipe has been built by a real Docker
+The quoting of commands, and the script that clears a path, are tried in a real /bin/sh. **No recipe has been built by a real Docker
 engine,** so Dockerfile quoting, copying and caching follow Docker's rules as they were understood
 here.
 

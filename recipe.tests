@@ -1,3 +1,5 @@
+import json
+import ./src/clearing { clearing_script }
 import ./src/examples { built, copying, project_of, step }
 
 test "a project with nothing to build has one stage" {
@@ -68,17 +70,20 @@ test "marked paths are removed before a copy, and a test that comes after it sti
 
 test "what the build may have deleted is cleared before a copy" {
   steps = [step("seed", :daily, writes: ["/app/data"]), built("bundle", ["/app"])]
+  mount = "--mount=type=bind,from=debian,target=/dev/base-image"
   expect Recipe.of(project_of(steps)).dockerfile().contains("""
     # Built by bundle
-    RUN ["rm", "-rf", "/app/data"]
+    RUN {mount} ["/bin/sh", "-c", {json.encode(clearing_script())}, "sh", "/app/data"]
     COPY --from=build /app /app
     """)
 }
 
 test "an image that's named like a stage isn't taken for one" {
   run_image = each("build", "build-2", "build-trimmed", "final", "Build")
-  text = Recipe.of(Project { ..project_of([built("compile", ["/app"])]), run_image }).dockerfile()
+  steps = [step("seed", :daily, writes: ["/app/data"]), built("compile", ["/app"])]
+  text = Recipe.of(Project { ..project_of(steps), run_image }).dockerfile()
   expect text.contains("FROM {run_image}:latest AS final")
+  expect text.contains(",from={run_image}:latest,")
 }
 
 fn web_app() -> Recipe {

@@ -1,8 +1,9 @@
 // Turns a stage's work into instructions, and those into text.
+import ./clearing { base_image_mount, clearing_script }
 import ./location { Location }
 import ./quoting { copy_arguments, docker_word, json_array, shell_script }
 import ./setting { Setting }
-import ./stage { Stage, StageName, Work, directory_of }
+import ./stage { Base, Stage, StageName, Work, directory_of }
 import ./task { ContextFile, Task }
 
 type Instruction =
@@ -18,8 +19,12 @@ type Instruction =
   // A container's variables and command. No other has an ENV, which would reach every later step.
   | start(List<(Text, Text)>, List<Text>)
 
-// A script has variables, and commands to run with them.
-type Program = script(List<(Text, Text)>, List<Text>) | remove(List<Location>)
+type Program =
+  // Variables, and commands to run with them.
+  | script(List<(Text, Text)>, List<Text>)
+  | remove(List<Location>)
+  // Like `remove`, but it leaves the paths that the stage's base has.
+  | clear(List<Location>)
 
 // `user` and `directory` are none until the stage sets them, since its base may have any.
 type Writer {
@@ -30,7 +35,8 @@ type Writer {
   claim @user == user_after(@instructions) and @directory == directory_after(@instructions)
 
 pub fn stage_text(stage: Stage) -> Text {
-  "FROM {stage.base} AS {stage.name}\n" + instructions_for(stage.work).map(text_of).join("")
+  lines = instructions_for(stage.work).map(instruction => text_of(instruction, stage.base))
+  "FROM {stage.base} AS {stage.name}\n" + lines.join("")
 }
 
 fn instructions_for(all_work: [Work]) -> List<Instruction> {
@@ -58,10 +64,10 @@ fn Writer.add(edit self, work: Work) {
     :comment(title) => @instructions.push(:heading(title))
     :step(task) => @add_task(task)
     :transfer(stale, source, transfer) => {
-      @remove(stale)
+      if not stale.is_empty() { @run_as_root(:clear(stale)) }
       @instructions.push(:copy_from(source, transfer.path, transfer.path))
     }
-    :removal(paths) => @remove(paths)
+    :removal(paths) => @run_as_root(:remove(paths))
     // WORKDIR makes a folder without needing any program in the image.
     :new_folder(folder) => @enter("root", folder)
     :unpacking(source, folder) => @instructions.push(:copy_from(source, folder, Location.root()))
@@ -95,13 +101,11 @@ fn Writer.add_task(edit self, task: Task) {
   }
 }
 
-fn Writer.remove(edit self, paths: [Location]) {
-  claim @has_added(old self, actions_to_remove(paths), Location.root())
-
-  if paths.is_empty() { return }
+fn Writer.run_as_root(edit self, program: Program) {
+  claim @has_added(old self, [as_root(program)], Location.root())
 
   @enter("root", Location.root())
-  @instructions.push(:run(:remove(paths)))
+  @instructions.push(:run(program))
 }
 
 // The user comes first, so that it owns the directory if Docker has to create it.
@@ -120,12 +124,15 @@ fn Writer.enter(edit self, user: Str, directory: Location) {
   }
 }
 
-fn text_of(instruction: Instruction) -> Text {
+fn text_of(instruction: Instruction, base: Base) -> Text {
   match instruction {
     :heading(title) => "\n# {title}\n"
     :user(user) => "USER {user}\n"
     :directory(directory) => "WORKDIR {docker_word(directory.path())}\n"
-    :run(program) => "RUN {json_array(words_of(program))}\n"
+    :run(program) => {
+      mount = "--mount=type=bind,from={base},target={base_image_mount} "
+      "RUN {if program is :clear(_) { mount } else { "" }}{json_array(words_of(program))}\n"
+    }
     :copy_file(file, owner) => {
       flag = owner.map(user => "--chown={user} ") else ""
       source = if file.source.is_root() { "." } else { file.source.path().trim_prefix("/") }
@@ -155,12 +162,13 @@ fn text_of(instruction: Instruction) -> Text {
 fn words_of(program: Program) -> List<Text> {
   match program {
     :script(environment, commands) => ["/bin/sh", "-c", shell_script(environment, commands)]
-    :remove(paths) => {
-      var words: List<Text> = ["rm", "-rf"]
-      for path in paths { words.push(path.path()) }
-      words
-    }
+    :remove(paths) => with_paths(["rm", "-rf"], paths)
+    :clear(paths) => with_paths(["/bin/sh", "-c", clearing_script(), "sh"], paths)
   }
+}
+
+fn with_paths(words: List<Text>, paths: [Location]) -> List<Text> {
+  words + paths.map(path => "{path.path()}")
 }
 
 // An instruction that does something, with the USER and WORKDIR that it's under if they matter.
@@ -170,9 +178,11 @@ spec fn actions_for(work: Work) -> [Action] {
   match work {
     :comment(_) | :new_folder(_) => []
     :step(task) => actions_of_step(task)
-    :transfer(stale, source, transfer) =>
-      actions_to_remove(stale) + [:copying(:copy_from(source, transfer.path, transfer.path))]
-    :removal(paths) => actions_to_remove(paths)
+    :transfer(stale, source, transfer) => {
+      copying = Action.copying(:copy_from(source, transfer.path, transfer.path))
+      if stale.is_empty() { [copying] } else { [as_root(:clear(stale)), copying] }
+    }
+    :removal(paths) => [as_root(:remove(paths))]
     :unpacking(source, folder) => [:copying(:copy_from(source, folder, Location.root()))]
     :launch(setting, command) => [
       :under(setting.user, setting.directory, :start(setting.environment, command)),
@@ -188,9 +198,7 @@ spec fn actions_of_step(task: Task) -> [Action] {
   copies + [:under(user, directory, :run(:script(environment, task.commands)))]
 }
 
-spec fn actions_to_remove(paths: [Location]) -> [Action] {
-  if paths.is_empty() { [] } else { [:under("root", Location.root(), :run(:remove(paths)))] }
-}
+spec fn as_root(program: Program) -> Action { :under("root", Location.root(), :run(program)) }
 
 // Reads the instructions as Docker does, where a USER or a WORKDIR holds until the next.
 spec fn actions_in(instructions: [Instruction]) -> [Action] {

@@ -12,7 +12,7 @@ pub type Base = image(Text) | stage(StageName)
 pub type Work =
   | comment(Text)
   | step(Task)
-  // Removes these paths, and then makes the copy from that stage.
+  // Clears these paths of all but the run image's own, and then makes the copy from that stage.
   | transfer(List<Location>, StageName, Transfer)
   | removal(List<Location>)
   | new_folder(Location)

@@ -91,7 +91,7 @@ pub fn Transfer.exclusions(self, build_only: [Location]) -> List<Location> {
   build_only.filter(marked => @path.contains(marked))
 }
 
-// The paths to take out of the final stage before the copy is made. A COPY only adds and replaces,
+// The paths to clear in the final stage before the copy is made. A COPY only adds and replaces,
 // so it would leave the files that the build has since deleted.
 pub fn Transfer.stale_paths(self, tasks: [Placed], earlier: [Transfer]) -> List<Location> {
   claim @is_cleared_by(result, tasks, earlier)
@@ -110,7 +110,7 @@ pub fn Transfer.stale_paths(self, tasks: [Placed], earlier: [Transfer]) -> List<
   Set.of(written.filter(path => @path.contains(path))).keys()
 }
 
-// Removing these paths takes out just what the final stage had put where the copy goes.
+// These paths cover just what the final stage may have written where the copy goes.
 pub spec fn Transfer.is_cleared_by(
   self,
   paths: [Location],

@@ -81,6 +81,13 @@ test "the run image keeps its own files in a folder that's copied twice" {
     == ["/bin/python", "/bin/server", "/out"]
 }
 
+test "only a step in the final stage can delete a file that came with the run image" {
+  (is_built, left) = each((false, 0), (true, 1))
+  seed = step("seed", ["touch /doc/index"], ["/doc"])
+  tidy = Step { ..step("tidy", ["rm /doc/index"], ["/doc"]), needs_build_image: is_built }
+  expect image_of([seed, tidy], run_files: ["/doc/index"]).tree.files.size == left
+}
+
 // NOTES.md has an open question about these two.
 test "a folder that the final stage made on the way to an output outlasts its deletion" {
   seed = step("seed", ["touch /app/data/a"], ["/app/data/a"])

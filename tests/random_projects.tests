@@ -172,7 +172,7 @@ test "the random projects reach each kind of stage and copy" {
     expect texts.count(text => text.contains(sign)) >= 30
   }
 
-  expect texts.count(text => text.cut_text("AS final").1?.contains(`"rm"`) == true) >= 30
+  expect texts.count(text => text.cut_text("AS final").1?.contains("RUN --mount") == true) >= 30
 }
 
 test "the random projects spell their reads, writes and marks in each way" {

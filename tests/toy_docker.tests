@@ -88,6 +88,14 @@ fn copy_files(from: Tree, source: Str, edit to: Tree, destination: Str, owner: T
   }
 }
 
+// What a recipe's clearing script does. test/clearing.stet tries the real one.
+fn Tree.clear(edit self, tops: [Text], base: Tree) {
+  for path in @files.keys() + @folders.keys() {
+    is_in_base = base.files.has(path) or base.folders.has(path)
+    if not is_in_base and tops.any(top => is_under(path, top)) { @remove(path) }
+  }
+}
+
 fn array_in(line: Str) -> List<Text> {
   json.decode<List<Text>>(line[line.find_or_end('[')..]) catch _ { panic("not an array: {line}") }
 }
@@ -176,6 +184,17 @@ pub fn build(
         copy_files(context, source, edit image.tree, destination, flag.strip_prefix("--chown="))
         image.key = fnv.hash_64("{context.digest([source])}", image.key)
         image.layers.push(Layer { step, key: image.key })
+      }
+      ["RUN", flag, ..] if flag.starts_with("--mount=type=bind,from=") => {
+        (from, target) = flag.trim_prefix("--mount=type=bind,from=").cut_text(",target=")
+        command = array_in(line)
+        ["/bin/sh", "-c", script, "sh", ..] = command else panic("can't run {line}")
+        if script.trim_prefix("base=").cut(';').0 != target or image.user != "root" {
+          panic("can't run {line}")
+        }
+
+        base = images.get(from) else panic("no image is called {from}")
+        image.tree.clear(command[4..], base.tree)
       }
       ["RUN", ..] => {
         if not image.environment.is_empty() { panic("an ENV would reach {line}") }

@@ -1,0 +1,19 @@
+// The script that clears a path before a copy, so that what the build deleted stays deleted.
+//
+// A plain `rm -rf` would also take the files that came with the run image, and the copy wouldn't
+// bring those back. So that image is mounted for comparison, which adds nothing to a layer.
+
+// No step's output can be hidden by this, since /dev isn't part of an image.
+pub const base_image_mount = "/dev/base-image"
+
+const script_lines: List<Text> = [
+  `has() { [ -e "$1" ] || [ -L "$1" ]; };`,
+  `clear() { for p; do has "$p" || continue;`,
+  `if ! has "$base$p"; then rm -rf "$p" || exit;`,
+  `elif [ ! -L "$p" ]; then clear "$p"/* "$p"/.[!.]* "$p"/..?*; fi; done; };`,
+  `clear "$@"`,
+]
+
+// Removes all that's at or below its arguments, unless the mounted image has the same path. It
+// removes a link, and not what that leads to.
+pub fn clearing_script() -> Text { "base={base_image_mount}; {script_lines.join(" ")}" }
