@@ -88,13 +88,19 @@ test "only a step in the final stage can delete a file that came with the run im
   expect image_of([seed, tidy], run_files: ["/doc/index"]).tree.files.size == left
 }
 
-// NOTES.md has an open question about these two.
-test "a folder that the final stage made on the way to an output outlasts its deletion" {
-  seed = step("seed", ["touch /app/data/a"], ["/app/data/a"])
+test "a folder that the final stage made on the way to an output can be deleted" {
+  seed = step("seed", ["touch /app/data/old/a"], ["/app/data/old/a"])
   tree = image_of([seed, built("clean", ["rm /app/data"], ["/app"])]).tree
-  expect tree.files.is_empty() and tree.folders.keys() == ["/app", "/app/data"]
+  expect tree.files.is_empty() and tree.folders.keys() == ["/app"]
 }
 
+test "a file can replace such a folder, inside a folder that's copied" {
+  seed = step("seed", ["touch /app/data/a"], ["/app/data/a"])
+  pack = built("pack", ["rm /app/data", "touch /app/data"], ["/app"])
+  expect image_of([seed, pack]).tree.files.keys() == ["/app/data"]
+}
+
+// NOTES.md has an open question about this.
 test "a file can replace a folder from the final stage, if that folder was declared as written" {
   pack = built("pack", ["rm /app/data", "touch /app/data"], ["/app/data"])
   (declared, landing) = each(("/app/data", "/app/data"), ("/app/data/a", "/app/data/data"))
