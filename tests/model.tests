@@ -113,13 +113,10 @@ fn is_marked(project: Project, path: Str) -> Bool {
   project.build_only.any(marked => is_under(path, marked))
 }
 
-// A folder that's made on the way to a step's directory, the launch's, or an output.
-fn is_on_the_way(project: Project, folder: Str) -> Bool {
+// WORKDIR makes a step's directory or the launch's, and the folders above it.
+fn leads_to_a_directory(project: Project, folder: Str) -> Bool {
   is_under(project.launch.directory, folder)
-    or project.steps.any(
-      step => is_under(step.directory, folder)
-        or outputs(step).any(path => path != folder and is_under(path, folder))
-    )
+    or project.steps.any(step => not step.commands.is_empty() and is_under(step.directory, folder))
 }
 
 // Builds the project's recipe, and compares that with running its steps in the given order.
@@ -139,7 +136,7 @@ fn check_image(project: Project, in_order: [Step], seed: Int, run_image: Tree = 
   }
 
   for folder in image.tree.folders.difference(shipped.folders) {
-    expect is_on_the_way(project, folder) or run_image.folders.has(folder)
+    expect leads_to_a_directory(project, folder) or run_image.folders.has(folder)
   }
 
   expect project.launch == Launch {
