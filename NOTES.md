@@ -1,12 +1,11 @@
 # Notes
 
 ## Open question
-Should a build step's deletion of a folder reach the final image, if the final stage only made that
-folder on the way to something else? Today it doesn't. After one step writes /app/data/a in the
-final stage, and a build step deletes /app/data, the file is gone but the empty folder stays. If the
-build step writes a file called /app/data, it lands inside that folder, or Docker stops. Declaring
-/app/data as the first step's output avoids both. Removing such folders could take away one that
-came with the run image, or lose its owner, so they're left.
+Should a build step be able to put a file in place of the very folder that's copied, if the final
+stage only made that folder on the way to something else? Today it can't. After one step writes
+/app/data/a in the final stage, a build step's output /app/data that's a file lands inside that
+folder. Declaring /app/data as the first step's output avoids it. Removing the folder first could
+lose its owner in the usual case, where a folder is copied, so it's left.
 
 ## Rules that must always hold
 1. Every step comes after the steps that supply its inputs.
@@ -29,7 +28,7 @@ came with the run image, or lose its owner, so they're left.
 - A step keeps its listed order with the steps that write its directory or a folder above it. One that has to own its directory should declare that it writes it.
 - A step that isn't root's keeps its listed order with those that write /etc/passwd or /etc/group.
 - A step that only copies files runs in the build stage alone if later build steps replace all of them.
-- Before a copy, what the final stage had already written there is removed, so that deleted files stay deleted.
+- Before a copy, what the final stage had already written there is removed, with the folders inside the copy that only led to it, so that deleted files stay deleted.
 - Build steps that ship nothing, such as tests, still run: the final stage copies an empty folder from them. That's /.recipe-empty, which is cleared first if a step may have left something there.
 - A build step that writes / is refused, since the whole build image would be copied. With any path marked, so is copying files to /, which includes `./` in a step whose directory is /.
 - If the two images are the same, a marked path that no step writes is refused.

@@ -95,9 +95,9 @@ The final image gets what the steps would write if they ran in one image, less t
   /usr/local that isn't marked. Each output that's shipped has to exist after its step.
 - A build step can replace a file that came with the run image, but can't delete it. Do that in a
   step of the final stage.
-- If a build step deletes a folder, or puts a file in its place, a step in the final stage that
-  wrote there before should declare that whole folder. Otherwise the folder stays, though it's
-  emptied.
+- If a build step's output is a file that takes a folder's place, a step in the final stage that
+  wrote there before should declare that whole folder. Otherwise the file lands inside it. A folder
+  that such a step only worked in stays too, even if a build step deletes it.
 - Paths are literal, with no `*`, `?` or variables. So are the values in `environment`. To extend
   PATH, make `export PATH=/opt/bin:$PATH` the step's first command.
 - Set `needs_build_image` on a step that mustn't run twice, such as one that makes a key. Give a new

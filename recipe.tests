@@ -73,7 +73,7 @@ test "what the build may have deleted is cleared before a copy" {
   mount = "--mount=type=bind,from=debian,target=/dev/base-image"
   expect Recipe.of(project_of(steps)).dockerfile().contains("""
     # Built by bundle
-    RUN {mount} ["/bin/sh", "-c", {json.encode(clearing_script())}, "sh", "/app/data"]
+    RUN {mount} ["/bin/sh", "-c", {json.encode(clearing_script())}, "sh", "/app", "/app/data"]
     COPY --from=build /app /app
     """)
 }

@@ -11,9 +11,15 @@ const script_lines: List<Text> = [
   `clear() { for p; do has "$p" || continue;`,
   `if ! has "$base$p"; then rm -rf "$p" || exit;`,
   `elif [ ! -L "$p" ]; then clear "$p"/* "$p"/.[!.]* "$p"/..?*; fi; done; };`,
-  `clear "$@"`,
+  `top=$1; shift; clear "$@";`,
+  `for p; do while p=${p%/*}; [ ${#p} -gt ${#top} ]; do`,
+  `has "$base$p" || rmdir "$p" 2>/dev/null || true; done; done`,
 ]
 
-// Removes all that's at or below its arguments, unless the mounted image has the same path. It
-// removes a link, and not what that leads to.
+// Its first argument is where the copy goes. It removes all that's at or below the others, and then
+// the emptied folders between those and the first. It leaves any path that the mounted image has,
+// and removes a link and not what that leads to.
+//
+// The copy brings back those folders unless the build deleted them. But it doesn't give its own top
+// folder an owner, so that one isn't removed just for being empty.
 pub fn clearing_script() -> Text { "base={base_image_mount}; {script_lines.join(" ")}" }

@@ -23,8 +23,8 @@ type Program =
   // Variables, and commands to run with them.
   | script(List<(Text, Text)>, List<Text>)
   | remove(List<Location>)
-  // Like `remove`, but it leaves the paths that the stage's base has.
-  | clear(List<Location>)
+  // Where a copy goes, and the paths to remove there, apart from what the stage's base has.
+  | clear(Location, List<Location>)
 
 // `user` and `directory` are none until the stage sets them, since its base may have any.
 type Writer {
@@ -64,7 +64,7 @@ fn Writer.add(edit self, work: Work) {
     :comment(title) => @instructions.push(:heading(title))
     :step(task) => @add_task(task)
     :transfer(stale, source, transfer) => {
-      if not stale.is_empty() { @run_as_root(:clear(stale)) }
+      if not stale.is_empty() { @run_as_root(:clear(transfer.path, stale)) }
       @instructions.push(:copy_from(source, transfer.path, transfer.path))
     }
     :removal(paths) => @run_as_root(:remove(paths))
@@ -131,7 +131,7 @@ fn text_of(instruction: Instruction, base: Base) -> Text {
     :directory(directory) => "WORKDIR {docker_word(directory.path())}\n"
     :run(program) => {
       mount = "--mount=type=bind,from={base},target={base_image_mount} "
-      "RUN {if program is :clear(_) { mount } else { "" }}{json_array(words_of(program))}\n"
+      "RUN {if program is :clear(_, _) { mount } else { "" }}{json_array(words_of(program))}\n"
     }
     :copy_file(file, owner) => {
       flag = owner.map(user => "--chown={user} ") else ""
@@ -163,7 +163,7 @@ fn words_of(program: Program) -> List<Text> {
   match program {
     :script(environment, commands) => ["/bin/sh", "-c", shell_script(environment, commands)]
     :remove(paths) => with_paths(["rm", "-rf"], paths)
-    :clear(paths) => with_paths(["/bin/sh", "-c", clearing_script(), "sh"], paths)
+    :clear(top, paths) => with_paths(["/bin/sh", "-c", clearing_script(), "sh", top.path()], paths)
   }
 }
 
@@ -180,7 +180,7 @@ spec fn actions_for(work: Work) -> [Action] {
     :step(task) => actions_of_step(task)
     :transfer(stale, source, transfer) => {
       copying = Action.copying(:copy_from(source, transfer.path, transfer.path))
-      if stale.is_empty() { [copying] } else { [as_root(:clear(stale)), copying] }
+      if stale.is_empty() { [copying] } else { [as_root(:clear(transfer.path, stale)), copying] }
     }
     :removal(paths) => [as_root(:remove(paths))]
     :unpacking(source, folder) => [:copying(:copy_from(source, folder, Location.root()))]

@@ -71,6 +71,13 @@ fn main() {
   ])
   check(left_after(["app"], [], ["app/a", "apple"]), ["apple"])
 
+  // A folder that led to one goes too, unless it's the copy's own, has more, or is the run image's.
+  deep: List<Text> = ["app/x y/z/a", "app/x y/w/b"]
+  check(left_after(deep, [], deep), ["app"])
+  check(left_after(deep, [], ["app/x y/"]), ["app"])
+  check(left_after(deep, [], deep + ["app/x y/c/"]), ["app", "app/x y", "app/x y/c"])
+  check(left_after(deep, ["app/x y/z/"], deep), ["app", "app/x y", "app/x y/z"])
+
   // No name is missed, split, or taken for a pattern or a flag.
   for name in [".a", "..a", "...", "a b", " ", "*", ".[!.]*", "[k]", "-rf", "$base", `"`, "é"] {
     check(left_after(["app"], ["app/k"], ["app/{name}"]), ["app", "app/k"])

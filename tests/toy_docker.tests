@@ -89,10 +89,16 @@ fn copy_files(from: Tree, source: Str, edit to: Tree, destination: Str, owner: T
 }
 
 // What a recipe's clearing script does. test/clearing.stet tries the real one.
-fn Tree.clear(edit self, tops: [Text], base: Tree) {
+fn Tree.clear(edit self, top: Str, stale: [Text], base: Tree) {
   for path in @files.keys() + @folders.keys() {
     is_in_base = base.files.has(path) or base.folders.has(path)
-    if not is_in_base and tops.any(top => is_under(path, top)) { @remove(path) }
+    if not is_in_base and stale.any(own => is_under(path, own)) { @remove(path) }
+  }
+
+  for _, folder in reverse @folders.keys().sorted() {
+    is_between = folder.starts_with("{top}/") and stale.any(own => is_under(own, folder))
+    is_empty = not (@files.keys() + @folders.keys()).any(path => path.starts_with("{folder}/"))
+    if is_between and is_empty and not base.folders.has(folder) { @remove(folder) }
   }
 }
 
@@ -188,13 +194,13 @@ pub fn build(
       ["RUN", flag, ..] if flag.starts_with("--mount=type=bind,from=") => {
         (from, target) = flag.trim_prefix("--mount=type=bind,from=").cut_text(",target=")
         command = array_in(line)
-        ["/bin/sh", "-c", script, "sh", ..] = command else panic("can't run {line}")
+        ["/bin/sh", "-c", script, "sh", top, ..] = command else panic("can't run {line}")
         if script.trim_prefix("base=").cut(';').0 != target or image.user != "root" {
           panic("can't run {line}")
         }
 
         base = images.get(from) else panic("no image is called {from}")
-        image.tree.clear(command[4..], base.tree)
+        image.tree.clear(top, command[5..], base.tree)
       }
       ["RUN", ..] => {
         if not image.environment.is_empty() { panic("an ENV would reach {line}") }
