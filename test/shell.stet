@@ -36,6 +36,9 @@ fn main() {
     check(run_step(["false", later]), "[1]")
   }
 
+  // A command's own `set -e` stops it, even if it isn't the last.
+  check(run_step(["set -e; false; printf a", "printf b"]), "[1]")
+
   // Nothing in an earlier command swallows a later one.
   for earlier in ["true # note", "true || false", "true;", "", " ", "cat <<END\nEND", "A=1"] {
     check(run_step([earlier, "printf b"]), "b[0]")
