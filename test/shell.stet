@@ -1,5 +1,6 @@
 // Gives the RUN instructions of a recipe to the real /bin/sh, to check their quoting.
 import exec
+import io
 import json
 import recipe { Launch, Project, Recipe, Step }
 
@@ -14,12 +15,45 @@ fn run_step(commands: List<Text>, environment: List<(Text, Text)> = []) -> Text 
 
   text = Recipe.of(project).dockerfile()
   line = text.lines().first_where(line => line.starts_with("RUN ")) else panic("there's a RUN")
-  ran = exec.run(exec.any_command(json.decode<List<Text>>(line[4..])), timeout: 30s)
+  run(json.decode<List<Text>>(line[4..]))
+}
+
+fn run(words: [Text]) -> Text {
+  ran = exec.run(exec.any_command(words), timeout: 30s)
   "{ran.unchecked_output.utf8_lossy()}[{ran.code()}]"
 }
 
 fn check(found: Str, expected: Str) {
   if found != expected { panic("expected {expected}, but found {found}") }
+}
+
+// Any three of these do just what they would on lines of their own, in a script that stops at the
+// first to fail. `library` is a file for the shell to read.
+fn check_against_a_plain_script(library: Str) {
+  commands: List<Text> = [
+    "printf a",
+    "false; printf b",
+    "(exit 3)",
+    "! true",
+    "set -e",
+    "set +e",
+    "set -e\nfalse\nprintf c",
+    "(set -e; false; printf d)",
+    `f() { false; printf e; }`,
+    "f",
+    ". {library}",
+    "A=1 command . {library}",
+  ]
+
+  for first in commands {
+    for second in commands {
+      for third in commands {
+        chosen: List<Text> = [first, second, third]
+        script = chosen.map(line => "{line}\ncode=$?\n[ $code = 0 ] || exit $code\n").join("")
+        check("{chosen}: {run_step(chosen)}", "{chosen}: {run(["/bin/sh", "-c", script])}")
+      }
+    }
+  }
 }
 
 fn main() {
@@ -46,4 +80,9 @@ fn main() {
 
   // A step's commands share one shell.
   check(run_step(["cd /dev", `A="x y"`, `printf %s "$PWD $A"`, "exit 3"]), "/dev x y[3]")
+
+  io.with_temp_folder(folder => {
+    io.save("{folder}/library", "set -e\nfalse\nprintf g\n")
+    check_against_a_plain_script("{folder}/library")
+  })
 }
