@@ -100,6 +100,8 @@ The final image gets what the steps would write if they ran in one image, less t
   that such a step only worked in stays too, even if a build step deletes it.
 - Paths are literal, with no `*`, `?` or variables. So are the values in `environment`. To extend
   PATH, make `export PATH=/opt/bin:$PATH` the step's first command.
+- A command such as `a; b` fails only if its last part does. Begin it with `set -e` to stop at any
+  part. That holds for the step's later commands too, since they share a shell.
 - Set `needs_build_image` on a step that mustn't run twice, such as one that makes a key. Give a new
   user a fixed uid, since copied files keep their owner's number.
 - Where a copy lands on something that the final stage wrote, the recipe uses `RUN --mount` to tell

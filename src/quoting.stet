@@ -7,14 +7,24 @@ import ./setting { is_word }
 // set here since an ENV instruction can't be undone, and would reach every later step.
 pub fn shell_script(environment: [(Text, Text)], commands: [Text]) -> Text {
   exports = environment.map(((name, value)) => "export {name}={shlex.quote(value)}")
-  (exports + commands.map(as_one_command)).join(" && ")
+
+  // A shell ignores `set -e` in all that it runs on the left of an &&. So where that could matter,
+  // each command ends its list, and a subshell hands its status on to the next.
+  joint = if commands.any(may_hold_several) { "; (exit $?) && " } else { " && " }
+  (exports + [commands.map(as_one_command).join(joint)]).join(" && ")
 }
+
+// Whether this same shell may run several commands for it, perhaps from a file.
+fn may_hold_several(command: Str) -> Bool {
+  not is_simple(command) or command.words().any(word => word == "." or word == "source")
+}
+
+fn is_simple(command: Str) -> Bool { is_word(command, " -_./:=,+@%*") and not command.is_blank() }
 
 // Without the eval, a `;`, a `||` or a comment could hide the failure of the command before it, or
 // swallow the one after.
 fn as_one_command(command: Str) -> Text {
-  is_simple = is_word(command, " -_./:=,+@%*") and not command.is_blank()
-  if is_simple and not command.starts_with("-") and not command.starts_with("+") {
+  if is_simple(command) and not command.starts_with("-") and not command.starts_with("+") {
     command
   } else {
     "eval {shlex.quote(command)}"
