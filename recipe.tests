@@ -115,6 +115,12 @@ test "a file that no step copies repeats nothing" {
   expect web_app().repeated_by(each("README.md", "code.txt", "lockfile")) == []
 }
 
+test "a changed .dockerignore may repeat each step that copies files" {
+  file = each(".dockerignore", "./.dockerignore", "docker/Dockerfile.dockerignore")
+  expect web_app().repeated_by(file)
+    == ["lock", "fetch", "fonts", "pages", "code", "compile", "warm up"]
+}
+
 test "a path that can't be in the context is refused, and not said to repeat nothing" {
   expect web_app().repeated_by("/code/main.c") fails :not_relative
   expect web_app().repeated_by("../code") fails :above_top
