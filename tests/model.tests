@@ -217,10 +217,15 @@ fn check_repeats(project: Project, seed: Int) {
   planned = Recipe.of(respelled(project, seed))
   text = planned.dockerfile()
   cache = Set.of(docker_build(project, text).layers.map(layer => layer.key))
+  var missed_for_any = Set<Text>()
   for file in context_files {
     missed = docker_build(project, text, file).layers.filter(layer => not cache.has(layer.key))
     expect Set.of(planned.repeated_by(file)) == Set.of(missed.map(layer => layer.step))
+    missed_for_any.extend(missed.map(layer => layer.step))
   }
+
+  // It can hide any of them from Docker, or stop hiding it.
+  expect Set.of(planned.repeated_by(".dockerignore")) == missed_for_any
 }
 
 test "the steps that a file is said to repeat are those that miss the cache" {
