@@ -38,4 +38,5 @@ lose its owner in the usual case, where a folder is copied, so it's left.
 - A step needs a name of its own, and some files or commands.
 - A declared path can't have a backslash or a control character, begin with `~` or `$`, or climb above its top folder.
 - A variable's name is letters, digits and underscores, doesn't begin with a digit, and is set once in a step or the launch.
-- `repeated_by` may name too many steps: it ignores .dockerignore, and supposes that a repeated step writes different bytes.
+- `repeated_by` may name too many steps: it doesn't read .dockerignore, and supposes that a repeated step writes different bytes.
+- A change to a file whose name ends in .dockerignore counts as a change to every file that's copied in.

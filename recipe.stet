@@ -54,7 +54,8 @@ pub fn Recipe.copied_paths(self) -> List<Text> {
 }
 
 // The names of the steps that run again if this file is changed, added or removed, in order. The
-// path is relative to the build context, and a folder stands for everything in it.
+// path is relative to the build context, and a folder stands for everything in it. A .dockerignore
+// stands for the whole context.
 //
 // Docker may repeat fewer, if the file is in .dockerignore or the build makes the same bytes again.
 pub fn Recipe.repeated_by(self, file: Str) -> List<Text> fails PathFault {

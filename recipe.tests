@@ -118,7 +118,7 @@ test "a file that no step copies repeats nothing" {
 test "a changed .dockerignore may repeat each step that copies files" {
   file = each(".dockerignore", "./.dockerignore", "docker/Dockerfile.dockerignore")
   expect web_app().repeated_by(file)
-    == ["lock", "fetch", "fonts", "pages", "code", "compile", "warm up"]
+    == ["fonts", "lock", "fetch", "pages", "code", "compile", "warm up"]
 }
 
 test "a path that can't be in the context is refused, and not said to repeat nothing" {

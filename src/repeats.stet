@@ -49,12 +49,17 @@ pub fn repeated_tasks(tasks: [Placed], transfers: [Transfer], file: Location) ->
   is_repeated
 }
 
+// Whether a change to the file could change what the task copies in.
 fn copies_in(placed: Placed, file: Location) -> Bool {
-  claim result
-    == any own in placed.task.files { own.source.contains(file) or file.contains(own.source) }
+  claim result == any own in placed.task.files {
+    own.source.contains(file) or file.contains(own.source) or is_ignore_list(file)
+  }
 
-  placed.task.files.any(own => own.source.overlaps(file))
+  placed.task.files.any(own => own.source.overlaps(file) or is_ignore_list(file))
 }
+
+// This can hide any source. It may be named after the Dockerfile, which could be anywhere.
+fn is_ignore_list(file: Location) -> Bool { file.folder_path().ends_with(".dockerignore/") }
 
 // A task that copies the file in is repeated, and so is every later one in the same stage. So is
 // each in the final stage that comes after a copy from a repeated part of the build.
