@@ -69,3 +69,8 @@ test "a marked tool can't come in with the run image" {
     reason: :comes_with_run_image("/usr/bin/gcc"),
   }
 }
+
+test "nor can it if that image's name is spelled another way" {
+  project = Project { ..project_of([]), run_image: "gcc:latest", build_only: ["/usr/bin/gcc"] }
+  expect Plan.of(project) fails Problem { reason: :comes_with_run_image("/usr/bin/gcc"), .. }
+}
