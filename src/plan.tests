@@ -74,3 +74,27 @@ test "nor can it if that image's name is spelled another way" {
   project = Project { ..project_of([]), run_image: "gcc:latest", build_only: ["/usr/bin/gcc"] }
   expect Plan.of(project) fails Problem { reason: :comes_with_run_image("/usr/bin/gcc"), .. }
 }
+
+// Each list has several names for one image.
+const image_names: List<List<Text>> = [
+  ["gcc", "gcc:latest", "library/gcc", "docker.io/gcc", "index.docker.io/library/gcc:latest"],
+  ["gcc:14", "docker.io/library/gcc:14", "gcc:14@sha256:aa"],
+  ["gcc:14-slim"],
+  ["gcc@sha256:bb", "gcc:13@sha256:bb", "mirror.test/gcc@sha256:bb"],
+  ["gcc:13@sha256:cc"],
+  ["ann/gcc", "docker.io/ann/gcc:latest"],
+  ["library/ann/gcc"],
+  ["mirror.test/gcc"],
+  ["mirror.test:5000/gcc", "mirror.test:5000/gcc:latest"],
+  ["mirror.test:5000/library/gcc"],
+]
+
+test "an unwritten mark is refused just when both names are for one image" {
+  (build_names, run_names) = (each(image_names), each(image_names))
+  project = Project { ..project_of([]), build_image: each(build_names), run_image: each(run_names) }
+  if build_names == run_names {
+    expect Plan.of(project) fails Problem { reason: :comes_with_run_image("/src"), .. }
+  } else {
+    expect Plan.of(project).run_image == project.run_image
+  }
+}
