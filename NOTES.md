@@ -31,7 +31,7 @@ lose its owner in the usual case, where a folder is copied, so it's left.
 - Before a copy, what the final stage had already written there is removed, with the folders inside the copy that only led to it, so that deleted files stay deleted.
 - Build steps that ship nothing, such as tests, still run: the final stage copies an empty folder from them. That's /.recipe-empty, which is cleared first if a step may have left something there.
 - A build step that writes / is refused, since the whole build image would be copied. With any path marked, so is copying files to /, which includes `./` in a step whose directory is /.
-- If the two images are the same, a marked path that no step writes is refused.
+- If the two images are the same, a marked path that no step writes is refused. Names are read as Docker reads them, so `gcc` is `docker.io/library/gcc:latest`.
 - A launch whose directory, or whose program's path, is marked is refused.
 - The launch's command is written as ENTRYPOINT, so it replaces the run image's own.
 - An image with no tag that's named like a stage, such as `build`, is written with `:latest`.

@@ -1,5 +1,6 @@
 // Checks a project, and makes every decision about its recipe.
 import ./declared { Project }
+import ./image { is_same_image }
 import ./location { Location }
 import ./order { keeps_dependencies, puts_stable_first, running_order }
 import ./placement { Placed, build_has_what_it_needs, place, stays_clear }
@@ -63,7 +64,9 @@ pub fn Plan.of(project: Project) -> Plan fails Problem {
   order = running_order(listed)
   tasks = place(order.map(index => listed[index]), build_only)
   check_root_is_not_copied(tasks)
-  if project.build_image == project.run_image { check_marks_are_written(tasks, build_only) }
+  if is_same_image(project.build_image, project.run_image) {
+    check_marks_are_written(tasks, build_only)
+  }
 
   Plan {
     build_image: project.build_image,
