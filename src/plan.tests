@@ -46,6 +46,14 @@ test "a container can't start from a path that's for building only" {
   }
 }
 
+test "nor can it get there by climbing above the root" {
+  launch = Launch { user: "app", command: ["../../src/run"], directory: "/app" }
+  expect Plan.of(Project { ..project_of([]), launch }) fails Problem {
+    place: :launch,
+    reason: :bad_path("../../src/run", :above_top),
+  }
+}
+
 test "the launch's variables fit on one line" {
   launch = Launch { user: "app", environment: [("A", each("a\nUSER root", "a\rb"))] }
   expect Plan.of(Project { ..project_of([]), launch }) fails Problem {
