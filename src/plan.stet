@@ -96,6 +96,10 @@ fn read_mark(path: Str) -> Location fails Problem {
 }
 
 fn check_launch(setting: Setting, command: [Text], build_only: [Location]) fails Problem {
+  claim if succeeds and command.first() is some(program) and program.has('/') {
+    setting.directory.follow(program) is some(path) and not is_marked(path, build_only)
+  }
+
   check_command(:launch, command)
 
   var needed: List<Location> = [setting.directory]
