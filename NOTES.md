@@ -32,7 +32,7 @@ lose its owner in the usual case, where a folder is copied, so it's left.
 - Build steps that ship nothing, such as tests, still run: the final stage copies an empty folder from them. That's /.recipe-empty, which is cleared first if a step may have left something there.
 - A build step that writes / is refused, since the whole build image would be copied. With any path marked, so is copying files to /, which includes `./` in a step whose directory is /.
 - If the two images are the same, a marked path that no step writes is refused. Names are read as Docker reads them, so `gcc` is `docker.io/library/gcc:latest`.
-- A launch whose directory, or whose program's path, is marked is refused.
+- A launch whose directory, or whose program's path, is marked is refused. So is one whose program's path climbs above the root.
 - The launch's command is written as ENTRYPOINT, so it replaces the run image's own.
 - An image with no tag that's named like a stage, such as `build`, is written with `:latest`.
 - A step needs a name of its own, and some files or commands.

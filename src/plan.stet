@@ -106,7 +106,9 @@ fn check_launch(setting: Setting, command: [Text], build_only: [Location]) fails
 
   // A program with no slash in its name is looked for in PATH, which isn't known here.
   if command.first() is some(program) and program.has('/') {
-    if setting.directory.follow(program) is some(path) { needed.push(path) }
+    path = setting.directory.follow(program)
+      else fail Problem { place: :launch, reason: :bad_path(program, :above_top) }
+    needed.push(path)
   }
 
   if needed.first_where(path => is_marked(path, build_only)) is some(path) {
