@@ -1,11 +1,25 @@
 # Notes
 
-## Open question
-Should a build step be able to put a file in place of the very folder that's copied, if the final
-stage only made that folder on the way to something else? Today it can't. After one step writes
-/app/data/a in the final stage, a build step's output /app/data that's a file lands inside that
-folder. Declaring /app/data as the first step's output avoids it. Removing the folder first could
-lose its owner in the usual case, where a folder is copied, so it's left.
+## Open questions
+1. **Should a project be refused if a marked path might come with the run image?** With golang as
+   both images, /usr/local/go marked and a step that writes /usr/local, the project is accepted and
+   Go ships. It looks just like a step that writes /app with /app/.npmrc marked. The alternative is
+   for the recipe to stop the build if the run image has a marked path, which would need a shell.
+2. **Should a copied folder be given the user of the step that wrote it?** As Docker is understood
+   here, COPY keeps the owners of what's inside a folder, but makes the folder itself root's. So a
+   container that isn't root may be unable to write in a build step's /data. `--chown` would change
+   every file's owner too. This needs a real Docker to try.
+3. **Should a build step be able to remove a folder that no step declared?** Two kinds stay today.
+   One is a folder that a step in the final stage only worked in. The other is the very path that's
+   copied: after one step writes /app/data/a in the final stage, a build step's output /app/data
+   that's a file lands inside that folder. Declaring the folder as the first step's output avoids
+   both. Removing them could lose their owners, as in question 2.
+4. **Should a build step be able to delete what came with the run image?** Today it can't, so a
+   package that it upgrades keeps the old version's leftover files. The alternative is to compare
+   the build stage before and after the step, which takes another stage for each such copy.
+5. **Should a tie go to the step that stable work is waiting for?** If templates and package.json
+   both change daily and are listed in that order, a change to the templates repeats `npm ci`. Today
+   ties keep the order of the list, so listing package.json first avoids it.
 
 ## Rules that must always hold
 1. Every step comes after the steps that supply its inputs.

@@ -103,7 +103,8 @@ The final image gets what the steps would write if they ran in one image, less t
 - A command such as `a; b` fails only if its last part does. Begin it with `set -e` to stop at any
   part. That holds for the step's later commands too, since they share a shell.
 - Set `needs_build_image` on a step that mustn't run twice, such as one that makes a key. Give a new
-  user a fixed uid, since copied files keep their owner's number.
+  user a fixed uid, since copied files keep their owner's number. The copied folder itself may
+  become root's, so if the container writes there, `chown` it in a later step of the final stage.
 - Where a copy lands on something that the final stage wrote, the recipe uses `RUN --mount` to tell
   that from the run image's own files. That needs BuildKit, which is the default since Docker 23.
 - If the run image has no shell, set `needs_build_image` on every step that has commands, and on any
@@ -116,8 +117,9 @@ what you declared to each stage's list of instructions, and **stop short of the 
   compared by whole names. The planner's test of whether a step uses a path agrees with a separate
   definition, in terms of single files.
 - **Order.** There's one order, which has each declared step once, and both stages keep it. A step
-  comes after the steps that supply its inputs, and steps that write overlapping paths keep their
-  order. Every step is in a stage that the final image depends on.
+  comes after the steps that supply its inputs, as "Listing steps" defines them, and steps that
+  write overlapping paths keep their order. Every step is in a stage that the final image depends
+  on.
 - **Stable work.** No step goes next while a more stable one is ready, and a step waits only for the
   reasons in NOTES.md. A cycle that's reported is a real one, and needs a supplier that's listed
   late.
@@ -129,7 +131,7 @@ what you declared to each stage's list of instructions, and **stop short of the 
 - **Copies.** The build stage has every step that it depends on. Each unmarked path that it alone
   writes is copied, before the next step in the final stage that uses it, from a stage that has run
   the build just that far. The paths that are cleared first are exactly those that the final stage
-  had written there.
+  may have written there.
 - **Repeats.** A step that copies a changed file is said to repeat. So is every later one in its
   stage, and every one in the final stage after a copy from the repeated part of the build.
 - No index is out of range. The five explicit panics, each for a case that only a bug here could
@@ -137,9 +139,10 @@ what you declared to each stage's list of instructions, and **stop short of the 
 
 ## What's only tested
 - Writing the instructions as text: quoting, the stages' names, and the script that sets a step's
-  variables and runs its commands.
+  variables and runs its commands until one fails.
 - That clearing a path leaves the run image's own files, and removes the rest.
-- That a sound project is accepted, and the refusals other than a cycle.
+- That a sound project is accepted, and the refusals other than a cycle, including whether two names
+  are for the same image.
 - That no step is put in the build stage without need, and `repeated_by` names no step without need.
 - The lists that `build_steps`, `final_steps` and `copied_paths` return.
 - What Docker does with a recipe: where a copied file lands, that each copy's source exists, what
@@ -147,10 +150,12 @@ what you declared to each stage's list of instructions, and **stop short of the 
 
 Thousands of random recipes are built by a small imitation of Docker, and compared with running the
 steps as listed: the files and their owners, the folders, what each command saw, and what missed the
-cache. Their paths are spelled in many ways, and some have late suppliers or cycles, which a
-separate model of the listing rules decides. Folders' owners, permissions and links aren't imitated.
-The quoting of commands, and the script that clears a path, are tried in a real /bin/sh. **No recipe has been built by a real Docker
-engine,** so Dockerfile quoting, copying and caching follow Docker's rules as they were understood
+cache. Their paths are spelled in many ways, some run images have files of their own, and some
+projects have late suppliers or cycles, which a separate model of the listing rules decides.
+Folders' owners, permissions and links aren't imitated. The scripts that run commands and clear
+paths are tried in a real /bin/sh. **No recipe has been built by a real Docker engine,** so
+Dockerfile quoting, mounting, copying and caching follow Docker's rules as they were understood
 here.
 
-Planning time grows with about the square of the number of steps, and 2,000 take under a second.
+Planning 500 steps takes a few hundredths of a second. At worst the time grows with the cube of
+their number, and 2,000 take about three seconds.

@@ -107,3 +107,10 @@ test "a file can replace a folder from the final stage, if that folder was decla
   seed = step("seed", ["touch /app/data/a"], [declared])
   expect image_of([seed, pack]).tree.files.keys() == [landing]
 }
+
+// And about this.
+test "a folder that the final stage only worked in outlasts its deletion" {
+  seed = Step { ..step("seed", ["touch /app/a"], ["/app/a"]), directory: "/app/tmp" }
+  tree = image_of([seed, built("clean", ["rm /app/tmp"], ["/app"])]).tree
+  expect tree.folders.keys() == ["/app", "/app/tmp"]
+}
