@@ -19,35 +19,135 @@ fn make(top: Str, paths: [Text]) {
   }
 }
 
-// A step in the final stage declares `written`, and then the build's app is copied over it. The
-// stage has the run image's `native` paths, and has `added` more. Returns all that's left.
-fn left_after(written: [Text], native: [Text], added: [Text]) -> List<Text> {
-  io.with_temp_folder(folder => {
-    (stage, base) = ("{folder}/stage", "{folder}/base")
-    make("{base}{stage}", native)
-    make(stage, native + added)
+// A step in the final stage declares `written`, and then a build step's `output` is copied. The
+// final stage has the run image's `native` paths and has `added` more. The build stage has `built`.
+data Scene {
+  written: List<Text>,
+  native: List<Text> = [],
+  added: List<Text> = [],
+  output: Text = "app",
+  built: List<Text> = ["app/"],
+}
 
-    seed = Step {
-      name: "seed",
-      changes: :daily,
-      commands: ["true"],
-      directory: stage,
-      writes: written,
+// Makes the scene's files, and returns the words of the line that clears the way for its copy. Its
+// paths start from the folder's stage/, which base/ and build/ each have their own version of.
+fn set_up(folder: Str, scene: Scene) -> List<Text> {
+  stage = "{folder}/stage"
+  make("{folder}/base{stage}", ["./"] + scene.native)
+  make("{folder}/build{stage}", scene.built)
+  make(stage, scene.native + scene.added)
+
+  seed = Step {
+    name: "seed",
+    changes: :daily,
+    commands: ["true"],
+    directory: stage,
+    writes: scene.written,
+  }
+
+  bundle = Step { ..seed, name: "bundle", writes: [scene.output], needs_build_image: true }
+  launch = Launch { user: "root" }
+  project = Project { build_image: "gcc", run_image: "base", steps: [seed, bundle], launch }
+  text = Recipe.of(project).dockerfile()
+  line = text.lines().first_where(line => line.starts_with("RUN --mount")) else panic("it clears")
+  start = line.find_or_end('[')
+  for flag in line[..start].words().list()[1..] { mount(folder, flag) }
+
+  json.decode<List<Text>>(line[start..].replace("=/dev/", "={folder}/dev/"))
+}
+
+// A copy stands in for the mount. Like Docker, it follows a source that's a link.
+fn mount(folder: Str, flag: Str) {
+  source = "{folder}/{field_of(flag, "from")}{field_of(flag, "source")}"
+  target = "{folder}{field_of(flag, "target")}".trim_suffix("/")
+  _ = run(["mkdir", "-p", target.cut_last('/').0])
+  _ = run(["cp", "-RH", source, target])
+}
+
+fn field_of(flag: Str, name: Str) -> Text { (flag.cut_text(",{name}=").1 else "").cut(',').0 }
+
+// All that's in the final stage, of the kinds that these arguments of `find` choose.
+fn paths_in(folder: Str, conditions: List<Text> = []) -> List<Text> {
+  run(["find", "{folder}/stage"] + conditions)
+    .lines()
+    .filter_map(path => path.strip_prefix("{folder}/stage/"))
+    .map(path => "{path}")
+    .sorted()
+}
+
+// All that's left just before the folder app is copied.
+fn left_after(written: [Text], native: [Text], added: [Text]) -> List<Text> {
+  io.with_temp_folder(temp => {
+    folder = "{temp}"
+    _ = run(set_up(folder, Scene { written, native, added }))
+    paths_in(folder)
+  })
+}
+
+// The files after the copy, and whether the final stage's own folder is at the copied path.
+data Image { files: List<Text>, has_own_folder: Bool }
+
+fn image_after(scene: Scene) -> Image {
+  io.with_temp_folder(temp => {
+    folder = "{temp}"
+    clearing = set_up(folder, scene)
+    top = "{folder}/stage/{scene.output}"
+
+    // Only root can give a folder away. For anyone else, the mode alone tells it from a new one.
+    user = run(["id", "-u"]).replace("\n", "")
+    owner = if user == "0" { "10001" } else { user }
+    if paths_in(folder, ["-type", "d"]).has(scene.output) {
+      _ = run(["chown", owner, top])
+      _ = run(["chmod", "700", top])
     }
 
-    bundle = Step { ..seed, name: "bundle", writes: ["app"], needs_build_image: true }
-    launch = Launch { user: "root" }
-    project = Project { build_image: "gcc", run_image: "slim", steps: [seed, bundle], launch }
-    text = Recipe.of(project).dockerfile().replace("/dev/base-image", base)
-    line = text.lines().first_where(line => line.starts_with("RUN --mount")) else panic("it clears")
-    _ = run(json.decode<List<Text>>(line[line.find_or_end('[')..]))
-
-    run(["find", stage])
-      .lines()
-      .filter_map(path => path.strip_prefix("{stage}/"))
-      .map(path => "{path}")
-      .sorted()
+    _ = run(clearing)
+    _ = run(["/bin/sh", "-c", copy_script, "sh", "{folder}/build{top}", top])
+    Image {
+      files: paths_in(folder, ["!", "-type", "d"]),
+      has_own_folder: paths_in(folder, ["-type", "d", "-user", owner, "-perm", "700"])
+        .has(scene.output),
+    }
   })
+}
+
+// Like COPY, this merges a folder with one that's there, and puts a file inside one.
+const copy_script = `umask 022; if [ -d "$1" ]; then mkdir -p "$2" && cp -R "$1/." "$2"; `
+  + `else mkdir -p "${2%/*}" && cp "$1" "$2"; fi`
+
+fn check_image(scene: Scene, files: List<Text>, has_own_folder: Bool) {
+  (found, expected) = (image_after(scene), Image { files: files.sorted(), has_own_folder })
+  if found != expected { panic("expected {expected}, but found {found}, for {scene}") }
+}
+
+fn check_folder_outputs() {
+  // The folder stays, whether the final stage declared it or a folder above it.
+  for (written, output) in [("data", "data"), ("var/app", "var/app/data")] {
+    scene = Scene { written: [written], added: ["{output}/old"], output, built: ["{output}/db"] }
+    check_image(scene, ["{output}/db"], has_own_folder: true)
+  }
+
+  // A file gives way to it.
+  conf = "app/conf"
+  check_image(
+    Scene { written: [conf], added: [conf], output: conf, built: ["{conf}/main"] },
+    ["{conf}/main"],
+    has_own_folder: false,
+  )
+
+  // The run image's own files stay in it.
+  bin = "usr/local/bin"
+  check_image(
+    Scene {
+      written: [bin],
+      native: ["{bin}/python"],
+      added: ["{bin}/old"],
+      output: bin,
+      built: ["{bin}/tool"],
+    },
+    ["{bin}/python", "{bin}/tool"],
+    has_own_folder: true,
+  )
 }
 
 fn check(found: [Text], expected: List<Text>) {
@@ -55,6 +155,8 @@ fn check(found: [Text], expected: List<Text>) {
 }
 
 fn main() {
+  check_folder_outputs()
+
   // The run image's files and folders stay at any depth, and whatever was added among them goes.
   check(
     left_after(
