@@ -150,12 +150,38 @@ fn check_folder_outputs() {
   )
 }
 
+// Any folder that the final stage has at the copied path stays its own, whatever was declared and
+// wherever the folder came from. It ends up with just the run image's files and the build's.
+fn check_every_folder_output() {
+  natives: List<List<Text>> = [[], ["a/"], ["a/b/"], ["a/b/native", "a/b/c/native"]]
+  builds: List<List<Text>> = [[], ["a/b/new"], ["a/b/b", "a/b/c/new"]]
+  for written in ["a", "a/b", "a/b/c", "a/b/c/old"] {
+    for native in natives {
+      for built in builds {
+        for old_path in ["a/b/", "a/b/c/", "a/b/c/old"] {
+          scene = Scene {
+            written: [written],
+            native,
+            added: [old_path],
+            output: "a/b",
+            built: ["a/b/"] + built,
+          }
+
+          files = native.filter(path => not path.ends_with("/")) + built
+          check_image(scene, files, has_own_folder: true)
+        }
+      }
+    }
+  }
+}
+
 fn check(found: [Text], expected: List<Text>) {
   if found != expected.sorted() { panic("expected {expected}, but found {found}") }
 }
 
 fn main() {
   check_folder_outputs()
+  check_every_folder_output()
 
   // The run image's files and folders stay at any depth, and whatever was added among them goes.
   check(

@@ -1,6 +1,6 @@
 // Builds random projects from their recipes, and compares each with running its steps as they're
 // listed, in one image. A command's output depends on all that it can see, and it also deletes some
-// of the files and folders that it may write.
+// of the files and folders that it may write, and gives some of those folders an owner.
 import fnv
 import random
 import recipe { Launch, Problem, Project, Recipe, Step }
@@ -40,6 +40,13 @@ fn run_script(steps: [Step], script: Str, user: Str, directory: Str, edit tree: 
   // README.md asks that each output exists after its step.
   for path in step.writes {
     if lone_files.has(path) { tree.put(path, made) } else { tree.make_folder(path) }
+  }
+
+  // The owner is named after the step, so that the image shows who gave it.
+  for folder in folders.filter(folder => step.writes.any(own => is_under(folder, own))) {
+    if tree.folders.has(folder) and (fnv.hash_64(folder, saw) >> 30) % 2 == 0 {
+      tree.owners[folder] = step.name
+    }
   }
 
   saw
@@ -82,7 +89,11 @@ fn copy_in(step: Step, edit tree: Tree) {
       if not is_under(path, source) { continue }
 
       inside = if path == source and names_a_folder { name_of(path) } else { path[source.size..] }
-      tree.put(target_of(step, "{target}/{inside}"), File { ..file, owner: step.user })
+      landing = target_of(step, "{target}/{inside}")
+      tree.put(landing, File { ..file, owner: step.user })
+
+      // The folders inside the source replace the owners of any that were there.
+      tree.owners.retain((folder, _) => not is_under(landing, folder) or is_under(target, folder))
     }
   }
 }
@@ -137,6 +148,11 @@ fn check_image(project: Project, in_order: [Step], seed: Int, run_image: Tree = 
 
   for folder in image.tree.folders.difference(shipped.folders) {
     expect leads_to_a_directory(project, folder) or run_image.folders.has(folder)
+  }
+
+  // A folder has the owner that the final stage gave it, until a step deletes it or gives another.
+  for folder, giver in shipped.owners {
+    if planned.final_steps().has(giver) { expect image.tree.owners.get(folder) == giver }
   }
 
   expect project.launch == Launch {

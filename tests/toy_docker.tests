@@ -8,7 +8,12 @@ pub data File { contents: u64, owner: Text = "root" }
 pub type Files = Map<Text, File>
 
 // All that's below the root, by its absolute path.
-pub data Tree { files: Files = Map(), folders: Set<Text> = Set() }
+pub data Tree {
+  files: Files = Map(),
+  folders: Set<Text> = Set(),
+  // The folders that a command gave an owner, which stands for their permissions too.
+  owners: Map<Text, Text> = Map(),
+}
 
 // Why a build stops.
 pub type Stopped = not_a_folder(Text) | is_a_folder(Text) | no_such_source(Text) | not_literal(Text)
@@ -65,10 +70,12 @@ pub fn Tree.put(edit self, path: Str, file: File) fails Stopped {
 pub fn Tree.remove(edit self, top: Str) {
   @files.retain((path, _) => not is_under(path, top))
   @folders.retain(path => not is_under(path, top))
+  @owners.retain((path, _) => not is_under(path, top))
 }
 
 // Like COPY, this adds and replaces files, and never deletes one. A single file goes inside a
-// destination that ends in a slash or is already a folder, and takes the name of any other.
+// destination that ends in a slash or is already a folder, and takes the name of any other. The
+// folders inside the source bring their owners, but the source itself doesn't.
 fn copy_files(from: Tree, source: Str, edit to: Tree, destination: Str, owner: Text? = none) {
   var target: Text = destination.trim_suffix("/")
   if from.files.has(source) {
@@ -78,7 +85,14 @@ fn copy_files(from: Tree, source: Str, edit to: Tree, destination: Str, owner: T
   }
 
   for path in from.folders {
-    if is_under(path, source) { to.make_folder("{target}{path[source.size..]}") }
+    if not is_under(path, source) { continue }
+
+    folder = "{target}{path[source.size..]}"
+    to.make_folder(folder)
+    if path == source { continue }
+
+    _ = to.owners.swap_remove(folder)
+    if from.owners.get(path) is some(given) { to.owners[folder] = given }
   }
 
   for path, file in from.files {
@@ -250,6 +264,17 @@ test "the toy keeps empty folders, whether WORKDIR or a copy made them" {
   second = "WORKDIR /x/y\nFROM empty AS second\nCOPY --from=first"
   expect tree_after("{second} /x /z").folders.keys() == ["/z", "/z/y"]
   expect tree_after("{second} /x/y /").folders.is_empty()
+}
+
+test "the toy gives an owner to the folders inside a copy, and not to its top" {
+  var from = Tree { owners: Map.of_pairs([("/x", "ann"), ("/x/y", "bob")]) }, to = Tree {}
+  from.make_folder("/x/y")
+  copy_files(from, "/x", edit to, "/x")
+  expect to.owners == Map.of_pairs([("/x/y", "bob")])
+
+  to.owners = Map.of_pairs([("/x", "app"), ("/x/y", "app")])
+  copy_files(from, "/x", edit to, "/x")
+  expect to.owners == Map.of_pairs([("/x", "app"), ("/x/y", "bob")])
 }
 
 test "the toy stops at a missing source, or where a file and a folder collide" {
