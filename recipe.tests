@@ -70,10 +70,11 @@ test "marked paths are removed before a copy, and a test that comes after it sti
 
 test "what the build may have deleted is cleared before a copy" {
   steps = [step("seed", :daily, writes: ["/app/data"]), built("bundle", ["/app"])]
-  mount = "--mount=type=bind,from=debian,target=/dev/base-image"
+  mounts = "--mount=type=bind,from=debian,target=/dev/base-image "
+    + "--mount=type=bind,from=build,source=/app,target=/dev/build-stage/app"
   expect Recipe.of(project_of(steps)).dockerfile().contains("""
     # Built by bundle
-    RUN {mount} ["/bin/sh", "-c", {json.encode(clearing_script())}, "sh", "/app", "/app/data"]
+    RUN {mounts} ["/bin/sh", "-c", {json.encode(clearing_script())}, "sh", "/app", "/app/data"]
     COPY --from=build /app /app
     """)
 }

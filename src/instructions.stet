@@ -1,7 +1,7 @@
 // Turns a stage's work into instructions, and those into text.
-import ./clearing { base_image_mount, clearing_script }
+import ./clearing { base_image_mount, build_stage_mount, clearing_script }
 import ./location { Location }
-import ./quoting { copy_arguments, docker_word, json_array, shell_script }
+import ./quoting { copy_arguments, docker_word, json_array, nearest_plain_path, shell_script }
 import ./setting { Setting }
 import ./stage { Base, Stage, StageName, Work, directory_of }
 import ./task { ContextFile, Task }
@@ -23,8 +23,8 @@ type Program =
   // Variables, and commands to run with them.
   | script(List<(Text, Text)>, List<Text>)
   | remove(List<Location>)
-  // Where a copy goes, and the paths to remove there, apart from what the stage's base has.
-  | clear(Location, List<Location>)
+  // A copy's stage and path, and the paths to remove there, apart from what this stage's base has.
+  | clear(StageName, Location, List<Location>)
 
 // `user` and `directory` are none until the stage sets them, since its base may have any.
 type Writer {
@@ -64,7 +64,7 @@ fn Writer.add(edit self, work: Work) {
     :comment(title) => @instructions.push(:heading(title))
     :step(task) => @add_task(task)
     :transfer(stale, source, transfer) => {
-      if not stale.is_empty() { @run_as_root(:clear(transfer.path, stale)) }
+      if not stale.is_empty() { @run_as_root(:clear(source, transfer.path, stale)) }
       @instructions.push(:copy_from(source, transfer.path, transfer.path))
     }
     :removal(paths) => @run_as_root(:remove(paths))
@@ -129,10 +129,7 @@ fn text_of(instruction: Instruction, base: Base) -> Text {
     :heading(title) => "\n# {title}\n"
     :user(user) => "USER {user}\n"
     :directory(directory) => "WORKDIR {docker_word(directory.path())}\n"
-    :run(program) => {
-      mount = "--mount=type=bind,from={base},target={base_image_mount} "
-      "RUN {if program is :clear(_, _) { mount } else { "" }}{json_array(words_of(program))}\n"
-    }
+    :run(program) => "RUN {mounts_for(program, base)}{json_array(words_of(program))}\n"
     :copy_file(file, owner) => {
       flag = owner.map(user => "--chown={user} ") else ""
       source = if file.source.is_root() { "." } else { file.source.path().trim_prefix("/") }
@@ -159,11 +156,21 @@ fn text_of(instruction: Instruction, base: Base) -> Text {
   }
 }
 
+// Mounting the whole build stage would miss the cache even if the output came out the same. And
+// Docker follows the links on the way to a mount's source, as it does for the copy.
+fn mounts_for(program: Program, base: Base) -> Text {
+  :clear(stage, top, _) = program else return ""
+  source = nearest_plain_path(top.path())
+  "--mount=type=bind,from={base},target={base_image_mount} "
+    + "--mount=type=bind,from={stage},source={source},target={build_stage_mount}{source} "
+}
+
 fn words_of(program: Program) -> List<Text> {
   match program {
     :script(environment, commands) => ["/bin/sh", "-c", shell_script(environment, commands)]
     :remove(paths) => with_paths(["rm", "-rf"], paths)
-    :clear(top, paths) => with_paths(["/bin/sh", "-c", clearing_script(), "sh", top.path()], paths)
+    :clear(_, top, paths) =>
+      with_paths(["/bin/sh", "-c", clearing_script(), "sh", top.path()], paths)
   }
 }
 
@@ -180,7 +187,11 @@ spec fn actions_for(work: Work) -> [Action] {
     :step(task) => actions_of_step(task)
     :transfer(stale, source, transfer) => {
       copying = Action.copying(:copy_from(source, transfer.path, transfer.path))
-      if stale.is_empty() { [copying] } else { [as_root(:clear(transfer.path, stale)), copying] }
+      if stale.is_empty() {
+        [copying]
+      } else {
+        [as_root(:clear(source, transfer.path, stale)), copying]
+      }
     }
     :removal(paths) => [as_root(:remove(paths))]
     :unpacking(source, folder) => [:copying(:copy_from(source, folder, Location.root()))]

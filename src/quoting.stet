@@ -50,6 +50,18 @@ pub fn copy_arguments(source: Str, destination: Str) -> Text {
   json_array([escape(pattern, `"'$`), escape(destination, `"'$`)])
 }
 
+// The absolute path itself if it needs no quoting, or else the nearest folder above it that needs
+// none. That's for a flag, which Docker splits at commas and doesn't read as it does an argument.
+pub fn nearest_plain_path(path: Str) -> Text {
+  var plain = ""
+  for name in path.trim_prefix("/").split('/') {
+    if not is_plain("/{name}") { break }
+    plain.add("/{name}")
+  }
+
+  if plain.is_empty() { "/" } else { plain }
+}
+
 fn is_plain(text: Str) -> Bool { is_word(text, "/._-+") and not text.starts_with("-") }
 
 fn escape(text: Str, special: Str) -> Text {

@@ -135,6 +135,18 @@ fn check_folder_outputs() {
     has_own_folder: false,
   )
 
+  // It stays under any name, and if the output is a link to a folder, which a copy follows.
+  for output in ["app/my data", "a,b=c/data", `it's "$é"`] {
+    scene = Scene { written: [output], added: ["{output}/old"], output, built: ["{output}/db"] }
+    check_image(scene, ["{output}/db"], has_own_folder: true)
+  }
+
+  check_image(
+    Scene { written: ["app"], added: ["app/old"], built: ["v2/db", "app -> v2"] },
+    ["app/db"],
+    has_own_folder: true,
+  )
+
   // The run image's own files stay in it.
   bin = "usr/local/bin"
   check_image(
@@ -197,7 +209,7 @@ fn main() {
   check(left_after(["app/none", "app/a", "app/b"], [], ["app/a", "app/b/c", "app/d", "e"]), [
     "app", "app/d", "e",
   ])
-  check(left_after(["app"], [], ["app/a", "apple"]), ["apple"])
+  check(left_after(["app"], [], ["app/a", "apple"]), ["app", "apple"])
 
   // A folder that led to one goes too, unless it's the copy's own, has more, or is the run image's.
   deep: List<Text> = ["app/x y/z/a", "app/x y/w/b"]

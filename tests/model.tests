@@ -1,6 +1,6 @@
 // Builds random projects from their recipes, and compares each with running its steps as they're
 // listed, in one image. A command's output depends on all that it can see, and it also deletes some
-// of the files and folders that it may write, and gives some of those folders an owner.
+// of the files and folders that it may write, and gives an owner to some that it makes.
 import fnv
 import random
 import recipe { Launch, Problem, Project, Recipe, Step }
@@ -33,20 +33,19 @@ fn run_script(steps: [Step], script: Str, user: Str, directory: Str, edit tree: 
       0 => tree.remove(folder)
       1 => {}
       2 => tree.make_folder("{folder}/empty")
-      else => tree.put("{folder}/made", made)
+      3 => tree.put("{folder}/made", made)
+      else => {
+        tree.put("{folder}/made", made)
+
+        // The owner is named after the step, so that the image shows who gave it.
+        tree.owners[folder] = step.name
+      }
     }
   }
 
   // README.md asks that each output exists after its step.
   for path in step.writes {
     if lone_files.has(path) { tree.put(path, made) } else { tree.make_folder(path) }
-  }
-
-  // The owner is named after the step, so that the image shows who gave it.
-  for folder in folders.filter(folder => step.writes.any(own => is_under(folder, own))) {
-    if tree.folders.has(folder) and (fnv.hash_64(folder, saw) >> 30) % 2 == 0 {
-      tree.owners[folder] = step.name
-    }
   }
 
   saw

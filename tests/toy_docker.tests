@@ -103,8 +103,10 @@ fn copy_files(from: Tree, source: Str, edit to: Tree, destination: Str, owner: T
 }
 
 // What a recipe's clearing script does. test/clearing.stet tries the real one.
-fn Tree.clear(edit self, top: Str, stale: [Text], base: Tree) {
+fn Tree.clear(edit self, top: Str, stale: [Text], base: Tree, built: Tree) {
   for path in @files.keys() + @folders.keys() {
+    if path == top and @folders.has(top) and built.folders.has(top) { continue }
+
     is_in_base = base.files.has(path) or base.folders.has(path)
     if not is_in_base and stale.any(own => is_under(path, own)) { @remove(path) }
   }
@@ -114,6 +116,24 @@ fn Tree.clear(edit self, top: Str, stale: [Text], base: Tree) {
     is_empty = not (@files.keys() + @folders.keys()).any(path => path.starts_with("{folder}/"))
     if is_between and is_empty and not base.folders.has(folder) { @remove(folder) }
   }
+}
+
+// The image or stage that a RUN mounts where its script's variable says, with `path` in view.
+fn mounted(line: Str, variable: Str, path: Str) -> Text {
+  root = (line.cut_text("{variable}=").1 else panic("can't run {line}")).cut(';').0
+  for flag in line[..line.find_or_end('[')].words().list()[1..] {
+    (from, source, target) = match flag.split(',').list() {
+      ["--mount=type=bind", from, target] => (from, "source=/", target)
+      ["--mount=type=bind", from, source, target] => (from, source, target)
+      else => panic("can't read {line}")
+    }
+
+    inside = source.trim_prefix("source=")
+    is_at_root = target.trim_suffix("/") == "target={root}{inside}".trim_suffix("/")
+    if is_at_root and is_under(path, inside) { return from.trim_prefix("from=") }
+  }
+
+  panic("{path} isn't mounted in {root} by {line}")
 }
 
 fn array_in(line: Str) -> List<Text> {
@@ -206,15 +226,15 @@ pub fn build(
         image.layers.push(Layer { step, key: image.key })
       }
       ["RUN", flag, ..] if flag.starts_with("--mount=type=bind,from=") => {
-        (from, target) = flag.trim_prefix("--mount=type=bind,from=").cut_text(",target=")
         command = array_in(line)
-        ["/bin/sh", "-c", script, "sh", top, ..] = command else panic("can't run {line}")
-        if script.trim_prefix("base=").cut(';').0 != target or image.user != "root" {
-          panic("can't run {line}")
-        }
+        ["/bin/sh", "-c", _, "sh", top, ..] = command else panic("can't run {line}")
+        if image.user != "root" { panic("can't run {line}") }
 
-        base = images.get(from) else panic("no image is called {from}")
-        image.tree.clear(top, command[5..], base.tree)
+        base = images.get(mounted(line, "base", "/")) else panic("no such image: {line}")
+        built = images.get(mounted(line, "built", top)) else panic("no such stage: {line}")
+        image.tree.clear(top, command[5..], base.tree, built.tree)
+        image.key = fnv.hash_64("{built.key}", image.key)
+        image.layers.extend(built.layers)
       }
       ["RUN", ..] => {
         if not image.environment.is_empty() { panic("an ENV would reach {line}") }
