@@ -173,16 +173,33 @@ fn check_every_folder_output() {
         for old_path in ["a/b/", "a/b/c/", "a/b/c/old"] {
           scene = Scene {
             written: [written],
-            native,
+            native: copy native,
             added: [old_path],
             output: "a/b",
-            built: ["a/b/"] + built,
+            built: ["a/b/"] + copy built,
           }
 
-          files = native.filter(path => not path.ends_with("/")) + built
+          files = native.filter(path => not path.ends_with("/")) + copy built
           check_image(scene, files, has_own_folder: true)
         }
       }
+    }
+  }
+}
+
+// The folder gives way, even if only a file in it was declared, or a step also worked in it.
+fn check_file_outputs() {
+  output = "app/data"
+  for written in ["app/data/a", "app/data"] {
+    for directory in ["app/", "app/data/tmp/"] {
+      scene = Scene {
+        written: [written],
+        added: ["app/data/a", directory],
+        output,
+        built: [output],
+      }
+
+      check_image(scene, [output], has_own_folder: false)
     }
   }
 }
@@ -194,6 +211,7 @@ fn check(found: [Text], expected: List<Text>) {
 fn main() {
   check_folder_outputs()
   check_every_folder_output()
+  check_file_outputs()
 
   // The run image's files and folders stay at any depth, and whatever was added among them goes.
   check(

@@ -100,15 +100,16 @@ test "a file can replace such a folder, inside a folder that's copied" {
   expect image_of([seed, pack]).tree.files.keys() == ["/app/data"]
 }
 
-// NOTES.md has an open question about this.
-test "a file can replace a folder from the final stage, if that folder was declared as written" {
+test "a file replaces a folder from the final stage, however much of that was declared" {
   pack = built("pack", ["rm /app/data", "touch /app/data"], ["/app/data"])
-  (declared, landing) = each(("/app/data", "/app/data"), ("/app/data/a", "/app/data/data"))
-  seed = step("seed", ["touch /app/data/a"], [declared])
-  expect image_of([seed, pack]).tree.files.keys() == [landing]
+  seed = Step {
+    ..step("seed", ["touch /app/data/a"], [each("/app/data/a", "/app/data")]),
+    directory: each("/", "/app/data/tmp"),
+  }
+
+  expect image_of([seed, pack]).tree.files.keys() == ["/app/data"]
 }
 
-// And about this.
 test "a folder that the final stage only worked in outlasts its deletion" {
   seed = Step { ..step("seed", ["touch /app/a"], ["/app/a"]), directory: "/app/tmp" }
   tree = image_of([seed, built("clean", ["rm /app/tmp"], ["/app"])]).tree
