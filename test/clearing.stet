@@ -35,7 +35,10 @@ fn set_up(folder: Str, scene: Scene) -> List<Text> {
   stage = "{folder}/stage"
   make("{folder}/base{stage}", ["./"] + scene.native)
   make("{folder}/build{stage}", scene.built)
-  make(stage, scene.native + scene.added)
+
+  // A folder that was added takes the place of a native file.
+  kept = scene.native.filter(path => not scene.added.any(own => own.starts_with("{path}/")))
+  make(stage, kept + scene.added)
 
   seed = Step {
     name: "seed",
@@ -204,6 +207,32 @@ fn check_file_outputs() {
   }
 }
 
+// A file that the build ships is at its own path, whether it's copied alone or in a folder. Only a
+// folder that came with the run image stands in its way.
+fn check_every_file_output() {
+  for written in ["a", "a/b", "a/b/c", "a/b/c/old"] {
+    for old_path in ["a/b/", "a/b/c/old", "a/b/tmp/"] {
+      scene = Scene { written: [written], added: [old_path], output: "a/b", built: ["a/b"] }
+      for native in ["other", "a/native", "a/b"] {
+        files = Set.of(["a/b", "{native}"]).keys()
+        check_image(Scene { ..copy scene, native: [native] }, files, has_own_folder: false)
+        check_image(
+          Scene { ..copy scene, native: [native], output: "a" },
+          files,
+          has_own_folder: true,
+        )
+      }
+
+      check_image(Scene { ..scene, native: ["a/b/"] }, ["a/b/b"], has_own_folder: true)
+      check_image(
+        Scene { ..scene, native: ["a/b/c/native"] },
+        ["a/b/b", "a/b/c/native"],
+        has_own_folder: true,
+      )
+    }
+  }
+}
+
 fn check(found: [Text], expected: List<Text>) {
   if found != expected.sorted() { panic("expected {expected}, but found {found}") }
 }
@@ -212,6 +241,7 @@ fn main() {
   check_folder_outputs()
   check_every_folder_output()
   check_file_outputs()
+  check_every_file_output()
 
   // The run image's files and folders stay at any depth, and whatever was added among them goes.
   check(

@@ -110,6 +110,33 @@ test "a file replaces a folder from the final stage, however much of that was de
   expect image_of([seed, pack]).tree.files.keys() == ["/app/data"]
 }
 
+test "it does so too if it's copied with the folder above, or an earlier copy made the old one" {
+  seed = Step {
+    ..step("seed", ["touch /app/data/a"], ["/app/data/a"]),
+    directory: "/app/data/tmp",
+    needs_build_image: each(false, true),
+  }
+
+  steps = [
+    seed,
+    Step { ..step("use it", ["touch /out"], ["/out"]), reads: ["/app/data/a"] },
+    built("pack", ["rm /app/data", "touch /app/data"], ["/app/data"]),
+    built("compile", ["touch /app/run"], [each("/app/run", "/app")]),
+  ]
+
+  expect image_of(steps).tree.files.keys().sorted() == ["/app/data", "/app/run", "/out"]
+}
+
+test "a file lands inside a folder that came with the run image, or that has no declared output" {
+  pack = built("pack", ["rm /data", "touch /data"], ["/data"])
+  seed = step("seed", ["touch /data/a"], ["/data"])
+  expect image_of([seed, pack], run_files: ["/data/native"]).tree.files.keys()
+    == ["/data/native", "/data/data"]
+
+  visit = Step { ..step("visit", ["rm /none"], []), directory: "/data" }
+  expect image_of([visit, pack]).tree.files.keys() == ["/data/data"]
+}
+
 test "a folder that the final stage only worked in outlasts its deletion" {
   seed = Step { ..step("seed", ["touch /app/a"], ["/app/a"]), directory: "/app/tmp" }
   tree = image_of([seed, built("clean", ["rm /app/tmp"], ["/app"])]).tree

@@ -6,14 +6,17 @@ import random
 import recipe { Launch, Problem, Project, Recipe, Step }
 import ./listing { working_order }
 import ./random_projects {
-  project_in_any_order, context_files, folders, lone_files, meant_by, outputs, random_project,
-  respelled, target_of, tool,
+  project_in_any_order, context_files, folders, lone_files, meant_by, outputs, overlap,
+  random_project, respelled, target_of, tool,
 }
 import ./toy_docker { File, Files, Image, Tree, build, is_under, name_of }
 
 // The name of each file that comes with the run image. No command depends on one, since the build
 // stage wouldn't have it.
 const native = "native"
+
+// The name of a step that replaces its outputs with files, whatever they were.
+const packer = "pack"
 
 fn run_script(steps: [Step], script: Str, user: Str, directory: Str, edit tree: Tree) -> u64 {
   step = steps.first_where(step => script.ends_with("run {step.name}")) else panic("no such step")
@@ -28,6 +31,15 @@ fn run_script(steps: [Step], script: Str, user: Str, directory: Str, edit tree: 
   inputs = Tree { files: tree.files.filter((path, _) => name_of(path) != native) }
   saw = fnv.hash_64("{script} as {user} in {directory} {empty_folders}", inputs.digest(visible))
   made = File { contents: saw, owner: user }
+  if step.name == packer {
+    for path in step.writes {
+      tree.remove(path)
+      tree.put(path, made)
+    }
+
+    return saw
+  }
+
   for folder in folders.filter(folder => step.writes.any(own => is_under(folder, own))) {
     match (fnv.hash_64(folder, saw) >> 20) % 5 {
       0 => tree.remove(folder)
@@ -181,6 +193,40 @@ test "the run image's own files stay, unless a step in the final stage deletes t
     project = random_project(seed)
     check_image(project, project.steps, seed, random_run_image(project, seed))
   }
+}
+
+// README.md's two limits on a file that takes a folder's place.
+fn is_beyond_replacing(folder: Str, project: Project, run_image: Tree) -> Bool {
+  names = Recipe.of(project).final_steps()
+  final_steps = project.steps.filter(step => names.has(step.name))
+  is_worked_in =
+    final_steps.any(step => not step.commands.is_empty() and is_under(step.directory, folder))
+  is_declared = final_steps.flat_map(outputs).any(path => overlap(path, folder))
+  run_image.folders.has(folder) or (is_worked_in and not is_declared)
+}
+
+test "a build step's file takes the place of any folder, within the two limits" {
+  var checked_count = 0
+  for seed in 0..3000 {
+    var project = random_project(seed)
+    folder = folders[seed % folders.size]
+    project.steps.push(Step {
+      name: packer,
+      changes: :daily,
+      commands: ["run {packer}"],
+      writes: [folder],
+      needs_build_image: true,
+    })
+
+    run_image = random_run_image(project, seed)
+    if working_order(project.steps) == project.steps
+        and not is_beyond_replacing(folder, project, run_image) {
+      check_image(project, project.steps, seed, run_image)
+      checked_count += 1
+    }
+  }
+
+  expect checked_count >= 1000
 }
 
 test "with suppliers listed late, the image is what it would be if they were moved ahead" {
