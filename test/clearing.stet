@@ -44,7 +44,7 @@ fn set_up(folder: Str, scene: Scene) -> List<Text> {
     name: "seed",
     changes: :daily,
     commands: ["true"],
-    directory: stage,
+    directory: "/stage",
     writes: scene.written,
   }
 
@@ -54,9 +54,12 @@ fn set_up(folder: Str, scene: Scene) -> List<Text> {
   text = Recipe.of(project).dockerfile()
   line = text.lines().first_where(line => line.starts_with("RUN --mount")) else panic("it clears")
   start = line.find_or_end('[')
-  for flag in line[..start].words().list()[1..] { mount(folder, flag) }
 
-  json.decode<List<Text>>(line[start..].replace("=/dev/", "={folder}/dev/"))
+  // The recipe isn't given the folder's name, since an odd one would change what it mounts.
+  for flag in line[..start].words().list()[1..] { mount(folder, flag.replace("/stage", stage)) }
+
+  json.decode<List<Text>>(line[start..])
+    .map(word => word.replace("/stage", stage).replace("=/dev/", "={folder}/dev/"))
 }
 
 // A copy stands in for the mount. Like Docker, it follows a source that's a link.
@@ -205,6 +208,18 @@ fn check_file_outputs() {
       check_image(scene, [output], has_own_folder: false)
     }
   }
+
+  // It does so under any name, and if the output is a link to a file.
+  for odd in ["app/my data", "a,b=c/data", `it's "$é"`] {
+    scene = Scene { written: ["{odd}/a"], added: ["{odd}/a"], output: odd, built: [odd] }
+    check_image(scene, [odd], has_own_folder: false)
+  }
+
+  check_image(
+    Scene { written: ["app/a"], added: ["app/a"], built: ["v2", "app -> v2"] },
+    ["app"],
+    has_own_folder: false,
+  )
 }
 
 // A file that the build ships is at its own path, whether it's copied alone or in a folder. Only a

@@ -105,16 +105,20 @@ fn copy_files(from: Tree, source: Str, edit to: Tree, destination: Str, owner: T
 // What a recipe's clearing script does. test/clearing.stet tries the real one.
 fn Tree.clear(edit self, top: Str, stale: [Text], base: Tree, built: Tree) {
   for path in @files.keys() + @folders.keys() {
-    if path == top and @folders.has(top) and built.folders.has(top) { continue }
+    if path == top and @folders.has(top) { continue }
 
     is_in_base = base.files.has(path) or base.folders.has(path)
     if not is_in_base and stale.any(own => is_under(path, own)) { @remove(path) }
   }
 
   for _, folder in reverse @folders.keys().sorted() {
-    is_between = folder.starts_with("{top}/") and stale.any(own => is_under(own, folder))
+    is_reached = stale.any(own => is_under(own, folder) or is_under(folder, own))
+    if not is_under(folder, top) or not is_reached or base.folders.has(folder) { continue }
+
     is_empty = not (@files.keys() + @folders.keys()).any(path => path.starts_with("{folder}/"))
-    if is_between and is_empty and not base.folders.has(folder) { @remove(folder) }
+    if built.files.has(folder) or (is_empty and folder != top and not base.files.has(folder)) {
+      @remove(folder)
+    }
   }
 }
 
