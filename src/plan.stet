@@ -44,6 +44,9 @@ pub type Plan {
 
   claim not is_marked(@launch_setting.directory, @build_only)
 
+  // If the two images are one, no marked path is clear of every step's outputs.
+  claim if is_same_image(@build_image, @run_image) { are_all_written(@build_only, @tasks) }
+
   // It gets all the rest of what the build stage writes, in time for the steps that use it.
   claim is_all_delivered(@tasks, @tasks.size, @build_only, @transfers)
   claim are_in_order(@transfers)
@@ -127,9 +130,19 @@ fn check_root_is_not_copied(tasks: [Placed]) fails Problem {
 // What no step writes can only have come with the build image, so a final stage that starts from
 // the same image would have it too.
 fn check_marks_are_written(tasks: [Placed], build_only: [Location]) fails Problem {
+  claim succeeds == are_all_written(build_only, tasks)
+
   for marked in build_only {
     if not tasks.any(placed => placed.task.writes_to(marked)) {
       fail Problem { place: :project, reason: :comes_with_run_image(marked.path()) }
+    }
+  }
+}
+
+spec fn are_all_written(paths: [Location], tasks: [Placed]) -> Bool {
+  every path in paths {
+    any placed in tasks {
+      any own in placed.task.writes { own.overlaps(path) }
     }
   }
 }

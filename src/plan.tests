@@ -1,4 +1,4 @@
-import ./declared { Launch }
+import ./declared { Launch, Step }
 import ./examples { built, copying, project_of, step }
 
 test "steps are ordered, then placed, and then their outputs are copied" {
@@ -76,6 +76,34 @@ test "a marked tool can't come in with the run image" {
     place: :project,
     reason: :comes_with_run_image("/usr/bin/gcc"),
   }
+}
+
+test "nor can it if a step only reads it, works in it or has its account in it" {
+  only = step("only", :daily, writes: ["/out"])
+  (marked, listed) = each(
+    ("/usr/bin/gcc", Step { ..only, reads: ["/usr/bin/gcc"] }),
+    ("/usr/bin/gcc", Step { ..only, reads: ["/usr"] }),
+    ("/usr/lib/gcc", Step { ..only, directory: "/usr/lib/gcc" }),
+    ("/etc/passwd", Step { ..only, user: "app" }),
+  )
+
+  project = Project {
+    ..project_of([listed]),
+    build_image: "gcc:14",
+    run_image: "gcc:14",
+    build_only: [marked],
+  }
+
+  refusal = {
+    _ = Plan.of(project)
+    "accepted"
+  } catch problem {
+    "{problem}"
+  }
+
+  expect refusal
+    == "in the project, no step writes {marked}, so it comes with the build image, "
+      + "which is also the run image"
 }
 
 test "nor can it if that image's name is spelled another way" {
