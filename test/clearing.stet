@@ -248,6 +248,41 @@ fn check_every_file_output() {
   }
 }
 
+// Runs the scene's clearing line with an `rm` that fails for one path, and works for any other.
+fn check_stops_at(stuck: Str, scene: Scene) {
+  io.with_temp_folder(temp => {
+    var words = set_up("{temp}", scene)
+    words[2] = `rm() { case "$*" in *"/stage/`
+      + stuck
+      + `") return 7;; esac; command rm "$@"; }; `
+      + words[2]
+    code = exec.run(exec.any_command(words), timeout: 30s).code()
+    if code != 7 {
+      panic("exited with {code} when {stuck} couldn't be removed, for {scene}")
+    }
+  })
+}
+
+// If anything can't be removed, the build stops, since it would otherwise ship.
+fn check_failed_removals() {
+  check_stops_at("app/old", Scene { written: ["app/old"], added: ["app/old"] })
+
+  // It may be first or last, at any depth, and declared itself or found in a folder.
+  added: List<Text> = ["app/.a", "app/lib/b", "app/z"]
+  for stuck in added {
+    check_stops_at(stuck, Scene { written: copy added, native: ["app/lib/"], added: copy added })
+    check_stops_at(stuck, Scene { written: ["app"], native: ["app/lib/"], added: copy added })
+  }
+
+  // Or it may be a file that's in a folder's way, or a folder that's in a file's.
+  check_stops_at("app", Scene { written: ["app"], added: ["app"] })
+  for written in ["app", "app/a"] {
+    check_stops_at("app", Scene { written: [written], added: ["app/a"], built: ["app"] })
+  }
+
+  check_stops_at("app/b", Scene { written: ["app/b/a"], added: ["app/b/a"], built: ["app/b"] })
+}
+
 fn check(found: [Text], expected: List<Text>) {
   if found != expected.sorted() { panic("expected {expected}, but found {found}") }
 }
@@ -257,6 +292,7 @@ fn main() {
   check_every_folder_output()
   check_file_outputs()
   check_every_file_output()
+  check_failed_removals()
 
   // The run image's files and folders stay at any depth, and whatever was added among them goes.
   check(
