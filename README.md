@@ -103,8 +103,12 @@ The final image gets what the steps would write if they ran in one image, less t
 - A command such as `a; b` fails only if its last part does. Begin it with `set -e` to stop at any
   part. That holds for the step's later commands too, since they share a shell.
 - Set `needs_build_image` on a step that mustn't run twice, such as one that makes a key. Give a new
-  user a fixed uid, since copied files keep their owner's number. The copied folder itself may
-  become root's, so if the container writes there, `chown` it in a later step of the final stage.
+  user a fixed uid, since copied files keep their owner's number.
+- A folder that only a copy makes may be root's. If the container writes there, list a later step
+  that runs as root, has the folder as its `directory`, and declares no reads or writes:
+  `Step { name: "own", changes: :rarely, directory: "/app", commands: ["chown node ."] }`. The
+  directory keeps it after the copy. Declaring the folder as written would move it to the build
+  stage, if anything in the folder is marked.
 - Where a copy lands on something that the final stage wrote, the recipe uses `RUN --mount` to tell
   that from the run image's own files. That needs BuildKit, which is the default since Docker 23.
 - If the run image has no shell, set `needs_build_image` on every step that has commands, and on any

@@ -2,19 +2,24 @@
 import recipe { Launch, Project, Recipe, Step }
 import ./toy_docker { File, Files, Image, Tree, build }
 
-// The only commands are `mkdir`, `touch` and `rm`, each with one absolute path.
-fn image_of(steps: [Step], build_only: List<Text> = [], run_files: List<Text> = []) -> Image {
+fn recipe_of(steps: [Step], build_only: List<Text>) -> Recipe {
   launch = Launch { user: "nobody" }
-  planned = Recipe.of(Project { build_image: "gcc", run_image: "slim", build_only, steps, launch })
+  Recipe.of(Project { build_image: "gcc", run_image: "slim", build_only, steps, launch })
+}
+
+// The only commands are `mkdir`, `touch` and `rm`, each with one absolute path, and `chown`.
+fn image_of(steps: [Step], build_only: List<Text> = [], run_files: List<Text> = []) -> Image {
+  planned = recipe_of(steps, build_only)
   slim = Image { tree: Tree.of(Map.of(run_files, path => (path, File { contents: 2 }))) }
   images: Map<Text, Image> = Map.of_pairs([("gcc", Image {}), ("slim", slim)])
-  context: Files = Map.of_pairs([("key", File { contents: 1 })])
-  build(planned.dockerfile(), images, context, (script, _, _, edit tree) => {
+  context: Files = Map.of(["key", ".npmrc"], path => ("{path}", File { contents: 1 }))
+  build(planned.dockerfile(), images, context, (script, _, directory, edit tree) => {
     for command in script.split_text(" && ") {
       match command.words().list() {
         ["mkdir", path] => tree.make_folder(path)
         ["touch", path] => tree.put(path, File { contents: 0 })
         ["rm", path] => tree.remove(path)
+        ["chown", owner, "."] => tree.owners[directory] = owner
         else => panic("can't run {command}")
       }
     }
@@ -141,4 +146,33 @@ test "a folder that the final stage only worked in outlasts its deletion" {
   seed = Step { ..step("seed", ["touch /app/a"], ["/app/a"]), directory: "/app/tmp" }
   tree = image_of([seed, built("clean", ["rm /app/tmp"], ["/app"])]).tree
   expect tree.folders.keys() == ["/app", "/app/tmp"]
+}
+
+test "a step that works in a copied folder, and declares nothing, can give it an owner" {
+  in_app = Step { name: "copy", changes: :daily, user: "node", directory: "/app" }
+  steps = [
+    Step { ..in_app, files: [(".", "/app")] },
+    Step {
+      ..in_app,
+      name: "install",
+      commands: ["touch /app/node_modules/m"],
+      reads: ["/app"],
+      writes: ["node_modules"],
+    },
+    Step {
+      name: "own",
+      changes: each(:daily, :rarely),
+      directory: "/app",
+      commands: ["chown node ."],
+    },
+  ]
+
+  image = image_of(steps, ["/app/.npmrc"])
+  expect image.tree.owners == Map.of_pairs([("/app", "node")])
+  expect image.tree.files.keys() == ["/app/key", "/app/node_modules/m"]
+  expect not image.ever_had.has("/app/.npmrc")
+
+  planned = recipe_of(steps, ["/app/.npmrc"])
+  expect planned.build_steps() == ["copy", "install"] and planned.final_steps() == ["own"]
+  expect planned.dockerfile().contains("COPY --from=build-trimmed /app /app\n\n# own\n")
 }

@@ -80,14 +80,17 @@ fn copy_files(from: Tree, source: Str, edit to: Tree, destination: Str, owner: T
   var target: Text = destination.trim_suffix("/")
   if from.files.has(source) {
     if destination.ends_with("/") or to.folders.has(target) { target.add("/{name_of(source)}") }
+  } else if source == "/" {
+    to.make_folder(target)
   } else if not from.folders.has(source) {
     fail Stopped.no_such_source(source)
   }
 
+  start = source.trim_suffix("/").size
   for path in from.folders {
     if not is_under(path, source) { continue }
 
-    folder = "{target}{path[source.size..]}"
+    folder = "{target}{path[start..]}"
     to.make_folder(folder)
     if path == source { continue }
 
@@ -97,7 +100,7 @@ fn copy_files(from: Tree, source: Str, edit to: Tree, destination: Str, owner: T
 
   for path, file in from.files {
     if is_under(path, source) {
-      to.put("{target}{path[source.size..]}", File { ..file, owner: owner else file.owner })
+      to.put("{target}{path[start..]}", File { ..file, owner: owner else file.owner })
     }
   }
 }
@@ -183,7 +186,7 @@ fn copy_paths(line: Str) -> (Text, Text) {
   [source, destination] = words else panic("can't read {line}")
   pattern = unquoted(source)
   if pattern.replace("[[]", "").has('[') { fail Stopped.not_literal(source) }
-  path = pattern.replace("[[]", "[")
+  path = if pattern == "." { "" } else { pattern.replace("[[]", "[") }
   ("/{path.trim_prefix("./").trim_prefix("/")}", unquoted(destination))
 }
 
@@ -277,6 +280,7 @@ test "the toy copies files and folders by Docker's rules" {
   expect files_after("COPY dir/b /x/") == ["/x/b: root"]
   expect files_after("COPY dir/b /") == ["/b: root"]
   expect files_after("COPY dir {each("/x", "/x/")}") == ["/x/b: root"]
+  expect files_after("COPY . /x") == ["/x/a: root", "/x/dir/b: root", "/x/my c: root"]
   expect files_after("COPY dir /x\nCOPY a /x") == ["/x/b: root", "/x/a: root"]
   expect files_after(`COPY --chown=7 ["./my c", "/x y/"]`) == ["/x y/my c: 7"]
 }
