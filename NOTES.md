@@ -1,26 +1,5 @@
 # Notes
 
-## Open questions
-1. **Should a project be refused if a marked path might come with the run image?** With golang as
-   both images, /usr/local/go marked and a step that writes /usr/local, the project is accepted and
-   Go ships. It looks just like a step that writes /app with /app/.npmrc marked. The alternative is
-   for the recipe to stop the build if the run image has a marked path, which would need a shell.
-2. **Should a copied folder be given the user of the step that wrote it?** As Docker is understood
-   here, COPY keeps the owners of what's inside a folder, but makes the folder itself root's. So a
-   container that isn't root may be unable to write in a build step's /data. `--chown` would change
-   every file's owner too. This needs a real Docker to try.
-3. **Should a build step be able to remove a folder that no step declared?** Two kinds stay today.
-   One is a folder that a step in the final stage only worked in. The other is the very path that's
-   copied: after one step writes /app/data/a in the final stage, a build step's output /app/data
-   that's a file lands inside that folder. Declaring the folder as the first step's output avoids
-   both. Removing them could lose their owners, as in question 2.
-4. **Should a build step be able to delete what came with the run image?** Today it can't, so a
-   package that it upgrades keeps the old version's leftover files. The alternative is to compare
-   the build stage before and after the step, which takes another stage for each such copy.
-5. **Should a tie go to the step that stable work is waiting for?** If templates and package.json
-   both change daily and are listed in that order, a change to the templates repeats `npm ci`. Today
-   ties keep the order of the list, so listing package.json first avoids it.
-
 ## Rules that must always hold
 1. Every step comes after the steps that supply its inputs.
 2. Steps that write overlapping paths keep their order.
@@ -30,6 +9,8 @@
 6. Stable work never sits behind a step that changes more often, unless it has to wait.
 7. When I ask what a changed file repeats, no step that would run again is left out.
 8. Every file that I copy in is where I said, and it never takes the place of a folder that I named.
+9. Clearing a path never takes away the owner or permissions of the folder that's about to be copied into.
+10. A file that a build step ships is at the path that I declared, unless a folder there came with the run image, or the final stage made one and declared no output in it.
 
 ## Other rules
 - A read is supplied by the earlier steps that write any part of it, and by later ones only if there are none.
@@ -42,7 +23,9 @@
 - A step keeps its listed order with the steps that write its directory or a folder above it. One that has to own its directory should declare that it writes it.
 - A step that isn't root's keeps its listed order with those that write /etc/passwd or /etc/group.
 - A step that only copies files runs in the build stage alone if later build steps replace all of them.
-- Before a copy, what the final stage had already written there is removed, with the folders inside the copy that only led to it, so that deleted files stay deleted.
+- Before a copy, what the final stage had already written there is removed, with the folders inside the copy that only led to it, so that deleted files stay deleted. If a removal fails, the build stops.
+- A folder also gives way to a file that's copied with a folder above it. There, either exception in rule 10 stops the build.
+- The folders inside a copy take the owners and permissions that they have in the build stage.
 - Build steps that ship nothing, such as tests, still run: the final stage copies an empty folder from them. That's /.recipe-empty, which is cleared first if a step may have left something there.
 - A build step that writes / is refused, since the whole build image would be copied. With any path marked, so is copying files to /, which includes `./` in a step whose directory is /.
 - If the two images are the same, a marked path that no step writes is refused. Names are read as Docker reads them, so `gcc` is `docker.io/library/gcc:latest`.

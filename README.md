@@ -87,17 +87,25 @@ The final image gets what the steps would write if they ran in one image, less t
   on one of those, such as the step that installs a library, it runs in both.
 - **Copies.** What a build step writes is copied, unless it's marked. If a marked path is inside
   it, that's removed first, in a stage of its own, so that it's in no layer of the final image.
+- **Clearing.** What the final stage had written there is removed before the copy. If the output is
+  a folder, the final stage's folder at that path stays, with its owner and permissions. If it's a
+  file, that folder is removed whole, so the file is at exactly the path that you declared.
 
 ## What to watch for
 - It believes your declarations. It doesn't read commands, follow symbolic links or look inside an
-  image, so it can't keep out a marked path that the run image already has.
+  image.
+- What comes with the run image is your choice: a marked path that it already has, such as /tmp,
+  stays in the final image, and nothing checks for that while building.
 - Declare narrow outputs. A build step that writes /usr/local ships all of the build image's
   /usr/local that isn't marked. Each output that's shipped has to exist after its step.
 - A build step can replace a file that came with the run image, but can't delete it. Do that in a
   step of the final stage.
-- If a build step's output is a file that takes a folder's place, a step in the final stage that
-  wrote there before should declare that whole folder. Otherwise the file lands inside it. A folder
-  that such a step only worked in stays too, even if a build step deletes it.
+- A build step's file can't replace a folder that came with the run image, or one in which the final
+  stage declared no output at all. It lands inside, or stops the build if it's in a larger copy.
+- A folder inside a copy that a step of the final stage only worked in may stay, even if a build
+  step deletes it.
+- Steps that change equally often keep the order of the list, so list first the files that a slow,
+  stable step needs, such as package.json before the templates.
 - Paths are literal, with no `*`, `?` or variables. So are the values in `environment`. To extend
   PATH, make `export PATH=/opt/bin:$PATH` the step's first command.
 - A command such as `a; b` fails only if its last part does. Begin it with `set -e` to stop at any
@@ -110,7 +118,8 @@ The final image gets what the steps would write if they ran in one image, less t
   directory keeps it after the copy. Declaring the folder as written would move it to the build
   stage, if anything in the folder is marked.
 - Where a copy lands on something that the final stage wrote, the recipe uses `RUN --mount` to tell
-  that from the run image's own files. That needs BuildKit, which is the default since Docker 23.
+  that from the run image's own files, and to see whether the output is a file or a folder. That
+  needs BuildKit, which is the default since Docker 23.
 - If the run image has no shell, set `needs_build_image` on every step that has commands, and on any
   that copies in a folder which a build step then writes in.
 
@@ -131,11 +140,12 @@ what you declared to each stage's list of instructions, and **stop short of the 
   own variables and commands. Its files are copied to the destinations that it gave, with its user
   as their owner. The launch has its own setting, and comes after every step.
 - **Marked paths.** No step, WORKDIR or copy in the final stage makes a marked file or folder. A
-  copy with a marked path inside is taken from a stage whose last act was to remove it.
+  copy with a marked path inside is taken from a stage whose last act was to remove it. If the two
+  images are taken to be the same, a project is refused unless each marked path overlaps an output.
 - **Copies.** The build stage has every step that it depends on. Each unmarked path that it alone
   writes is copied, before the next step in the final stage that uses it, from a stage that has run
-  the build just that far. The paths that are cleared first are exactly those that the final stage
-  may have written there.
+  the build just that far. The paths that are given to the clearing script are exactly those that
+  the final stage may have written there.
 - **Repeats.** A step that copies a changed file is said to repeat. So is every later one in its
   stage, and every one in the final stage after a copy from the repeated part of the build.
 - No index is out of range. The five explicit panics, each for a case that only a bug here could
@@ -144,22 +154,23 @@ what you declared to each stage's list of instructions, and **stop short of the 
 ## What's only tested
 - Writing the instructions as text: quoting, the stages' names, and the script that sets a step's
   variables and runs its commands until one fails.
-- That clearing a path leaves the run image's own files, and removes the rest.
-- That a sound project is accepted, and the refusals other than a cycle, including whether two names
-  are for the same image.
+- That clearing a path leaves the run image's own files and the folder that's copied into, removes
+  the rest, makes way for a file, and stops the build if a removal fails.
+- That a sound project is accepted, the refusals that aren't named above, and whether two names are
+  for the same image.
 - That no step is put in the build stage without need, and `repeated_by` names no step without need.
 - The lists that `build_steps`, `final_steps` and `copied_paths` return.
 - What Docker does with a recipe: where a copied file lands, that each copy's source exists, what
   misses the cache, and that the image is what running the steps in one image would give.
 
 Thousands of random recipes are built by a small imitation of Docker, and compared with running the
-steps as listed: the files and their owners, the folders, what each command saw, and what missed the
-cache. Their paths are spelled in many ways, some run images have files of their own, and some
-projects have late suppliers or cycles, which a separate model of the listing rules decides.
-Folders' owners, permissions and links aren't imitated. The scripts that run commands and clear
-paths are tried in a real /bin/sh. **No recipe has been built by a real Docker engine,** so
-Dockerfile quoting, mounting, copying and caching follow Docker's rules as they were understood
-here.
+steps as listed: the files and their owners, the folders and the owners that the final stage gave
+them, what each command saw, and what missed the cache. Their paths are spelled in many ways, some
+run images have files of their own, and some projects have late suppliers or cycles, which a
+separate model of the listing rules decides. Permissions and links aren't imitated. The scripts that
+run commands and clear paths are tried in a real /bin/sh, with `cp` in place of COPY and the mounts.
+**No recipe has been built by a real Docker engine,** so Dockerfile quoting, mounting, copying and
+caching follow Docker's rules as they were understood here.
 
 Planning 500 steps takes a few hundredths of a second. At worst the time grows with the cube of
 their number, and 2,000 take about three seconds.
