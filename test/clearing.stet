@@ -141,17 +141,11 @@ fn check_folder_outputs() {
     has_own_folder: false,
   )
 
-  // It stays under any name, and if the output is a link to a folder, which a copy follows.
+  // The folder stays under any name.
   for output in ["app/my data", "a,b=c/data", `it's "$é"`] {
     scene = Scene { written: [output], added: ["{output}/old"], output, built: ["{output}/db"] }
     check_image(scene, ["{output}/db"], has_own_folder: true)
   }
-
-  check_image(
-    Scene { written: ["app"], added: ["app/old"], built: ["v2/db", "app -> v2"] },
-    ["app/db"],
-    has_own_folder: true,
-  )
 
   // The run image's own files stay in it.
   bin = "usr/local/bin"
@@ -209,17 +203,11 @@ fn check_file_outputs() {
     }
   }
 
-  // It does so under any name, and if the output is a link to a file.
+  // It does so under any name.
   for odd in ["app/my data", "a,b=c/data", `it's "$é"`] {
     scene = Scene { written: ["{odd}/a"], added: ["{odd}/a"], output: odd, built: [odd] }
     check_image(scene, [odd], has_own_folder: false)
   }
-
-  check_image(
-    Scene { written: ["app/a"], added: ["app/a"], built: ["v2", "app -> v2"] },
-    ["app"],
-    has_own_folder: false,
-  )
 }
 
 // A file that the build ships is at its own path, whether it's copied alone or in a folder. Only a
@@ -248,14 +236,40 @@ fn check_every_file_output() {
   }
 }
 
+fn check_links() {
+  // An output that's a link counts as what it leads to, since a copy follows it.
+  scene = Scene { written: ["app"], added: ["app/old"] }
+  check_image(Scene { ..scene, built: ["v2/db", "app -> v2"] }, ["app/db"], has_own_folder: true)
+  check_image(Scene { ..scene, built: ["v2", "app -> v2"] }, ["app"], has_own_folder: false)
+
+  // Inside a copy, even a broken one takes a folder's place.
+  check_image(
+    Scene { written: ["app/b/a"], added: ["app/b/a", "app/b/tmp/"], built: ["app/b -> none"] },
+    ["app/b"],
+    has_own_folder: true,
+  )
+
+  // In the final stage, a link to a folder isn't one. It's removed, unless it's the run image's.
+  linked: List<Text> = ["out/f", "app -> out"]
+  check_image(
+    Scene { written: ["app"], added: linked, built: ["app/db"] },
+    ["app/db", "out/f"],
+    has_own_folder: false,
+  )
+  check_image(
+    Scene { written: ["app"], native: linked, built: ["app"] },
+    ["app", "out/app", "out/f"],
+    has_own_folder: false,
+  )
+}
+
+const failing_rm = `rm() { case "$*" in */stage/$stuck) return 7;; esac; command rm "$@"; }`
+
 // Runs the scene's clearing line with an `rm` that fails for one path, and works for any other.
 fn check_stops_at(stuck: Str, scene: Scene) {
   io.with_temp_folder(temp => {
     var words = set_up("{temp}", scene)
-    words[2] = `rm() { case "$*" in *"/stage/`
-      + stuck
-      + `") return 7;; esac; command rm "$@"; }; `
-      + words[2]
+    words[2] = "stuck={stuck}; {failing_rm}; {words[2]}"
     code = exec.run(exec.any_command(words), timeout: 30s).code()
     if code != 7 {
       panic("exited with {code} when {stuck} couldn't be removed, for {scene}")
@@ -292,6 +306,7 @@ fn main() {
   check_every_folder_output()
   check_file_outputs()
   check_every_file_output()
+  check_links()
   check_failed_removals()
 
   // The run image's files and folders stay at any depth, and whatever was added among them goes.
