@@ -1,16 +1,21 @@
 # Notes
 
+## Open questions
+- Should a builder with no steps count when deciding to refuse a marked path that no step writes? The ticket says "every builder", so it does: declaring a spare one with another image, or with setup commands, lifts the refusal.
+
 ## Rules that must always hold
 1. Every step comes after the steps that supply its inputs.
 2. Steps that write overlapping paths keep their order.
 3. Each step runs with its own user, directory and environment, and never with another step's.
-4. A path that I marked for building only never reaches the final stage.
+4. A path that I marked for building only never reaches the final stage, by way of any builder.
 5. Nothing else is lost: every step runs, the final image has the last version of what it wrote, and a copy never deletes a file that came with the run image.
 6. Stable work never sits behind a step that changes more often, unless it has to wait.
 7. When I ask what a changed file repeats, no step that would run again is left out.
 8. Every file that I copy in is where I said, and it never takes the place of a folder that I named.
 9. Clearing a path never takes away the owner or permissions of the folder that's about to be copied into.
 10. A file that a build step ships is at the path that I declared, unless a folder there came with the run image, or the final stage made one and declared no output in it.
+11. A step finds the last version of each output that it uses, whichever builder wrote it, and the final image loses none that's unmarked.
+12. A changed file repeats a step in a builder only if that builder has by then copied the file in, or taken a copy from repeated work.
 
 ## Other rules
 - A read is supplied by the earlier steps that write any part of it, and by later ones only if there are none.
@@ -22,17 +27,25 @@
 - If a supplier is listed late and also overlaps its reader's output, the two are refused as a cycle.
 - A step keeps its listed order with the steps that write its directory or a folder above it. One that has to own its directory should declare that it writes it.
 - A step that isn't root's keeps its listed order with those that write /etc/passwd or /etc/group.
-- A step that only copies files runs in the build stage alone if later build steps replace all of them.
+- A step that only copies files stays out of the final stage if later build steps, in any builders, replace all of them.
+- A step that names a builder runs there, even if it also sets `needs_build_image`.
+- If a step runs in several builders and not in the final stage, its outputs ship from the first of them: the main one, and then as they're declared.
+- An output isn't copied into a builder if a later output that contains it is copied in its place.
+- Outputs that are copied into a builder for the same step arrive in the order that they were written.
+- If a step writes inside another builder's output, the final stage copies each from its own builder, the outer one first.
+- The rules for clearing and copying, here and in rules 5, 9 and 10, hold for a copy into a builder too. Its image, after its setup, stands in for the run image.
 - Before a copy, what the final stage had already written there is removed, with the folders inside the copy that only led to it, so that deleted files stay deleted. If a removal fails, the build stops.
 - A folder also gives way to a file that's copied with a folder above it. There, either exception in rule 10 stops the build.
-- The folders inside a copy take the owners and permissions that they have in the build stage.
-- Build steps that ship nothing, such as tests, still run: the final stage copies an empty folder from them. That's /.recipe-empty, which is cleared first if a step may have left something there.
-- A build step that writes / is refused, since the whole build image would be copied. With any path marked, so is copying files to /, which includes `./` in a step whose directory is /.
-- If the two images are the same, a marked path that no step writes is refused. Names are read as Docker reads them, so `gcc` is `docker.io/library/gcc:latest`.
+- The folders inside a copy take the owners and permissions that they have in the builder that it's from.
+- Build steps that ship nothing, such as tests, still run: the final stage copies an empty folder from each builder that ends with some. That's /.recipe-empty, which is cleared first if a step or the builder's setup may have left something there.
+- A build step that writes / is refused, since its builder's whole image would be copied. With any path marked, so is copying files to /, which includes `./` in a step whose directory is /.
+- A marked path that no step writes is refused if every builder, the main one included, has the run image and no setup commands. Names are read as Docker reads them, so `gcc` is `docker.io/library/gcc:latest`.
 - A launch whose directory, or whose program's path, is marked is refused. So is one whose program's path climbs above the root.
 - The launch's command is written as ENTRYPOINT, so it replaces the run image's own.
 - An image with no tag that's named like a stage, such as `build`, is written with `:latest`.
 - A step needs a name of its own, and some files or commands.
+- A builder may have any name that a step could, even a step's own, but not another builder's. Names are compared exactly.
+- The recipe gives a builder's name in a comment. Its stages are named by its place in the list, as `build-b1`.
 - A declared path can't have a backslash or a control character, begin with `~` or `$`, or climb above its top folder.
 - A variable's name is letters, digits and underscores, doesn't begin with a digit, and is set once in a step or the launch.
 - `repeated_by` may name too many steps: it doesn't read .dockerignore, and supposes that a repeated step writes different bytes.
