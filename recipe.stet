@@ -18,6 +18,7 @@ import ./src/problem
 import ./src/repeats { must_repeat, repeated_tasks }
 
 pub type Project = declared.Project
+pub type Builder = declared.Builder
 pub type Step = declared.Step
 pub type Frequency = declared.Frequency
 pub type Launch = declared.Launch

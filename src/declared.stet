@@ -2,8 +2,10 @@
 
 // Everything that a recipe is written from.
 pub data Project {
-  // The image that has the build tools, such as "golang:1.23".
+  // The image that has the build tools, such as "golang:1.23". It's the main builder's.
   build_image: Text,
+  // Any other builders, for steps that need other tools.
+  builders: List<Builder> = [],
   // The image that the final stage starts from, such as "debian:12-slim".
   run_image: Text,
   // Absolute paths that never reach the final stage, nor does anything below them. Mark sources,
@@ -12,6 +14,9 @@ pub data Project {
   steps: List<Step>,
   launch: Launch,
 }
+
+// A place for steps to run, which has its own tools and its own cache.
+pub data Builder { name: Text, image: Text }
 
 // A unit of work, which copies its files in and then runs its commands.
 //
@@ -34,8 +39,10 @@ pub data Step {
   directory: Text = "/",
   // Names and values. A value is literal, so $PATH in one isn't expanded.
   environment: List<(Text, Text)> = [],
-  // Runs the step only in the build stage, even if it touches no path that's for building only.
+  // Runs the step only in the main builder, even if it touches no path that's for building only.
   needs_build_image: Bool = false,
+  // Runs the step only in the builder of this name, whatever `needs_build_image` says.
+  builder: Text? = none,
 }
 
 // These are in order, from the most stable.

@@ -22,7 +22,7 @@ pub fn lay_out(plan: Plan) -> List<Stage> {
   claim have_different_names(result)
 
   var stages = List<Stage>(), final = List<Work>(), part = 1
-  var build = Stage { base: :image(plan.build_image), name: :build(part) }
+  var build = Stage { base: :image(plan.builders[0].image), name: :build(part) }
   for at, placed in plan.tasks {
     invariant 1 <= part <= at + 1 and build.name == :build(part) and come_before(stages, part)
     invariant history_of(plan, stages, build) == build_work(plan.tasks[..at])

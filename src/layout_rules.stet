@@ -131,7 +131,7 @@ spec fn history_of(plan: Plan, before: [Stage], stage: Stage) -> [Work]? {
   decreases (before.size, 1)
 
   match stage.base {
-    :image(image) => if image == plan.build_image { stage.work } else { none }
+    :image(image) => if image == plan.builders[0].image { stage.work } else { none }
     :stage(base) => (try history(plan, before, base)) + stage.work
   }
 }

@@ -1,18 +1,19 @@
 // Checks a project, and makes every decision about its recipe.
+import ./builder { Builder, are_builders_of, check_image, read_builders }
 import ./declared { Project }
 import ./image { is_same_image }
 import ./location { Location }
 import ./order { keeps_dependencies, puts_stable_first, running_order }
 import ./placement { Placed, build_has_what_it_needs, place, stays_clear }
 import ./problem { Problem }
-import ./setting { Setting, is_word }
+import ./setting { Setting }
 import ./task { Task, are_read_from, check_command, read_tasks }
 import ./transfer {
   Transfer, are_in_order, derive_transfers, is_all_delivered, is_called_for, is_marked,
 }
 
 pub type Plan {
-  pub readonly build_image: Text,
+  pub readonly builders: List<Builder>,
   pub readonly run_image: Text,
   pub readonly build_only: List<Location>,
   // These are in their running order.
@@ -44,8 +45,10 @@ pub type Plan {
 
   claim not is_marked(@launch_setting.directory, @build_only)
 
-  // If the two images are one, no marked path is clear of every step's outputs.
-  claim if is_same_image(@build_image, @run_image) { are_all_written(@build_only, @tasks) }
+  // If all the images are one, no marked path is clear of every step's outputs.
+  claim if every builder in @builders { is_same_image(builder.image, @run_image) } {
+    are_all_written(@build_only, @tasks)
+  }
 
   // It gets all the rest of what the build stage writes, in time for the steps that use it.
   claim is_all_delivered(@tasks, @tasks.size, @build_only, @transfers)
@@ -55,24 +58,24 @@ pub type Plan {
 pub fn Plan.of(project: Project) -> Plan fails Problem {
   claim if succeeds { result.is_for(project) }
 
-  check_image(project.build_image)
-  check_image(project.run_image)
+  builders = read_builders(project)
+  check_image(:project, project.run_image)
   build_only = project.build_only.map(read_mark)
 
   launch = project.launch
   launch_setting = Setting.read(:launch, launch.user, launch.directory, launch.environment)
   check_launch(launch_setting, launch.command, build_only)
 
-  listed = read_tasks(project.steps)
+  listed = read_tasks(project.steps, builders)
   order = running_order(listed)
   tasks = place(order.map(index => listed[index]), build_only)
   check_root_is_not_copied(tasks)
-  if is_same_image(project.build_image, project.run_image) {
+  if builders.all(builder => is_same_image(builder.image, project.run_image)) {
     check_marks_are_written(tasks, build_only)
   }
 
   Plan {
-    build_image: project.build_image,
+    builders,
     run_image: project.run_image,
     transfers: derive_transfers(tasks, build_only),
     build_only,
@@ -81,12 +84,6 @@ pub fn Plan.of(project: Project) -> Plan fails Problem {
     launch_command: launch.command,
     listed: proof_only(listed),
     order: proof_only(order),
-  }
-}
-
-fn check_image(image: Str) fails Problem {
-  if not is_word(image, "._-/:@") or image.starts_with("-") {
-    fail Problem { place: :project, reason: :bad_image(image) }
   }
 }
 
@@ -127,8 +124,8 @@ fn check_root_is_not_copied(tasks: [Placed]) fails Problem {
   }
 }
 
-// What no step writes can only have come with the build image, so a final stage that starts from
-// the same image would have it too.
+// What no step writes can only have come with a builder, so a final stage that starts just as they
+// all do would have it too.
 fn check_marks_are_written(tasks: [Placed], build_only: [Location]) fails Problem {
   claim succeeds == are_all_written(build_only, tasks)
 
@@ -147,13 +144,13 @@ spec fn are_all_written(paths: [Location], tasks: [Placed]) -> Bool {
   }
 }
 
-// The plan's steps, marks, images and launch are the ones that the project declared.
+// The plan's steps, marks, builders, run image and launch are the ones that the project declared.
 pub spec fn Plan.is_for(self, project: Project) -> Bool {
   launch = project.launch
-  are_read_from(@listed, project.steps)
+  are_read_from(@listed, project.steps, @builders)
     and @build_only.size == project.build_only.size
     and (every at, marked in @build_only { marked.is_at([], project.build_only[at]) })
-    and @build_image == project.build_image
+    and are_builders_of(@builders, project)
     and @run_image == project.run_image
     and @launch_setting.is_read_from(launch.user, launch.directory, launch.environment)
     and @launch_command == launch.command

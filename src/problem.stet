@@ -2,7 +2,7 @@
 import ./location { PathFault }
 
 // The part of a project that a problem is in.
-pub type Place = project | launch | step(Text)
+pub type Place = project | launch | step(Text) | builder(Text)
 
 pub type Reason =
   | bad_name
@@ -18,6 +18,7 @@ pub type Reason =
   | needs_build_only(Text)
   | copies_whole_image
   | comes_with_run_image(Text)
+  | unknown_builder(Text)
 
 pub data Problem { place: Place, reason: Reason }
 
@@ -27,15 +28,17 @@ pub Problem is Shown {
       :project => "the project"
       :launch => "the launch"
       :step(name) => "step \"{name}\""
+      :builder(name) => "builder \"{name}\""
     }
 
-    "in {place}, {explain(@reason)}"
+    "in {place}, {explain(@reason, @place)}"
   }
 }
 
-fn explain(reason: Reason) -> Text {
+fn explain(reason: Reason, place: Place) -> Text {
   match reason {
     :bad_name => "the name is blank or has a control character"
+    :repeated_name if place is :builder(_) => "the name is also an earlier builder's"
     :repeated_name => "the name is also an earlier step's"
     :nothing_to_do => "there are no files and no commands"
     :bad_path(path, fault) => "the path \"{path}\" {fault.message}"
@@ -50,5 +53,6 @@ fn explain(reason: Reason) -> Text {
       "writing / would copy the whole build image to the final stage, so name the paths below it"
     :comes_with_run_image(path) =>
       "no step writes {path}, so it comes with the build image, which is also the run image"
+    :unknown_builder(name) => "no builder is named \"{name}\""
   }
 }

@@ -1,5 +1,5 @@
 // The user, directory and environment that a step or the launch runs with.
-import ./location { Location }
+import ./location { Location, has_control_character }
 import ./problem { Place, Problem }
 
 pub data Setting { user: Text, directory: Location, environment: List<(Text, Text)> }
@@ -10,6 +10,11 @@ const letters_and_digits = "abcdefghijklmnopqrstuvwxyzABCDEFGHIJKLMNOPQRSTUVWXYZ
 pub fn is_word(text: Str, punctuation: Str) -> Bool {
   not text.is_empty()
     and text.bytes.all(byte => letters_and_digits.bytes.has(byte) or punctuation.bytes.has(byte))
+}
+
+// A step's name or a builder's, which the recipe shows in a comment.
+pub fn check_name(place: Place, name: Str) fails Problem {
+  if name.is_blank() or has_control_character(name) { fail Problem { place, reason: :bad_name } }
 }
 
 pub fn Setting.read(place: Place, user: Str, directory: Str, environment: [(Text, Text)]) -> Setting

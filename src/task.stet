@@ -1,8 +1,9 @@
 // A step that has been checked, and the questions that the planner asks about its paths.
+import ./builder { Builder, find_builder }
 import ./declared { Frequency, Step }
-import ./location { Location, has_control_character }
+import ./location { Location }
 import ./problem { Place, Problem }
-import ./setting { Setting }
+import ./setting { Setting, check_name }
 
 pub data ContextFile {
   source: Location,
@@ -21,6 +22,8 @@ pub data Task {
   writes: List<Location>,
   setting: Setting,
   needs_build_image: Bool,
+  // The builder that the step names, if it does.
+  builder: Int?,
 }
 
 const account_files: List<Location> = [
@@ -28,8 +31,8 @@ const account_files: List<Location> = [
   Location.root().follow("etc/group") else panic("it's below the root"),
 ]
 
-pub fn read_tasks(steps: [Step]) -> List<Task> fails Problem {
-  claim if succeeds { are_read_from(result, steps) }
+pub fn read_tasks(steps: [Step], builders: [Builder] = []) -> List<Task> fails Problem {
+  claim if succeeds { are_read_from(result, steps, builders) }
 
   var tasks = List<Task>(), names = Set<Text>()
   for step in steps {
@@ -38,20 +41,19 @@ pub fn read_tasks(steps: [Step]) -> List<Task> fails Problem {
     }
 
     names.add(step.name)
-    tasks.push(Task.read(step))
+    tasks.push(Task.read(step, builders))
   }
 
   tasks
 }
 
-pub fn Task.read(step: Step) -> Task fails Problem {
-  claim if succeeds { result.is_read_from(step) }
-
-  place = Place.step(step.name)
-  if step.name.is_blank() or has_control_character(step.name) {
-    fail Problem { place, reason: :bad_name }
+pub fn Task.read(step: Step, builders: [Builder] = []) -> Task fails Problem {
+  claim if succeeds {
+    result.is_read_from(step) and result.names_builder_of(step, builders)
   }
 
+  place = Place.step(step.name)
+  check_name(place, step.name)
   if step.files.is_empty() and step.commands.is_empty() {
     fail Problem { place, reason: :nothing_to_do }
   }
@@ -72,6 +74,7 @@ pub fn Task.read(step: Step) -> Task fails Problem {
     files,
     setting,
     needs_build_image: step.needs_build_image,
+    builder: if step.builder is some(name) { find_builder(place, builders, name) } else { none },
   }
 }
 
@@ -141,8 +144,15 @@ spec fn may_use(task: Task, file: Location) -> Bool {
     or (is_account and not is_root)
 }
 
-pub spec fn are_read_from(tasks: [Task], steps: [Step]) -> Bool {
-  tasks.size == steps.size and every at, task in tasks { task.is_read_from(steps[at]) }
+pub spec fn are_read_from(tasks: [Task], steps: [Step], builders: [Builder]) -> Bool {
+  tasks.size == steps.size and every at, task in tasks {
+    task.is_read_from(steps[at]) and task.names_builder_of(steps[at], builders)
+  }
+}
+
+pub spec fn Task.names_builder_of(self, step: Step, builders: [Builder]) -> Bool {
+  index = @builder else return step.builder is none
+  step.builder is not none and 0 <= index < builders.size and builders[index].name == step.builder
 }
 
 // The task has all that the step declared, and nothing else. Its paths start from its directory.
