@@ -39,9 +39,15 @@ pub fn Recipe.of(project: Project) -> Recipe fails Problem {
 // The recipe's text. The same project always gives the same text.
 pub fn Recipe.dockerfile(self) -> Text { lay_out(@plan).map(stage_text).join("\n") }
 
-// The names of the steps that run in the build stage, in order.
+// The names of the steps that run in any builder, in order and once each.
 pub fn Recipe.build_steps(self) -> List<Text> {
   @plan.tasks.filter(placed => placed.placement.is_in_build).map(placed => placed.task.name)
+}
+
+// The names of the steps that one builder runs, in order. With no name, it's the main builder.
+pub fn Recipe.steps_in(self, builder: Str? = none) -> List<Text> fails Problem {
+  index = @plan.builder_named(builder)
+  @plan.tasks.filter(placed => placed.runs_in(index)).map(placed => placed.task.name)
 }
 
 // The names of the steps that run in the final stage, in order. A step may run in both.

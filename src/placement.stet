@@ -1,4 +1,5 @@
-// Decides which stage runs each task.
+// Decides which builders run each task, and whether the final stage does.
+import ./builder { main_builder }
 import ./location { Location }
 import ./task { Task }
 
@@ -14,9 +15,13 @@ pub table Placement | is_in_build: Bool | is_in_final: Bool {
 // No task is left out of both stages.
 claim every placement: Placement { placement.is_in_build or placement.is_in_final }
 
-pub data Placed { task: Task, placement: Placement }
+// `builders` are those that run the task, in order.
+pub data Placed { task: Task, placement: Placement, builders: List<Int> }
+  where placement.is_in_build == (builders.size > 0)
 
-// The tasks have to be in their running order, which both stages keep.
+pub fn Placed.runs_in(self, builder: Int) -> Bool { @builders.has(builder) }
+
+// The tasks have to be in their running order, which every builder and the final stage keep.
 pub fn place(tasks: [Task], build_only: [Location]) -> List<Placed> {
   claim result.size == tasks.size and every at, placed in result { placed.task == tasks[at] }
 
@@ -30,24 +35,48 @@ pub fn place(tasks: [Task], build_only: [Location]) -> List<Placed> {
   }
 
   claim build_has_what_it_needs(result)
+  claim every at in 0..result.size { has_the_right_builders(result, at, build_only) }
 
-  var placed = tasks.map(task => Placed { task, placement: :final })
+  var placed = tasks.map(task => Placed { task, placement: :final, builders: [] })
   for at in reverse 0..tasks.size {
-    placed[at].placement = placement_of(tasks[at], placed[at + 1..], build_only)
+    placed[at] = place_before(tasks[at], placed[at + 1..], build_only)
   }
 
   placed
 }
 
-fn placement_of(task: Task, later: [Placed], build_only: [Location]) -> Placement {
-  if task.needs_build_image or build_only.any(path => task.touches(path)) { return :build }
-  if not later.any(other => other.placement.is_in_build and task.affects(other.task)) {
-    return :final
+fn place_before(task: Task, later: [Placed], build_only: [Location]) -> Placed {
+  if task.builder is some(builder) { return only_in(builder, task) }
+
+  uses_mark = build_only.any(path => task.touches(path))
+  if task.needs_build_image or (uses_mark and not task.commands.is_empty()) {
+    return only_in(main_builder, task)
+  }
+
+  builders = builders_that_need(task, later)
+  if builders.is_empty() {
+    if uses_mark { return only_in(main_builder, task) }
+    return Placed { task, placement: :final, builders }
   }
 
   // There's no use in copying files to the final stage if they'd all be replaced.
   is_replaced = task.commands.is_empty() and task.writes.all(path => is_built(path, later))
-  if is_replaced { :build } else { :both }
+  Placed { task, placement: if uses_mark or is_replaced { :build } else { :both }, builders }
+}
+
+fn only_in(builder: Int, task: Task) -> Placed {
+  Placed { task, placement: :build, builders: [builder] }
+}
+
+fn builders_that_need(task: Task, later: [Placed]) -> List<Int> {
+  var found = List<Int>()
+  for other in later {
+    if other.builders.any(builder => not found.has(builder)) and task.affects(other.task) {
+      for builder in other.builders { found.push_unique(builder) }
+    }
+  }
+
+  found.sorted()
 }
 
 fn is_built(path: Location, later: [Placed]) -> Bool {
@@ -62,7 +91,7 @@ pub spec fn stays_clear(task: Task, build_only: [Location]) -> Bool {
   }
 }
 
-// The build stage runs every task that one of its own depends on.
+// Some builder runs every task that one in a builder depends on.
 pub spec fn build_has_what_it_needs(tasks: [Placed]) -> Bool {
   every at in 0..tasks.size {
     every later in at + 1..tasks.size {
@@ -70,5 +99,28 @@ pub spec fn build_has_what_it_needs(tasks: [Placed]) -> Bool {
         tasks[at].placement.is_in_build
       }
     }
+  }
+}
+
+// A task runs only in the builder that it names, or only in the main one if it needs that image.
+// Any other runs just where a later task depends on it, or in the main builder rather than nowhere.
+pub spec fn has_the_right_builders(tasks: [Placed], at: Int, build_only: [Location]) -> Bool {
+  Placed { task, placement, builders } = tasks.get(at) else return false
+  if task.builder is some(named) { return builders == [named] and not placement.is_in_final }
+
+  is_only_in_main = builders == [main_builder] and not placement.is_in_final
+  uses_mark = any marked in build_only { task.touches(marked) }
+  if task.needs_build_image or (uses_mark and task.commands.size > 0) { return is_only_in_main }
+
+  if every builder: Int { not is_needed_in(tasks, at, builder) } {
+    return if uses_mark { is_only_in_main } else { builders.is_empty() }
+  }
+
+  every builder: Int { builders.has(builder) == is_needed_in(tasks, at, builder) }
+}
+
+spec fn is_needed_in(tasks: [Placed], at: Int, builder: Int) -> Bool {
+  0 <= at and any later in at + 1..tasks.size {
+    tasks[later].runs_in(builder) and tasks[at].task.affects(tasks[later].task)
   }
 }

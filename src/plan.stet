@@ -1,10 +1,12 @@
 // Checks a project, and makes every decision about its recipe.
-import ./builder { Builder, are_builders_of, check_image, read_builders }
+import ./builder {
+  Builder, are_builders_of, check_image, find_builder, main_builder, read_builders,
+}
 import ./declared { Project }
 import ./image { is_same_image }
 import ./location { Location }
 import ./order { keeps_dependencies, puts_stable_first, running_order }
-import ./placement { Placed, build_has_what_it_needs, place, stays_clear }
+import ./placement { Placed, build_has_what_it_needs, has_the_right_builders, place, stays_clear }
 import ./problem { Problem }
 import ./setting { Setting }
 import ./task { Task, are_read_from, check_command, read_tasks }
@@ -29,7 +31,13 @@ pub type Plan {
   claim @tasks.size == @order.size
     and every at, placed in @tasks { @listed.get(@order[at]) == placed.task }
 
+  claim main_builder < @builders.size
   claim build_has_what_it_needs(@tasks)
+  claim every at in 0..@tasks.size { has_the_right_builders(@tasks, at, @build_only) }
+  claim every placed in @tasks {
+    every builder in placed.builders { 0 <= builder < @builders.size }
+  }
+
   claim every placed in @tasks {
     not (placed.task.needs_build_image and placed.placement.is_in_final)
   }
@@ -85,6 +93,13 @@ pub fn Plan.of(project: Project) -> Plan fails Problem {
     listed: proof_only(listed),
     order: proof_only(order),
   }
+}
+
+// The builder of this name, or the main one for none.
+pub fn Plan.builder_named(self, name: Str?) -> Int fails Problem {
+  claim if succeeds { 0 <= result < @builders.size }
+
+  find_builder(:project, @builders, name else return main_builder)
 }
 
 fn read_mark(path: Str) -> Location fails Problem {
