@@ -1,58 +1,57 @@
 // Divides a plan's work among the stages of a Dockerfile.
 //
-// A COPY sees only how a stage ended. So the build stage is cut wherever something is copied from
-// it, and carries on in a new stage that starts from the old one, which costs nothing.
+// A COPY sees only how a stage ended. So a builder is cut wherever something is copied from it, and
+// carries on in a new stage that starts from the old one, which costs nothing.
 part layout_rules, proofs/layout
 
 import ./location { Location, compared_by_names }
 import ./placement { Placed }
 import ./plan { Plan }
-import ./stage { Stage, StageName, Work, directory_of }
+import ./stage { Base, Part, Stage, StageName, Work, directory_of }
 import ./task { Task }
 import ./transfer { Transfer, is_marked }
 
 const empty_folder: Location = Location.root().follow(".recipe-empty") else panic("it's a name")
+
+// Where a part ends: its builder has run its share of the first `end` tasks.
+data Cut { part: Part, end: Int }
 
 // Returns the stages in the order that they're written, which ends with the final one.
 pub fn lay_out(plan: Plan) -> List<Stage> {
   claim result is [.., last] and is_final_stage(plan, last)
   claim result is [.., last]
     and copies_from_the_right_stages(plan, result[..result.size - 1], last.work)
-  claim result is [.., last] and skips_no_build_task(plan, last.work)
+  claim result is [.., last]
+    and every builder in 0..plan.builders.size { skips_no_task(plan, builder, last.work) }
   claim have_different_names(result)
 
-  var stages = List<Stage>(), final = List<Work>(), part = 1
-  var build = Stage { base: :image(plan.builders[0].image), name: :build(part) }
+  var stages = List<Stage>(), cuts = List<Cut>(), final = List<Work>()
   for at, placed in plan.tasks {
-    invariant 1 <= part <= at + 1 and build.name == :build(part) and come_before(stages, part)
-    invariant history_of(plan, stages, build) == build_work(plan.tasks[..at])
+    invariant are_laid_out(plan, stages, cuts, at)
     invariant copies_from_the_right_stages(plan, stages, final)
-    invariant if build.work.is_empty() { are_followed_by_transfers(plan, at) }
     invariant tasks_in(final) == final_tasks(plan.tasks[..at])
     invariant has_transfers_before(plan, final, at) and is_in_place(plan, final)
 
     prove plan.tasks[..at + 1] == plan.tasks[..at] + [placed]
-    if placed.placement.is_in_build { build.work.push(:step(placed.task)) }
     if placed.placement.is_in_final { final.push(:step(placed.task)) }
     if not plan.transfers.any(transfer => transfer.after == at) { continue }
 
-    source = end_part(edit stages, build, part, plan, at)
+    part = end_part(edit stages, edit cuts, plan, at)
+    source = trim(edit stages, plan, part, at)
     final.push(:comment("Built by {placed.task.name}"))
     add_transfers(edit final, plan, at, source)
-
-    build = Stage { base: :stage(:build(part)), name: :build(part + 1) }
-    part += 1
   }
 
   prove if plan.transfers.last() is some(last) { last.after < plan.tasks.size }
   prove transfers_in(final) == plan.transfers
 
-  if not build.work.is_empty() {
-    end_last_part(edit stages, build, plan)
-    final.push(
-      :comment("This copies nothing, but keeps {StageName.build(part)} from being skipped")
-    )
-    final.push(:unpacking(:build(part), empty_folder))
+  for builder in 0..plan.builders.size {
+    start = last_cut(cuts, builder)?.end else 0
+    if not plan.tasks[start..].any(placed => placed.runs_in(builder)) { continue }
+
+    source = end_last_part(edit stages, cuts, plan, builder)
+    final.push(:comment("This copies nothing, but keeps {source} from being skipped"))
+    final.push(:unpacking(source, empty_folder))
   }
 
   final.push(:launch(plan.launch_setting, plan.launch_command))
@@ -60,26 +59,51 @@ pub fn lay_out(plan: Plan) -> List<Stage> {
   stages
 }
 
-// Ends a part of the build stage after the task at `at`, and returns the stage to copy from.
+fn last_cut(cuts: [Cut], builder: Int) -> Cut? {
+  cuts.last_where(cut => cut.part.builder == builder)
+}
+
+fn next_part(stages: [Stage], builder: Int) -> Part {
+  count = stages.count(stage => stage.name is :build(part) and part.builder == builder)
+  Part { builder, number: count + 1 }
+}
+
+// A stage that carries on from its builder's last cut, as far as the first `end` tasks.
+fn stage_for(plan: Plan, cuts: [Cut], part: Part, end: Int) -> Stage {
+  builder = plan.builders[part.builder]
+  (base, start) = if last_cut(cuts, part.builder) is some(cut) {
+    (Base.stage(:build(cut.part)), cut.end)
+  } else {
+    (Base.image(builder.image), 0)
+  }
+
+  var work = List<Work>()
+  if builder.name is some(name) { work.push(:comment("In the builder {name}")) }
+  for placed in plan.tasks[start..end] {
+    if placed.runs_in(part.builder) { work.push(:step(placed.task)) }
+  }
+
+  Stage { base, name: :build(part), work }
+}
+
+// Cuts the builder that the task at `at` is copied from, just after that task.
+fn end_part(edit stages: List<Stage>, edit cuts: List<Cut>, plan: Plan, at: Int) -> Part {
+  builder = plan.tasks[at].home() else panic("only what a builder wrote is copied")
+  part = next_part(stages, builder)
+  stages.push(stage_for(plan, cuts, part, at + 1))
+  cuts.push(Cut { part, end: at + 1 })
+  part
+}
+
+// Returns the stage for the final one to copy from, given the part that ends at `at`.
 //
 // That's a branch without the marked paths, if the copies would include any. Removing those from
 // the final stage would be too late, since its layers would still have them.
-fn end_part(
-  edit stages: List<Stage>,
-  take build: Stage,
-  part: Int,
-  plan: Plan,
-  at: Int,
-) -> StageName {
-  proved require build.name == :build(part) and come_before(stages, part)
-  proved require 0 <= at < plan.tasks.size
-  proved require history_of(plan, stages, build) == build_work(plan.tasks[..at + 1])
-
-  claim keeps_histories(plan, old stages, stages) and come_before(stages, part + 1)
-  claim history(plan, stages, :build(part)) == build_work(plan.tasks[..at + 1])
+fn trim(edit stages: List<Stage>, plan: Plan, part: Part, at: Int) -> StageName {
+  claim keeps_histories(old stages, stages)
   claim every transfer in plan.transfers {
     if transfer.after == at {
-      history(plan, stages, result) is some(done) and is_source_of(plan, done, transfer)
+      history(stages, result) is some(done) and is_source_of(plan, done, transfer)
     }
   }
 
@@ -93,8 +117,6 @@ fn end_part(
     }
   }
 
-  proof new_stage(plan, stages, build)
-  stages.push(build)
   if exclusions.is_empty() { return :build(part) }
 
   trimmed = Stage {
@@ -103,25 +125,24 @@ fn end_part(
     work: [:comment("Leave out what's for building only"), :removal(exclusions)],
   }
 
-  proof new_stage(plan, stages, trimmed)
+  proof new_stage(stages, trimmed)
   stages.push(trimmed)
   :trimmed(part)
 }
 
 // BuildKit skips a stage that nothing is copied from, so tests at the end would never run.
-fn end_last_part(edit stages: List<Stage>, take build: Stage, plan: Plan) {
-  proved require every stage in stages { stage.name != build.name }
-  proved require history_of(plan, stages, build) == build_work(plan.tasks)
+fn end_last_part(edit stages: List<Stage>, cuts: [Cut], plan: Plan, builder: Int) -> StageName {
+  claim keeps_histories(old stages, stages)
+  claim history(stages, result) is some(done)
+    and ends_with_empty_folder(plan, builder, done, empty_folder)
 
-  claim keeps_histories(plan, old stages, stages)
-  claim stages is [.., last] and stages == old stages + [last] and last.name == (old build).name
-  claim history(plan, stages, (old build).name) is some(done)
-    and ends_with_empty_folder(plan, done, empty_folder)
-
-  build.work.push(:comment("An empty folder for the final stage to copy"))
-  if plan.tasks.any(may_fill_empty_folder) { build.work.push(:removal([empty_folder])) }
-  build.work.push(:new_folder(empty_folder))
-  stages.push(build)
+  part = next_part(stages, builder)
+  var stage = stage_for(plan, cuts, part, plan.tasks.size)
+  stage.work.push(:comment("An empty folder for the final stage to copy"))
+  if plan.tasks.any(may_fill_empty_folder) { stage.work.push(:removal([empty_folder])) }
+  stage.work.push(:new_folder(empty_folder))
+  stages.push(stage)
+  :build(part)
 }
 
 // Whatever a task left there would be copied to the top of the final image, marked or not.

@@ -21,14 +21,13 @@ spec fn may_make(plan: Plan, stages: [Stage], work: Work, path: Location) -> Boo
     :step(task) => any own in task.writes { own.overlaps(path) }
     :transfer(_, source, transfer) => path.contains(transfer.path)
       or (transfer.path.contains(path)
-        and not (history(plan, stages, source) is some(done) and ends_by_removing(done, path)))
-    :unpacking(source, folder) => not (history(plan, stages, source) is some(done)
-      and ends_with_empty_folder(plan, done, folder))
+        and not (history(stages, source) is some(done) and ends_by_removing(done, path)))
+    :unpacking(source, folder) => not has_empty_folder(plan, stages, source, folder)
     :comment(_) | :removal(_) | :new_folder(_) | :launch(_, _) => false
   }
 }
 
-spec fn ends_by_removing(done: [Work], path: Location) -> Bool {
+spec fn ends_by_removing(done: [Deed], path: Location) -> Bool {
   done is [.., :removal(paths)] and any removed in paths { removed.contains(path) }
 }
 
@@ -61,34 +60,38 @@ spec fn copies_from_the_right_stages(plan: Plan, stages: [Stage], all_work: [Wor
   every work in all_work {
     match work {
       :transfer(_, source, transfer) =>
-        history(plan, stages, source) is some(done) and is_source_of(plan, done, transfer)
-      :unpacking(source, folder) =>
-        history(plan, stages, source) is some(done) and ends_with_empty_folder(plan, done, folder)
+        history(stages, source) is some(done) and is_source_of(plan, done, transfer)
+      :unpacking(source, folder) => has_empty_folder(plan, stages, source, folder)
       else => true
     }
   }
 }
 
-// The build's tasks have run in order, just as far as the transfer. Then every marked path in the
-// copy was removed, and nothing unmarked.
-spec fn is_source_of(plan: Plan, done: [Work], transfer: Transfer) -> Bool {
-  if not (0 <= transfer.after < plan.tasks.size) { return false }
-  built = build_work(plan.tasks[..transfer.after + 1])
+// The builder of the task that the transfer follows has run just that far. Then every marked path
+// in the copy was removed, and nothing unmarked.
+spec fn is_source_of(plan: Plan, done: [Deed], transfer: Transfer) -> Bool {
+  built = deeds_through(plan, transfer.after) else return false
   marks_inside = plan.build_only.filter(marked => transfer.path.contains(marked))
   built.is_prefix_of(done) and match done[built.size..] {
     [] => marks_inside.is_empty()
-    [:comment(_), :removal(paths)] => (every marked in marks_inside { paths.has(marked) })
+    [:removal(paths)] => (every marked in marks_inside { paths.has(marked) })
       and every path in paths { plan.build_only.has(path) }
     else => false
   }
 }
 
-// All the build's tasks have run in order, and nothing that they left is in the folder.
-spec fn ends_with_empty_folder(plan: Plan, done: [Work], folder: Location) -> Bool {
-  built = build_work(plan.tasks)
+spec fn has_empty_folder(plan: Plan, stages: [Stage], name: StageName, folder: Location) -> Bool {
+  name is :build(part)
+    and history(stages, name) is some(done)
+    and ends_with_empty_folder(plan, part.builder, done, folder)
+}
+
+// All the builder's tasks have run in order, and nothing that any builder's left is in the folder.
+spec fn ends_with_empty_folder(plan: Plan, builder: Int, done: [Deed], folder: Location) -> Bool {
+  built = deeds_of(plan, builder, plan.tasks.size)
   built.is_prefix_of(done) and match done[built.size..] {
-    [:comment(_), :removal([removed]), :new_folder(made)] => removed == folder and made == folder
-    [:comment(_), :new_folder(made)] => made == folder and every placed in plan.tasks {
+    [:removal([removed]), :new_folder(made)] => removed == folder and made == folder
+    [:new_folder(made)] => made == folder and every placed in plan.tasks {
       if placed.placement.is_in_build { leaves_alone(placed.task, folder) }
     }
     else => false
@@ -100,22 +103,70 @@ spec fn leaves_alone(task: Task, folder: Location) -> Bool {
     and every path in task.writes { not path.overlaps(folder) }
 }
 
-// The final stage copies from a stage that has run each one.
-spec fn skips_no_build_task(plan: Plan, final: [Work]) -> Bool {
-  are_followed_by_transfers(plan, plan.tasks.size) or any work in final { work is :unpacking(_, _) }
+// The final stage copies from a stage that has run each of the builder's tasks.
+spec fn skips_no_task(plan: Plan, builder: Int, final: [Work]) -> Bool {
+  (any work in final {
+    work is :unpacking(:build(part), _) and part.builder == builder
+  })
+    or every at, placed in plan.tasks {
+      if placed.runs_in(builder) {
+        any later in at..plan.tasks.size {
+          plan.tasks[later].home() == builder and is_copied_after(plan, later)
+        }
+      }
+    }
 }
 
-spec fn are_followed_by_transfers(plan: Plan, count: Int) -> Bool {
-  every at, placed in plan.tasks {
-    if at < count and placed.placement.is_in_build {
-      any transfer in plan.transfers { at <= transfer.after }
-    }
+spec fn is_copied_after(plan: Plan, at: Int) -> Bool {
+  any transfer in plan.transfers { transfer.after == at }
+}
+
+// What makes a stage what it is, which leaves out comments and the names of other stages.
+spec type Deed =
+  | start(Text)
+  | step(Task)
+  | transfer(List<Location>, Transfer)
+  | removal(List<Location>)
+  | new_folder(Location)
+  | other
+
+spec fn deeds_in(all_work: [Work]) -> [Deed] { all_work.flat_map(deeds_for) }
+
+spec fn deeds_for(work: Work) -> [Deed] {
+  match work {
+    :comment(_) => []
+    :step(task) => [:step(task)]
+    :transfer(stale, _, transfer) => [:transfer(stale, transfer)]
+    :removal(paths) => [:removal(paths)]
+    :new_folder(folder) => [:new_folder(folder)]
+    :unpacking(_, _) | :launch(_, _) => [:other]
   }
 }
 
-// All the work behind the stage of this name, found as Docker would find it. This is none unless
-// its bases lead back, through earlier stages, to the build image.
-spec fn history(plan: Plan, stages: [Stage], name: StageName) -> [Work]? {
+// All that a builder should have done for the first `count` tasks.
+spec fn deeds_of(plan: Plan, builder: Int, count: Int) -> [Deed] {
+  decreases count
+
+  if count <= 0 { return first_deeds(plan, builder) }
+  before = deeds_of(plan, builder, count - 1)
+  placed = plan.tasks.get(count - 1) else return before
+  if placed.runs_in(builder) { before + [:step(placed.task)] } else { before }
+}
+
+spec fn first_deeds(plan: Plan, builder: Int) -> [Deed] {
+  own = plan.builders.get(builder) else return []
+  [:start(own.image)]
+}
+
+// All that's behind the outputs of the task at `at`, in the builder that they're copied from.
+spec fn deeds_through(plan: Plan, at: Int) -> [Deed]? {
+  builder = try (try plan.tasks.get(at)).home()
+  deeds_of(plan, builder, at + 1)
+}
+
+// All that's behind the stage of this name, found as Docker would find it. This is none unless its
+// bases lead back, through earlier stages, to an image.
+spec fn history(stages: [Stage], name: StageName) -> [Deed]? {
   claim if result is not none {
     any stage in stages { stage.name == name }
   }
@@ -124,15 +175,16 @@ spec fn history(plan: Plan, stages: [Stage], name: StageName) -> [Work]? {
 
   last = try stages.last()
   before = stages[..stages.size - 1]
-  if last.name == name { history_of(plan, before, last) } else { history(plan, before, name) }
+  if last.name != name { return history(before, name) }
+  (try history_of(before, last.base)) + deeds_in(last.work)
 }
 
-spec fn history_of(plan: Plan, before: [Stage], stage: Stage) -> [Work]? {
+spec fn history_of(before: [Stage], base: Base) -> [Deed]? {
   decreases (before.size, 1)
 
-  match stage.base {
-    :image(image) => if image == plan.builders[0].image { stage.work } else { none }
-    :stage(base) => (try history(plan, before, base)) + stage.work
+  match base {
+    :image(image) => [:start(image)]
+    :stage(name) => history(before, name)
   }
 }
 
@@ -140,10 +192,6 @@ spec fn have_different_names(stages: [Stage]) -> Bool {
   every at, stage in stages {
     every earlier in 0..at { stages[earlier].name != stage.name }
   }
-}
-
-spec fn build_work(tasks: [Placed]) -> [Work] {
-  tasks.filter(placed => placed.placement.is_in_build).map(placed => Work.step(placed.task))
 }
 
 spec fn final_tasks(tasks: [Placed]) -> [Task] {

@@ -21,6 +21,9 @@ pub data Placed { task: Task, placement: Placement, builders: List<Int> }
 
 pub fn Placed.runs_in(self, builder: Int) -> Bool { @builders.has(builder) }
 
+// The builder that the task's outputs are copied from.
+pub fn Placed.home(self) -> Int? { @builders.first() }
+
 // The tasks have to be in their running order, which every builder and the final stage keep.
 pub fn place(tasks: [Task], build_only: [Location]) -> List<Placed> {
   claim result.size == tasks.size and every at, placed in result { placed.task == tasks[at] }

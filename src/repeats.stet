@@ -19,31 +19,20 @@ pub fn repeated_tasks(tasks: [Placed], transfers: [Transfer], file: Location) ->
     }
   }
 
-  var is_repeated = List<Bool>(), is_build_stale = false, is_final_stale = false
+  var is_repeated = List<Bool>(), stale_builders = Set<Int>(), is_final_stale = false
   for at, placed in tasks {
-    invariant every earlier in tasks[..at] {
-      if copies_in(earlier, file) {
-        (is_build_stale or not earlier.placement.is_in_build)
-          and (is_final_stale or not earlier.placement.is_in_final)
-      }
-    }
-
-    invariant if is_build_stale or is_final_stale {
-      any first in 0..at { copies_in(tasks[first], file) }
-    }
-
-    invariant if follows_a_changed_copy(tasks, transfers, file, at) { is_final_stale }
-
-    stages = placed.placement
     if copies_in(placed, file) {
-      is_build_stale = is_build_stale or stages.is_in_build
-      is_final_stale = is_final_stale or stages.is_in_final
+      stale_builders.extend(placed.builders)
+      is_final_stale = is_final_stale or placed.placement.is_in_final
     }
 
     is_repeated.push(
-      (stages.is_in_build and is_build_stale) or (stages.is_in_final and is_final_stale)
+      placed.builders.any(builder => stale_builders.has(builder))
+        or (placed.placement.is_in_final and is_final_stale)
     )
-    if is_build_stale and transfers.any(transfer => transfer.after == at) { is_final_stale = true }
+
+    is_output_stale = placed.home() is some(home) and stale_builders.has(home)
+    if is_output_stale and transfers.any(transfer => transfer.after == at) { is_final_stale = true }
   }
 
   is_repeated
@@ -71,7 +60,7 @@ pub spec fn must_repeat(tasks: [Placed], transfers: [Transfer], file: Location, 
 }
 
 spec fn share_a_stage(one: Placed, other: Placed) -> Bool {
-  (one.placement.is_in_build and other.placement.is_in_build)
+  (any builder in one.builders { other.runs_in(builder) })
     or (one.placement.is_in_final and other.placement.is_in_final)
 }
 
@@ -82,8 +71,10 @@ spec fn follows_a_changed_copy(
   at: Int,
 ) -> Bool {
   any first, placed in tasks {
-    placed.placement.is_in_build
-      and copies_in(placed, file)
-      and any transfer in transfers { first <= transfer.after < at }
+    copies_in(placed, file) and any transfer in transfers {
+      first <= transfer.after < at
+        and tasks.get(transfer.after)?.home() is some(home)
+        and placed.runs_in(home)
+    }
   }
 }

@@ -1,11 +1,14 @@
 // One stage of a Dockerfile: its name, what it starts from, and the work that it does.
+import ./builder { main_builder }
 import ./location { Location }
 import ./setting { Setting }
 import ./task { Task }
 import ./transfer { Transfer }
 
-// The build stage is cut into parts, which are numbered from 1. Each may have a trimmed branch.
-pub type StageName = build(Int) | trimmed(Int) | final
+// A builder is cut into parts, which are numbered from 1. Each may have a trimmed branch.
+pub data Part { builder: Int, number: Int }
+
+pub type StageName = build(Part) | trimmed(Part) | final
 
 pub type Base = image(Text) | stage(StageName)
 
@@ -33,8 +36,14 @@ pub StageName is Shown {
   }
 }
 
-fn part_name(part: Int) -> Text {
-  if part == 1 { "build" } else { "build-{part}" }
+fn part_name(part: Part) -> Text {
+  name = builder_name(part.builder)
+  if part.number == 1 { name } else { "{name}-{part.number}" }
+}
+
+// A builder's own name may not be fit for a stage, or may be another stage's or an image's.
+fn builder_name(builder: Int) -> Text {
+  if builder == main_builder { "build" } else { "build-b{builder}" }
 }
 
 pub Base is Shown {

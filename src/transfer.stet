@@ -1,14 +1,15 @@
-// Derives the copies from the build stage to the final one.
+// Derives the copies from the builders to the final stage.
 //
-// Both stages follow one running order. In the final stage, a task that ran only in the build stage
-// is replaced by a copy of what it wrote, as that was just after it ran. If a later build task
-// writes there too before anything in the final stage has used it, one copy does for both.
+// They all follow one running order. In the final stage, a task that ran only in builders is
+// replaced by a copy of what it wrote, as that was just after it ran. If a later task of the same
+// builder writes there too, before the final stage has used it or another builder has written any
+// of it, one copy does for both.
 import ./location { Location }
 import ./placement { Placed }
 
 pub data Transfer {
   path: Location,
-  // The position of the build task that it follows, in both stages.
+  // The position of the build task that it follows, and whose builder it's from.
   after: Int,
 }
 
@@ -19,7 +20,7 @@ pub fn derive_transfers(tasks: [Placed], build_only: [Location]) -> List<Transfe
   claim every transfer in result { is_called_for(tasks, transfer) }
   claim are_in_order(result)
 
-  // A transfer is open until a task in the final stage touches it. Open ones never overlap.
+  // A transfer is open until a task in the final stage touches it.
   var settled = List<Transfer>(), open = List<Transfer>()
   for at, placed in tasks {
     // Neither list ever has a marked path.
@@ -48,7 +49,7 @@ pub fn derive_transfers(tasks: [Placed], build_only: [Location]) -> List<Transfe
       if is_marked(path, build_only) { continue }
 
       spec before = open
-      absorb(edit open, path, at)
+      absorb(edit open, tasks, path, at)
 
       // A transfer that was absorbed is replaced by one that delivers as much.
       proof still_delivered(tasks, at, build_only, settled, before, open)
@@ -58,8 +59,8 @@ pub fn derive_transfers(tasks: [Placed], build_only: [Location]) -> List<Transfe
   (settled + open).sorted_by(transfer => transfer.after)
 }
 
-// Adds a transfer that covers `path`, in place of those that it overlaps.
-fn absorb(edit open: List<Transfer>, path: Location, after: Int) {
+// Adds a transfer that covers `path`, in place of those that it can stand for.
+fn absorb(edit open: List<Transfer>, tasks: [Placed], path: Location, after: Int) {
   claim any added in open { added.after == after and added.path.contains(path) }
   claim every before in old open {
     open.has(before)
@@ -69,12 +70,27 @@ fn absorb(edit open: List<Transfer>, path: Location, after: Int) {
   claim every now in open {
     (old open).has(now)
       or (now.after == after
-        and (now.path == path or any before in old open { before.path == now.path }))
+        and (now.path == path or any before in old open {
+          before.path == now.path and is_one_builders(tasks, now.path, before.after, after)
+        }))
   }
 
-  outer = open.first_where(transfer => transfer.path.contains(path))?.path else path
+  outer = open.first_where(
+    transfer => transfer.path.contains(path)
+      and is_one_builders(tasks, transfer.path, transfer.after, after)
+  )?.path else path
+
   open.retain(transfer => not outer.contains(transfer.path))
   open.push(Transfer { path: outer, after })
+}
+
+// Whether the tasks at `first` and `last`, and all between that write any of the path, are copied
+// from one builder. Otherwise the last one's builder may lack what another wrote there.
+fn is_one_builders(tasks: [Placed], path: Location, first: Int, last: Int) -> Bool {
+  if not (0 <= first <= last < tasks.size) { return false }
+  home = tasks[last].home()
+  tasks[first].home() == home
+    and tasks[first..=last].all(placed => placed.home() == home or not placed.task.writes_to(path))
 }
 
 pub fn is_marked(path: Location, build_only: [Location]) -> Bool {
@@ -84,7 +100,7 @@ pub fn is_marked(path: Location, build_only: [Location]) -> Bool {
   build_only.any(marked => marked.contains(path))
 }
 
-// The paths to take out of the build stage before the copy is made.
+// The paths to take out of the builder before the copy is made.
 pub fn Transfer.exclusions(self, build_only: [Location]) -> List<Location> {
   claim every marked in build_only { result.has(marked) == @path.contains(marked) }
 
@@ -138,12 +154,14 @@ spec fn is_in_final_stage(
   }
 }
 
-// It follows a task, and copies a path that was written by then in the build stage alone.
+// It follows a task, and copies a path that was written by then in builders alone. No other builder
+// has written any of it since.
 pub spec fn is_called_for(tasks: [Placed], transfer: Transfer) -> Bool {
   0 <= transfer.after < tasks.size and any at, placed in tasks {
     at <= transfer.after
       and not placed.placement.is_in_final
       and placed.task.writes.has(transfer.path)
+      and is_one_builders(tasks, transfer.path, at, transfer.after)
   }
 }
 
@@ -153,7 +171,7 @@ pub spec fn are_in_order(transfers: [Transfer]) -> Bool {
   }
 }
 
-// All that the first `count` tasks wrote in the build stage is delivered, unless it's marked.
+// All that the first `count` tasks wrote in builders alone is delivered, unless it's marked.
 pub spec fn is_all_delivered(
   tasks: [Placed],
   count: Int,

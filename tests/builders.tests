@@ -1,5 +1,6 @@
 // Projects with several builders, as a caller sees them.
 import recipe { Builder, Launch, Problem, Project, Recipe, Step }
+import ./toy_docker { File, Files, Image, Tree, build, is_under }
 
 const web = Builder { name: "web", image: "node:22" }
 
@@ -51,6 +52,44 @@ fn product(site: Str = "/srv/www", embedded: List<Text> = []) -> Project {
 
   project_of(steps, ["/web", "/src", "/go"])
 }
+
+const context_files: List<Text> = [
+  "web/package.json", "web/src/a.ts", "go.mod", "cmd/main.go", "bin/old",
+]
+
+const image_files: List<(Text, List<Text>)> = [
+  ("golang:1.23", ["/usr/local/go/bin/go"]),
+  ("node:22", ["/usr/local/bin/node"]),
+  ("python:3.12-slim", ["/usr/local/bin/python"]),
+  ("debian:13-slim", []),
+]
+
+fn files_at(paths: [Text]) -> Files { Map.of(paths, path => (path, File { contents: 0 })) }
+
+// Builds the project in the toy Docker. `note DIR TO` makes a file below TO for each file in DIR.
+fn image_of(project: Project) -> Image {
+  images = Map.of(image_files, ((name, paths)) => (name, Image { tree: Tree.of(files_at(paths)) }))
+  text = Recipe.of(project).dockerfile()
+  build(text, images, files_at(context_files), (script, _, _, edit tree) => {
+    for command in script.split_text(" && ") {
+      match command.words().list() {
+        ["run", ..] => {}
+        ["touch", path] => tree.put(path, File { contents: 0 })
+        ["rm", path] => tree.remove(path)
+        ["note", folder, report] => {
+          for path in tree.files.keys().filter(path => is_under(path, folder)) {
+            tree.put("{report}{path[folder.size..]}", File { contents: 0 })
+          }
+        }
+        else => panic("can't run {command}")
+      }
+    }
+
+    0
+  })
+}
+
+fn files_of(project: Project) -> List<Text> { image_of(project).tree.files.keys().sorted() }
 
 fn refusal(project: Project) -> Text {
   _ = Recipe.of(project) catch problem { return "{problem}" }
@@ -146,4 +185,80 @@ test "a step that two builders depend on runs in both, and is one of the build's
 test "marked files that nothing depends on go to the main builder" {
   planned = Recipe.of(project_of([copying("notes", "doc", "/src"), in_web(step("lint"))], ["/src"]))
   expect planned.steps_in() == ["notes"] and planned.steps_in("web") == ["lint"]
+}
+
+test "each builder ships its own outputs and has its own cache, even with the same image" {
+  project = Project {
+    ..product(),
+    builders: [Builder { ..web, image: each("node:22", "golang:1.23") }],
+  }
+
+  expect files_of(project) == ["/srv/server", "/srv/www"]
+
+  planned = Recipe.of(project)
+  expect planned.copied_paths() == ["/srv/www", "/srv/server"]
+  expect planned.repeated_by("web/package.json") == ["web deps", "web sources", "web build"]
+  expect planned.repeated_by("cmd/main.go") == ["server build"]
+}
+
+test "every step runs, a builder with none is left out, and a builder may have any name" {
+  (site, lint, spare) = each(
+    ("web", "lint", "spare"),
+    ("final", "build", "debian:13-slim"),
+    ("build-b2", "Web é $x", "web é $x"),
+  )
+
+  steps = [
+    step("account", writes: ["/etc/passwd"]),
+    Step { ..step("site", writes: ["/srv/www"]), builder: site, user: "app" },
+    in_main(step("server", writes: ["/srv/server"])),
+    Step { ..step("check"), builder: lint },
+  ]
+
+  builders: List<Builder> = [
+    Builder { ..web, name: site },
+    Builder { ..web, name: lint },
+    Builder { name: spare, image: "ruby:3" },
+  ]
+
+  project = Project { ..project_of(steps), builders }
+  planned = Recipe.of(project)
+  expect planned.steps_in(site) == ["account", "site"] and planned.final_steps() == ["account"]
+  expect planned.steps_in() == ["server"] and planned.steps_in(lint) == ["check"]
+  expect planned.steps_in(spare) == []
+
+  image = image_of(project)
+  expect image.tree.files.keys() == ["/etc/passwd", "/srv/www", "/srv/server"]
+  expect image.layers.map(layer => layer.step) == ["account", "account", "site", "server", "check"]
+
+  lines = planned.dockerfile().lines()
+  expect lines.filter_map(line => line.strip_prefix("# In the builder ")) == [site, lint]
+  expect lines.filter(line => line.starts_with("FROM")) == [
+    "FROM node:22 AS build-b1",
+    "FROM golang:1.23 AS build",
+    "FROM node:22 AS build-b2",
+    "FROM debian:13-slim AS final",
+  ]
+}
+
+test "a builder's image that's named like a stage isn't taken for one" {
+  image = each("build", "build-b1", "final")
+  steps = [in_main(step("server", writes: ["/a"])), in_web(step("site", writes: ["/b"]))]
+  project = Project { ..project_of(steps), builders: [Builder { ..web, image }] }
+  expect Recipe.of(project).dockerfile().contains("FROM {image}:latest AS build-b1\n")
+}
+
+test "the final image has what each builder wrote in one folder, less what's marked" {
+  steps = [
+    in_web(step("a", writes: ["/out"], commands: ["touch /out/a"])),
+    in_web(step("b", writes: ["/out/b"])),
+    in_main(step("c", writes: ["/out/c"])),
+  ]
+
+  expect files_of(project_of(steps)) == ["/out/a", "/out/b", "/out/c"]
+  expect files_of(project_of(steps + [in_web(step("d", writes: ["/out/d"]))]))
+    == ["/out/a", "/out/b", "/out/c", "/out/d"]
+
+  image = image_of(project_of(steps, ["/out/a"]))
+  expect image.tree.files.keys() == ["/out/b", "/out/c"] and not image.ever_had.has("/out/a")
 }

@@ -23,27 +23,43 @@ spec fn only_adds_transfers(
   }
 }
 
-// These are all from earlier parts of the build stage.
-spec fn come_before(stages: [Stage], part: Int) -> Bool {
+// Each cut is among the first `count` tasks, where something is copied, and has its stage.
+spec fn are_laid_out(plan: Plan, stages: [Stage], cuts: [Cut], count: Int) -> Bool {
+  are_numbered(stages) and every cut in cuts {
+    1 <= cut.end <= min(count, plan.tasks.size)
+      and plan.tasks[cut.end - 1].home() == cut.part.builder
+      and is_copied_after(plan, cut.end - 1)
+      and history(stages, :build(cut.part)) == deeds_of(plan, cut.part.builder, cut.end)
+  }
+}
+
+// No stage has the name that a builder's next part will get.
+spec fn are_numbered(stages: [Stage]) -> Bool {
   have_different_names(stages) and every stage in stages {
     match stage.name {
-      :build(number) | :trimmed(number) => number < part
+      :build(part) | :trimmed(part) => part.number <= count_parts(stages, part.builder)
       :final => false
     }
   }
 }
 
-spec fn keeps_histories(plan: Plan, before: [Stage], now: [Stage]) -> Bool {
+spec fn count_parts(stages: [Stage], builder: Int) -> Int {
+  stages.count(stage => stage.name is :build(part) and part.builder == builder)
+}
+
+spec fn keeps_histories(before: [Stage], now: [Stage]) -> Bool {
   every name: StageName {
-    if history(plan, before, name) is some(done) { history(plan, now, name) == done }
+    if history(before, name) is some(done) { history(now, name) == done }
   }
 }
 
-proof fn new_stage(plan: Plan, stages: [Stage], new: Stage) {
+proof fn new_stage(stages: [Stage], new: Stage) {
   require every stage in stages { stage.name != new.name }
 
-  claim keeps_histories(plan, stages, stages + [new])
-  claim history(plan, stages + [new], new.name) == history_of(plan, stages, new)
+  claim keeps_histories(stages, stages + [new])
+  claim if history_of(stages, new.base) is some(done) {
+    history(stages + [new], new.name) == done + deeds_in(new.work)
+  }
 }
 
 proof fn only_has_its_own_work(plan: Plan, all_work: [Work]) {
@@ -78,14 +94,13 @@ proof fn final_stage_is_clean(plan: Plan, stages: [Stage], final: Stage, path: L
       prove final_tasks(plan.tasks).has(task)
       prove any placed in plan.tasks { placed.task == task and placed.placement.is_in_final }
       prove not may_make(plan, stages, work, path)
-    } else if work is :transfer(_, source, transfer)
-        and history(plan, stages, source) is some(done) {
+    } else if work is :transfer(_, source, transfer) and history(stages, source) is some(done) {
       removes_marked_path(plan, done, transfer, path)
     }
   }
 }
 
-proof fn removes_marked_path(plan: Plan, done: [Work], transfer: Transfer, path: Location) {
+proof fn removes_marked_path(plan: Plan, done: [Deed], transfer: Transfer, path: Location) {
   require is_marked(path, plan.build_only) and not is_marked(transfer.path, plan.build_only)
   require is_source_of(plan, done, transfer)
 
