@@ -1,10 +1,11 @@
 // The builders of a project, once they've been checked. Elsewhere each is known by its index.
 import ./declared { Project }
+import ./image { is_same_image }
 import ./problem { Place, Problem }
-import ./setting { check_name, is_word }
+import ./setting { check_command, check_name, is_word }
 
 // Only the main builder has no name.
-pub data Builder { name: Text?, image: Text }
+pub data Builder { name: Text?, image: Text, setup: List<Text> }
 
 pub const main_builder = 0
 
@@ -13,8 +14,11 @@ pub fn read_builders(project: Project) -> List<Builder> fails Problem {
   claim if succeeds { are_builders_of(result, project) }
 
   check_image(:project, project.build_image)
+  check_command(:project, project.build_setup)
 
-  var builders: List<Builder> = [Builder { name: none, image: project.build_image }]
+  var builders: List<Builder> = [
+    Builder { name: none, image: project.build_image, setup: project.build_setup },
+  ]
   for builder in project.builders {
     place = Place.builder(builder.name)
     check_name(place, builder.name)
@@ -23,7 +27,8 @@ pub fn read_builders(project: Project) -> List<Builder> fails Problem {
     }
 
     check_image(place, builder.image)
-    builders.push(Builder { name: builder.name, image: builder.image })
+    check_command(place, builder.setup)
+    builders.push(Builder { name: builder.name, image: builder.image, setup: builder.setup })
   }
 
   builders
@@ -39,6 +44,11 @@ pub fn find_builder(place: Place, builders: [Builder], name: Str) -> Int fails P
     else fail Problem { place, reason: :unknown_builder(name) }
 }
 
+// Whether the builder starts with just what this image has.
+pub fn Builder.starts_as(self, image: Str) -> Bool {
+  @setup.is_empty() and is_same_image(@image, image)
+}
+
 pub fn check_image(place: Place, image: Str) fails Problem {
   if not is_word(image, "._-/:@") or image.starts_with("-") {
     fail Problem { place, reason: :bad_image(image) }
@@ -47,8 +57,9 @@ pub fn check_image(place: Place, image: Str) fails Problem {
 
 pub spec fn are_builders_of(builders: [Builder], project: Project) -> Bool {
   builders.size == project.builders.size + 1
-    and builders[main_builder] == Builder { name: none, image: project.build_image }
+    and builders[main_builder]
+      == Builder { name: none, image: project.build_image, setup: project.build_setup }
     and every at, own in project.builders {
-      builders[at + 1] == Builder { name: own.name, image: own.image }
+      builders[at + 1] == Builder { name: own.name, image: own.image, setup: own.setup }
     }
 }

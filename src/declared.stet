@@ -4,6 +4,8 @@
 pub data Project {
   // The image that has the build tools, such as "golang:1.23". It's the main builder's.
   build_image: Text,
+  // The main builder's setup commands, which are like any other builder's.
+  build_setup: List<Text> = [],
   // Any other builders, for steps that need other tools.
   builders: List<Builder> = [],
   // The image that the final stage starts from, such as "debian:12-slim".
@@ -16,7 +18,13 @@ pub data Project {
 }
 
 // A place for steps to run, which has its own tools and its own cache.
-pub data Builder { name: Text, image: Text }
+pub data Builder {
+  name: Text,
+  image: Text,
+  // These run first, as root in /, just as a step's commands do. What they make counts as having
+  // come with the image, so it leaves the builder only inside a declared output.
+  setup: List<Text> = [],
+}
 
 // A unit of work, which copies its files in and then runs its commands.
 //

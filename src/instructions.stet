@@ -62,6 +62,7 @@ fn Writer.add(edit self, work: Work) {
 
   match work {
     :comment(title) => @instructions.push(:heading(title))
+    :setup(commands) => @run_as_root(:script([], commands))
     :step(task) => @add_task(task)
     :transfer(stale, source, transfer) => {
       if not stale.is_empty() { @run_as_root(:clear(source, transfer.path, stale)) }
@@ -184,6 +185,7 @@ spec type Action = under(Text?, Location?, Instruction) | copying(Instruction)
 spec fn actions_for(work: Work) -> [Action] {
   match work {
     :comment(_) | :new_folder(_) => []
+    :setup(commands) => [as_root(:script([], commands))]
     :step(task) => actions_of_step(task)
     :transfer(stale, source, transfer) => {
       copying = Action.copying(:copy_from(source, transfer.path, transfer.path))

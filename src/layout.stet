@@ -25,7 +25,7 @@ pub fn lay_out(plan: Plan) -> List<Stage> {
     and every builder in 0..plan.builders.size { skips_no_task(plan, builder, last.work) }
   claim have_different_names(result)
 
-  var stages = List<Stage>(), cuts = List<Cut>(), final = List<Work>()
+  var stages = setup_stages(plan), cuts = List<Cut>(), final = List<Work>()
   for at, placed in plan.tasks {
     invariant are_laid_out(plan, stages, cuts, at)
     invariant copies_from_the_right_stages(plan, stages, final)
@@ -59,6 +59,25 @@ pub fn lay_out(plan: Plan) -> List<Stage> {
   stages
 }
 
+fn setup_stages(plan: Plan) -> List<Stage> {
+  var stages = List<Stage>()
+  for index, builder in plan.builders {
+    if builder.setup.is_empty() or not plan.tasks.any(placed => placed.runs_in(index)) { continue }
+
+    title = builder.name.map(name => "the builder {name}") else "the main builder"
+    work: List<Work> = [:comment("Set up {title}"), :setup(builder.setup)]
+    stages.push(Stage { base: :image(builder.image), name: :setup(index), work })
+  }
+
+  stages
+}
+
+// The builder's image, after its setup.
+fn origin_of(plan: Plan, builder: Int) -> Base {
+  own = plan.builders[builder]
+  if own.setup.is_empty() { :image(own.image) } else { :stage(:setup(builder)) }
+}
+
 fn last_cut(cuts: [Cut], builder: Int) -> Cut? {
   cuts.last_where(cut => cut.part.builder == builder)
 }
@@ -70,15 +89,14 @@ fn next_part(stages: [Stage], builder: Int) -> Part {
 
 // A stage that carries on from its builder's last cut, as far as the first `end` tasks.
 fn stage_for(plan: Plan, cuts: [Cut], part: Part, end: Int) -> Stage {
-  builder = plan.builders[part.builder]
   (base, start) = if last_cut(cuts, part.builder) is some(cut) {
     (Base.stage(:build(cut.part)), cut.end)
   } else {
-    (Base.image(builder.image), 0)
+    (origin_of(plan, part.builder), 0)
   }
 
   var work = List<Work>()
-  if builder.name is some(name) { work.push(:comment("In the builder {name}")) }
+  if plan.builders[part.builder].name is some(name) { work.push(:comment("In the builder {name}")) }
   for placed in plan.tasks[start..end] {
     if placed.runs_in(part.builder) { work.push(:step(placed.task)) }
   }
@@ -139,17 +157,21 @@ fn end_last_part(edit stages: List<Stage>, cuts: [Cut], plan: Plan, builder: Int
   part = next_part(stages, builder)
   var stage = stage_for(plan, cuts, part, plan.tasks.size)
   stage.work.push(:comment("An empty folder for the final stage to copy"))
-  if plan.tasks.any(may_fill_empty_folder) { stage.work.push(:removal([empty_folder])) }
+  if may_fill_empty_folder(plan, builder) { stage.work.push(:removal([empty_folder])) }
   stage.work.push(:new_folder(empty_folder))
   stages.push(stage)
   :build(part)
 }
 
-// Whatever a task left there would be copied to the top of the final image, marked or not.
-fn may_fill_empty_folder(placed: Placed) -> Bool {
-  placed.placement.is_in_build
-    and (placed.task.writes_to(empty_folder)
-      or empty_folder.contains(placed.task.setting.directory))
+// Whatever was left there would be copied to the top of the final image, marked or not. A setup
+// doesn't declare what it writes.
+fn may_fill_empty_folder(plan: Plan, builder: Int) -> Bool {
+  not plan.builders[builder].setup.is_empty()
+    or plan.tasks.any(
+      placed => placed.placement.is_in_build
+        and (placed.task.writes_to(empty_folder)
+          or empty_folder.contains(placed.task.setting.directory))
+    )
 }
 
 fn add_transfers(edit final: List<Work>, plan: Plan, at: Int, source: StageName) {

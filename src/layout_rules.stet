@@ -18,6 +18,7 @@ pub proof fn marked_paths_stay_out(plan: Plan, path: Location) {
 // Writing a path or entering it also makes the folders above it.
 spec fn may_make(plan: Plan, stages: [Stage], work: Work, path: Location) -> Bool {
   (directory_of(work) is some(directory) and path.contains(directory)) or match work {
+    :setup(_) => true
     :step(task) => any own in task.writes { own.overlaps(path) }
     :transfer(_, source, transfer) => path.contains(transfer.path)
       or (transfer.path.contains(path)
@@ -52,7 +53,7 @@ spec fn is_in_place(plan: Plan, work: [Work]) -> Bool {
     :transfer(stale, _, transfer) => 0 <= transfer.after < plan.tasks.size
       and tasks_in(before) == final_tasks(plan.tasks[..transfer.after + 1])
       and transfer.is_cleared_by(stale, plan.tasks, transfers_in(before))
-    :removal(_) | :new_folder(_) | :launch(_, _) => false
+    :setup(_) | :removal(_) | :new_folder(_) | :launch(_, _) => false
   }
 }
 
@@ -86,14 +87,17 @@ spec fn has_empty_folder(plan: Plan, stages: [Stage], name: StageName, folder: L
     and ends_with_empty_folder(plan, part.builder, done, folder)
 }
 
-// All the builder's tasks have run in order, and nothing that any builder's left is in the folder.
+// All the builder's tasks have run in order, and nothing that a task or a setup left is in the
+// folder.
 spec fn ends_with_empty_folder(plan: Plan, builder: Int, done: [Deed], folder: Location) -> Bool {
   built = deeds_of(plan, builder, plan.tasks.size)
   built.is_prefix_of(done) and match done[built.size..] {
     [:removal([removed]), :new_folder(made)] => removed == folder and made == folder
-    [:new_folder(made)] => made == folder and every placed in plan.tasks {
-      if placed.placement.is_in_build { leaves_alone(placed.task, folder) }
-    }
+    [:new_folder(made)] => made == folder
+      and plan.builders.get(builder)?.setup == []
+      and every placed in plan.tasks {
+        if placed.placement.is_in_build { leaves_alone(placed.task, folder) }
+      }
     else => false
   }
 }
@@ -124,6 +128,7 @@ spec fn is_copied_after(plan: Plan, at: Int) -> Bool {
 // What makes a stage what it is, which leaves out comments and the names of other stages.
 spec type Deed =
   | start(Text)
+  | setup(List<Text>)
   | step(Task)
   | transfer(List<Location>, Transfer)
   | removal(List<Location>)
@@ -135,6 +140,7 @@ spec fn deeds_in(all_work: [Work]) -> [Deed] { all_work.flat_map(deeds_for) }
 spec fn deeds_for(work: Work) -> [Deed] {
   match work {
     :comment(_) => []
+    :setup(commands) => [:setup(commands)]
     :step(task) => [:step(task)]
     :transfer(stale, _, transfer) => [:transfer(stale, transfer)]
     :removal(paths) => [:removal(paths)]
@@ -155,7 +161,7 @@ spec fn deeds_of(plan: Plan, builder: Int, count: Int) -> [Deed] {
 
 spec fn first_deeds(plan: Plan, builder: Int) -> [Deed] {
   own = plan.builders.get(builder) else return []
-  [:start(own.image)]
+  if own.setup.is_empty() { [:start(own.image)] } else { [:start(own.image), :setup(own.setup)] }
 }
 
 // All that's behind the outputs of the task at `at`, in the builder that they're copied from.

@@ -8,8 +8,8 @@ import ./location { Location }
 import ./order { keeps_dependencies, puts_stable_first, running_order }
 import ./placement { Placed, build_has_what_it_needs, has_the_right_builders, place, stays_clear }
 import ./problem { Problem }
-import ./setting { Setting }
-import ./task { Task, are_read_from, check_command, read_tasks }
+import ./setting { Setting, check_command }
+import ./task { Task, are_read_from, read_tasks }
 import ./transfer {
   Transfer, are_in_order, derive_transfers, is_all_delivered, is_called_for, is_marked,
 }
@@ -53,8 +53,10 @@ pub type Plan {
 
   claim not is_marked(@launch_setting.directory, @build_only)
 
-  // If all the images are one, no marked path is clear of every step's outputs.
-  claim if every builder in @builders { is_same_image(builder.image, @run_image) } {
+  // If all the images are one, and none is set up, no marked path is clear of every step's outputs.
+  claim if every builder in @builders {
+    builder.setup.is_empty() and is_same_image(builder.image, @run_image)
+  } {
     are_all_written(@build_only, @tasks)
   }
 
@@ -78,7 +80,7 @@ pub fn Plan.of(project: Project) -> Plan fails Problem {
   order = running_order(listed)
   tasks = place(order.map(index => listed[index]), build_only)
   check_root_is_not_copied(tasks)
-  if builders.all(builder => is_same_image(builder.image, project.run_image)) {
+  if builders.all(builder => builder.starts_as(project.run_image)) {
     check_marks_are_written(tasks, build_only)
   }
 

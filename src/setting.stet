@@ -17,6 +17,10 @@ pub fn check_name(place: Place, name: Str) fails Problem {
   if name.is_blank() or has_control_character(name) { fail Problem { place, reason: :bad_name } }
 }
 
+pub fn check_command(place: Place, words: [Text]) fails Problem {
+  if words.any(word => word.bytes.has(0)) { fail Problem { place, reason: :bad_command } }
+}
+
 pub fn Setting.read(place: Place, user: Str, directory: Str, environment: [(Text, Text)]) -> Setting
     fails Problem {
   claim if succeeds { result.is_read_from(user, directory, environment) }

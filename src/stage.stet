@@ -5,15 +5,18 @@ import ./setting { Setting }
 import ./task { Task }
 import ./transfer { Transfer }
 
-// A builder is cut into parts, which are numbered from 1. Each may have a trimmed branch.
+// A builder is cut into parts, which are numbered from 1. Each may have a trimmed branch. Its
+// setup comes before them, in a stage of its own.
 pub data Part { builder: Int, number: Int }
 
-pub type StageName = build(Part) | trimmed(Part) | final
+pub type StageName = setup(Int) | build(Part) | trimmed(Part) | final
 
 pub type Base = image(Text) | stage(StageName)
 
 pub type Work =
   | comment(Text)
+  // A builder's setup commands.
+  | setup(List<Text>)
   | step(Task)
   // Clears these paths of all but the run image's own, and then makes the copy from that stage.
   | transfer(List<Location>, StageName, Transfer)
@@ -29,6 +32,7 @@ pub data Stage { base: Base, name: StageName, work: List<Work> = [] }
 pub StageName is Shown {
   fn text(self) -> Text {
     match self {
+      :setup(builder) => "{builder_name(builder)}-setup"
       :build(part) => part_name(part)
       :trimmed(part) => "{part_name(part)}-trimmed"
       :final => "final"
@@ -68,7 +72,7 @@ pub spec fn directory_of(work: Work) -> Location? {
   match work {
     :comment(_) | :unpacking(_, _) => none
     :step(task) => task.setting.directory
-    :transfer(_, _, _) | :removal(_) => Location.root()
+    :setup(_) | :transfer(_, _, _) | :removal(_) => Location.root()
     :new_folder(folder) => folder
     :launch(setting, _) => setting.directory
   }

@@ -3,7 +3,7 @@ import ./builder { Builder, find_builder }
 import ./declared { Frequency, Step }
 import ./location { Location }
 import ./problem { Place, Problem }
-import ./setting { Setting, check_name }
+import ./setting { Setting, check_command, check_name }
 
 pub data ContextFile {
   source: Location,
@@ -76,10 +76,6 @@ pub fn Task.read(step: Step, builders: [Builder] = []) -> Task fails Problem {
     needs_build_image: step.needs_build_image,
     builder: if step.builder is some(name) { find_builder(place, builders, name) } else { none },
   }
-}
-
-pub fn check_command(place: Place, words: [Text]) fails Problem {
-  if words.any(word => word.bytes.has(0)) { fail Problem { place, reason: :bad_command } }
 }
 
 fn read_file(place: Place, directory: Location, source: Str, destination: Str) -> ContextFile

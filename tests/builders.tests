@@ -262,3 +262,72 @@ test "the final image has what each builder wrote in one folder, less what's mar
   image = image_of(project_of(steps, ["/out/a"]))
   expect image.tree.files.keys() == ["/out/b", "/out/c"] and not image.ever_had.has("/out/a")
 }
+
+test "a builder's setup installs a tool that doesn't ship, though all the images are one" {
+  python = "python:3.12-slim"
+  native = Builder { name: "native", image: python, setup: ["touch /usr/bin/gcc"] }
+  compile = Step { ..step("compile", ["/usr/bin/gcc"], ["/opt/venv"]), builder: "native" }
+  project = Project {
+    ..project_of([compile], ["/usr/bin/gcc"]),
+    build_image: python,
+    builders: [native],
+    run_image: python,
+  }
+
+  expect Recipe.of(project).copied_paths() == ["/opt/venv"]
+  expect files_of(project) == ["/opt/venv", "/usr/local/bin/python"]
+
+  bare = Project { ..project, builders: [Builder { ..native, setup: [] }] }
+  expect Recipe.of(bare) fails Problem { reason: :comes_with_run_image("/usr/bin/gcc"), .. }
+  expect refusal(Project { ..bare, build_setup: native.setup }) == "accepted"
+}
+
+test "setup commands run first, as root in the root, and only in a builder that has steps" {
+  compile = Step { ..in_main(step("compile", writes: ["/out"])), user: "app", directory: "/src" }
+  project = Project {
+    ..project_of([compile]),
+    build_setup: ["apt-get update", "apt-get install gcc"],
+    builders: [Builder { ..web, setup: ["corepack enable"] }],
+  }
+
+  expect Recipe.of(project).dockerfile().starts_with("""
+    FROM golang:1.23 AS build-setup
+
+    # Set up the main builder
+    USER root
+    WORKDIR /
+    RUN ["/bin/sh", "-c", "apt-get update && apt-get install gcc"]
+
+    FROM build-setup AS build
+
+    # compile
+    USER app
+    WORKDIR /src
+    RUN ["/bin/sh", "-c", "run compile && touch /out"]
+
+    FROM debian:13-slim AS final
+    """)
+}
+
+test "what a setup makes leaves only inside a declared output" {
+  setup: List<Text> = [
+    "touch /opt/tool",
+    "touch /opt/key",
+    "touch /lib/a",
+    "touch /.recipe-empty/b",
+  ]
+  steps = [
+    in_web(step("pack", writes: ["/opt"], commands: ["touch /opt/app"])),
+    in_web(step("check")),
+  ]
+  project = Project { ..project_of(steps, ["/opt/key"]), builders: [Builder { ..web, setup }] }
+  expect image_of(project).ever_had == Set.of(["/opt", "/opt/app", "/opt/tool"])
+}
+
+test "a setup command can't have a zero byte" {
+  setup: List<Text> = ["a\0b"]
+  expect refusal(Project { ..project_of([]), builders: [Builder { ..web, setup }] })
+    == `in builder "web", a command has a zero byte`
+  expect refusal(Project { ..project_of([]), build_setup: setup })
+    == "in the project, a command has a zero byte"
+}

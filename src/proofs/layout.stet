@@ -38,6 +38,7 @@ spec fn are_numbered(stages: [Stage]) -> Bool {
   have_different_names(stages) and every stage in stages {
     match stage.name {
       :build(part) | :trimmed(part) => part.number <= count_parts(stages, part.builder)
+      :setup(_) => true
       :final => false
     }
   }
@@ -65,7 +66,7 @@ proof fn new_stage(stages: [Stage], new: Stage) {
 proof fn only_has_its_own_work(plan: Plan, all_work: [Work]) {
   require is_in_place(plan, all_work)
 
-  claim every work in all_work { work is not :new_folder(_) and work is not :launch(_, _) }
+  claim every work in all_work { work is not (:setup(_) | :new_folder(_) | :launch(_, _)) }
 
   if not all_work.is_empty() { only_has_its_own_work(plan, all_work[..all_work.size - 1]) }
 }
