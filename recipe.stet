@@ -55,9 +55,15 @@ pub fn Recipe.final_steps(self) -> List<Text> {
   @plan.tasks.filter(placed => placed.placement.is_in_final).map(placed => placed.task.name)
 }
 
-// The paths that are copied from the build stage to the final one, in order.
+// The paths that are copied from the builders to the final stage, in order.
 pub fn Recipe.copied_paths(self) -> List<Text> {
   @plan.transfers.map(transfer => "{transfer.path.path()}")
+}
+
+// The paths that are copied into one builder from the others, in order. With no name, it's the main
+// builder.
+pub fn Recipe.paths_copied_into(self, builder: Str? = none) -> List<Text> fails Problem {
+  @plan.handovers[@plan.builder_named(builder)].map(handover => "{handover.transfer.path.path()}")
 }
 
 // The names of the steps that run again if this file is changed, added or removed, in order. The

@@ -3,6 +3,7 @@ import ./builder {
   Builder, are_builders_of, check_image, find_builder, main_builder, read_builders,
 }
 import ./declared { Project }
+import ./handover { Handover, are_handovers_for, derive_handovers }
 import ./image { is_same_image }
 import ./location { Location }
 import ./order { keeps_dependencies, puts_stable_first, running_order }
@@ -20,7 +21,9 @@ pub type Plan {
   pub readonly build_only: List<Location>,
   // These are in their running order.
   pub readonly tasks: List<Placed>,
+  // The copies into the final stage, and those into each builder.
   pub readonly transfers: List<Transfer>,
+  pub readonly handovers: List<List<Handover>>,
   pub readonly launch_setting: Setting,
   pub readonly launch_command: List<Text>,
   // The tasks as they were listed, and the place in that list of each one in `tasks`.
@@ -65,6 +68,10 @@ pub type Plan {
   claim are_in_order(@transfers)
     and every transfer in @transfers { is_called_for(@tasks, transfer) }
 
+  // Each builder gets what its tasks use from the others.
+  claim @handovers.size == @builders.size
+    and every builder, own in @handovers { are_handovers_for(@tasks, builder, own) }
+
 pub fn Plan.of(project: Project) -> Plan fails Problem {
   claim if succeeds { result.is_for(project) }
 
@@ -85,6 +92,7 @@ pub fn Plan.of(project: Project) -> Plan fails Problem {
   }
 
   Plan {
+    handovers: List.filled_by(builders.size, builder => derive_handovers(tasks, builder)),
     builders,
     run_image: project.run_image,
     transfers: derive_transfers(tasks, build_only),

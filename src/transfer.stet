@@ -122,6 +122,16 @@ pub fn Transfer.stale_paths(self, tasks: [Placed], earlier: [Transfer]) -> List<
     if at < @after and placed.placement.is_in_final { written.extend(placed.task.writes) }
   }
 
+  @parts_within(written)
+}
+
+// The parts of these paths that the copy goes over.
+pub fn Transfer.parts_within(self, written: [Location]) -> List<Location> {
+  claim every file: Location {
+    (any path in result { path.contains(file) })
+      == (@path.contains(file) and any path in written { path.contains(file) })
+  }
+
   if written.any(path => path.contains(@path)) { return [@path] }
   Set.of(written.filter(path => @path.contains(path))).keys()
 }

@@ -139,7 +139,9 @@ test "a builder's step can't write the root" {
 
 test "asking about an unknown builder fails" {
   name = each("wbe", "")
-  expect Recipe.of(product()).steps_in(name) fails Problem { reason: :unknown_builder(_), .. }
+  planned = Recipe.of(product())
+  expect planned.steps_in(name) fails Problem { reason: :unknown_builder(_), .. }
+  expect planned.paths_copied_into(name) fails Problem { reason: :unknown_builder(_), .. }
 }
 
 test "each builder runs its own steps, and the files that they need" {
@@ -197,6 +199,7 @@ test "each builder ships its own outputs and has its own cache, even with the sa
 
   planned = Recipe.of(project)
   expect planned.copied_paths() == ["/srv/www", "/srv/server"]
+  expect planned.paths_copied_into("web") == [] and planned.paths_copied_into() == []
   expect planned.repeated_by("web/package.json") == ["web deps", "web sources", "web build"]
   expect planned.repeated_by("cmd/main.go") == ["server build"]
 }
@@ -330,4 +333,10 @@ test "a setup command can't have a zero byte" {
     == `in builder "web", a command has a zero byte`
   expect refusal(Project { ..project_of([]), build_setup: setup })
     == "in the project, a command has a zero byte"
+}
+
+test "a marked output is copied into the builder that reads it, and no further" {
+  planned = Recipe.of(product("/web/dist", ["/web/dist"]))
+  expect planned.paths_copied_into() == ["/web/dist"] and planned.paths_copied_into("web") == []
+  expect planned.copied_paths() == ["/srv/server"]
 }

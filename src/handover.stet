@@ -1,0 +1,141 @@
+// Derives the copies into one builder from the others.
+//
+// An output waits until a task in the builder uses it, so that the work before that stays cached.
+// It's then copied whole, as it was just after its own task.
+import ./location { Location }
+import ./placement { Placed }
+import ./transfer { Transfer }
+
+pub data Handover {
+  transfer: Transfer,
+  // The position of the task that it's made for.
+  before: Int,
+  // The paths to clear first, as for a copy to the final stage.
+  stale: List<Location>,
+}
+
+// Returns the handovers in the order that they're made.
+pub fn derive_handovers(tasks: [Placed], builder: Int) -> List<Handover> {
+  claim are_handovers_for(tasks, builder, result)
+
+  var made = List<Handover>(), waiting = List<Transfer>(), written = List<Location>()
+  for at, placed in tasks {
+    if placed.runs_in(builder) {
+      for transfer in waiting.filter(transfer => placed.task.touches(transfer.path)) {
+        made.push(Handover { transfer, before: at, stale: transfer.parts_within(written) })
+        written.push(transfer.path)
+      }
+
+      waiting.retain(transfer => not placed.task.touches(transfer.path))
+      written.extend(placed.task.writes)
+    } else if placed.placement.is_in_build {
+      for path in placed.task.writes { offer(edit waiting, path, at) }
+    }
+  }
+
+  made
+}
+
+// An output takes the place of the older ones inside it, which its own builder was given first. If
+// one of those were copied after it, that would overwrite newer work.
+fn offer(edit waiting: List<Transfer>, path: Location, after: Int) {
+  if waiting.any(transfer => transfer.after == after and transfer.path.contains(path)) { return }
+  waiting.retain(transfer => not path.contains(transfer.path))
+  waiting.push(Transfer { path, after })
+}
+
+pub spec fn are_handovers_for(tasks: [Placed], builder: Int, handovers: [Handover]) -> Bool {
+  (every at in 0..tasks.size { finds_its_inputs(tasks, builder, handovers, at) })
+    and (every handover in handovers { is_called_for(tasks, builder, handover) })
+    and are_in_order(handovers)
+    and every at, handover in handovers {
+      clears_what_was_there(tasks, builder, handovers[..at], handover)
+    }
+}
+
+// If the builder runs the task at `at`, then each output from elsewhere that the task uses has been
+// copied in by then, from its own task or a later one.
+spec fn finds_its_inputs(tasks: [Placed], builder: Int, handovers: [Handover], at: Int) -> Bool {
+  user = tasks.get(at) else return true
+  not user.runs_in(builder) or every written_at, writer in tasks {
+    every path in writer.task.writes {
+      if written_at < at and is_elsewhere(writer, builder) and user.task.touches(path) {
+        any handover in handovers {
+          handover.before <= at and covers(handover.transfer, written_at, path)
+        }
+      }
+    }
+  }
+}
+
+spec fn is_elsewhere(placed: Placed, builder: Int) -> Bool {
+  placed.placement.is_in_build and not placed.runs_in(builder)
+}
+
+spec fn covers(transfer: Transfer, written_at: Int, path: Location) -> Bool {
+  written_at <= transfer.after and transfer.path.contains(path)
+}
+
+// It copies a whole output from elsewhere, just before the builder's first task since then that
+// uses it. So it overwrites nothing that the builder's own tasks wrote later.
+spec fn is_called_for(tasks: [Placed], builder: Int, handover: Handover) -> Bool {
+  is_waiting(tasks, builder, handover.transfer, handover.before)
+    and tasks.get(handover.before) is some(user)
+    and user.runs_in(builder)
+    and user.task.touches(handover.transfer.path)
+}
+
+spec fn is_waiting(tasks: [Placed], builder: Int, transfer: Transfer, now: Int) -> Bool {
+  0 <= transfer.after < now
+    and tasks.get(transfer.after) is some(writer)
+    and is_elsewhere(writer, builder)
+    and writer.task.writes.has(transfer.path)
+    and every at, placed in tasks {
+      if transfer.after < at < now and placed.runs_in(builder) {
+        not placed.task.touches(transfer.path)
+      }
+    }
+}
+
+// They follow the running order, and none overwrites a newer copy.
+spec fn are_in_order(handovers: [Handover]) -> Bool {
+  every at, handover in handovers {
+    every earlier in 0..at {
+      handovers[earlier].before <= handover.before
+        and may_precede(handovers[earlier].transfer, handover.transfer)
+    }
+  }
+}
+
+spec fn may_precede(first: Transfer, second: Transfer) -> Bool {
+  first.after <= second.after or not first.path.overlaps(second.path)
+}
+
+// Its stale paths cover just what the builder's tasks or earlier copies may have written there.
+spec fn clears_what_was_there(
+  tasks: [Placed],
+  builder: Int,
+  earlier: [Handover],
+  handover: Handover,
+) -> Bool {
+  opaque
+  every file: Location {
+    (any path in handover.stale { path.contains(file) })
+      == (handover.transfer.path.contains(file)
+        and is_in_builder(file, tasks, builder, handover.before, earlier))
+  }
+}
+
+spec fn is_in_builder(
+  file: Location,
+  tasks: [Placed],
+  builder: Int,
+  count: Int,
+  handovers: [Handover],
+) -> Bool {
+  (any handover in handovers { handover.transfer.path.contains(file) }) or any at, placed in tasks {
+    at < count
+      and placed.runs_in(builder)
+      and any path in placed.task.writes { path.contains(file) }
+  }
+}
