@@ -74,11 +74,11 @@ pub fn Recipe.paths_copied_into(self, builder: Str? = none) -> List<Text> fails 
 pub fn Recipe.repeated_by(self, file: Str) -> List<Text> fails PathFault {
   claim if Location.of_real_file(file) returns changed {
     succeeds and every at, placed in @plan.tasks {
-      if must_repeat(@plan.tasks, @plan.transfers, changed, at) { result.has(placed.task.name) }
+      if must_repeat(@plan, changed, at) { result.has(placed.task.name) }
     }
   }
 
-  is_repeated = repeated_tasks(@plan.tasks, @plan.transfers, Location.of_real_file(file))
+  is_repeated = repeated_tasks(@plan, Location.of_real_file(file))
   var names = List<Text>()
   for at, placed in @plan.tasks {
     if is_repeated[at] { names.push(placed.task.name) }

@@ -3,6 +3,8 @@
 // A plain `rm -rf` would also take the files that came with the run image, and the copy wouldn't
 // bring those back. So that image is mounted for comparison, which adds nothing to a layer. So is
 // the build's output, since a declaration doesn't say whether that's a file or a folder.
+//
+// For a copy into a builder, that builder's image, after its setup, stands in for the run image.
 
 // No step's output can be hidden by these, since /dev isn't part of an image.
 pub const base_image_mount = "/dev/base-image"

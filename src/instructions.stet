@@ -23,8 +23,8 @@ type Program =
   // Variables, and commands to run with them.
   | script(List<(Text, Text)>, List<Text>)
   | remove(List<Location>)
-  // A copy's stage and path, and the paths to remove there, apart from what this stage's base has.
-  | clear(StageName, Location, List<Location>)
+  // A copy's stage and path, and the paths to remove there, apart from what the base has.
+  | clear(StageName, Location, List<Location>, Base)
 
 // `user` and `directory` are none until the stage sets them, since its base may have any.
 type Writer {
@@ -35,7 +35,7 @@ type Writer {
   claim @user == user_after(@instructions) and @directory == directory_after(@instructions)
 
 pub fn stage_text(stage: Stage) -> Text {
-  lines = instructions_for(stage.work).map(instruction => text_of(instruction, stage.base))
+  lines = instructions_for(stage.work).map(text_of)
   "FROM {stage.base} AS {stage.name}\n" + lines.join("")
 }
 
@@ -64,8 +64,8 @@ fn Writer.add(edit self, work: Work) {
     :comment(title) => @instructions.push(:heading(title))
     :setup(commands) => @run_as_root(:script([], commands))
     :step(task) => @add_task(task)
-    :transfer(stale, source, transfer) => {
-      if not stale.is_empty() { @run_as_root(:clear(source, transfer.path, stale)) }
+    :transfer(stale, base, source, transfer) => {
+      if not stale.is_empty() { @run_as_root(:clear(source, transfer.path, stale, base)) }
       @instructions.push(:copy_from(source, transfer.path, transfer.path))
     }
     :removal(paths) => @run_as_root(:remove(paths))
@@ -125,12 +125,12 @@ fn Writer.enter(edit self, user: Str, directory: Location) {
   }
 }
 
-fn text_of(instruction: Instruction, base: Base) -> Text {
+fn text_of(instruction: Instruction) -> Text {
   match instruction {
     :heading(title) => "\n# {title}\n"
     :user(user) => "USER {user}\n"
     :directory(directory) => "WORKDIR {docker_word(directory.path())}\n"
-    :run(program) => "RUN {mounts_for(program, base)}{json_array(words_of(program))}\n"
+    :run(program) => "RUN {mounts_for(program)}{json_array(words_of(program))}\n"
     :copy_file(file, owner) => {
       flag = owner.map(user => "--chown={user} ") else ""
       source = if file.source.is_root() { "." } else { file.source.path().trim_prefix("/") }
@@ -159,8 +159,8 @@ fn text_of(instruction: Instruction, base: Base) -> Text {
 
 // Mounting the whole build stage would miss the cache even if the output came out the same. And
 // Docker follows the links on the way to a mount's source, as it does for the copy.
-fn mounts_for(program: Program, base: Base) -> Text {
-  :clear(stage, top, _) = program else return ""
+fn mounts_for(program: Program) -> Text {
+  :clear(stage, top, _, base) = program else return ""
   source = nearest_plain_path(top.path())
   "--mount=type=bind,from={base},target={base_image_mount} "
     + "--mount=type=bind,from={stage},source={source},target={build_stage_mount}{source} "
@@ -170,7 +170,7 @@ fn words_of(program: Program) -> List<Text> {
   match program {
     :script(environment, commands) => ["/bin/sh", "-c", shell_script(environment, commands)]
     :remove(paths) => with_paths(["rm", "-rf"], paths)
-    :clear(_, top, paths) =>
+    :clear(_, top, paths, _) =>
       with_paths(["/bin/sh", "-c", clearing_script(), "sh", top.path()], paths)
   }
 }
@@ -187,12 +187,12 @@ spec fn actions_for(work: Work) -> [Action] {
     :comment(_) | :new_folder(_) => []
     :setup(commands) => [as_root(:script([], commands))]
     :step(task) => actions_of_step(task)
-    :transfer(stale, source, transfer) => {
+    :transfer(stale, base, source, transfer) => {
       copying = Action.copying(:copy_from(source, transfer.path, transfer.path))
       if stale.is_empty() {
         [copying]
       } else {
-        [as_root(:clear(source, transfer.path, stale)), copying]
+        [as_root(:clear(source, transfer.path, stale, base)), copying]
       }
     }
     :removal(paths) => [as_root(:remove(paths))]

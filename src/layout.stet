@@ -4,6 +4,7 @@
 // carries on in a new stage that starts from the old one, which costs nothing.
 part layout_rules, proofs/layout
 
+import ./handover { Handover }
 import ./location { Location, compared_by_names }
 import ./placement { Placed }
 import ./plan { Plan }
@@ -23,6 +24,7 @@ pub fn lay_out(plan: Plan) -> List<Stage> {
     and copies_from_the_right_stages(plan, result[..result.size - 1], last.work)
   claim result is [.., last]
     and every builder in 0..plan.builders.size { skips_no_task(plan, builder, last.work) }
+  claim result is [.., _] and are_given_the_right_copies(plan, result[..result.size - 1])
   claim have_different_names(result)
 
   var stages = setup_stages(plan), cuts = List<Cut>(), final = List<Work>()
@@ -34,9 +36,12 @@ pub fn lay_out(plan: Plan) -> List<Stage> {
 
     prove plan.tasks[..at + 1] == plan.tasks[..at] + [placed]
     if placed.placement.is_in_final { final.push(:step(placed.task)) }
-    if not plan.transfers.any(transfer => transfer.after == at) { continue }
+    is_shipped = plan.transfers.any(transfer => transfer.after == at)
+    if not is_shipped and not is_handed_over(plan, at) { continue }
 
     part = end_part(edit stages, edit cuts, plan, at)
+    if not is_shipped { continue }
+
     source = trim(edit stages, plan, part, at)
     final.push(:comment("Built by {placed.task.name}"))
     add_transfers(edit final, plan, at, source)
@@ -78,6 +83,10 @@ fn origin_of(plan: Plan, builder: Int) -> Base {
   if own.setup.is_empty() { :image(own.image) } else { :stage(:setup(builder)) }
 }
 
+fn is_handed_over(plan: Plan, at: Int) -> Bool {
+  plan.handovers.any(own => own.any(handover => handover.transfer.after == at))
+}
+
 fn last_cut(cuts: [Cut], builder: Int) -> Cut? {
   cuts.last_where(cut => cut.part.builder == builder)
 }
@@ -97,11 +106,26 @@ fn stage_for(plan: Plan, cuts: [Cut], part: Part, end: Int) -> Stage {
 
   var work = List<Work>()
   if plan.builders[part.builder].name is some(name) { work.push(:comment("In the builder {name}")) }
-  for placed in plan.tasks[start..end] {
-    if placed.runs_in(part.builder) { work.push(:step(placed.task)) }
+  for at in start..end {
+    if not plan.tasks[at].runs_in(part.builder) { continue }
+
+    for handover in plan.handovers[part.builder].filter(handover => handover.before == at) {
+      add_handover(edit work, plan, cuts, part.builder, handover)
+    }
+
+    work.push(:step(plan.tasks[at].task))
   }
 
   Stage { base, name: :build(part), work }
+}
+
+// It's never from a trimmed branch, since marks only guard the final stage.
+fn add_handover(edit work: List<Work>, plan: Plan, cuts: [Cut], builder: Int, handover: Handover) {
+  transfer = handover.transfer
+  cut = cuts.first_where(cut => cut.end == transfer.after + 1)
+    else panic("a builder is cut after each task that's copied from")
+  work.push(:comment("Built by {plan.tasks[transfer.after].task.name}"))
+  work.push(:transfer(handover.stale, origin_of(plan, builder), :build(cut.part), transfer))
 }
 
 // Cuts the builder that the task at `at` is copied from, just after that task.
@@ -192,7 +216,7 @@ fn add_transfers(edit final: List<Work>, plan: Plan, at: Int, source: StageName)
     if transfer.after == at {
       prove transfers_in(final) == plan.transfers[..index]
       stale = transfer.stale_paths(plan.tasks, plan.transfers[..index])
-      final.push(:transfer(stale, source, transfer))
+      final.push(:transfer(stale, :image(plan.run_image), source, transfer))
     }
   }
 }

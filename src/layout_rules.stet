@@ -20,7 +20,7 @@ spec fn may_make(plan: Plan, stages: [Stage], work: Work, path: Location) -> Boo
   (directory_of(work) is some(directory) and path.contains(directory)) or match work {
     :setup(_) => true
     :step(task) => any own in task.writes { own.overlaps(path) }
-    :transfer(_, source, transfer) => path.contains(transfer.path)
+    :transfer(_, _, source, transfer) => path.contains(transfer.path)
       or (transfer.path.contains(path)
         and not (history(stages, source) is some(done) and ends_by_removing(done, path)))
     :unpacking(source, folder) => not has_empty_folder(plan, stages, source, folder)
@@ -50,7 +50,8 @@ spec fn is_in_place(plan: Plan, work: [Work]) -> Bool {
   before = work[..work.size - 1]
   is_in_place(plan, before) and match last {
     :comment(_) | :step(_) | :unpacking(_, _) => true
-    :transfer(stale, _, transfer) => 0 <= transfer.after < plan.tasks.size
+    :transfer(stale, base, _, transfer) => base == :image(plan.run_image)
+      and 0 <= transfer.after < plan.tasks.size
       and tasks_in(before) == final_tasks(plan.tasks[..transfer.after + 1])
       and transfer.is_cleared_by(stale, plan.tasks, transfers_in(before))
     :setup(_) | :removal(_) | :new_folder(_) | :launch(_, _) => false
@@ -60,12 +61,31 @@ spec fn is_in_place(plan: Plan, work: [Work]) -> Bool {
 spec fn copies_from_the_right_stages(plan: Plan, stages: [Stage], all_work: [Work]) -> Bool {
   every work in all_work {
     match work {
-      :transfer(_, source, transfer) =>
+      :transfer(_, _, source, transfer) =>
         history(stages, source) is some(done) and is_source_of(plan, done, transfer)
       :unpacking(source, folder) => has_empty_folder(plan, stages, source, folder)
       else => true
     }
   }
+}
+
+// Each copy into a builder is from an earlier stage, which has run the other builder just that far.
+// Clearing for it keeps what the receiving builder had after its setup.
+spec fn are_given_the_right_copies(plan: Plan, stages: [Stage]) -> Bool {
+  last = stages.last() else return true
+  before = stages[..stages.size - 1]
+  are_given_the_right_copies(plan, before) and every work in last.work {
+    if work is :transfer(_, _, _, _) {
+      last.name is :build(part) and is_right_copy(plan, before, part.builder, work)
+    }
+  }
+}
+
+spec fn is_right_copy(plan: Plan, stages: [Stage], builder: Int, work: Work) -> Bool {
+  :transfer(_, base, source, transfer) = work else return true
+  history_of(stages, base) == first_deeds(plan, builder)
+    and history(stages, source) is some(done)
+    and done == deeds_through(plan, transfer.after)
 }
 
 // The builder of the task that the transfer follows has run just that far. Then every marked path
@@ -107,7 +127,8 @@ spec fn leaves_alone(task: Task, folder: Location) -> Bool {
     and every path in task.writes { not path.overlaps(folder) }
 }
 
-// The final stage copies from a stage that has run each of the builder's tasks.
+// Something is copied from a stage that has run each of the builder's tasks. That's copied to the
+// final stage, or else for a later task in another builder, which isn't skipped either.
 spec fn skips_no_task(plan: Plan, builder: Int, final: [Work]) -> Bool {
   (any work in final {
     work is :unpacking(:build(part), _) and part.builder == builder
@@ -122,7 +143,9 @@ spec fn skips_no_task(plan: Plan, builder: Int, final: [Work]) -> Bool {
 }
 
 spec fn is_copied_after(plan: Plan, at: Int) -> Bool {
-  any transfer in plan.transfers { transfer.after == at }
+  (any transfer in plan.transfers { transfer.after == at }) or any own in plan.handovers {
+    any handover in own { handover.transfer.after == at }
+  }
 }
 
 // What makes a stage what it is, which leaves out comments and the names of other stages.
@@ -142,7 +165,7 @@ spec fn deeds_for(work: Work) -> [Deed] {
     :comment(_) => []
     :setup(commands) => [:setup(commands)]
     :step(task) => [:step(task)]
-    :transfer(stale, _, transfer) => [:transfer(stale, transfer)]
+    :transfer(stale, _, _, transfer) => [:transfer(stale, transfer)]
     :removal(paths) => [:removal(paths)]
     :new_folder(folder) => [:new_folder(folder)]
     :unpacking(_, _) | :launch(_, _) => [:other]
@@ -156,8 +179,16 @@ spec fn deeds_of(plan: Plan, builder: Int, count: Int) -> [Deed] {
   if count <= 0 { return first_deeds(plan, builder) }
   before = deeds_of(plan, builder, count - 1)
   placed = plan.tasks.get(count - 1) else return before
-  if placed.runs_in(builder) { before + [:step(placed.task)] } else { before }
+  if not placed.runs_in(builder) { return before }
+  before + handovers_for(plan, builder, count - 1).map(deed_of) + [:step(placed.task)]
 }
+
+spec fn handovers_for(plan: Plan, builder: Int, at: Int) -> [Handover] {
+  own = plan.handovers.get(builder) else return []
+  own.filter(handover => handover.before == at)
+}
+
+spec fn deed_of(handover: Handover) -> Deed { :transfer(handover.stale, handover.transfer) }
 
 spec fn first_deeds(plan: Plan, builder: Int) -> [Deed] {
   own = plan.builders.get(builder) else return []
@@ -209,5 +240,5 @@ spec fn tasks_in(all_work: [Work]) -> [Task] {
 }
 
 spec fn transfers_in(all_work: [Work]) -> [Transfer] {
-  all_work.flat_map(work => if work is :transfer(_, _, transfer) { [transfer] } else { [] })
+  all_work.flat_map(work => if work is :transfer(_, _, _, transfer) { [transfer] } else { [] })
 }

@@ -1,38 +1,43 @@
 // Works out which tasks lose their cached results when a file in the build context changes.
 import ./location { Location }
 import ./placement { Placed }
-import ./transfer { Transfer }
+import ./plan { Plan }
 
 // Returns a flag for each task. A stage's cache is lost from its first changed instruction onward.
 // A copy from a repeated part of the build counts as changed, since its bytes may have.
-pub fn repeated_tasks(tasks: [Placed], transfers: [Transfer], file: Location) -> List<Bool> {
-  claim result.size == tasks.size
-
-  claim every at in 0..tasks.size {
-    if must_repeat(tasks, transfers, file, at) { result[at] }
-  }
+pub fn repeated_tasks(plan: Plan, file: Location) -> List<Bool> {
+  claim result.size == plan.tasks.size
+  claim every at in 0..plan.tasks.size { result[at] == must_repeat(plan, file, at) }
 
   // Nothing before the first task that copies it is.
-  claim every at in 0..tasks.size {
+  claim every at in 0..plan.tasks.size {
     if result[at] {
-      any first in 0..=at { copies_in(tasks[first], file) }
+      any first in 0..=at { copies_in(plan.tasks[first], file) }
     }
   }
 
-  var is_repeated = List<Bool>(), stale_builders = Set<Int>(), is_final_stale = false
-  for at, placed in tasks {
-    if copies_in(placed, file) {
-      stale_builders.extend(placed.builders)
-      is_final_stale = is_final_stale or placed.placement.is_in_final
+  var is_repeated = List<Bool>(), is_output_stale = List<Bool>()
+  var is_stale = List.filled(plan.builders.size, false), is_final_stale = false
+  for at, placed in plan.tasks {
+    is_changed = copies_in(placed, file)
+    for builder in placed.builders {
+      is_stale[builder] = is_stale[builder]
+        or is_changed
+        or plan.handovers[builder].any(
+          handover => handover.before == at and is_output_stale[handover.transfer.after]
+        )
     }
 
+    if is_changed and placed.placement.is_in_final { is_final_stale = true }
     is_repeated.push(
-      placed.builders.any(builder => stale_builders.has(builder))
+      placed.builders.any(builder => is_stale[builder])
         or (placed.placement.is_in_final and is_final_stale)
     )
 
-    is_output_stale = placed.home() is some(home) and stale_builders.has(home)
-    if is_output_stale and transfers.any(transfer => transfer.after == at) { is_final_stale = true }
+    is_output_stale.push(placed.home() is some(home) and is_stale[home])
+    if is_output_stale[at] and plan.transfers.any(transfer => transfer.after == at) {
+      is_final_stale = true
+    }
   }
 
   is_repeated
@@ -50,31 +55,42 @@ fn copies_in(placed: Placed, file: Location) -> Bool {
 // This can hide any source. It may be named after the Dockerfile, which could be anywhere.
 fn is_ignore_list(file: Location) -> Bool { file.folder_path().ends_with(".dockerignore/") }
 
-// A task that copies the file in is repeated, and so is every later one in the same stage. So is
-// each in the final stage that comes after a copy from a repeated part of the build.
-pub spec fn must_repeat(tasks: [Placed], transfers: [Transfer], file: Location, at: Int) -> Bool {
-  placed = tasks.get(at) else return false
-  (any first in 0..=at {
-    copies_in(tasks[first], file) and share_a_stage(tasks[first], placed)
-  }) or (placed.placement.is_in_final and follows_a_changed_copy(tasks, transfers, file, at))
+// A task is repeated if it runs anywhere that has lost its cache by then.
+pub spec fn must_repeat(plan: Plan, file: Location, at: Int) -> Bool {
+  placed = plan.tasks.get(at) else return false
+  (any builder in placed.builders { is_stale_in(plan, file, builder, at + 1) })
+    or (placed.placement.is_in_final and is_stale_in_final(plan, file, at + 1, at))
 }
 
-spec fn share_a_stage(one: Placed, other: Placed) -> Bool {
-  (any builder in one.builders { other.runs_in(builder) })
-    or (one.placement.is_in_final and other.placement.is_in_final)
+// For one of the first `count` tasks, the builder copied the file in, or took a copy from repeated
+// work.
+spec fn is_stale_in(plan: Plan, file: Location, builder: Int, count: Int) -> Bool {
+  decreases (count, 0)
+
+  at = count - 1
+  placed = plan.tasks.get(at) else return false
+  handovers = plan.handovers.get(builder) else return false
+  is_stale_in(plan, file, builder, at)
+    or (placed.runs_in(builder)
+      and (copies_in(placed, file) or any handover in handovers {
+        handover.before == at
+          and 0 <= handover.transfer.after < at
+          and is_from_repeated_work(plan, file, handover.transfer.after)
+      }))
 }
 
-spec fn follows_a_changed_copy(
-  tasks: [Placed],
-  transfers: [Transfer],
-  file: Location,
-  at: Int,
-) -> Bool {
-  any first, placed in tasks {
-    copies_in(placed, file) and any transfer in transfers {
-      first <= transfer.after < at
-        and tasks.get(transfer.after)?.home() is some(home)
-        and placed.runs_in(home)
+// Whether a copy that's taken just after the task at `at` is.
+spec fn is_from_repeated_work(plan: Plan, file: Location, at: Int) -> Bool {
+  decreases (at + 1, 1)
+
+  plan.tasks.get(at)?.home() is some(home) and is_stale_in(plan, file, home, at + 1)
+}
+
+spec fn is_stale_in_final(plan: Plan, file: Location, count: Int, copied_count: Int) -> Bool {
+  (any at, placed in plan.tasks {
+    at < count and placed.placement.is_in_final and copies_in(placed, file)
+  })
+    or any transfer in plan.transfers {
+      transfer.after < copied_count and is_from_repeated_work(plan, file, transfer.after)
     }
-  }
 }

@@ -18,8 +18,8 @@ pub type Work =
   // A builder's setup commands.
   | setup(List<Text>)
   | step(Task)
-  // Clears these paths of all but the run image's own, and then makes the copy from that stage.
-  | transfer(List<Location>, StageName, Transfer)
+  // Clears these paths of all but what that base has, and then makes the copy from that stage.
+  | transfer(List<Location>, Base, StageName, Transfer)
   | removal(List<Location>)
   | new_folder(Location)
   // Copies all that's in another stage's folder to the root.
@@ -72,7 +72,7 @@ pub spec fn directory_of(work: Work) -> Location? {
   match work {
     :comment(_) | :unpacking(_, _) => none
     :step(task) => task.setting.directory
-    :setup(_) | :transfer(_, _, _) | :removal(_) => Location.root()
+    :setup(_) | :transfer(_, _, _, _) | :removal(_) => Location.root()
     :new_folder(folder) => folder
     :launch(setting, _) => setting.directory
   }

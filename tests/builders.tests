@@ -76,9 +76,9 @@ fn image_of(project: Project) -> Image {
         ["run", ..] => {}
         ["touch", path] => tree.put(path, File { contents: 0 })
         ["rm", path] => tree.remove(path)
-        ["note", folder, report] => {
+        ["note", folder, to] => {
           for path in tree.files.keys().filter(path => is_under(path, folder)) {
-            tree.put("{report}{path[folder.size..]}", File { contents: 0 })
+            tree.put("{to}{path[folder.size..]}", File { contents: 0 })
           }
         }
         else => panic("can't run {command}")
@@ -336,7 +336,71 @@ test "a setup command can't have a zero byte" {
 }
 
 test "a marked output is copied into the builder that reads it, and no further" {
-  planned = Recipe.of(product("/web/dist", ["/web/dist"]))
+  project = product("/web/dist", ["/web/dist"])
+  planned = Recipe.of(project)
   expect planned.paths_copied_into() == ["/web/dist"] and planned.paths_copied_into("web") == []
   expect planned.copied_paths() == ["/srv/server"]
+  expect image_of(project).ever_had == Set.of(["/srv", "/srv/server"])
+  expect planned.repeated_by("web/src/a.ts") == ["web sources", "web build", "server build"]
+
+  expect planned.dockerfile().contains("""
+    RUN ["/bin/sh", "-c", "run server deps && touch /go/pkg"]
+
+    # Built by web build
+    COPY --from=build-b1 /web/dist /web/dist
+
+    # server build
+    """)
+
+  // The server's builder depends on the other, so nothing else has to keep that from being skipped.
+  expect not planned.dockerfile().contains(".recipe-empty")
+}
+
+const report = in_web(step("report", ["/out"], ["/report"], ["note /out /report"]))
+
+test "work passes back and forth, and what was deleted stays deleted" {
+  project = project_of([
+    in_web(step("make", writes: ["/out"], commands: ["touch /out/a", "touch /out/b"])),
+    in_main(step("change", writes: ["/out"], commands: ["rm /out/a", "touch /out/c"])),
+    report,
+  ])
+
+  expect files_of(project) == ["/out/b", "/out/c", "/report/b", "/report/c"]
+
+  planned = Recipe.of(project)
+  expect planned.paths_copied_into() == ["/out"] and planned.paths_copied_into("web") == ["/out"]
+}
+
+test "a step finds a marked file in another builder's output, though the final stage doesn't" {
+  make = in_main(step("make", writes: ["/out"], commands: ["touch /out/a", "touch /out/key"]))
+  image = image_of(project_of([make, report], ["/out/key"]))
+  expect image.tree.files.keys() == ["/out/a", "/report/a", "/report/key"]
+  expect not image.ever_had.has("/out/key")
+}
+
+test "clearing keeps what came with a builder's image and its setup" {
+  bin = "/usr/local/bin"
+  tools = copying("tools", "bin", bin)
+  change = in_main(step("change", writes: [bin], commands: ["rm {bin}/old", "touch {bin}/gen"]))
+  look = in_web(step("look", [bin], ["/report"], ["note {bin} /report"]))
+
+  // Shipping this cuts the builder, so that it goes on from a stage that has the old file.
+  early = in_web(step("early", [bin], ["/early"]))
+  is_cut = each(false, true)
+  steps: List<Step> = if is_cut { [tools, early, change, look] } else { [tools, change, look] }
+  project = Project {
+    ..project_of(steps, [bin]),
+    builders: [Builder { ..web, setup: ["touch {bin}/pnpm"] }],
+  }
+
+  expect files_of(project).filter(path => path != "/early")
+    == ["/report/gen", "/report/node", "/report/pnpm"]
+}
+
+test "what's copied into a builder isn't shipped in the recipe's own empty folder" {
+  steps = [
+    in_main(step("odd", writes: ["/.recipe-empty/a"])),
+    in_web(step("check", ["/.recipe-empty"])),
+  ]
+  expect image_of(project_of(steps, ["/.recipe-empty"])).ever_had.is_empty()
 }

@@ -16,7 +16,7 @@ spec fn only_adds_transfers(
 ) -> Bool {
   every work in now {
     before.has(work)
-      or (work is :transfer(_, from, transfer)
+      or (work is :transfer(_, _, from, transfer)
         and from == source
         and transfer.after == at
         and plan.transfers.has(transfer))
@@ -75,7 +75,7 @@ proof fn is_listed(all_work: [Work], work: Work) {
   require all_work.has(work)
 
   claim if work is :step(task) { tasks_in(all_work).has(task) }
-  claim if work is :transfer(_, _, transfer) { transfers_in(all_work).has(transfer) }
+  claim if work is :transfer(_, _, _, transfer) { transfers_in(all_work).has(transfer) }
 }
 
 proof fn final_stage_is_clean(plan: Plan, stages: [Stage], final: Stage, path: Location) {
@@ -95,7 +95,7 @@ proof fn final_stage_is_clean(plan: Plan, stages: [Stage], final: Stage, path: L
       prove final_tasks(plan.tasks).has(task)
       prove any placed in plan.tasks { placed.task == task and placed.placement.is_in_final }
       prove not may_make(plan, stages, work, path)
-    } else if work is :transfer(_, source, transfer) and history(stages, source) is some(done) {
+    } else if work is :transfer(_, _, source, transfer) and history(stages, source) is some(done) {
       removes_marked_path(plan, done, transfer, path)
     }
   }
