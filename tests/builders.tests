@@ -397,6 +397,24 @@ test "clearing keeps what came with a builder's image and its setup" {
     == ["/report/gen", "/report/node", "/report/pnpm"]
 }
 
+test "a step can't delete a file that came with another builder's image" {
+  bin = "/usr/local/bin"
+  tidy = in_main(step("tidy", writes: [bin], commands: ["touch {bin}/gen", "rm {bin}/node"]))
+  look = in_web(step("look", [bin], ["/report"], ["note {bin} /report"]))
+  steps = [in_web(step("first", writes: [bin], commands: ["touch {bin}/a"])), tidy, look]
+  expect files_of(project_of(steps, [bin])) == ["/report/a", "/report/gen", "/report/node"]
+}
+
+test "a file from one builder takes the place of a folder in another" {
+  steps = [
+    in_web(step("seed", writes: ["/out/data/a"])),
+    in_main(step("pack", writes: ["/out/data"], commands: ["rm /out/data", "touch /out/data"])),
+    report,
+  ]
+
+  expect files_of(project_of(steps)) == ["/out/data", "/report/data"]
+}
+
 test "what's copied into a builder isn't shipped in the recipe's own empty folder" {
   steps = [
     in_main(step("odd", writes: ["/.recipe-empty/a"])),

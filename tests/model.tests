@@ -7,7 +7,7 @@ import recipe { Launch, Problem, Project, Recipe, Step }
 import ./listing { working_order }
 import ./random_projects {
   project_in_any_order, context_files, folders, lone_files, meant_by, outputs, overlap,
-  random_project, respelled, target_of, tool,
+  random_project, respelled, target_of, tool, with_builders,
 }
 import ./toy_docker { File, Files, Image, Tree, build, is_under, name_of }
 
@@ -19,6 +19,8 @@ const native = "native"
 const packer = "pack"
 
 fn run_script(steps: [Step], script: Str, user: Str, directory: Str, edit tree: Tree) -> u64 {
+  if script == "setup" { return 0 }
+
   step = steps.first_where(step => script.ends_with("run {step.name}")) else panic("no such step")
   accounts: List<Text> = if user == "root" { [] } else { ["/etc/passwd"] }
   visible = step.reads + outputs(step) + accounts
@@ -40,6 +42,8 @@ fn run_script(steps: [Step], script: Str, user: Str, directory: Str, edit tree: 
     return saw
   }
 
+  // A copy can't delete what came with the builder that it's into, so with several the tool stays.
+  kept = if steps.any(own => own.builder is not none) { tree.files.get(tool) } else { none }
   for folder in folders.filter(folder => step.writes.any(own => is_under(folder, own))) {
     match (fnv.hash_64(folder, saw) >> 20) % 5 {
       0 => tree.remove(folder)
@@ -54,6 +58,8 @@ fn run_script(steps: [Step], script: Str, user: Str, directory: Str, edit tree: 
       }
     }
   }
+
+  if kept is some(file) { tree.put(tool, file) }
 
   // README.md asks that each output exists after its step.
   for path in step.writes {
@@ -84,6 +90,7 @@ fn docker_build(
 ) -> Image {
   var images = Map<Text, Image>()
   images["tools"] = Image { tree: build_image_tree(), key: 1 }
+  images["more-tools"] = Image { tree: build_image_tree(), key: 3 }
   images["slim"] = Image { tree: run_image, key: 2 }
   build(dockerfile, images, context(changed), (script, user, directory, edit tree) => {
     run_script(project.steps, script, user, directory, edit tree)
@@ -195,6 +202,46 @@ test "the run image's own files stay, unless a step in the final stage deletes t
   }
 }
 
+test "the image is the same, and each step sees the same, if the steps are spread over builders" {
+  for seed in 0..3000 {
+    project = with_builders(random_project(seed), seed)
+    check_image(project, project.steps, seed)
+    check_image(project, project.steps, seed, random_run_image(project, seed))
+  }
+}
+
+// The files that the setup made, in the builder whose index is in /builder.
+fn own_files(tree: Tree, seed: Int) -> List<Text> {
+  marker = tree.files.get("/builder") else return []
+  var rng = random.new(seed * 4 + Int(marker.contents))
+  rng.sample(folders, 3).map(folder => "{folder}/{native}")
+}
+
+test "a copy between builders never removes what came with the one that it's into" {
+  images = Map.of(["tools", "more-tools", "slim"], name => ("{name}", Image {}))
+  for seed in 0..2000 {
+    var project = with_builders(random_project(seed), seed)
+    project.build_setup = ["setup 0"]
+    for at, edit builder in project.builders { builder.setup = ["setup {at + 1}"] }
+
+    text = Recipe.of(project).dockerfile()
+    image = build(text, images, context(), (script, user, directory, edit tree) => {
+      lost_count = own_files(tree, seed).count(path => not tree.files.has(path))
+      if script.strip_prefix("setup ")?.to_u64() is some(index) {
+        tree.put("/builder", File { contents: index })
+      } else {
+        _ = run_script(project.steps, script, user, directory, edit tree)
+      }
+
+      // The commands themselves leave them in place.
+      for path in own_files(tree, seed) { tree.put(path, File { contents: 2 }) }
+      u64(lost_count)
+    })
+
+    expect image.layers.filter_map(layer => layer.saw).all(lost_count => lost_count == 0)
+  }
+}
+
 // README.md's two limits on a file that takes a folder's place.
 fn is_beyond_replacing(folder: Str, project: Project, run_image: Tree) -> Bool {
   names = Recipe.of(project).final_steps()
@@ -297,5 +344,11 @@ test "the steps that a file is said to repeat are those that miss the cache" {
     if working_order(project.steps) is some(in_order) and in_order != project.steps {
       check_repeats(project, seed)
     }
+  }
+}
+
+test "with several builders too, the steps that are said to repeat are those that miss the cache" {
+  for seed in 4000..5000 {
+    check_repeats(with_builders(random_project(seed), seed), seed)
   }
 }

@@ -1,6 +1,6 @@
 // Makes small random projects, whose steps often overlap.
 import random
-import recipe { Frequency, Launch, Project, Recipe, Step }
+import recipe { Builder, Frequency, Launch, Project, Recipe, Step }
 import ./toy_docker { is_under }
 
 // There are only a few, so that steps often overlap.
@@ -130,6 +130,28 @@ pub fn random_project(seed: Int) -> Project {
   project
 }
 
+// Two are named like stages, and one like a step.
+pub const builder_names: List<Text> = ["build", "final", "s1"]
+
+// The same project with up to three more builders, which some of its steps name.
+pub fn with_builders(take project: Project, seed: Int) -> Project {
+  var rng = random.new(seed + 1_000_000)
+  names = rng.sample(builder_names, 1 + rng.below(3))
+  for name in names {
+    setup: List<Text> = if rng.chance(0.5) { ["setup"] } else { [] }
+    project.builders.push(Builder { name, image: pick(edit rng, ["tools", "more-tools"]), setup })
+  }
+
+  if rng.chance(0.5) { project.build_setup = ["setup"] }
+  for edit step in project.steps {
+    if rng.chance(if step.commands.is_empty() { 0.2 } else { 0.5 }) {
+      step.builder = pick(edit rng, names)
+    }
+  }
+
+  project
+}
+
 // Another way to write a plain path, which starts from the root or from `directory`.
 fn respell(edit rng: random.Rng, path: Str, directory: Str? = none) -> Text {
   var spelling = "/", rest = path
@@ -173,6 +195,21 @@ test "the random projects reach each kind of stage and copy" {
   }
 
   expect texts.count(text => text.cut_text("AS final").1?.contains("RUN --mount") == true) >= 30
+}
+
+test "the random projects with builders pass work between them, and clear for it" {
+  texts =
+    List.filled_by(1000, seed => Recipe.of(with_builders(random_project(seed), seed)).dockerfile())
+  builds = texts.map(text => "{text.cut_text("AS final").0}")
+  for sign in [
+    "COPY --from=build-b",
+    "COPY --from=build ",
+    "from=more-tools,",
+    "-setup,",
+    "-b2-trimmed",
+  ] {
+    expect builds.count(text => text.contains(sign)) >= 20
+  }
 }
 
 test "the random projects spell their reads, writes and marks in each way" {
