@@ -18,6 +18,7 @@ pub data Handover {
 pub fn derive_handovers(tasks: [Placed], builder: Int) -> List<Handover> {
   claim are_handovers_for(tasks, builder, result)
 
+  users = List.filled_by(tasks.size, at => at).filter(at => tasks[at].runs_in(builder))
   var made = List<Handover>(), waiting = List<Transfer>(), written = List<Location>()
   for at, placed in tasks {
     if placed.runs_in(builder) {
@@ -29,7 +30,11 @@ pub fn derive_handovers(tasks: [Placed], builder: Int) -> List<Handover> {
       waiting.retain(transfer => not placed.task.touches(transfer.path))
       written.extend(placed.task.writes)
     } else if placed.placement.is_in_build {
-      for path in placed.task.writes { offer(edit waiting, path, at) }
+      for path in placed.task.writes {
+        // With many builders, it would be slow to keep every output waiting for each of them.
+        is_wanted = users.any(user => user > at and tasks[user].task.touches(path))
+        if is_wanted { offer(edit waiting, path, at) }
+      }
     }
   }
 

@@ -1,5 +1,5 @@
 // Plans 2,000 steps, which is far more than Docker's limit of about 127 layers allows in an image.
-import recipe { Frequency, Launch, Project, Recipe, Step }
+import recipe { Builder, Frequency, Launch, Project, Recipe, Step }
 
 const count = 2000
 
@@ -15,10 +15,18 @@ fn step(index: Int, reads: List<Text>, writes: List<Text>) -> Step {
   }
 }
 
+// Deals the steps out to this many builders, in turn.
+fn spread(take steps: List<Step>, builder_count: Int) -> List<Step> {
+  for at, edit own in steps { own.builder = "{at % builder_count}" }
+  steps
+}
+
 fn check(shape: Str, steps: List<Step>, fewest_repeated: Int) {
+  names = Set.of(steps.filter_map(own => own.builder)).keys()
   start = Clock.monotonic()
   planned = Recipe.of(Project {
     build_image: "gcc",
+    builders: names.map(name => Builder { name, image: "node", setup: ["corepack enable"] }),
     run_image: "debian",
     build_only: ["/src"],
     steps,
@@ -42,4 +50,15 @@ fn main() {
   alternating =
     List.filled_by(count, n => step(n, [if n % 2 == 0 { "/src" } else { "/out" }], ["/out"]))
   check("alternating stages", alternating, count)
+
+  check("back and forth between two builders", spread(alternating, 2), count)
+  check("a builder for each step", spread(alternating, count), count)
+
+  separate = List.filled_by(count, n => step(n, [], ["/out/{n}"]))
+  check("ten independent builders", spread(separate, 10), count / 10)
+  check("an independent builder for each step", spread(separate, count), 1)
+
+  gathering =
+    List.filled_by(count, n => step(n, [if n == 0 { "/src" } else { "/out" }], ["/out/{n}"]))
+  check("ten builders that use every output", spread(gathering, 10), count)
 }
