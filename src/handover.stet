@@ -2,8 +2,11 @@
 //
 // An output waits until a task in the builder uses it, so that the work before that stays cached.
 // It's then copied whole, as it was just after its own task.
+part proofs/handover
+
 import ./location { Location }
 import ./placement { Placed }
+import ./task { Task }
 import ./transfer { Transfer }
 
 pub data Handover {
@@ -19,31 +22,91 @@ pub fn derive_handovers(tasks: [Placed], builder: Int) -> List<Handover> {
   claim are_handovers_for(tasks, builder, result)
 
   users = List.filled_by(tasks.size, at => at).filter(at => tasks[at].runs_in(builder))
+  prove every at, placed in tasks {
+    if placed.runs_in(builder) { users.has(at) }
+  } by {
+    prove List.filled_by(tasks.size, own => own)[at] == at
+  }
+
   var made = List<Handover>(), waiting = List<Transfer>(), written = List<Location>()
   for at, placed in tasks {
-    if placed.runs_in(builder) {
-      for transfer in waiting.filter(transfer => placed.task.touches(transfer.path)) {
-        made.push(Handover { transfer, before: at, stale: transfer.parts_within(written) })
-        written.push(transfer.path)
-      }
+    invariant are_made(tasks, builder, made, at)
+    invariant are_waiting(tasks, builder, waiting, at) and can_follow(made, waiting)
+    invariant are_all_kept(tasks, builder, made, waiting, at)
+    invariant is_all_written(written, tasks, builder, at, made)
+      and are_cleared_for(tasks, builder, made)
 
+    spec (made_before, waiting_before) = (made, waiting)
+    if placed.runs_in(builder) {
+      needed = waiting.filter(transfer => placed.task.touches(transfer.path))
+      hand_over(edit made, edit written, needed, proof_only(tasks), builder, at)
       waiting.retain(transfer => not placed.task.touches(transfer.path))
       written.extend(placed.task.writes)
+      proof after_own_task(tasks, builder, at, made_before, waiting_before, made)
     } else if placed.placement.is_in_build {
-      for path in placed.task.writes {
+      for index, path in placed.task.writes {
+        invariant are_waiting(tasks, builder, waiting, at + 1) and can_follow(made, waiting)
+        invariant stand_for(waiting, waiting_before)
+        invariant every done in placed.task.writes[..index] {
+          if is_wanted(tasks, builder, done, at + 1) {
+            any transfer in waiting { covers(transfer, at, done) }
+          }
+        }
+
         // With many builders, it would be slow to keep every output waiting for each of them.
-        is_wanted = users.any(user => user > at and tasks[user].task.touches(path))
-        if is_wanted { offer(edit waiting, path, at) }
+        if users.any(user => user > at and tasks[user].task.touches(path)) {
+          offer(edit waiting, path, at)
+        }
       }
+
+      proof after_other_task(tasks, builder, at, made, waiting_before, waiting)
     }
   }
 
   made
 }
 
+// Makes these copies for the task at `at`. `written` is all that the builder may have been given or
+// have written.
+fn hand_over(
+  edit made: List<Handover>,
+  edit written: List<Location>,
+  transfers: [Transfer],
+  tasks: ProofOnly<List<Placed>>,
+  builder: Int,
+  at: Int,
+) {
+  proved require is_all_written(written, tasks, builder, at, made)
+    and are_cleared_for(tasks, builder, made)
+
+  claim is_all_written(written, tasks, builder, at, made) and are_cleared_for(tasks, builder, made)
+  claim adds(old made, made, transfers, at)
+
+  for index, transfer in transfers {
+    invariant is_all_written(written, tasks, builder, at, made)
+      and are_cleared_for(tasks, builder, made)
+    invariant adds(old made, made, transfers[..index], at)
+
+    handover = Handover { transfer, before: at, stale: transfer.parts_within(written) }
+    prove clears_what_was_there(tasks, builder, made, handover)
+    prove every done in 0..=made.size { (made + [handover])[..done] == made[..done] }
+    made.push(handover)
+    written.push(transfer.path)
+  }
+}
+
 // An output takes the place of the older ones inside it, which its own builder was given first. If
 // one of those were copied after it, that would overwrite newer work.
 fn offer(edit waiting: List<Transfer>, path: Location, after: Int) {
+  proved require are_nested_in_order(waiting)
+    and every transfer in waiting { transfer.after <= after }
+
+  claim are_nested_in_order(waiting) and stand_for(waiting, old waiting)
+  claim any transfer in waiting { covers(transfer, after, path) }
+  claim every transfer in waiting {
+    (old waiting).has(transfer) or transfer == Transfer { path, after }
+  }
+
   if waiting.any(transfer => transfer.after == after and transfer.path.contains(path)) { return }
   waiting.retain(transfer => not path.contains(transfer.path))
   waiting.push(Transfer { path, after })
@@ -53,9 +116,7 @@ pub spec fn are_handovers_for(tasks: [Placed], builder: Int, handovers: [Handove
   (every at in 0..tasks.size { finds_its_inputs(tasks, builder, handovers, at) })
     and (every handover in handovers { is_called_for(tasks, builder, handover) })
     and are_in_order(handovers)
-    and every at, handover in handovers {
-      clears_what_was_there(tasks, builder, handovers[..at], handover)
-    }
+    and are_cleared_for(tasks, builder, handovers)
 }
 
 // If the builder runs the task at `at`, then each output from elsewhere that the task uses has been
@@ -114,6 +175,12 @@ spec fn are_in_order(handovers: [Handover]) -> Bool {
 
 spec fn may_precede(first: Transfer, second: Transfer) -> Bool {
   first.after <= second.after or not first.path.overlaps(second.path)
+}
+
+spec fn are_cleared_for(tasks: [Placed], builder: Int, handovers: [Handover]) -> Bool {
+  every at, handover in handovers {
+    clears_what_was_there(tasks, builder, handovers[..at], handover)
+  }
 }
 
 // Its stale paths cover just what the builder's tasks or earlier copies may have written there.

@@ -29,7 +29,7 @@ pub fn lay_out(plan: Plan) -> List<Stage> {
 
   var stages = setup_stages(plan), cuts = List<Cut>(), final = List<Work>()
   for at, placed in plan.tasks {
-    invariant are_laid_out(plan, stages, cuts, at)
+    invariant are_sound(plan, stages) and are_cuts_in(plan, stages, cuts, at)
     invariant copies_from_the_right_stages(plan, stages, final)
     invariant tasks_in(final) == final_tasks(plan.tasks[..at])
     invariant has_transfers_before(plan, final, at) and is_in_place(plan, final)
@@ -50,28 +50,28 @@ pub fn lay_out(plan: Plan) -> List<Stage> {
   prove if plan.transfers.last() is some(last) { last.after < plan.tasks.size }
   prove transfers_in(final) == plan.transfers
 
-  for builder in 0..plan.builders.size {
-    start = last_cut(cuts, builder)?.end else 0
-    if not plan.tasks[start..].any(placed => placed.runs_in(builder)) { continue }
-
-    source = end_last_part(edit stages, cuts, plan, builder)
-    final.push(:comment("This copies nothing, but keeps {source} from being skipped"))
-    final.push(:unpacking(source, empty_folder))
-  }
-
+  finish_builders(edit stages, edit final, cuts, plan)
   final.push(:launch(plan.launch_setting, plan.launch_command))
   stages.push(Stage { base: :image(plan.run_image), name: :final, work: final })
   stages
 }
 
 fn setup_stages(plan: Plan) -> List<Stage> {
+  claim are_sound(plan, result)
+
   var stages = List<Stage>()
   for index, builder in plan.builders {
+    invariant have_different_names(stages) and are_given_the_right_copies(plan, stages)
+    invariant every stage in stages { stage.name is :setup(done) and done < index }
+    invariant every done in 0..index { is_set_up(plan, stages, done) }
+
     if builder.setup.is_empty() or not plan.tasks.any(placed => placed.runs_in(index)) { continue }
 
     title = builder.name.map(name => "the builder {name}") else "the main builder"
     work: List<Work> = [:comment("Set up {title}"), :setup(builder.setup)]
-    stages.push(Stage { base: :image(builder.image), name: :setup(index), work })
+    stage = Stage { base: :image(builder.image), name: :setup(index), work }
+    proof new_stage(stages, stage)
+    stages.push(stage)
   }
 
   stages
@@ -79,6 +79,8 @@ fn setup_stages(plan: Plan) -> List<Stage> {
 
 // The builder's image, after its setup.
 fn origin_of(plan: Plan, builder: Int) -> Base {
+  proved require 0 <= builder < plan.builders.size
+
   own = plan.builders[builder]
   if own.setup.is_empty() { :image(own.image) } else { :stage(:setup(builder)) }
 }
@@ -91,48 +93,109 @@ fn last_cut(cuts: [Cut], builder: Int) -> Cut? {
   cuts.last_where(cut => cut.part.builder == builder)
 }
 
-fn next_part(stages: [Stage], builder: Int) -> Part {
-  count = stages.count(stage => stage.name is :build(part) and part.builder == builder)
-  Part { builder, number: count + 1 }
-}
+// Adds a stage that carries on from the builder's last cut, through the first `end` tasks, and then
+// does the work in `ending`.
+fn add_part(
+  edit stages: List<Stage>,
+  plan: Plan,
+  cuts: [Cut],
+  builder: Int,
+  end: Int,
+  ending: List<Work> = [],
+) -> Part {
+  proved require 0 <= builder < plan.builders.size and is_used(plan, builder)
+  proved require 0 <= end <= plan.tasks.size
+  proved require are_sound(plan, stages) and are_cuts_in(plan, stages, cuts, end)
+  proved require every work in ending { work is not :transfer(_, _, _, _) }
 
-// A stage that carries on from its builder's last cut, as far as the first `end` tasks.
-fn stage_for(plan: Plan, cuts: [Cut], part: Part, end: Int) -> Stage {
-  (base, start) = if last_cut(cuts, part.builder) is some(cut) {
+  claim are_sound(plan, stages) and keeps_histories(old stages, stages)
+  claim result.builder == builder and can_be_trimmed(stages, result)
+  claim history(stages, :build(result)) == deeds_of(plan, builder, end) + deeds_in(ending)
+
+  (base, start) = if last_cut(cuts, builder) is some(cut) {
     (Base.stage(:build(cut.part)), cut.end)
   } else {
-    (origin_of(plan, part.builder), 0)
+    (origin_of(plan, builder), 0)
   }
 
   var work = List<Work>()
-  if plan.builders[part.builder].name is some(name) { work.push(:comment("In the builder {name}")) }
-  for at in start..end {
-    if not plan.tasks[at].runs_in(part.builder) { continue }
+  if plan.builders[builder].name is some(name) { work.push(:comment("In the builder {name}")) }
+  work.append(work_between(plan, cuts, builder, start, end))
+  work.append(ending)
 
-    for handover in plan.handovers[part.builder].filter(handover => handover.before == at) {
-      add_handover(edit work, plan, cuts, part.builder, handover)
-    }
-
-    work.push(:step(plan.tasks[at].task))
+  count = stages.count(stage => stage.name is :build(part) and part.builder == builder)
+  part = Part { builder, number: count + 1 }
+  prove history_of(stages, base) == deeds_of(plan, builder, start)
+  prove deeds_of(plan, builder, start) + deeds_in(work)
+    == deeds_of(plan, builder, end) + deeds_in(ending)
+  prove every own in work { is_right_copy(plan, stages, builder, own) } by {
+    copies_from_a_cut(plan, stages, cuts, end, builder, own)
   }
 
-  Stage { base, name: :build(part), work }
+  stage = Stage { base, name: :build(part), work }
+  proof new_part(plan, stages, stage, part)
+  stages.push(stage)
+  part
 }
 
-// It's never from a trimmed branch, since marks only guard the final stage.
-fn add_handover(edit work: List<Work>, plan: Plan, cuts: [Cut], builder: Int, handover: Handover) {
-  transfer = handover.transfer
-  cut = cuts.first_where(cut => cut.end == transfer.after + 1)
-    else panic("a builder is cut after each task that's copied from")
-  work.push(:comment("Built by {plan.tasks[transfer.after].task.name}"))
-  work.push(:transfer(handover.stale, origin_of(plan, builder), :build(cut.part), transfer))
+// The builder's share of these tasks, each with the copies that it needs.
+fn work_between(plan: Plan, cuts: [Cut], builder: Int, start: Int, end: Int) -> List<Work> {
+  proved require 0 <= builder < plan.builders.size and 0 <= start <= end <= plan.tasks.size
+
+  claim deeds_of(plan, builder, start) + deeds_in(result) == deeds_of(plan, builder, end)
+  claim every work in result { is_from_a_cut(plan, cuts, builder, work) }
+
+  var work = List<Work>()
+  for at in start..end {
+    invariant deeds_of(plan, builder, start) + deeds_in(work) == deeds_of(plan, builder, at)
+    invariant every own in work { is_from_a_cut(plan, cuts, builder, own) }
+
+    if plan.tasks[at].runs_in(builder) {
+      work.append(copies_for(plan, cuts, builder, at))
+      work.push(:step(plan.tasks[at].task))
+    }
+  }
+
+  work
+}
+
+// These are never from a trimmed branch, since marks only guard the final stage.
+fn copies_for(plan: Plan, cuts: [Cut], builder: Int, at: Int) -> List<Work> {
+  proved require 0 <= builder < plan.builders.size
+
+  claim deeds_in(result) == handovers_for(plan, builder, at).map(deed_of)
+  claim every work in result { is_from_a_cut(plan, cuts, builder, work) }
+
+  var work = List<Work>()
+  handovers = plan.handovers[builder].filter(handover => handover.before == at)
+  for index, handover in handovers {
+    invariant deeds_in(work) == handovers[..index].map(deed_of)
+    invariant every own in work { is_from_a_cut(plan, cuts, builder, own) }
+
+    transfer = handover.transfer
+    prove plan.handovers[builder].has(handover)
+    prove 0 <= transfer.after < plan.tasks.size
+    cut = cuts.first_where(cut => cut.end == transfer.after + 1)
+      else panic("a builder is cut after each task that's copied from")
+    work.push(:comment("Built by {plan.tasks[transfer.after].task.name}"))
+    work.push(:transfer(handover.stale, origin_of(plan, builder), :build(cut.part), transfer))
+  }
+
+  work
 }
 
 // Cuts the builder that the task at `at` is copied from, just after that task.
 fn end_part(edit stages: List<Stage>, edit cuts: List<Cut>, plan: Plan, at: Int) -> Part {
+  proved require 0 <= at < plan.tasks.size and is_copied_after(plan, at)
+  proved require are_sound(plan, stages) and are_cuts_in(plan, stages, cuts, at)
+
+  claim are_sound(plan, stages) and are_cuts_in(plan, stages, cuts, at + 1)
+  claim keeps_histories(old stages, stages) and can_be_trimmed(stages, result)
+  claim history(stages, :build(result)) is some(done) and done == deeds_through(plan, at)
+
   builder = plan.tasks[at].home() else panic("only what a builder wrote is copied")
-  part = next_part(stages, builder)
-  stages.push(stage_for(plan, cuts, part, at + 1))
+  prove plan.tasks[at].runs_in(builder)
+  part = add_part(edit stages, plan, cuts, builder, at + 1)
   cuts.push(Cut { part, end: at + 1 })
   part
 }
@@ -142,7 +205,10 @@ fn end_part(edit stages: List<Stage>, edit cuts: List<Cut>, plan: Plan, at: Int)
 // That's a branch without the marked paths, if the copies would include any. Removing those from
 // the final stage would be too late, since its layers would still have them.
 fn trim(edit stages: List<Stage>, plan: Plan, part: Part, at: Int) -> StageName {
-  claim keeps_histories(old stages, stages)
+  proved require are_sound(plan, stages) and can_be_trimmed(stages, part)
+  proved require history(stages, :build(part)) is some(done) and done == deeds_through(plan, at)
+
+  claim are_sound(plan, stages) and keeps_histories(old stages, stages)
   claim every transfer in plan.transfers {
     if transfer.after == at {
       history(stages, result) is some(done) and is_source_of(plan, done, transfer)
@@ -167,29 +233,64 @@ fn trim(edit stages: List<Stage>, plan: Plan, part: Part, at: Int) -> StageName 
     work: [:comment("Leave out what's for building only"), :removal(exclusions)],
   }
 
-  proof new_stage(stages, trimmed)
+  proof new_branch(plan, stages, trimmed, part)
   stages.push(trimmed)
   :trimmed(part)
 }
 
 // BuildKit skips a stage that nothing is copied from, so tests at the end would never run.
-fn end_last_part(edit stages: List<Stage>, cuts: [Cut], plan: Plan, builder: Int) -> StageName {
-  claim keeps_histories(old stages, stages)
-  claim history(stages, result) is some(done)
-    and ends_with_empty_folder(plan, builder, done, empty_folder)
+fn finish_builders(edit stages: List<Stage>, edit final: List<Work>, cuts: [Cut], plan: Plan) {
+  proved require are_sound(plan, stages) and are_cuts_in(plan, stages, cuts, plan.tasks.size)
+  proved require copies_from_the_right_stages(plan, stages, final) and is_in_place(plan, final)
 
-  part = next_part(stages, builder)
-  var stage = stage_for(plan, cuts, part, plan.tasks.size)
-  stage.work.push(:comment("An empty folder for the final stage to copy"))
-  if may_fill_empty_folder(plan, builder) { stage.work.push(:removal([empty_folder])) }
-  stage.work.push(:new_folder(empty_folder))
-  stages.push(stage)
-  :build(part)
+  claim are_sound(plan, stages)
+  claim copies_from_the_right_stages(plan, stages, final) and is_in_place(plan, final)
+  claim tasks_in(final) == tasks_in(old final) and transfers_in(final) == transfers_in(old final)
+  claim every builder in 0..plan.builders.size { skips_no_task(plan, builder, final) }
+
+  for builder in 0..plan.builders.size {
+    invariant are_sound(plan, stages) and are_cuts_in(plan, stages, cuts, plan.tasks.size)
+    invariant copies_from_the_right_stages(plan, stages, final) and is_in_place(plan, final)
+    invariant tasks_in(final) == tasks_in(old final)
+      and transfers_in(final) == transfers_in(old final)
+    invariant every done in 0..builder { skips_no_task(plan, done, final) }
+
+    if not has_work_left(plan, cuts, builder) { continue }
+
+    source = end_last_part(edit stages, cuts, plan, builder)
+    final.push(:comment("This copies nothing, but keeps {source} from being skipped"))
+    final.push(:unpacking(source, empty_folder))
+  }
+}
+
+fn has_work_left(plan: Plan, cuts: [Cut], builder: Int) -> Bool {
+  proved require every cut in cuts { is_cut_of(plan, cut) }
+
+  claim if result { is_used(plan, builder) } else { is_copied_after_each_task(plan, builder) }
+
+  start = last_cut(cuts, builder)?.end else 0
+  plan.tasks[start..].any(placed => placed.runs_in(builder))
+}
+
+fn end_last_part(edit stages: List<Stage>, cuts: [Cut], plan: Plan, builder: Int) -> StageName {
+  proved require 0 <= builder < plan.builders.size and is_used(plan, builder)
+  proved require are_sound(plan, stages) and are_cuts_in(plan, stages, cuts, plan.tasks.size)
+
+  claim are_sound(plan, stages) and keeps_histories(old stages, stages)
+  claim result is :build(part) and part.builder == builder
+  claim has_empty_folder(plan, stages, result, empty_folder)
+
+  var ending: List<Work> = [:comment("An empty folder for the final stage to copy")]
+  if may_fill_empty_folder(plan, builder) { ending.push(:removal([empty_folder])) }
+  ending.push(:new_folder(empty_folder))
+  :build(add_part(edit stages, plan, cuts, builder, plan.tasks.size, ending))
 }
 
 // Whatever was left there would be copied to the top of the final image, marked or not. A setup
 // doesn't declare what it writes.
 fn may_fill_empty_folder(plan: Plan, builder: Int) -> Bool {
+  proved require 0 <= builder < plan.builders.size
+
   not plan.builders[builder].setup.is_empty()
     or plan.tasks.any(
       placed => placed.placement.is_in_build

@@ -132,14 +132,17 @@ spec fn leaves_alone(task: Task, folder: Location) -> Bool {
 spec fn skips_no_task(plan: Plan, builder: Int, final: [Work]) -> Bool {
   (any work in final {
     work is :unpacking(:build(part), _) and part.builder == builder
-  })
-    or every at, placed in plan.tasks {
-      if placed.runs_in(builder) {
-        any later in at..plan.tasks.size {
-          plan.tasks[later].home() == builder and is_copied_after(plan, later)
-        }
+  }) or is_copied_after_each_task(plan, builder)
+}
+
+spec fn is_copied_after_each_task(plan: Plan, builder: Int) -> Bool {
+  every at, placed in plan.tasks {
+    if placed.runs_in(builder) {
+      any later in at..plan.tasks.size {
+        plan.tasks[later].home() == builder and is_copied_after(plan, later)
       }
     }
+  }
 }
 
 spec fn is_copied_after(plan: Plan, at: Int) -> Bool {

@@ -38,17 +38,64 @@ pub fn place(tasks: [Task], build_only: [Location]) -> List<Placed> {
   }
 
   claim build_has_what_it_needs(result)
-  claim every at in 0..result.size { has_the_right_builders(result, at, build_only) }
+  claim every at in 0..result.size {
+    has_the_right_builders(result[at], result[at + 1..], build_only)
+  }
+
+  // No task runs in a builder that none names, apart from the main one.
+  claim every placed in result {
+    every builder in placed.builders { is_known(builder, tasks) }
+  }
 
   var placed = tasks.map(task => Placed { task, placement: :final, builders: [] })
   for at in reverse 0..tasks.size {
+    invariant placed.size == tasks.size and every index, own in placed { own.task == tasks[index] }
+    invariant every done in at..tasks.size {
+      has_the_right_builders(placed[done], placed[done + 1..], build_only)
+    }
+
+    invariant every own in placed {
+      every builder in own.builders { is_known(builder, tasks) }
+    }
+
+    invariant every done in at..tasks.size {
+      every later in done + 1..tasks.size {
+        if placed[later].placement.is_in_build and tasks[done].affects(tasks[later]) {
+          placed[done].placement.is_in_build
+        }
+      }
+    }
+
+    invariant every done in at..tasks.size {
+      if placed[done].placement.is_in_final {
+        stays_clear(tasks[done], build_only) and not tasks[done].needs_build_image
+      }
+    }
+
+    spec before = placed
     placed[at] = place_before(tasks[at], placed[at + 1..], build_only)
+    prove every done in at..tasks.size { placed[done + 1..] == before[done + 1..] }
   }
 
   placed
 }
 
 fn place_before(task: Task, later: [Placed], build_only: [Location]) -> Placed {
+  claim result.task == task and has_the_right_builders(result, later, build_only)
+  claim if result.placement.is_in_final {
+    stays_clear(task, build_only) and not task.needs_build_image
+  }
+
+  claim every other in later {
+    if other.placement.is_in_build and task.affects(other.task) { result.placement.is_in_build }
+  }
+
+  claim every builder in result.builders {
+    builder == main_builder
+      or builder == task.builder
+      or any other in later { other.runs_in(builder) }
+  }
+
   if task.builder is some(builder) { return only_in(builder, task) }
 
   uses_mark = build_only.any(path => task.touches(path))
@@ -57,6 +104,7 @@ fn place_before(task: Task, later: [Placed], build_only: [Location]) -> Placed {
   }
 
   builders = builders_that_need(task, later)
+  prove if builders.size > 0 { is_needed_in(builders[0], task, later) }
   if builders.is_empty() {
     if uses_mark { return only_in(main_builder, task) }
     return Placed { task, placement: :final, builders }
@@ -72,14 +120,33 @@ fn only_in(builder: Int, task: Task) -> Placed {
 }
 
 fn builders_that_need(task: Task, later: [Placed]) -> List<Int> {
-  var found = List<Int>()
-  for other in later {
+  claim every builder: Int { result.has(builder) == is_needed_in(builder, task, later) }
+  claim every other in later {
+    if other.placement.is_in_build and task.affects(other.task) { result.size > 0 }
+  }
+
+  var found = Set<Int>()
+  for at, other in later {
+    invariant every builder: Int {
+      found.has(builder) == is_needed_in(builder, task, later[..at])
+    }
+
+    prove every builder: Int {
+      is_needed_in(builder, task, later[..at + 1])
+        == (is_needed_in(builder, task, later[..at])
+          or (other.runs_in(builder) and task.affects(other.task)))
+    }
+
     if other.builders.any(builder => not found.has(builder)) and task.affects(other.task) {
-      for builder in other.builders { found.push_unique(builder) }
+      found.extend(other.builders)
     }
   }
 
-  found.sorted()
+  prove every other in later {
+    if other.placement.is_in_build { other.runs_in(other.builders[0]) }
+  }
+
+  found.keys().sorted()
 }
 
 fn is_built(path: Location, later: [Placed]) -> Bool {
@@ -107,23 +174,30 @@ pub spec fn build_has_what_it_needs(tasks: [Placed]) -> Bool {
 
 // A task runs only in the builder that it names, or only in the main one if it needs that image.
 // Any other runs just where a later task depends on it, or in the main builder rather than nowhere.
-pub spec fn has_the_right_builders(tasks: [Placed], at: Int, build_only: [Location]) -> Bool {
-  Placed { task, placement, builders } = tasks.get(at) else return false
+pub spec fn has_the_right_builders(
+  placed: Placed,
+  later: [Placed],
+  build_only: [Location],
+) -> Bool {
+  opaque
+  Placed { task, placement, builders } = placed
   if task.builder is some(named) { return builders == [named] and not placement.is_in_final }
 
   is_only_in_main = builders == [main_builder] and not placement.is_in_final
   uses_mark = any marked in build_only { task.touches(marked) }
   if task.needs_build_image or (uses_mark and task.commands.size > 0) { return is_only_in_main }
 
-  if every builder: Int { not is_needed_in(tasks, at, builder) } {
+  if every builder: Int { not is_needed_in(builder, task, later) } {
     return if uses_mark { is_only_in_main } else { builders.is_empty() }
   }
 
-  every builder: Int { builders.has(builder) == is_needed_in(tasks, at, builder) }
+  every builder: Int { builders.has(builder) == is_needed_in(builder, task, later) }
 }
 
-spec fn is_needed_in(tasks: [Placed], at: Int, builder: Int) -> Bool {
-  0 <= at and any later in at + 1..tasks.size {
-    tasks[later].runs_in(builder) and tasks[at].task.affects(tasks[later].task)
-  }
+spec fn is_needed_in(builder: Int, task: Task, later: [Placed]) -> Bool {
+  any other in later { other.runs_in(builder) and task.affects(other.task) }
+}
+
+spec fn is_known(builder: Int, tasks: [Task]) -> Bool {
+  builder == main_builder or any task in tasks { task.builder == builder }
 }

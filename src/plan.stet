@@ -36,7 +36,9 @@ pub type Plan {
 
   claim main_builder < @builders.size
   claim build_has_what_it_needs(@tasks)
-  claim every at in 0..@tasks.size { has_the_right_builders(@tasks, at, @build_only) }
+  claim every at in 0..@tasks.size {
+    has_the_right_builders(@tasks[at], @tasks[at + 1..], @build_only)
+  }
   claim every placed in @tasks {
     every builder in placed.builders { 0 <= builder < @builders.size }
   }
@@ -86,6 +88,14 @@ pub fn Plan.of(project: Project) -> Plan fails Problem {
   listed = read_tasks(project.steps, builders)
   order = running_order(listed)
   tasks = place(order.map(index => listed[index]), build_only)
+  prove every task in listed {
+    if task.builder is some(index) { 0 <= index < builders.size }
+  }
+
+  prove every placed in tasks {
+    every builder in placed.builders { 0 <= builder < builders.size }
+  }
+
   check_root_is_not_copied(tasks)
   if builders.all(builder => builder.starts_as(project.run_image)) {
     check_marks_are_written(tasks, build_only)

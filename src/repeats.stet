@@ -19,8 +19,45 @@ pub fn repeated_tasks(plan: Plan, file: Location) -> List<Bool> {
   var is_repeated = List<Bool>(), is_output_stale = List<Bool>()
   var is_stale = List.filled(plan.builders.size, false), is_final_stale = false
   for at, placed in plan.tasks {
+    invariant is_repeated.size == at
+      and is_output_stale.size == at
+      and is_stale.size == plan.builders.size
+    invariant every done in 0..at { is_repeated[done] == must_repeat(plan, file, done) }
+    invariant every done in 0..at {
+      is_output_stale[done] == is_from_repeated_work(plan, file, done)
+    }
+
+    invariant every builder in 0..is_stale.size {
+      is_stale[builder] == is_stale_in(plan, file, builder, at)
+    }
+
+    invariant is_final_stale == is_stale_in_final(plan, file, at, at)
+    invariant if is_final_stale or is_stale.has(true) or is_output_stale.has(true) {
+      any first in 0..at { copies_in(plan.tasks[first], file) }
+    }
+
+    invariant every done in 0..at {
+      if is_repeated[done] {
+        any first in 0..=done { copies_in(plan.tasks[first], file) }
+      }
+    }
+
     is_changed = copies_in(placed, file)
-    for builder in placed.builders {
+    for index, builder in placed.builders {
+      invariant is_stale.size == plan.builders.size
+      invariant every own in 0..is_stale.size {
+        is_stale[own] == is_stale_in(
+          plan,
+          file,
+          own,
+          if placed.builders[..index].has(own) { at + 1 } else { at },
+        )
+      }
+
+      invariant if is_stale.has(true) {
+        any first in 0..=at { copies_in(plan.tasks[first], file) }
+      }
+
       is_stale[builder] = is_stale[builder]
         or is_changed
         or plan.handovers[builder].any(
@@ -28,7 +65,12 @@ pub fn repeated_tasks(plan: Plan, file: Location) -> List<Bool> {
         )
     }
 
+    prove every builder in 0..is_stale.size {
+      is_stale[builder] == is_stale_in(plan, file, builder, at + 1)
+    }
+
     if is_changed and placed.placement.is_in_final { is_final_stale = true }
+    prove is_final_stale == is_stale_in_final(plan, file, at + 1, at)
     is_repeated.push(
       placed.builders.any(builder => is_stale[builder])
         or (placed.placement.is_in_final and is_final_stale)
@@ -91,6 +133,6 @@ spec fn is_stale_in_final(plan: Plan, file: Location, count: Int, copied_count: 
     at < count and placed.placement.is_in_final and copies_in(placed, file)
   })
     or any transfer in plan.transfers {
-      transfer.after < copied_count and is_from_repeated_work(plan, file, transfer.after)
+      0 <= transfer.after < copied_count and is_from_repeated_work(plan, file, transfer.after)
     }
 }

@@ -87,6 +87,15 @@ fn absorb(edit open: List<Transfer>, tasks: [Placed], path: Location, after: Int
 // Whether the tasks at `first` and `last`, and all between that write any of the path, are copied
 // from one builder. Otherwise the last one's builder may lack what another wrote there.
 fn is_one_builders(tasks: [Placed], path: Location, first: Int, last: Int) -> Bool {
+  // The claims on transfers call this too. What they need is that the builder missed no write.
+  claim if result and tasks.get(last)?.home() is some(builder) {
+    every at, placed in tasks {
+      if first <= at <= last and (any own in placed.task.writes { own.overlaps(path) }) {
+        placed.runs_in(builder)
+      }
+    }
+  }
+
   if not (0 <= first <= last < tasks.size) { return false }
   home = tasks[last].home()
   tasks[first].home() == home

@@ -61,4 +61,8 @@ fn main() {
   gathering =
     List.filled_by(count, n => step(n, [if n == 0 { "/src" } else { "/out" }], ["/out/{n}"]))
   check("ten builders that use every output", spread(gathering, 10), count)
+
+  // Half of the steps name no builder, and run in each of the others'.
+  common = List.filled_by(count / 2, n => step(count + n, [], ["/out/common/{n}"]))
+  check("shared by fifty builders", common + spread(gathering[..count / 2], 50), count / 2)
 }

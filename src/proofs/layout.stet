@@ -23,14 +23,48 @@ spec fn only_adds_transfers(
   }
 }
 
-// Each cut is among the first `count` tasks, where something is copied, and has its stage.
-spec fn are_laid_out(plan: Plan, stages: [Stage], cuts: [Cut], count: Int) -> Bool {
-  are_numbered(stages) and every cut in cuts {
-    1 <= cut.end <= min(count, plan.tasks.size)
-      and plan.tasks[cut.end - 1].home() == cut.part.builder
-      and is_copied_after(plan, cut.end - 1)
+spec fn are_sound(plan: Plan, stages: [Stage]) -> Bool {
+  are_numbered(stages)
+    and are_given_the_right_copies(plan, stages)
+    and every builder in 0..plan.builders.size { is_set_up(plan, stages, builder) }
+}
+
+spec fn is_set_up(plan: Plan, stages: [Stage], builder: Int) -> Bool {
+  own = plan.builders.get(builder) else return true
+  own.setup.is_empty()
+    or not is_used(plan, builder)
+    or history(stages, :setup(builder)) == first_deeds(plan, builder)
+}
+
+spec fn is_used(plan: Plan, builder: Int) -> Bool {
+  any placed in plan.tasks { placed.runs_in(builder) }
+}
+
+// Each cut is among the first `count` tasks, and has its stage.
+spec fn are_cuts_in(plan: Plan, stages: [Stage], cuts: [Cut], count: Int) -> Bool {
+  every cut in cuts {
+    is_cut_of(plan, cut)
+      and cut.end <= count
       and history(stages, :build(cut.part)) == deeds_of(plan, cut.part.builder, cut.end)
   }
+}
+
+spec fn is_cut_of(plan: Plan, cut: Cut) -> Bool {
+  1 <= cut.end <= plan.tasks.size
+    and plan.tasks[cut.end - 1].home() == cut.part.builder
+    and is_copied_after(plan, cut.end - 1)
+}
+
+spec fn is_from_a_cut(plan: Plan, cuts: [Cut], builder: Int, work: Work) -> Bool {
+  :transfer(_, base, source, transfer) = work else return true
+  own = plan.builders.get(builder) else return false
+  base == (if own.setup.is_empty() { Base.image(own.image) } else { Base.stage(:setup(builder)) })
+    and any cut in cuts { source == :build(cut.part) and cut.end == transfer.after + 1 }
+}
+
+spec fn can_be_trimmed(stages: [Stage], part: Part) -> Bool {
+  part.number <= count_parts(stages, part.builder)
+    and every stage in stages { stage.name != :trimmed(part) }
 }
 
 // No stage has the name that a builder's next part will get.
@@ -61,6 +95,46 @@ proof fn new_stage(stages: [Stage], new: Stage) {
   claim if history_of(stages, new.base) is some(done) {
     history(stages + [new], new.name) == done + deeds_in(new.work)
   }
+}
+
+proof fn new_part(plan: Plan, stages: [Stage], new: Stage, part: Part) {
+  require are_sound(plan, stages)
+  require new.name == :build(part) and part.number == count_parts(stages, part.builder) + 1
+  require every work in new.work { is_right_copy(plan, stages, part.builder, work) }
+
+  claim are_sound(plan, stages + [new]) and keeps_histories(stages, stages + [new])
+  claim can_be_trimmed(stages + [new], part)
+  claim if history_of(stages, new.base) is some(done) {
+    history(stages + [new], new.name) == done + deeds_in(new.work)
+  }
+
+  new_stage(stages, new)
+}
+
+proof fn new_branch(plan: Plan, stages: [Stage], new: Stage, part: Part) {
+  require are_sound(plan, stages) and new.name == :trimmed(part) and can_be_trimmed(stages, part)
+  require every work in new.work { work is not :transfer(_, _, _, _) }
+
+  claim are_sound(plan, stages + [new]) and keeps_histories(stages, stages + [new])
+  claim if history_of(stages, new.base) is some(done) {
+    history(stages + [new], new.name) == done + deeds_in(new.work)
+  }
+
+  new_stage(stages, new)
+}
+
+proof fn copies_from_a_cut(
+  plan: Plan,
+  stages: [Stage],
+  cuts: [Cut],
+  count: Int,
+  builder: Int,
+  work: Work,
+) {
+  require is_set_up(plan, stages, builder) and is_used(plan, builder)
+  require are_cuts_in(plan, stages, cuts, count) and is_from_a_cut(plan, cuts, builder, work)
+
+  claim is_right_copy(plan, stages, builder, work)
 }
 
 proof fn only_has_its_own_work(plan: Plan, all_work: [Work]) {
