@@ -82,14 +82,12 @@ fn hand_over(
   claim is_all_written(written, tasks, builder, at, made) and are_cleared_for(tasks, builder, made)
   claim adds(old made, made, transfers, at)
 
-  for index, transfer in transfers {
+  for transfer in transfers {
     invariant is_all_written(written, tasks, builder, at, made)
       and are_cleared_for(tasks, builder, made)
-    invariant adds(old made, made, transfers[..index], at)
 
     handover = Handover { transfer, before: at, stale: transfer.parts_within(written) }
     prove clears_what_was_there(tasks, builder, made, handover)
-    prove every done in 0..=made.size { (made + [handover])[..done] == made[..done] }
     made.push(handover)
     written.push(transfer.path)
   }

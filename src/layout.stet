@@ -61,7 +61,6 @@ fn setup_stages(plan: Plan) -> List<Stage> {
 
   var stages = List<Stage>()
   for index, builder in plan.builders {
-    invariant have_different_names(stages) and are_given_the_right_copies(plan, stages)
     invariant every stage in stages { stage.name is :setup(done) and done < index }
     invariant every done in 0..index { is_set_up(plan, stages, done) }
 
@@ -70,7 +69,6 @@ fn setup_stages(plan: Plan) -> List<Stage> {
     title = builder.name.map(name => "the builder {name}") else "the main builder"
     work: List<Work> = [:comment("Set up {title}"), :setup(builder.setup)]
     stage = Stage { base: :image(builder.image), name: :setup(index), work }
-    proof new_stage(stages, stage)
     stages.push(stage)
   }
 
@@ -125,7 +123,6 @@ fn add_part(
 
   count = stages.count(stage => stage.name is :build(part) and part.builder == builder)
   part = Part { builder, number: count + 1 }
-  prove history_of(stages, base) == deeds_of(plan, builder, start)
   prove deeds_of(plan, builder, start) + deeds_in(work)
     == deeds_of(plan, builder, end) + deeds_in(ending)
   prove every own in work { is_right_copy(plan, stages, builder, own) } by {
@@ -148,7 +145,6 @@ fn work_between(plan: Plan, cuts: [Cut], builder: Int, start: Int, end: Int) -> 
   var work = List<Work>()
   for at in start..end {
     invariant deeds_of(plan, builder, start) + deeds_in(work) == deeds_of(plan, builder, at)
-    invariant every own in work { is_from_a_cut(plan, cuts, builder, own) }
 
     if plan.tasks[at].runs_in(builder) {
       work.append(copies_for(plan, cuts, builder, at))
@@ -194,7 +190,6 @@ fn end_part(edit stages: List<Stage>, edit cuts: List<Cut>, plan: Plan, at: Int)
   claim history(stages, :build(result)) is some(done) and done == deeds_through(plan, at)
 
   builder = plan.tasks[at].home() else panic("only what a builder wrote is copied")
-  prove plan.tasks[at].runs_in(builder)
   part = add_part(edit stages, plan, cuts, builder, at + 1)
   cuts.push(Cut { part, end: at + 1 })
   part
@@ -249,11 +244,8 @@ fn finish_builders(edit stages: List<Stage>, edit final: List<Work>, cuts: [Cut]
   claim every builder in 0..plan.builders.size { skips_no_task(plan, builder, final) }
 
   for builder in 0..plan.builders.size {
-    invariant are_sound(plan, stages) and are_cuts_in(plan, stages, cuts, plan.tasks.size)
-    invariant copies_from_the_right_stages(plan, stages, final) and is_in_place(plan, final)
     invariant tasks_in(final) == tasks_in(old final)
       and transfers_in(final) == transfers_in(old final)
-    invariant every done in 0..builder { skips_no_task(plan, done, final) }
 
     if not has_work_left(plan, cuts, builder) { continue }
 

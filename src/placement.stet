@@ -54,10 +54,6 @@ pub fn place(tasks: [Task], build_only: [Location]) -> List<Placed> {
       has_the_right_builders(placed[done], placed[done + 1..], build_only)
     }
 
-    invariant every own in placed {
-      every builder in own.builders { is_known(builder, tasks) }
-    }
-
     invariant every done in at..tasks.size {
       every later in done + 1..tasks.size {
         if placed[later].placement.is_in_build and tasks[done].affects(tasks[later]) {
@@ -66,15 +62,7 @@ pub fn place(tasks: [Task], build_only: [Location]) -> List<Placed> {
       }
     }
 
-    invariant every done in at..tasks.size {
-      if placed[done].placement.is_in_final {
-        stays_clear(tasks[done], build_only) and not tasks[done].needs_build_image
-      }
-    }
-
-    spec before = placed
     placed[at] = place_before(tasks[at], placed[at + 1..], build_only)
-    prove every done in at..tasks.size { placed[done + 1..] == before[done + 1..] }
   }
 
   placed

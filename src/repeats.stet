@@ -27,24 +27,13 @@ pub fn repeated_tasks(plan: Plan, file: Location) -> List<Bool> {
       is_output_stale[done] == is_from_repeated_work(plan, file, done)
     }
 
-    invariant every builder in 0..is_stale.size {
-      is_stale[builder] == is_stale_in(plan, file, builder, at)
-    }
-
     invariant is_final_stale == is_stale_in_final(plan, file, at, at)
     invariant if is_final_stale or is_stale.has(true) or is_output_stale.has(true) {
       any first in 0..at { copies_in(plan.tasks[first], file) }
     }
 
-    invariant every done in 0..at {
-      if is_repeated[done] {
-        any first in 0..=done { copies_in(plan.tasks[first], file) }
-      }
-    }
-
     is_changed = copies_in(placed, file)
     for index, builder in placed.builders {
-      invariant is_stale.size == plan.builders.size
       invariant every own in 0..is_stale.size {
         is_stale[own] == is_stale_in(
           plan,

@@ -88,15 +88,6 @@ spec fn keeps_histories(before: [Stage], now: [Stage]) -> Bool {
   }
 }
 
-proof fn new_stage(stages: [Stage], new: Stage) {
-  require every stage in stages { stage.name != new.name }
-
-  claim keeps_histories(stages, stages + [new])
-  claim if history_of(stages, new.base) is some(done) {
-    history(stages + [new], new.name) == done + deeds_in(new.work)
-  }
-}
-
 proof fn new_part(plan: Plan, stages: [Stage], new: Stage, part: Part) {
   require are_sound(plan, stages)
   require new.name == :build(part) and part.number == count_parts(stages, part.builder) + 1
@@ -107,8 +98,6 @@ proof fn new_part(plan: Plan, stages: [Stage], new: Stage, part: Part) {
   claim if history_of(stages, new.base) is some(done) {
     history(stages + [new], new.name) == done + deeds_in(new.work)
   }
-
-  new_stage(stages, new)
 }
 
 proof fn new_branch(plan: Plan, stages: [Stage], new: Stage, part: Part) {
@@ -119,8 +108,6 @@ proof fn new_branch(plan: Plan, stages: [Stage], new: Stage, part: Part) {
   claim if history_of(stages, new.base) is some(done) {
     history(stages + [new], new.name) == done + deeds_in(new.work)
   }
-
-  new_stage(stages, new)
 }
 
 proof fn copies_from_a_cut(
@@ -166,7 +153,6 @@ proof fn final_stage_is_clean(plan: Plan, stages: [Stage], final: Stage, path: L
   prove every work in final.work { not may_make(plan, stages, work, path) } by {
     is_listed(final.work, work)
     if work is :step(task) {
-      prove final_tasks(plan.tasks).has(task)
       prove any placed in plan.tasks { placed.task == task and placed.placement.is_in_final }
       prove not may_make(plan, stages, work, path)
     } else if work is :transfer(_, _, source, transfer) and history(stages, source) is some(done) {
@@ -181,9 +167,4 @@ proof fn removes_marked_path(plan: Plan, done: [Deed], transfer: Transfer, path:
 
   claim not path.contains(transfer.path)
   claim if transfer.path.contains(path) { ends_by_removing(done, path) }
-
-  if transfer.path.contains(path)
-      and plan.build_only.first_where(marked => marked.contains(path)) is some(mark) {
-    prove plan.build_only.filter(marked => transfer.path.contains(marked)).has(mark)
-  }
 }
