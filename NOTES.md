@@ -2,6 +2,7 @@
 
 ## Open questions
 - Should a builder with no steps count when deciding to refuse a marked path that no step writes? The ticket says "every builder", so it does: declaring a spare one with another image, or with setup commands, lifts the refusal.
+- Is it all right that `Place` and `Reason` each have a new case, `:builder` and `:unknown_builder`? The new refusals need them. An existing caller that matches every case of either, with no `else`, has to add an arm.
 
 ## Rules that must always hold
 1. Every step comes after the steps that supply its inputs.

@@ -39,12 +39,90 @@ fn main() {
 | `Recipe.of(project)` | A recipe. Or it fails with a `Problem`, which prints where and why |
 | `dockerfile()` | The recipe's text |
 | `repeated_by(file)` | The steps that run again if that file in the build context changes |
-| `build_steps()`, `final_steps()` | The steps in each stage, in order |
-| `copied_paths()` | What's copied from the build stage to the final one |
+| `build_steps()`, `final_steps()` | The steps that any builder runs, once each, and those in the final stage, in order |
+| `copied_paths()` | What's copied from the builders to the final stage, in order |
+| `steps_in(builder)` | The steps that one builder runs, in order. With no name, it's the main builder. It fails for an unknown one |
+| `paths_copied_into(builder)` | What's copied into that builder from the others, in order |
 
 [src/declared.stet](src/declared.stet) explains each field. [demo/main.stet](demo/main.stet) is a
 larger example, which `stet build demo/main.stet -o tmp/demo` builds. `tmp/demo` prints its recipe,
 and `tmp/demo go.mod` says what that file repeats.
+
+## Several builders
+The build image is the main builder. Declare another for steps that need other tools. Each has its
+own cache, even if two have the same image.
+
+```stet
+import local/recipe { Builder, Launch, Project, Recipe, Step }
+
+fn main() {
+  planned = Recipe.of(Project {
+    build_image: "golang:1.23",
+    builders: [Builder { name: "web", image: "node:22", setup: ["npm install -g pnpm"] }],
+    run_image: "debian:13-slim",
+    build_only: ["/web", "/src", "/go"],
+    steps: [
+      Step {
+        name: "web deps",
+        changes: :weekly,
+        builder: "web",
+        directory: "/web",
+        files: [("web/package.json", "package.json")],
+        commands: ["pnpm install"],
+        writes: ["node_modules"],
+      },
+      Step { name: "web sources", changes: :daily, files: [("web/src", "/web/src")] },
+      Step {
+        name: "web build",
+        changes: :daily,
+        builder: "web",
+        directory: "/web",
+        commands: ["pnpm build"],
+        reads: ["/web"],
+        writes: ["dist"],
+      },
+      Step {
+        name: "server deps",
+        changes: :weekly,
+        directory: "/src",
+        files: [("go.mod", "go.mod"), ("go.sum", "go.sum")],
+        commands: ["go mod download"],
+        writes: ["/go/pkg"],
+      },
+      Step {
+        name: "server build",
+        changes: :daily,
+        directory: "/src",
+        files: [("cmd", "cmd")],
+        commands: ["cp -r /web/dist cmd/site", "go build -o /srv/server ./cmd"],
+        reads: ["/src", "/go/pkg", "/web/dist"],
+        writes: ["/srv/server"],
+      },
+    ],
+    launch: Launch { command: ["/srv/server"], user: "nobody" },
+  })
+
+  Console.print(planned.steps_in("web").join(", "))  // web deps, web sources, web build
+  Console.print(planned.paths_copied_into().join(", "))  // /web/dist
+  Console.print(planned.repeated_by("cmd/main.go").join(", "))  // server build
+}
+```
+
+- **Setup.** A builder's `setup` commands, or `build_setup` for the main one, run first, as root in
+  /. What they make counts as having come with the image, so it leaves only inside a declared
+  output. Install compilers there.
+- **Where a step runs.** One that names a builder runs there and nowhere else. One that sets
+  `needs_build_image`, or has commands and uses a marked path, runs in the main builder alone. Any
+  other runs in just those builders where a later step depends on it, or in the main builder rather
+  than nowhere. A builder with no steps is left out, along with its setup.
+- **Copies between builders.** A path means the same in every builder. If a step uses any part of an
+  earlier step's output, and that step didn't run in its builder, the whole output is copied in,
+  marked or not, as it stood just after its step. The copy comes just before the first step that
+  needs it. A step uses what it reads and writes, its directory, and the account files unless it's
+  root's.
+- **Limits.** All that this page says about clearing and copying into the final stage holds for a
+  copy into a builder, whose image after its setup stands in for the run image. So the output has to
+  exist after its step, and a step can't delete what came with another builder.
 
 ## Listing steps
 **List the steps in an order that would work** if they ran one after another. What a step reads is
@@ -79,12 +157,12 @@ file takes that name, unless Docker finds a folder already there and puts the fi
 
 ## How it decides
 The final image gets what the steps would write if they ran in one image, less the paths in
-`build_only`.
+`build_only`. On this page, "the build stage" stands for all the builders.
 - **Order.** A step waits for the steps that supply its inputs, and for earlier ones that write
   overlapping paths. Of the steps that are ready, the one that changes least often goes next.
 - **Stages.** A step that reads, writes or works in a marked path runs only in the build stage, and
-  so does one that sets `needs_build_image`. The rest run in the final stage. If the build depends
-  on one of those, such as the step that installs a library, it runs in both.
+  so does one that sets `needs_build_image` or names a builder. The rest run in the final stage. If
+  the build depends on one of those, such as the step that installs a library, it runs in both.
 - **Copies.** What a build step writes is copied, unless it's marked. If a marked path is inside
   it, that's removed first, in a stage of its own, so that it's in no layer of the final image.
 - **Clearing.** What the final stage had written there is removed before the copy. If the output is
@@ -96,7 +174,7 @@ The final image gets what the steps would write if they ran in one image, less t
   image.
 - What comes with the run image is your choice: a marked path that it already has, such as /tmp,
   stays in the final image, and nothing checks for that while building.
-- Declare narrow outputs. A build step that writes /usr/local ships all of the build image's
+- Declare narrow outputs. A build step that writes /usr/local ships all of its builder's
   /usr/local that isn't marked. Each output that's shipped has to exist after its step.
 - A build step can replace a file that came with the run image, but can't delete it. Do that in a
   step of the final stage.
@@ -121,7 +199,8 @@ The final image gets what the steps would write if they ran in one image, less t
   that from the run image's own files, and to see whether the output is a file or a folder. That
   needs BuildKit, which is the default since Docker 23.
 - If the run image has no shell, set `needs_build_image` on every step that has commands, and on any
-  that copies in a folder which a build step then writes in.
+  that copies in a folder which a build step then writes in. Naming a builder will also do. And
+  don't let one builder write inside an output that another ships, since that's cleared too.
 
 ## What's proved
 These hold for any project, and for the paths that its steps declare. They go from
@@ -129,10 +208,13 @@ what you declared to each stage's list of instructions, and **stop short of the 
 - **Paths.** A path is read name by name, so every spelling of it is the same path, and paths are
   compared by whole names. The planner's test of whether a step uses a path agrees with a separate
   definition, in terms of single files.
-- **Order.** There's one order, which has each declared step once, and both stages keep it. A step
-  comes after the steps that supply its inputs, as "Listing steps" defines them, and steps that
-  write overlapping paths keep their order. Every step is in a stage that the final image depends
-  on.
+- **Order.** There's one order, which has each declared step once, and every builder and the final
+  stage keep it. A step comes after the steps that supply its inputs, as "Listing steps" defines
+  them, and steps that write overlapping paths keep their order. Every step is in the final stage,
+  or in one that's copied from, either to the final stage or for a later step.
+- **Builders.** A step runs in just the builders that "Where a step runs" gives. Each builder starts
+  from its own image, runs its setup as root in /, and then does only its own steps and the copies
+  for them.
 - **Stable work.** No step goes next while a more stable one is ready, and a step waits only for the
   reasons in NOTES.md. A cycle that's reported is a real one, and needs a supplier that's listed
   late.
@@ -140,37 +222,50 @@ what you declared to each stage's list of instructions, and **stop short of the 
   own variables and commands. Its files are copied to the destinations that it gave, with its user
   as their owner. The launch has its own setting, and comes after every step.
 - **Marked paths.** No step, WORKDIR or copy in the final stage makes a marked file or folder. A
-  copy with a marked path inside is taken from a stage whose last act was to remove it. If the two
-  images are taken to be the same, a project is refused unless each marked path overlaps an output.
-- **Copies.** The build stage has every step that it depends on. Each unmarked path that it alone
-  writes is copied, before the next step in the final stage that uses it, from a stage that has run
-  the build just that far. The paths that are given to the clearing script are exactly those that
-  the final stage may have written there.
-- **Repeats.** A step that copies a changed file is said to repeat. So is every later one in its
-  stage, and every one in the final stage after a copy from the repeated part of the build.
-- No index is out of range. The five explicit panics, each for a case that only a bug here could
+  copy with a marked path inside is taken from a stage whose last act was to remove it. If no
+  builder has a setup, and each one's image is taken to be the run image, a project is refused
+  unless each marked path overlaps an output.
+- **Copies to the final stage.** Each unmarked path that only builders write is copied, before the
+  next step in the final stage that uses it, from a stage that has run one builder just that far.
+  That builder wrote the copied path, and ran every step that has written any of it since. The paths
+  that are given to the clearing script are exactly those that the final stage may have written
+  there.
+- **Copies between builders.** Every earlier output that a builder's step uses was written in that
+  builder, or has been copied in, alone or inside a newer one. A copy is of a whole output, from a
+  stage that has run its builder just as far as its step. It comes just before the first step that
+  uses it, and never after newer work that it overlaps. The clearing script is given exactly what
+  the builder may have written or been given there, and that builder's image after its setup.
+- **Repeats.** A step is said to repeat if somewhere that it runs has by then copied the changed
+  file in, or taken a copy from repeated work. The planner picks no other step.
+- No index is out of range. The seven explicit panics, each for a case that only a bug here could
   cause, are checked at run time.
 
 ## What's only tested
-- Writing the instructions as text: quoting, the stages' names, and the script that sets a step's
+- Writing the instructions as text: quoting, the names of stages and builders, and the script that sets a step's
   variables and runs its commands until one fails.
 - That clearing a path leaves the run image's own files and the folder that's copied into, removes
   the rest, makes way for a file, and stops the build if a removal fails.
 - That a sound project is accepted, the refusals that aren't named above, and whether two names are
   for the same image.
-- That no step is put in the build stage without need, and `repeated_by` names no step without need.
-- The lists that `build_steps`, `final_steps` and `copied_paths` return.
+- That no step is kept out of the final stage without need, and `repeated_by` names only the steps
+  that the planner picked.
+- The lists that `build_steps`, `final_steps`, `copied_paths`, `steps_in` and `paths_copied_into`
+  return.
 - What Docker does with a recipe: where a copied file lands, that each copy's source exists, what
-  misses the cache, and that the image is what running the steps in one image would give.
+  misses the cache, and that the image, and the files that each step finds, are what running the
+  steps in one image would give.
 
 Thousands of random recipes are built by a small imitation of Docker, and compared with running the
 steps as listed: the files and their owners, the folders and the owners that the final stage gave
 them, what each command saw, and what missed the cache. Their paths are spelled in many ways, some
 run images have files of their own, and some projects have late suppliers or cycles, which a
-separate model of the listing rules decides. Permissions and links aren't imitated. The scripts that
-run commands and clear paths are tried in a real /bin/sh, with `cp` in place of COPY and the mounts.
+separate model of the listing rules decides. Some have up to four builders, and that model also
+decides where each step runs and what's copied for it. Permissions and links aren't imitated. The
+scripts that run commands and clear paths are tried in a real /bin/sh, with `cp` in place of COPY
+and the mounts.
 **No recipe has been built by a real Docker engine,** so Dockerfile quoting, mounting, copying and
 caching follow Docker's rules as they were understood here.
 
 Planning 500 steps takes a few hundredths of a second. At worst the time grows with the cube of
-their number, and 2,000 take about three seconds.
+their number, and 2,000 take about three seconds. Spreading them over builders adds little, unless
+that makes the recipe itself much longer.

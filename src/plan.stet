@@ -65,7 +65,7 @@ pub type Plan {
     are_all_written(@build_only, @tasks)
   }
 
-  // It gets all the rest of what the build stage writes, in time for the steps that use it.
+  // The final stage gets all the rest of what the builders write, in time for its steps.
   claim is_all_delivered(@tasks, @tasks.size, @build_only, @transfers)
   claim are_in_order(@transfers)
     and every transfer in @transfers { is_called_for(@tasks, transfer) }
