@@ -241,8 +241,8 @@ what you declared to each stage's list of instructions, and **stop short of the 
   cause, are checked at run time.
 
 ## What's only tested
-- Writing the instructions as text: quoting, the names of stages and builders, and the script that sets a step's
-  variables and runs its commands until one fails.
+- Writing the instructions as text: quoting, the names of stages and builders, and the script that
+  sets a step's variables and runs its commands until one fails.
 - That clearing a path leaves the run image's own files and the folder that's copied into, removes
   the rest, makes way for a file, and stops the build if a removal fails.
 - That a sound project is accepted, the refusals that aren't named above, and whether two names are
