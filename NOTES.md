@@ -1,13 +1,12 @@
 # Notes
 
 ## Open questions
-- Should a builder with no steps count when deciding to refuse a marked path that no step writes? The ticket says "every builder", so it does: declaring a spare one with another image, or with setup commands, lifts the refusal.
-- Is it all right that `Place` and `Reason` each have a new case, `:builder` and `:unknown_builder`? The new refusals need them. An existing caller that matches every case of either, with no `else`, has to add an arm.
+None.
 
 ## Rules that must always hold
 1. Every step comes after the steps that supply its inputs.
 2. Steps that write overlapping paths keep their order.
-3. Each step runs with its own user, directory and environment, and never with another step's.
+3. Each step runs with its own user, directory and environment, and never with another step's. That includes its build arguments.
 4. A path that I marked for building only never reaches the final stage, by way of any builder.
 5. Nothing else is lost: every step runs, the final image has the last version of what it wrote, and a copy never deletes a file that came with the run image.
 6. Stable work never sits behind a step that changes more often, unless it has to wait.
@@ -17,6 +16,8 @@
 10. A file that a build step ships is at the path that I declared, unless a folder there came with the run image, or the final stage made one and declared no output in it.
 11. A step finds the last version of each output that it uses, whichever builder wrote it, and the final image loses none that's unmarked.
 12. A changed file repeats a step in a builder only if that builder has by then copied the file in, or taken a copy from repeated work.
+13. A step's commands get exactly the value that I gave for an argument, or else that step's default, whatever characters it has.
+14. Building with another value repeats the steps that take it, and none that comes before the first of them.
 
 ## Other rules
 - A read is supplied by the earlier steps that write any part of it, and by later ones only if there are none.
@@ -40,7 +41,7 @@
 - The folders inside a copy take the owners and permissions that they have in the builder that it's from.
 - Build steps that ship nothing, such as tests, still run: the final stage copies an empty folder from each builder that ends with some. That's /.recipe-empty, which is cleared first if a step or the builder's setup may have left something there.
 - A build step that writes / is refused, since its builder's whole image would be copied. With any path marked, so is copying files to /, which includes `./` in a step whose directory is /.
-- A marked path that no step writes is refused if every builder, the main one included, has the run image and no setup commands. Names are read as Docker reads them, so `gcc` is `docker.io/library/gcc:latest`.
+- A marked path that no step writes is refused if every builder, the main one included, has the run image and no setup commands. A builder with no steps counts too. Names are read as Docker reads them, so `gcc` is `docker.io/library/gcc:latest`.
 - A launch whose directory, or whose program's path, is marked is refused. So is one whose program's path climbs above the root.
 - The launch's command is written as ENTRYPOINT, so it replaces the run image's own.
 - An image with no tag that's named like a stage, such as `build`, is written with `:latest`.
@@ -49,5 +50,10 @@
 - The recipe gives a builder's name in a comment. Its stages are named by its place in the list, as `build-b1`.
 - A declared path can't have a backslash or a control character, begin with `~` or `$`, or climb above its top folder.
 - A variable's name is letters, digits and underscores, doesn't begin with a digit, and is set once in a step or the launch.
+- An argument's name follows the same rules, and a step has it once among its arguments and variables. Its default has no line feed, carriage return or zero byte.
+- A step with no commands ignores its arguments and variables, but a bad one is still refused.
+- Arguments change neither the order nor where a step runs.
+- An argument wins over a variable of the same name that comes with the image, but only in the steps that take it.
+- A new refusal may add a case to `Place` or `Reason`.
 - `repeated_by` may name too many steps: it doesn't read .dockerignore, and supposes that a repeated step writes different bytes.
 - A change to a file whose name ends in .dockerignore counts as a change to every file that's copied in.
