@@ -26,6 +26,7 @@ pub type Problem = problem.Problem
 pub type Place = problem.Place
 pub type Reason = problem.Reason
 pub type PathFault = location.PathFault
+pub type ArgumentFault = problem.ArgumentFault
 
 // A project whose steps have been put in order and divided between the stages.
 pub type Recipe { plan: Plan }

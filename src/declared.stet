@@ -47,6 +47,9 @@ pub data Step {
   directory: Text = "/",
   // Names and values. A value is literal, so $PATH in one isn't expanded.
   environment: List<(Text, Text)> = [],
+  // Names and defaults. The commands find each as a variable, which holds what was given with
+  // `--build-arg`, or else the default. A default is literal, and has to fit on one line.
+  arguments: List<(Text, Text)> = [],
   // Runs the step only in the main builder, even if it touches no path that's for building only.
   needs_build_image: Bool = false,
   // Runs the step only in the builder of this name, whatever `needs_build_image` says.

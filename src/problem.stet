@@ -19,6 +19,14 @@ pub type Reason =
   | copies_whole_image
   | comes_with_run_image(Text)
   | unknown_builder(Text)
+  | bad_argument(Text, ArgumentFault)
+
+pub table ArgumentFault | message: Str {
+  bad_name              | "needs a name of letters, digits and underscores that doesn't begin with a digit"
+  taken_twice           | "is taken twice"
+  also_variable         | "is also one of the step's variables"
+  bad_default           | "has a line break or a zero byte in its default"
+}
 
 pub data Problem { place: Place, reason: Reason }
 
@@ -54,5 +62,6 @@ fn explain(reason: Reason, place: Place) -> Text {
     :comes_with_run_image(path) =>
       "no step writes {path}, so it comes with the build image, which is also the run image"
     :unknown_builder(name) => "no builder is named \"{name}\""
+    :bad_argument(name, fault) => "the argument \"{name}\" {fault.message}"
   }
 }

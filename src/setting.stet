@@ -52,7 +52,9 @@ fn is_user(text: Str) -> Bool {
 
 fn is_account_name(name: Str) -> Bool { is_word(name, "_.-") and not name.starts_with("-") }
 
-fn is_variable_name(name: Str) -> Bool { is_word(name, "_") and name.get(0) is not some('0'..='9') }
+pub fn is_variable_name(name: Str) -> Bool {
+  is_word(name, "_") and name.get(0) is not some('0'..='9')
+}
 
 // The launch's values go in ENV instructions, which have no way to write a line break.
 fn is_value(place: Place, value: Str) -> Bool {

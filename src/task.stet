@@ -1,4 +1,5 @@
 // A step that has been checked, and the questions that the planner asks about its paths.
+import ./argument { Argument, check_arguments }
 import ./builder { Builder, find_builder }
 import ./declared { Frequency, Step }
 import ./location { Location }
@@ -21,6 +22,7 @@ pub data Task {
   // This includes the destinations of `files`.
   writes: List<Location>,
   setting: Setting,
+  arguments: List<Argument>,
   needs_build_image: Bool,
   // The builder that the step names, if it does.
   builder: Int?,
@@ -60,6 +62,7 @@ pub fn Task.read(step: Step, builders: [Builder] = []) -> Task fails Problem {
 
   check_command(place, step.commands)
   setting = Setting.read(place, step.user, step.directory, step.environment)
+  check_arguments(place, step.arguments, step.environment)
   files = step.files.map(
     ((source, destination)) => read_file(place, setting.directory, source, destination)
   )
@@ -73,6 +76,7 @@ pub fn Task.read(step: Step, builders: [Builder] = []) -> Task fails Problem {
       + step.writes.map(path => locate(place, setting.directory, path)),
     files,
     setting,
+    arguments: step.arguments,
     needs_build_image: step.needs_build_image,
     builder: if step.builder is some(name) { find_builder(place, builders, name) } else { none },
   }
@@ -158,6 +162,7 @@ pub spec fn Task.is_read_from(self, step: Step) -> Bool {
   @name == step.name
     and @changes == step.changes
     and @commands == step.commands
+    and @arguments == step.arguments
     and @needs_build_image == step.needs_build_image
     and @setting.is_read_from(step.user, step.directory, step.environment)
     and @files.size == step.files.size
