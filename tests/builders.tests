@@ -71,7 +71,7 @@ fn image_of(project: Project) -> Image {
   images = Map.of(image_files, ((name, paths)) => (name, Image { tree: Tree.of(files_at(paths)) }))
   text = Recipe.of(project).dockerfile()
   build(text, images, files_at(context_files), (script, _, _, edit tree) => {
-    for command in script.split_text(" && ") {
+    for command in script.commands.split_text(" && ") {
       match command.words().list() {
         ["run", ..] => {}
         ["touch", path] => tree.put(path, File { contents: 0 })

@@ -14,7 +14,7 @@ fn image_of(steps: [Step], build_only: List<Text> = [], run_files: List<Text> = 
   images: Map<Text, Image> = Map.of_pairs([("gcc", Image {}), ("slim", slim)])
   context: Files = Map.of(["key", ".npmrc"], path => ("{path}", File { contents: 1 }))
   build(planned.dockerfile(), images, context, (script, _, directory, edit tree) => {
-    for command in script.split_text(" && ") {
+    for command in script.commands.split_text(" && ") {
       match command.words().list() {
         ["mkdir", path] => tree.make_folder(path)
         ["touch", path] => tree.put(path, File { contents: 0 })

@@ -9,7 +9,7 @@ import ./random_projects {
   project_in_any_order, context_files, folders, lone_files, meant_by, outputs, overlap,
   random_project, respelled, target_of, tool, with_builders,
 }
-import ./toy_docker { File, Files, Image, Tree, build, is_under, name_of }
+import ./toy_docker { File, Files, Image, Script, Tree, build, is_under, name_of }
 
 // The name of each file that comes with the run image. No command depends on one, since the build
 // stage wouldn't have it.
@@ -18,10 +18,11 @@ const native = "native"
 // The name of a step that replaces its outputs with files, whatever they were.
 const packer = "pack"
 
-fn run_script(steps: [Step], script: Str, user: Str, directory: Str, edit tree: Tree) -> u64 {
-  if script == "setup" { return 0 }
+fn run_script(steps: [Step], script: Script, user: Str, directory: Str, edit tree: Tree) -> u64 {
+  if script == Script { variables: Map(), commands: "setup" } { return 0 }
 
-  step = steps.first_where(step => script.ends_with("run {step.name}")) else panic("no such step")
+  step = steps.first_where(step => script.commands.ends_with("run {step.name}"))
+    else panic("no such step")
   accounts: List<Text> = if user == "root" { [] } else { ["/etc/passwd"] }
   visible = step.reads + outputs(step) + accounts
 
@@ -31,7 +32,11 @@ fn run_script(steps: [Step], script: Str, user: Str, directory: Str, edit tree: 
     .sorted()
 
   inputs = Tree { files: tree.files.filter((path, _) => name_of(path) != native) }
-  saw = fnv.hash_64("{script} as {user} in {directory} {empty_folders}", inputs.digest(visible))
+  variables = script.variables.map((name, value) => (name, value)).sorted()
+  saw = fnv.hash_64(
+    "{script.commands} with {variables} as {user} in {directory} {empty_folders}",
+    inputs.digest(visible),
+  )
   made = File { contents: saw, owner: user }
   if step.name == packer {
     for path in step.writes {
@@ -125,8 +130,11 @@ fn run_as_listed(steps: [Step], run_image: Tree, final_steps: [Text]) -> (Tree, 
     natives = tree.files.filter((path, _) => name_of(path) == native)
     copy_in(step, edit tree)
     if not step.commands.is_empty() {
-      exports = step.environment.map(((name, value)) => "export {name}={value} && ").join("")
-      script = exports + step.commands.join(" && ")
+      script = Script {
+        variables: Map.of_pairs(step.environment),
+        commands: step.commands.join(" && "),
+      }
+
       saw[step.name] = run_script(steps, script, step.user, step.directory, edit tree)
     }
 
@@ -227,7 +235,7 @@ test "a copy between builders never removes what came with the one that it's int
     text = Recipe.of(project).dockerfile()
     image = build(text, images, context(), (script, user, directory, edit tree) => {
       lost_count = own_files(tree, seed).count(path => not tree.files.has(path))
-      if script.strip_prefix("setup ")?.to_u64() is some(index) {
+      if script.commands.strip_prefix("setup ")?.to_u64() is some(index) {
         tree.put("/builder", File { contents: index })
       } else {
         _ = run_script(project.steps, script, user, directory, edit tree)

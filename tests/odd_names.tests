@@ -32,7 +32,7 @@ test "an odd name is copied, entered, trimmed and cleared under just that name" 
   images: Map<Text, Image> = Map.of_pairs([("gcc", Image {}), ("slim", Image {})])
   context: Files = Map.of_pairs([(name, File { contents: 1 })])
   image = build(planned.dockerfile(), images, context, (script, _, directory, edit tree) => {
-    if script == "rm old" { tree.remove("{directory}/old") }
+    if script.commands == "rm old" { tree.remove("{directory}/old") }
     0
   })
 

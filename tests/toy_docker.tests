@@ -16,10 +16,22 @@ pub data Tree {
 }
 
 // Why a build stops.
-pub type Stopped = not_a_folder(Text) | is_a_folder(Text) | no_such_source(Text) | not_literal(Text)
+pub type Stopped =
+  | not_a_folder(Text)
+  | is_a_folder(Text)
+  | no_such_source(Text)
+  | not_literal(Text)
+  // A stage's ARG is named like one of its image's variables. Docker's two builders differ on which
+  // of them a RUN finds, so a recipe can rely on neither.
+  | hides_a_variable(Text)
+
+pub type Variables = Map<Text, Text>
+
+// What's left of a RUN's script after the `export`s and `unset`s that it begins with.
+pub data Script { variables: Variables, commands: Text }
 
 // One instruction that a step caused, with its key in the cache, and what it saw if it was a RUN.
-pub data Layer { step: Text, key: u64, saw: u64? = none }
+pub data Layer { step: Text, key: u64, saw: u64? = none, script: Script? = none }
 
 pub data Image {
   tree: Tree = Tree {},
@@ -27,7 +39,11 @@ pub data Image {
   ever_had: Set<Text> = Set(),
   user: Text = "the base image's user",
   directory: Text = "/the/base/image/directory",
+  // The variables that came with the base image, and those that the recipe's ENVs added.
+  base_variables: Variables = Map(),
   environment: List<(Text, Text)> = [],
+  // An ARG reaches every later RUN, in its stage and in any that starts from that one.
+  arguments: Variables = Map(),
   entry_point: List<Text> = [],
   key: u64 = 0,
   // The work behind this image. BuildKit does no other.
@@ -174,6 +190,72 @@ fn unquoted(word: Str) -> Text fails Stopped {
   text
 }
 
+// Splits off the first word, which ends at a space that's neither quoted nor escaped.
+fn cut_word(text: Str) -> (Str, Str) {
+  var quote: u8? = none, is_escaped = false
+  for at, byte in text.bytes {
+    if is_escaped {
+      is_escaped = false
+    } else if quote == byte {
+      quote = none
+    } else if byte == '\\' and quote != '\'' {
+      is_escaped = true
+    } else if quote is none {
+      if byte == ' ' { return (text[..at], text[at..]) }
+      if byte is '"' | '\'' { quote = byte }
+    }
+  }
+
+  (text, "")
+}
+
+// What follows the = in an ARG or an `export`, which is either literal or one quoted variable.
+fn value_of(word: Str, variables: Variables) -> Text fails Stopped {
+  name = word.strip_prefix(`"$`)?.strip_suffix(`"`) else return unquoted(word)
+  variables.get(name) else panic("{name} isn't set")
+}
+
+// Does an ARG. The value that was given for the build wins over a default, and with neither it's
+// the one from before the first FROM.
+fn declare(line: Str, edit arguments: Variables, given: Variables, global: Variables) {
+  (word, rest) = cut_word(line.trim_prefix("ARG "))
+  if not rest.is_empty() { panic("can't read {line}") }
+
+  (name, written) = word.cut('=')
+  if given.get(name) is some(value) {
+    arguments[name] = value
+  } else if written is some(value) {
+    arguments[name] = value_of(value, arguments)
+  } else if global.get(name) is some(value) {
+    arguments[name] = value
+  }
+}
+
+// Does what a shell in this image would, up to the script's first other command. test/shell.stet
+// tries a real one.
+fn start_script(script: Str, image: Image) -> Script {
+  var variables = copy image.base_variables, rest = script
+  for name, value in image.arguments {
+    if variables.has(name) { fail Stopped.hides_a_variable(name) }
+    variables[name] = value
+  }
+
+  loop {
+    if rest.strip_prefix("export ") is some(operands) {
+      (word, after) = cut_word(operands)
+      (name, value) = word.cut('=')
+      variables[name] = value_of(value else panic("can't run {script}"), variables)
+      rest = after.strip_prefix(" && ") else panic("can't run {script}")
+    } else if rest.strip_prefix("unset ") is some(operands) {
+      (names, after) = operands.cut_text(" && ")
+      for name in names.words() { _ = variables.swap_remove(name) }
+      rest = after else panic("can't run {script}")
+    } else {
+      return Script { variables, commands: rest }
+    }
+  }
+}
+
 // A COPY's source and destination, which follow its flags or are in an array. The source is a
 // pattern, in which [[] matches a bracket.
 fn copy_paths(line: Str) -> (Text, Text) {
@@ -191,17 +273,20 @@ fn copy_paths(line: Str) -> (Text, Text) {
 }
 
 // `shell` runs a script as a user in a directory, and returns a digest of all that it saw.
+// `given` has the build's arguments.
 pub fn build(
   dockerfile: Str,
   take images: Map<Text, Image>,
   context_files: Files,
-  shell: fn(Str, Str, Str, edit Tree) -> u64 fails Stopped,
+  shell: fn(Script, Str, Str, edit Tree) -> u64 fails Stopped,
+  given: Variables = Map(),
 ) -> Image {
   context = Tree.of(context_files)
-  var image = Image {}, name = "", step = ""
+  var image = Image {}, name = "", step = "", global: Variables = Map()
   for line in dockerfile.lines().filter(line => not line.is_empty()) {
     image.key = fnv.hash_64(line, image.key)
     words = line.words().list()
+    if words is ["RUN", ..] { image.key = fnv.hash_64("{image.arguments}", image.key) }
     match words {
       ["#", ..] => step = line[2..]
       ["FROM", base, "AS", next] => {
@@ -209,6 +294,8 @@ pub fn build(
         image = images.get(base) else panic("no image is called {base}")
         name = next
       }
+      ["ARG", ..] if name.is_empty() => declare(line, edit global, given, Map())
+      ["ARG", ..] => declare(line, edit image.arguments, given, global)
       ["USER", user] => image.user = user
       ["WORKDIR", ..] => {
         image.directory = unquoted(line.trim_prefix("WORKDIR "))
@@ -246,9 +333,10 @@ pub fn build(
       ["RUN", ..] => {
         if not image.environment.is_empty() { panic("an ENV would reach {line}") }
         command = array_in(line)
-        if command is ["/bin/sh", "-c", script] {
+        if command is ["/bin/sh", "-c", text] {
+          script = start_script(text, image)
           saw = shell(script, image.user, image.directory, edit image.tree)
-          image.layers.push(Layer { step, key: image.key, saw })
+          image.layers.push(Layer { step, key: image.key, saw, script })
         } else {
           if command[..2] != ["rm", "-rf"] or image.user != "root" { panic("can't run {line}") }
           for path in command[2..] { image.tree.remove(path) }
@@ -317,4 +405,54 @@ test "the toy reads quotes, and stops at a variable or a pattern" {
   expect unquoted(each("$a", `"$a"`, "it's", `a\`)) fails :not_literal(_)
   expect copy_paths(`COPY ["./[[]a]", "/[a]"]`) == ("/[a]", "/[a]")
   expect copy_paths("COPY [a] /a") fails :not_literal("[a]")
+}
+
+// The layers that these instructions make, in an image that has the variable OWN.
+fn layers_after(global: Str, instructions: Str, given: List<(Text, Text)> = []) -> List<Layer> {
+  base = Image { base_variables: Map.of_pairs([("OWN", "1")]) }
+  images: Map<Text, Image> = Map.of_pairs([("base", base)])
+  text = "{global}\nFROM base AS first\n{instructions}"
+  build(text, images, Map(), (_, _, _, edit _) => 0, Map.of_pairs(given)).layers
+}
+
+fn running(script: Str) -> Text { "RUN {json.encode(["/bin/sh", "-c", script])}" }
+
+// The variables that a last command then finds, after the script's `start`.
+fn found_after(
+  global: Str,
+  instructions: Str,
+  given: List<(Text, Text)> = [],
+  start: Str = "",
+) -> List<Text> {
+  layers = layers_after(global, "{instructions}\n{running("{start}true")}", given)
+  script = layers.last()?.script else panic("it's a RUN")
+  script.variables.map((name, value) => "{name}={value}").sorted()
+}
+
+test "the toy gives an ARG to every later RUN, even in a stage that starts from its own" {
+  expect found_after("", `ARG A="x y"`) == ["A=x y", "OWN=1"]
+  expect found_after("", "ARG A=x", [("A", ""), ("B", "unused")]) == ["A=", "OWN=1"]
+  expect found_after("", "ARG A=x\n{running("a")}\nFROM first AS second") == ["A=x", "OWN=1"]
+  expect found_after("", "ARG A=x\nFROM base AS second") == ["OWN=1"]
+  expect found_after("", "ARG OWN=2") fails :hides_a_variable("OWN")
+}
+
+test "the toy keeps an ARG before the first FROM from the stages that don't ask for it" {
+  global = ["ARG A=x", `ARG B="$A"`, "ARG A=y"].join("\n")
+  expect found_after(global, "") == ["OWN=1"]
+  expect found_after(global, "ARG A\nARG B\nARG C") == ["A=y", "B=x", "OWN=1"]
+  expect found_after(global, "ARG B", [("A", "$z")]) == ["B=$z", "OWN=1"]
+}
+
+test "the toy follows the exports and unsets that a script begins with" {
+  start = `export B="$A" && unset A OWN && export C='it'\''s && "$A"' && `
+  expect found_after("", "ARG A=x", start: start) == ["B=x", `C=it's && "$A"`]
+}
+
+test "the toy misses the cache from the first RUN after an ARG that has changed" {
+  instructions = [running("a"), "ARG A", running("b"), running("c")].join("\n")
+  old_layers = layers_after("ARG A=x", instructions)
+  new_layers = layers_after("ARG A=x", instructions, [("A", "y")])
+  expect new_layers.map(layer => old_layers.any(own => own.key == layer.key))
+    == [true, false, false]
 }
