@@ -9,8 +9,9 @@ pub module
 
 must only panic explicitly
 
+import ./src/argument { aliases_for }
 import ./src/declared
-import ./src/instructions { stage_text }
+import ./src/instructions { recipe_text }
 import ./src/layout { lay_out }
 import ./src/location { Location }
 import ./src/plan { Plan }
@@ -38,7 +39,10 @@ pub fn Recipe.of(project: Project) -> Recipe fails Problem {
 }
 
 // The recipe's text. The same project always gives the same text.
-pub fn Recipe.dockerfile(self) -> Text { lay_out(@plan).map(stage_text).join("\n") }
+pub fn Recipe.dockerfile(self) -> Text {
+  arguments = @plan.tasks.flat_map(placed => placed.task.arguments_in_use())
+  recipe_text(lay_out(@plan), aliases_for(arguments))
+}
 
 // The names of the steps that run in any builder, in order and once each.
 pub fn Recipe.build_steps(self) -> List<Text> {

@@ -68,6 +68,46 @@ test "marked paths are removed before a copy, and a test that comes after it sti
     """
 }
 
+test "an argument is read before the first stage, and reaches its steps through an alias" {
+  steps = [
+    step("before", :daily),
+    Step { ..step("stamp", :daily), arguments: [("VERSION", "dev")] },
+    Step { ..step("label", :daily), arguments: [("VERSION", "no $version")] },
+    step("after", :daily),
+  ]
+
+  (first, second) = ("RECIPE_ARG_VERSION_1", "RECIPE_ARG_VERSION_2")
+  expect Recipe.of(project_of(steps)).dockerfile() == """
+    # Build arguments, each with the alias that carries it to its steps
+    ARG VERSION=dev
+    ARG {first}="$VERSION"
+    ARG VERSION="no \\$version"
+    ARG {second}="$VERSION"
+
+    FROM debian AS final
+
+    # before
+    USER root
+    WORKDIR /
+    RUN ["/bin/sh", "-c", "true"]
+
+    # stamp
+    ARG {first}
+    RUN ["/bin/sh", "-c", "export VERSION=\\"${first}\\" && unset {first} && true"]
+
+    # label
+    ARG {second}
+    RUN ["/bin/sh", "-c", "export VERSION=\\"${second}\\" && unset {first} {second} && true"]
+
+    # after
+    RUN ["/bin/sh", "-c", "unset {first} {second} && true"]
+
+    # How a container starts
+    USER nobody
+
+    """
+}
+
 test "what the build may have deleted is cleared before a copy" {
   steps = [step("seed", :daily, writes: ["/app/data"]), built("bundle", ["/app"])]
   mounts = "--mount=type=bind,from=debian,target=/dev/base-image "

@@ -1,9 +1,17 @@
 // The build arguments that steps take.
+//
+// No stage declares one under its own name. An ARG can't be undone, so it would reach every later
+// step, and it would clash with an image's own variable of that name, such as PATH or NODE_VERSION.
+// So it's read into an alias before the first FROM, where no step sees it. A stage declares only
+// the alias, and the step's script moves the value back to the argument's name.
 import ./problem { ArgumentFault, Place, Problem }
 import ./setting { is_variable_name }
 
 // A name and a default.
 pub type Argument = (Text, Text)
+
+// Steps share an alias if they have the same name and the same default.
+pub type Aliases = Map<Argument, Text>
 
 pub fn check_arguments(place: Place, arguments: [Argument], environment: [(Text, Text)])
     fails Problem {
@@ -27,4 +35,31 @@ fn fault_in(argument: Argument, taken: Set<Text>, variables: Set<Text>) -> Argum
   // A default goes in an ARG instruction, which has no way to write a line break.
   if value.has('\n') or value.has('\r') or value.bytes.has(0) { return :bad_default }
   none
+}
+
+pub fn aliases_for(arguments: [Argument]) -> Aliases {
+  // A value that's given for one argument would override an alias of that name.
+  var taken = Set.of(arguments.map(argument => argument.0)), aliases = Aliases()
+  for argument in arguments {
+    if aliases.has(argument) { continue }
+
+    alias = free_alias(argument.0, taken)
+    taken.add(alias)
+    aliases[argument] = alias
+  }
+
+  aliases
+}
+
+fn free_alias(name: Str, taken: Set<Text>) -> Text {
+  var number = 1
+  loop {
+    alias = "RECIPE_ARG_{name}_{number}"
+    if not taken.has(alias) { return alias }
+    number += 1
+  }
+}
+
+pub fn alias_of(argument: Argument, aliases: Aliases) -> Text {
+  aliases.get(argument) else panic("each argument of a step with commands has an alias")
 }

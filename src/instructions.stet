@@ -1,7 +1,10 @@
 // Turns a stage's work into instructions, and those into text.
+import ./argument { Aliases, Argument, alias_of }
 import ./clearing { base_image_mount, build_stage_mount, clearing_script }
 import ./location { Location }
-import ./quoting { copy_arguments, docker_word, json_array, nearest_plain_path, shell_script }
+import ./quoting {
+  copy_arguments, docker_word, json_array, nearest_plain_path, script_opening, shell_script,
+}
 import ./setting { Setting }
 import ./stage { Base, Stage, StageName, Work, directory_of }
 import ./task { ContextFile, Task }
@@ -11,6 +14,8 @@ type Instruction =
   | heading(Text)
   | user(Text)
   | directory(Location)
+  // Gives the argument's alias to every later RUN, here and in the stages that start from this one.
+  | argument(Argument)
   | run(Program)
   // A file from the build context, and its owner unless that's root.
   | copy_file(ContextFile, Text?)
@@ -20,8 +25,8 @@ type Instruction =
   | start(List<(Text, Text)>, List<Text>)
 
 type Program =
-  // Variables, and commands to run with them.
-  | script(List<(Text, Text)>, List<Text>)
+  // Arguments and variables, and commands to run with them.
+  | script(List<Argument>, List<(Text, Text)>, List<Text>)
   | remove(List<Location>)
   // A copy's stage and path, and the paths to remove there, apart from what the base has.
   | clear(StageName, Location, List<Location>, Base)
@@ -34,14 +39,46 @@ type Writer {
 }
   claim @user == user_after(@instructions) and @directory == directory_after(@instructions)
 
-pub fn stage_text(stage: Stage) -> Text {
-  lines = instructions_for(stage.work).map(text_of)
-  "FROM {stage.base} AS {stage.name}\n" + lines.join("")
+pub fn recipe_text(stages: [Stage], aliases: Aliases) -> Text {
+  var texts = List<Text>(), scopes = Map<StageName, List<Text>>()
+  if not aliases.is_empty() { texts.push(aliases_text(aliases)) }
+  for stage in stages {
+    var in_scope: List<Text> = match stage.base {
+      :image(_) => []
+      :stage(name) => copy (scopes.get(name) else panic("a stage comes after its base"))
+    }
+
+    texts.push(stage_text(stage, aliases, edit in_scope))
+    scopes[stage.name] = in_scope
+  }
+
+  texts.join("\n")
+}
+
+// Declaring a name again replaces its default, and never a value that was given for the build.
+fn aliases_text(aliases: Aliases) -> Text {
+  var text = "# Build arguments, each with the alias that carries it to its steps\n"
+  for (name, value), alias in aliases {
+    text.add("ARG {name}={docker_word(value)}\nARG {alias}=\"${name}\"\n")
+  }
+
+  text
+}
+
+// `in_scope` has the aliases that a RUN is given.
+fn stage_text(stage: Stage, aliases: Aliases, edit in_scope: List<Text>) -> Text {
+  var text = "FROM {stage.base} AS {stage.name}\n"
+  for instruction in instructions_for(stage.work) {
+    if instruction is :argument(argument) { in_scope.push_unique(alias_of(argument, aliases)) }
+    text.add(text_of(instruction, aliases, in_scope))
+  }
+
+  text
 }
 
 fn instructions_for(all_work: [Work]) -> List<Instruction> {
   // They do all that was asked, in order, and nothing else. Each step's commands run with its own
-  // variables, as its own user and in its own directory, whatever came before.
+  // arguments and variables, as its own user and in its own directory, whatever came before.
   claim actions_in(result) == all_work.flat_map(actions_for)
 
   // WORKDIR makes its folder, so there's none that the work didn't call for.
@@ -62,7 +99,7 @@ fn Writer.add(edit self, work: Work) {
 
   match work {
     :comment(title) => @instructions.push(:heading(title))
-    :setup(commands) => @run_as_root(:script([], commands))
+    :setup(commands) => @run_as_root(:script([], [], commands))
     :step(task) => @add_task(task)
     :transfer(stale, base, source, transfer) => {
       if not stale.is_empty() { @run_as_root(:clear(source, transfer.path, stale, base)) }
@@ -98,7 +135,8 @@ fn Writer.add_task(edit self, task: Task) {
 
   if not task.commands.is_empty() {
     @enter(setting.user, setting.directory)
-    @instructions.push(:run(:script(setting.environment, task.commands)))
+    for argument in task.arguments { @instructions.push(:argument(argument)) }
+    @instructions.push(:run(:script(task.arguments, setting.environment, task.commands)))
   }
 }
 
@@ -125,12 +163,13 @@ fn Writer.enter(edit self, user: Str, directory: Location) {
   }
 }
 
-fn text_of(instruction: Instruction) -> Text {
+fn text_of(instruction: Instruction, aliases: Aliases, in_scope: [Text]) -> Text {
   match instruction {
     :heading(title) => "\n# {title}\n"
     :user(user) => "USER {user}\n"
     :directory(directory) => "WORKDIR {docker_word(directory.path())}\n"
-    :run(program) => "RUN {mounts_for(program)}{json_array(words_of(program))}\n"
+    :argument(argument) => "ARG {alias_of(argument, aliases)}\n"
+    :run(program) => "RUN {mounts_for(program)}{json_array(words_of(program, aliases, in_scope))}\n"
     :copy_file(file, owner) => {
       flag = owner.map(user => "--chown={user} ") else ""
       source = if file.source.is_root() { "." } else { file.source.path().trim_prefix("/") }
@@ -166,9 +205,12 @@ fn mounts_for(program: Program) -> Text {
     + "--mount=type=bind,from={stage},source={source},target={build_stage_mount}{source} "
 }
 
-fn words_of(program: Program) -> List<Text> {
+fn words_of(program: Program, aliases: Aliases, in_scope: [Text]) -> List<Text> {
   match program {
-    :script(environment, commands) => ["/bin/sh", "-c", shell_script(environment, commands)]
+    :script(arguments, environment, commands) => {
+      aliased = arguments.map(argument => (argument.0, alias_of(argument, aliases)))
+      ["/bin/sh", "-c", script_opening(aliased, in_scope) + shell_script(environment, commands)]
+    }
     :remove(paths) => with_paths(["rm", "-rf"], paths)
     :clear(_, top, paths, _) =>
       with_paths(["/bin/sh", "-c", clearing_script(), "sh", top.path()], paths)
@@ -180,12 +222,12 @@ fn with_paths(words: List<Text>, paths: [Location]) -> List<Text> {
 }
 
 // An instruction that does something, with the USER and WORKDIR that it's under if they matter.
-spec type Action = under(Text?, Location?, Instruction) | copying(Instruction)
+spec type Action = under(Text?, Location?, Instruction) | copying(Instruction) | declaring(Argument)
 
 spec fn actions_for(work: Work) -> [Action] {
   match work {
     :comment(_) | :new_folder(_) => []
-    :setup(commands) => [as_root(:script([], commands))]
+    :setup(commands) => [as_root(:script([], [], commands))]
     :step(task) => actions_of_step(task)
     :transfer(stale, base, source, transfer) => {
       copying = Action.copying(:copy_from(source, transfer.path, transfer.path))
@@ -208,7 +250,9 @@ spec fn actions_of_step(task: Task) -> [Action] {
   owner = if user == "root" or user == "0" { none } else { some(user) }
   copies = task.files.map(file => Action.copying(:copy_file(file, owner)))
   if task.commands.is_empty() { return copies }
-  copies + [:under(user, directory, :run(:script(environment, task.commands)))]
+  copies
+    + task.arguments.map(argument => Action.declaring(argument))
+    + [:under(user, directory, :run(:script(task.arguments, environment, task.commands)))]
 }
 
 spec fn as_root(program: Program) -> Action { :under("root", Location.root(), :run(program)) }
@@ -220,6 +264,7 @@ spec fn actions_in(instructions: [Instruction]) -> [Action] {
   match last {
     :heading(_) | :user(_) | :directory(_) => actions_in(before)
     :copy_file(_, _) | :copy_from(_, _, _) => actions_in(before) + [:copying(last)]
+    :argument(argument) => actions_in(before) + [:declaring(argument)]
     :run(_) | :start(_, _) =>
       actions_in(before) + [:under(user_after(before), directory_after(before), last)]
   }

@@ -1,7 +1,7 @@
 import ./declared { Step }
 
 fn final_text(work: [Work]) -> Text {
-  stage_text(Stage { base: :image("debian"), name: :final, work })
+  recipe_text([Stage { base: :image("debian"), name: :final, work }], Aliases())
 }
 
 test "no step inherits the user, directory or variables of the one before" {

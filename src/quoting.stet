@@ -14,6 +14,14 @@ pub fn shell_script(environment: [(Text, Text)], commands: [Text]) -> Text {
   (exports + [commands.map(as_one_command).join(joint)]).join(" && ")
 }
 
+// What goes before a `shell_script`, to set each variable from its alias, and then to hide all the
+// aliases that the RUN is given. No value is in the text, so none needs quoting.
+pub fn script_opening(aliased: [(Text, Text)], in_scope: [Text]) -> Text {
+  var opening = aliased.map(((name, alias)) => "export {name}=\"${alias}\" && ").join("")
+  if not in_scope.is_empty() { opening.add("unset {in_scope.join(" ")} && ") }
+  opening
+}
+
 // Whether this same shell may run several commands for it, perhaps from a file.
 fn may_hold_several(command: Str) -> Bool {
   not is_simple(command) or command.words().any(word => word == "." or word == "source")
@@ -34,7 +42,7 @@ fn as_one_command(command: Str) -> Text {
 // The form of RUN, COPY and ENTRYPOINT that can hold any argument on one line.
 pub fn json_array(words: [Text]) -> Text { "[{words.map(word => json.encode(word)).join(", ")}]" }
 
-// An argument of WORKDIR or ENV, where Docker expands variables and removes quotes.
+// An argument of WORKDIR, ENV or ARG, where Docker expands variables and removes quotes.
 pub fn docker_word(text: Str) -> Text {
   if is_plain(text) { text } else { "\"{escape(text, `"$\`)}\"" }
 }

@@ -108,6 +108,11 @@ fn locate_source(place: Place, path: Str) -> Location fails Problem {
   Location.in_context(path) catch fault { fail Problem { place, reason: :bad_path(path, fault) } }
 }
 
+// A task with no commands ignores its arguments.
+pub fn Task.arguments_in_use(self) -> List<Argument> {
+  if @commands.is_empty() { [] } else { @arguments }
+}
+
 pub fn Task.writes_to(self, path: Location) -> Bool { @writes.any(own => own.overlaps(path)) }
 
 // Whether the task could notice a change to `path`, or could change it. Besides what it declares,

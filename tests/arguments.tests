@@ -1,5 +1,6 @@
 // Steps that take build arguments, as a caller sees them.
-import recipe { Launch, Problem, Project, Recipe, Step }
+import recipe { Builder, Launch, Problem, Project, Recipe, Step }
+import ./toy_docker { File, Image, Layer, build }
 
 fn project_of(steps: [Step]) -> Project {
   Project {
@@ -18,6 +19,44 @@ fn step(name: Str, writes: List<Text>, arguments: List<(Text, Text)> = []) -> St
 fn stamp(arguments: List<(Text, Text)>) -> Step { step("stamp", ["/etc/release"], arguments) }
 
 const site = Step { name: "site", changes: :daily, files: [("public", "/srv/www")] }
+
+const deps = Step { ..step("deps", ["/go/pkg"]), files: [("go.mod", "/src/go.mod")] }
+
+fn compile(arguments: List<(Text, Text)> = [("VERSION", "dev")]) -> Step {
+  Step {
+    ..step("compile", ["/srv/server"], arguments),
+    files: [("cmd", "/src/cmd")],
+    reads: ["/src", "/go/pkg"],
+  }
+}
+
+// Builds the project in the toy Docker, with these values. Each image has the variables in `own`.
+fn layers_of(
+  project: Project,
+  given: List<(Text, Text)> = [],
+  own: List<(Text, Text)> = [],
+) -> List<Layer> {
+  base = Image { base_variables: Map.of_pairs(own) }
+  images = Map.of(["golang:1.23", "node:22", "debian:13-slim"], name => ("{name}", base))
+  context = Map.of(["go.mod", "cmd/main.go"], path => ("{path}", File { contents: 0 }))
+  text = Recipe.of(project).dockerfile()
+  image = build(text, images, context, (script, _, _, edit tree) => {
+    running = project.steps.first_where(step => step.commands == [script.commands])
+      else panic("can't run {script.commands}")
+    for path in running.writes { tree.make_folder(path) }
+    0
+  }, Map.of_pairs(given))
+
+  image.layers
+}
+
+// All the variables that this step's commands found, wherever they ran.
+fn found_by(name: Str, layers: [Layer]) -> List<Text> {
+  scripts = layers.filter(layer => layer.step == name).filter_map(layer => layer.script)
+  first = scripts.first() else panic("{name} didn't run")
+  expect scripts.all(script => script == first)
+  first.variables.map((variable, value) => "{variable}={value}").sorted()
+}
 
 fn refusal(only: Step) -> Text {
   _ = Recipe.of(project_of([only])) catch problem { return "{problem}" }
@@ -51,4 +90,87 @@ test "a bad argument is refused even with no commands, as a bad variable is" {
     place: :step("site"),
     reason: :bad_argument("1X", :bad_name),
   }
+}
+
+test "a step's commands find the value that was given, even an empty one, or else the default" {
+  project = project_of([deps, compile()])
+  expect found_by("compile", layers_of(project)) == ["VERSION=dev"]
+  expect found_by("compile", layers_of(project, [("VERSION", "1.4.2")])) == ["VERSION=1.4.2"]
+  expect found_by("compile", layers_of(project, [("VERSION", "")])) == ["VERSION="]
+  expect found_by("deps", layers_of(project, [("VERSION", "1.4.2")])) == []
+}
+
+test "another value repeats the step that takes it, and not the one before" {
+  project = project_of([deps, compile()])
+  cache = layers_of(project, [("VERSION", "1.4.2")]).map(layer => layer.key)
+  missed = layers_of(project, [("VERSION", "1.4.3")]).filter(layer => not cache.has(layer.key))
+  expect missed.map(layer => layer.step) == ["compile"]
+}
+
+test "an argument changes none of the answers" {
+  planned = Recipe.of(project_of([deps, each(compile(), compile([]))]))
+  expect planned.build_steps() == ["deps", "compile"] and planned.final_steps() == []
+  expect planned.copied_paths() == ["/srv/server"]
+  expect planned.repeated_by("go.mod") == ["deps", "compile"]
+}
+
+test "a default and a given value are both literal, and sit beside the variables" {
+  note = `it's "$HOME" \ #1`
+  project =
+    project_of([Step { ..stamp([("NOTE", note), ("EXTRA", "")]), environment: [("MODE", "fast")] }])
+  expect Recipe.of(project).final_steps() == ["stamp"]
+  expect found_by("stamp", layers_of(project)) == ["EXTRA=", "MODE=fast", "NOTE={note}"]
+  expect found_by("stamp", layers_of(project, [("NOTE", "a b; $(id) *")]))
+    == ["EXTRA=", "MODE=fast", "NOTE=a b; $(id) *"]
+}
+
+test "each step has its own default, in a builder or in the final stage" {
+  bundle = Step { ..step("bundle", ["/srv/www"], [("VERSION", "web-dev")]), builder: "web" }
+  project = Project {
+    ..project_of([bundle, stamp([("VERSION", "dev")])]),
+    builders: [Builder { name: "web", image: "node:22" }],
+  }
+
+  expect found_by("bundle", layers_of(project)) == ["VERSION=web-dev"]
+  expect found_by("stamp", layers_of(project)) == ["VERSION=dev"]
+  expect found_by(each("bundle", "stamp"), layers_of(project, [("VERSION", "2")])) == ["VERSION=2"]
+}
+
+test "a step with no commands ignores its arguments" {
+  others: List<Step> = each([], [stamp([("VERSION", "other")])])
+  expect Recipe.of(project_of([Step { ..site, arguments: [("VERSION", "dev")] }] + others))
+      .dockerfile()
+    == Recipe.of(project_of([site] + others)).dockerfile()
+}
+
+test "a later step never finds the argument, even after its builder has been cut for a copy" {
+  needs_build_image = each(false, true)
+  steps = [
+    stamp([("VERSION", "dev")]),
+    step("plain", ["/a"]),
+    Step { ..step("pinned", ["/b"]), environment: [("VERSION", "fixed")] },
+  ]
+
+  project = project_of(steps.map(own => Step { ..own, needs_build_image }))
+  layers = layers_of(project, each([], [("VERSION", "2")]))
+  expect found_by("plain", layers) == [] and found_by("pinned", layers) == ["VERSION=fixed"]
+}
+
+test "an argument wins over its image's variable, which a later step still finds" {
+  project = project_of([stamp([("NODE_VERSION", "dev")]), step("plain", ["/a"])])
+  own: List<(Text, Text)> = [("NODE_VERSION", "22")]
+  expect found_by("stamp", layers_of(project, own: own)) == ["NODE_VERSION=dev"]
+
+  layers = layers_of(project, [("NODE_VERSION", "23")], own)
+  expect found_by("stamp", layers) == ["NODE_VERSION=23"]
+  expect found_by("plain", layers) == ["NODE_VERSION=22"]
+}
+
+test "an argument or a variable may be named like an alias" {
+  project = project_of([
+    Step { ..stamp([("A", "a"), ("RECIPE_ARG_A_1", "b")]), environment: [("RECIPE_ARG_A_2", "c")] },
+  ])
+
+  expect found_by("stamp", layers_of(project, [("RECIPE_ARG_A_1", "x")]))
+    == ["A=a", "RECIPE_ARG_A_1=x", "RECIPE_ARG_A_2=c"]
 }
