@@ -6,16 +6,49 @@ import recipe { Launch, Project, Recipe, Step }
 
 // Returns what the step printed, and then its exit code.
 fn run_step(commands: List<Text>, environment: List<(Text, Text)> = []) -> Text {
+  run_last([Step { name: "only", changes: :daily, commands, environment }])
+}
+
+// Runs the last step's RUN. As in Docker, that gets each ARG of its stage as a variable, which here
+// holds `given`. It also gets the image's `own` variables, and no others.
+fn run_last(steps: List<Step>, given: Str = "", own: List<Text> = []) -> Text {
   project = Project {
     build_image: "debian",
     run_image: "debian",
-    steps: [Step { name: "only", changes: :daily, commands, environment }],
+    steps,
     launch: Launch { user: "root" },
   }
 
   text = Recipe.of(project).dockerfile()
-  line = text.lines().first_where(line => line.starts_with("RUN ")) else panic("there's a RUN")
-  run(json.decode<List<Text>>(line[4..]))
+  lines = (text.cut_text("FROM ").1 else panic("there's a stage")).lines()
+  variables = lines.filter_map(line => line.strip_prefix("ARG ")).map(name => "{name}={given}")
+  line = lines.last_where(line => line.starts_with("RUN ")) else panic("there's a RUN")
+  start: List<Text> = ["env", "-i", "PATH=/usr/bin:/bin"]
+  run(start + own + variables + json.decode<List<Text>>(line[4..]))
+}
+
+fn taking(name: Str, commands: List<Text>) -> Step {
+  Step { name: "taker", changes: :daily, commands, arguments: [(name, "dev")] }
+}
+
+fn check_arguments() {
+  // A value arrives exactly as it was given, even under a name that a shell sets when it starts.
+  for name in ["VERSION", "PATH", "IFS", "PWD"] {
+    for value in ["", "a b; $(id) *", `it's "$HOME" \ #1`, " two\nlines\n", "~", "a:~", "-n", "é"] {
+      check(run_last([taking(name, ["/usr/bin/printenv {name}"])], value), "{value}\n[0]")
+    }
+  }
+
+  // The step finds just what it would with a variable in the argument's place.
+  listing: List<Text> = ["env | sort"]
+  own: List<Text> = ["VERSION=image"]
+  check(run_last([taking("VERSION", listing)], "2", own), run_step(listing, [("VERSION", "2")]))
+
+  // A later step finds just what it would alone.
+  later = Step { name: "later", changes: :daily, commands: listing }
+  check(run_last([taking("VERSION", ["true"]), later], "2", own), run_last([later], own: own))
+
+  check(run_last([taking("VERSION", ["set -e; false; printf a", "printf b"])]), "[1]")
 }
 
 fn run(words: [Text]) -> Text {
@@ -64,6 +97,8 @@ fn main() {
 
   // Every variable is set, and none is expanded in another.
   check(run_step([`printf %s "$A $B $C"`], [("A", "1"), ("B", "$A"), ("C", "3")]), "1 $A 3[0]")
+
+  check_arguments()
 
   // Nothing in a later command hides an earlier one's failure.
   for later in ["printf a; printf b", "false || printf b", "true\nprintf b", "true & printf b"] {
