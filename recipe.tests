@@ -76,7 +76,7 @@ test "an argument is read before the first stage, and reaches its steps through 
     step("after", :daily),
   ]
 
-  (first, second) = ("RECIPE_ARG_VERSION_1", "RECIPE_ARG_VERSION_2")
+  (first, second) = ("RECIPE_ARG_VERSION_d55997bc", "RECIPE_ARG_VERSION_3b5126e2")
   expect Recipe.of(project_of(steps)).dockerfile() == """
     # Build arguments, each with the alias that carries it to its steps
     ARG VERSION=dev

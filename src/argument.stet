@@ -4,6 +4,7 @@
 // step, and it would clash with an image's own variable of that name, such as PATH or NODE_VERSION.
 // So it's read into an alias before the first FROM, where no step sees it. A stage declares only
 // the alias, and the step's script moves the value back to the argument's name.
+import fnv
 import ./problem { ArgumentFault, Place, Problem }
 import ./setting { is_variable_name }
 
@@ -38,12 +39,11 @@ fn fault_in(argument: Argument, taken: Set<Text>, variables: Set<Text>) -> Argum
 }
 
 pub fn aliases_for(arguments: [Argument]) -> Aliases {
-  // A value that's given for one argument would override an alias of that name.
   var taken = Set.of(arguments.map(argument => argument.0)), aliases = Aliases()
   for argument in arguments {
     if aliases.has(argument) { continue }
 
-    alias = free_alias(argument.0, taken)
+    alias = free_alias(argument, taken)
     taken.add(alias)
     aliases[argument] = alias
   }
@@ -51,13 +51,13 @@ pub fn aliases_for(arguments: [Argument]) -> Aliases {
   aliases
 }
 
-fn free_alias(name: Str, taken: Set<Text>) -> Text {
-  var number = 1
-  loop {
-    alias = "RECIPE_ARG_{name}_{number}"
-    if not taken.has(alias) { return alias }
-    number += 1
-  }
+// A value that's given under an alias's name would override it. So an alias is never an argument's
+// name, and ends in a hash that nobody would give by accident. Unlike a count, that also stays the
+// same when other steps are edited, and so keeps the cache.
+fn free_alias(argument: Argument, taken: Set<Text>) -> Text {
+  var alias = "RECIPE_ARG_{argument.0}_{Int(fnv.hash_32(argument.1)).hex(8)}"
+  while taken.has(alias) { alias.push('_') }
+  alias
 }
 
 pub fn alias_of(argument: Argument, aliases: Aliases) -> Text {

@@ -166,11 +166,34 @@ test "an argument wins over its image's variable, which a later step still finds
   expect found_by("plain", layers) == ["NODE_VERSION=22"]
 }
 
-test "an argument or a variable may be named like an alias" {
-  project = project_of([
-    Step { ..stamp([("A", "a"), ("RECIPE_ARG_A_1", "b")]), environment: [("RECIPE_ARG_A_2", "c")] },
-  ])
+// The alias that carries this argument to its steps.
+fn alias_for(argument: (Text, Text)) -> Text {
+  text = Recipe.of(project_of([stamp([argument])])).dockerfile()
+  line = text.lines().last_where(line => line.starts_with("ARG ")) else panic("there's an ARG")
+  line.trim_prefix("ARG ")
+}
 
-  expect found_by("stamp", layers_of(project, [("RECIPE_ARG_A_1", "x")]))
-    == ["A=a", "RECIPE_ARG_A_1=x", "RECIPE_ARG_A_2=c"]
+test "an argument or a variable may have the name that an alias would" {
+  name = alias_for(("A", "a"))
+  project = project_of([stamp([("A", "a"), (name, "b")])])
+  expect found_by("stamp", layers_of(project, [(name, "x")])) == ["A=a", "{name}=x"]
+
+  with_variable = project_of([Step { ..stamp([("A", "a")]), environment: [(name, "b")] }])
+  expect found_by("stamp", layers_of(with_variable)) == ["A=a", "{name}=b"]
+}
+
+test "a value for a name that no step takes reaches none, even if it's much like an alias" {
+  name = each("OTHER", "RECIPE_ARG_VERSION", "RECIPE_ARG_VERSION_1")
+  expect found_by("compile", layers_of(project_of([deps, compile()]), [(name, "x")]))
+    == ["VERSION=dev"]
+}
+
+test "editing one step's default doesn't repeat a step elsewhere that takes the same argument" {
+  projects = ["dev", "other"].map(value => project_of([
+    Step { ..step("check", [], [("VERSION", value)]), needs_build_image: true },
+    stamp([("VERSION", "dev")]),
+  ]))
+
+  expect layers_of(projects[0]).filter(layer => layer.step == "stamp")
+    == layers_of(projects[1]).filter(layer => layer.step == "stamp")
 }

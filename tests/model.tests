@@ -6,10 +6,10 @@ import random
 import recipe { Launch, Problem, Project, Recipe, Step }
 import ./listing { working_order }
 import ./random_projects {
-  project_in_any_order, context_files, folders, lone_files, meant_by, outputs, overlap,
-  random_project, respelled, target_of, tool, with_builders,
+  argument_names, project_in_any_order, context_files, folders, lone_files, meant_by, outputs,
+  overlap, random_given, random_project, respelled, target_of, tool, with_arguments, with_builders,
 }
-import ./toy_docker { File, Files, Image, Script, Tree, build, is_under, name_of }
+import ./toy_docker { File, Files, Image, Script, Tree, Variables, build, is_under, name_of }
 
 // The name of each file that comes with the run image. No command depends on one, since the build
 // stage wouldn't have it.
@@ -18,8 +18,11 @@ const native = "native"
 // The name of a step that replaces its outputs with files, whatever they were.
 const packer = "pack"
 
+// What every image comes with. A step may have a variable or an argument of the same name.
+const base_variables: Variables = Map.of_pairs([("LANG", "the image's")])
+
 fn run_script(steps: [Step], script: Script, user: Str, directory: Str, edit tree: Tree) -> u64 {
-  if script == Script { variables: Map(), commands: "setup" } { return 0 }
+  if script == Script { variables: base_variables, commands: "setup" } { return 0 }
 
   step = steps.first_where(step => script.commands.ends_with("run {step.name}"))
     else panic("no such step")
@@ -92,14 +95,15 @@ fn docker_build(
   dockerfile: Str,
   changed: Str = "",
   run_image: Tree = Tree {},
+  given: Variables = Map(),
 ) -> Image {
   var images = Map<Text, Image>()
-  images["tools"] = Image { tree: build_image_tree(), key: 1 }
-  images["more-tools"] = Image { tree: build_image_tree(), key: 3 }
-  images["slim"] = Image { tree: run_image, key: 2 }
+  images["tools"] = Image { tree: build_image_tree(), base_variables, key: 1 }
+  images["more-tools"] = Image { tree: build_image_tree(), base_variables, key: 3 }
+  images["slim"] = Image { tree: run_image, base_variables, key: 2 }
   build(dockerfile, images, context(changed), (script, user, directory, edit tree) => {
     run_script(project.steps, script, user, directory, edit tree)
-  })
+  }, given)
 }
 
 // Puts a step's files where it says that they go, by README.md's rule and not by Docker's.
@@ -123,18 +127,23 @@ fn copy_in(step: Step, edit tree: Tree) {
 
 // Returns what the steps left, and what each step's commands saw. Only a step that's in the final
 // stage can delete one of the run image's files.
-fn run_as_listed(steps: [Step], run_image: Tree, final_steps: [Text]) -> (Tree, Map<Text, u64>) {
+fn run_as_listed(
+  steps: [Step],
+  run_image: Tree,
+  final_steps: [Text],
+  given: Variables,
+) -> (Tree, Map<Text, u64>) {
   var tree = build_image_tree(), saw = Map<Text, u64>()
   for path, file in run_image.files { tree.put(path, file) }
   for step in steps {
     natives = tree.files.filter((path, _) => name_of(path) == native)
     copy_in(step, edit tree)
     if not step.commands.is_empty() {
-      script = Script {
-        variables: Map.of_pairs(step.environment),
-        commands: step.commands.join(" && "),
-      }
+      var variables = copy base_variables
+      for (name, value) in step.environment { variables[name] = value }
+      for (name, value) in step.arguments { variables[name] = given.get(name) else value }
 
+      script = Script { variables, commands: step.commands.join(" && ") }
       saw[step.name] = run_script(steps, script, step.user, step.directory, edit tree)
     }
 
@@ -157,10 +166,16 @@ fn leads_to_a_directory(project: Project, folder: Str) -> Bool {
 }
 
 // Builds the project's recipe, and compares that with running its steps in the given order.
-fn check_image(project: Project, in_order: [Step], seed: Int, run_image: Tree = Tree {}) {
+fn check_image(
+  project: Project,
+  in_order: [Step],
+  seed: Int,
+  run_image: Tree = Tree {},
+  given: Variables = Map(),
+) {
   planned = Recipe.of(respelled(project, seed))
-  image = docker_build(project, planned.dockerfile(), run_image: run_image)
-  (written, saw) = run_as_listed(in_order, run_image, planned.final_steps())
+  image = docker_build(project, planned.dockerfile(), run_image: run_image, given: given)
+  (written, saw) = run_as_listed(in_order, run_image, planned.final_steps(), given)
 
   var shipped = copy written
   for marked in project.build_only { shipped.remove(marked) }
@@ -215,6 +230,14 @@ test "the image is the same, and each step sees the same, if the steps are sprea
     project = with_builders(random_project(seed), seed)
     check_image(project, project.steps, seed)
     check_image(project, project.steps, seed, random_run_image(project, seed))
+  }
+}
+
+test "each step finds its own arguments and no other's, wherever it runs" {
+  for seed in 0..2000 {
+    plain = random_project(seed)
+    project = with_arguments(if seed % 2 == 0 { plain } else { with_builders(plain, seed) }, seed)
+    check_image(project, project.steps, seed, random_run_image(project, seed), random_given(seed))
   }
 }
 
@@ -359,4 +382,62 @@ test "with several builders too, the steps that are said to repeat are those tha
   for seed in 4000..5000 {
     check_repeats(with_builders(random_project(seed), seed), seed)
   }
+}
+
+// All that a caller can ask, apart from the text.
+fn answers_for(project: Project) -> List<List<Text>> {
+  planned = Recipe.of(project)
+  var answers: List<List<Text>> = [
+    planned.final_steps(),
+    planned.build_steps(),
+    planned.copied_paths(),
+    planned.steps_in(),
+    planned.paths_copied_into(),
+  ]
+  for builder in project.builders {
+    answers += [planned.steps_in(builder.name), planned.paths_copied_into(builder.name)]
+  }
+
+  answers + context_files.map(file => planned.repeated_by(file))
+}
+
+test "arguments change neither the order, nor where a step runs, nor what a file repeats" {
+  for seed in 5000..5500 {
+    plain = with_builders(random_project(seed), seed)
+    expect answers_for(with_arguments(plain, seed)) == answers_for(plain)
+    check_repeats(with_arguments(plain, seed), seed)
+  }
+}
+
+// With nothing marked and no builder named, the final stage runs every step in the one order.
+fn running_order(project: Project) -> List<Text> {
+  steps = project.steps.map(step => Step { ..step, builder: none, needs_build_image: false })
+  Recipe.of(Project { ..project, steps, build_only: [] }).final_steps()
+}
+
+test "another value repeats the steps that take it, and none before the first of them" {
+  var spared_count = 0
+  for seed in 6000..7000 {
+    project = with_arguments(with_builders(random_project(seed), seed), seed)
+    (text, order) = (Recipe.of(project).dockerfile(), running_order(project))
+    given = random_given(seed)
+    cache = Set.of(docker_build(project, text, given: given).layers.map(layer => layer.key))
+    for name in argument_names {
+      var changed = copy given
+      changed[name] = "another"
+
+      takers = project.steps
+        .filter(step => not step.commands.is_empty() and step.arguments.any(own => own.0 == name))
+        .map(step => step.name)
+      earlier = order[..order.find_where(own => takers.has(own)) else order.size]
+      for layer in docker_build(project, text, given: changed).layers {
+        if takers.has(layer.step) and layer.script is not none { expect not cache.has(layer.key) }
+        if earlier.has(layer.step) { expect cache.has(layer.key) }
+      }
+
+      if not takers.is_empty() { spared_count += earlier.size }
+    }
+  }
+
+  expect spared_count >= 1000
 }

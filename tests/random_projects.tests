@@ -152,6 +152,49 @@ pub fn with_builders(take project: Project, seed: Int) -> Project {
   project
 }
 
+// Some are also the names of variables, and one is much like another's alias.
+pub const argument_names: List<Text> = ["VERSION", "MODE", "LANG", "RECIPE_ARG_VERSION_1"]
+
+const value_pieces: List<Text> = [
+  "dev",
+  " ",
+  "\t",
+  "'",
+  `"`,
+  `\`,
+  "$MODE",
+  "#",
+  "=",
+  "-",
+  " && ",
+  "é",
+  "`",
+]
+
+fn random_value(edit rng: random.Rng) -> Text {
+  List.filled_by(rng.below(4), _ => pick(edit rng, value_pieces)).join("")
+}
+
+// The same project, with arguments for some of its steps.
+pub fn with_arguments(take project: Project, seed: Int) -> Project {
+  var rng = random.new(seed + 2_000_000)
+  for edit step in project.steps {
+    if rng.chance(0.6) { continue }
+
+    free = argument_names.filter(name => step.environment.all(variable => variable.0 != name))
+    step.arguments = rng.sample(free, 1 + rng.below(2)).map(name => (name, random_value(edit rng)))
+  }
+
+  project
+}
+
+// Values for some of the arguments. Unlike a default, one may have a line break.
+pub fn random_given(seed: Int) -> Map<Text, Text> {
+  var rng = random.new(seed + 3_000_000)
+  names = rng.sample(argument_names, rng.below(4))
+  Map.of(names, name => (name, random_value(edit rng) + pick(edit rng, ["", "", "\n"])))
+}
+
 // Another way to write a plain path, which starts from the root or from `directory`.
 fn respell(edit rng: random.Rng, path: Str, directory: Str? = none) -> Text {
   var spelling = "/", rest = path
