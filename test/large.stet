@@ -21,6 +21,12 @@ fn spread(take steps: List<Step>, builder_count: Int) -> List<Step> {
   steps
 }
 
+// Gives each step an argument, which has this many different defaults among them.
+fn stamped(take steps: List<Step>, default_count: Int) -> List<Step> {
+  for at, edit own in steps { own.arguments = [("VERSION", "{at % default_count}")] }
+  steps
+}
+
 fn check(shape: Str, steps: List<Step>, fewest_repeated: Int) {
   names = Set.of(steps.filter_map(own => own.builder)).keys()
   start = Clock.monotonic()
@@ -33,7 +39,7 @@ fn check(shape: Str, steps: List<Step>, fewest_repeated: Int) {
     launch: Launch { user: "nobody" },
   })
 
-  if planned.dockerfile().count(`"make"`) < count { panic("{shape}: a step is missing") }
+  if planned.dockerfile().count(`make"]`) < count { panic("{shape}: a step is missing") }
   if planned.repeated_by("0").size < fewest_repeated { panic("{shape}: too few steps repeat") }
   Console.print("{shape}: {Clock.monotonic() - start}")
 }
@@ -65,4 +71,8 @@ fn main() {
   // Half of the steps name no builder, and run in each of the others'.
   common = List.filled_by(count / 2, n => step(count + n, [], ["/out/common/{n}"]))
   check("shared by fifty builders", common + spread(gathering[..count / 2], 50), count / 2)
+
+  check("one argument for all", stamped(alternating, 1), count)
+  check("a default for each step", stamped(alternating, count), count)
+  check("a default for each step, in one builder", stamped(spread(separate, 1), count), count)
 }
