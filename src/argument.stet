@@ -16,9 +16,16 @@ pub type Aliases = Map<Argument, Text>
 
 pub fn check_arguments(place: Place, arguments: [Argument], environment: [(Text, Text)])
     fails Problem {
+  claim succeeds == can_be_taken(arguments, environment)
+
   variables = Set.of(environment.map(variable => variable.0))
   var taken = Set<Text>()
-  for argument in arguments {
+  for at, argument in arguments {
+    invariant can_be_taken(arguments[..at], environment)
+    invariant every name: Text {
+      taken.has(name) == any done in 0..at { arguments[done].0 == name }
+    }
+
     if fault_in(argument, taken, variables) is some(fault) {
       fail Problem { place, reason: :bad_argument(argument.0, fault) }
     }
@@ -39,8 +46,21 @@ fn fault_in(argument: Argument, taken: Set<Text>, variables: Set<Text>) -> Argum
 }
 
 pub fn aliases_for(arguments: [Argument]) -> Aliases {
+  claim every argument: Argument { result.has(argument) == arguments.has(argument) }
+
+  // No step can get another argument's value, or another step's default, by way of its alias.
+  claim are_apart(result, arguments)
+
   var taken = Set.of(arguments.map(argument => argument.0)), aliases = Aliases()
-  for argument in arguments {
+  for at, argument in arguments {
+    invariant every own: Argument { aliases.has(own) == arguments[..at].has(own) }
+    invariant every own in arguments { taken.has(own.0) }
+    invariant every own: Argument {
+      if aliases.get(own) is some(alias) { taken.has(alias) }
+    }
+
+    invariant are_apart(aliases, arguments)
+
     if aliases.has(argument) { continue }
 
     alias = free_alias(argument, taken)
@@ -55,6 +75,8 @@ pub fn aliases_for(arguments: [Argument]) -> Aliases {
 // name, and ends in a hash that nobody would give by accident. Unlike a count, that also stays the
 // same when other steps are edited, and so keeps the cache.
 fn free_alias(argument: Argument, taken: Set<Text>) -> Text {
+  claim not taken.has(result)
+
   var alias = "RECIPE_ARG_{argument.0}_{Int(fnv.hash_32(argument.1)).hex(8)}"
   while taken.has(alias) { alias.push('_') }
   alias
@@ -62,4 +84,23 @@ fn free_alias(argument: Argument, taken: Set<Text>) -> Text {
 
 pub fn alias_of(argument: Argument, aliases: Aliases) -> Text {
   aliases.get(argument) else panic("each argument of a step with commands has an alias")
+}
+
+pub spec fn can_be_taken(arguments: [Argument], environment: [(Text, Text)]) -> Bool {
+  every at, argument in arguments {
+    is_variable_name(argument.0)
+      and (every earlier in 0..at { arguments[earlier].0 != argument.0 })
+      and (every variable in environment { variable.0 != argument.0 })
+      and every byte in argument.1.bytes { byte is not ('\n' | '\r' | 0) }
+  }
+}
+
+// No alias is an argument's name, or another alias.
+spec fn are_apart(aliases: Aliases, arguments: [Argument]) -> Bool {
+  every own: Argument {
+    if aliases.get(own) is some(alias) {
+      (every other in arguments { other.0 != alias })
+        and every other: Argument { other == own or aliases.get(other) != alias }
+    }
+  }
 }

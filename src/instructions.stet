@@ -135,8 +135,19 @@ fn Writer.add_task(edit self, task: Task) {
 
   if not task.commands.is_empty() {
     @enter(setting.user, setting.directory)
-    for argument in task.arguments { @instructions.push(:argument(argument)) }
+    @declare(task.arguments)
     @instructions.push(:run(:script(task.arguments, setting.environment, task.commands)))
+  }
+}
+
+fn Writer.declare(edit self, arguments: [Argument]) {
+  claim @user == old @user and @directory == old @directory
+  claim @has_added(old self, arguments.map(argument => Action.declaring(argument)), none)
+
+  for at, argument in arguments {
+    invariant @has_added(old self, arguments[..at].map(done => Action.declaring(done)), none)
+
+    @instructions.push(:argument(argument))
   }
 }
 

@@ -1,5 +1,5 @@
 // A step that has been checked, and the questions that the planner asks about its paths.
-import ./argument { Argument, check_arguments }
+import ./argument { Argument, can_be_taken, check_arguments }
 import ./builder { Builder, find_builder }
 import ./declared { Frequency, Step }
 import ./location { Location }
@@ -168,6 +168,7 @@ pub spec fn Task.is_read_from(self, step: Step) -> Bool {
     and @changes == step.changes
     and @commands == step.commands
     and @arguments == step.arguments
+    and can_be_taken(@arguments, step.environment)
     and @needs_build_image == step.needs_build_image
     and @setting.is_read_from(step.user, step.directory, step.environment)
     and @files.size == step.files.size
