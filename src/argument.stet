@@ -59,8 +59,6 @@ pub fn aliases_for(arguments: [Argument]) -> Aliases {
       if aliases.get(own) is some(alias) { taken.has(alias) }
     }
 
-    invariant are_apart(aliases, arguments)
-
     if aliases.has(argument) { continue }
 
     alias = free_alias(argument, taken)

@@ -144,11 +144,7 @@ fn Writer.declare(edit self, arguments: [Argument]) {
   claim @user == old @user and @directory == old @directory
   claim @has_added(old self, arguments.map(argument => Action.declaring(argument)), none)
 
-  for at, argument in arguments {
-    invariant @has_added(old self, arguments[..at].map(done => Action.declaring(done)), none)
-
-    @instructions.push(:argument(argument))
-  }
+  for argument in arguments { @instructions.push(:argument(argument)) }
 }
 
 fn Writer.run_as_root(edit self, program: Program) {

@@ -22,6 +22,8 @@ pub fn repeated_tasks(plan: Plan, file: Location) -> List<Bool> {
     invariant is_repeated.size == at
       and is_output_stale.size == at
       and is_stale.size == plan.builders.size
+
+    // The flags so far are right.
     invariant every done in 0..at { is_repeated[done] == must_repeat(plan, file, done) }
     invariant every done in 0..at {
       is_output_stale[done] == is_from_repeated_work(plan, file, done)
