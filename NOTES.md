@@ -1,7 +1,7 @@
 # Notes
 
 ## Open questions
-None.
+- Is it all right that a value given under the exact name of one of the recipe's aliases, as in `--build-arg RECIPE_ARG_VERSION_d55997bc=x`, overrides that argument? Docker lets any ARG be overridden, and a recipe can't refuse that. Without aliases, an argument would clash with an image's own variable of the same name, which is far likelier.
 
 ## Rules that must always hold
 1. Every step comes after the steps that supply its inputs.

@@ -124,6 +124,65 @@ fn main() {
   copy into a builder, whose image after its setup stands in for the run image. So the output has to
   exist after its step, and a step can't delete what came with another builder.
 
+## Build arguments
+To stamp each release's version into a server with one recipe, let the step take an argument. Give
+it a name and a default:
+
+```stet
+import local/recipe { Launch, Project, Recipe, Step }
+
+fn main() {
+  planned = Recipe.of(Project {
+    build_image: "golang:1.23",
+    run_image: "debian:13-slim",
+    build_only: ["/src", "/go"],
+    steps: [
+      Step {
+        name: "deps",
+        changes: :weekly,
+        directory: "/src",
+        files: [("go.mod", "go.mod"), ("go.sum", "go.sum")],
+        commands: ["go mod download"],
+        writes: ["/go/pkg"],
+      },
+      Step {
+        name: "compile",
+        changes: :daily,
+        directory: "/src",
+        files: [("cmd", "cmd")],
+        arguments: [("VERSION", "dev")],
+        commands: [`go build -ldflags "-X main.version=$VERSION" -o /srv/server ./cmd`],
+        reads: ["/src", "/go/pkg"],
+        writes: ["/srv/server"],
+      },
+    ],
+    launch: Launch { command: ["/srv/server"], user: "nobody" },
+  })
+
+  Console.print(planned.dockerfile())
+}
+```
+
+```sh
+docker build .                            # The version is dev.
+docker build --build-arg VERSION=1.4.2 .  # This repeats "compile", and "deps" stays cached.
+```
+
+- **The value.** The step's commands find a variable that holds what was given, even if that's
+  empty, or else the step's default. Both are literal. Several steps may take one argument, each
+  with its own default. A step with no commands ignores its arguments.
+- **Other steps** don't find it, and nor does the container. If the image has a variable of that
+  name, such as NODE_VERSION, the argument replaces it only in the steps that take it.
+- **The cache.** Another value repeats the steps that take it, and so what follows them, as a
+  changed file would. Arguments don't change the order, so count a new value in the step's
+  `changes`.
+- **Aliases.** Docker's ARG would reach every later step. So the recipe reads each argument into an
+  alias, `RECIPE_ARG_` with its name and a hash, which each script unsets before its commands. Don't
+  give a value for an alias itself, since that overrides it.
+- **Limits.** Don't pass a secret, since Docker records arguments in an image's history. A name that
+  Docker knows keeps that meaning too, so a value for HTTP_PROXY reaches every step. And one that it
+  would fill in by itself, such as TARGETARCH, gets your default unless you give a value.
+
 ## Listing steps
 **List the steps in an order that would work** if they ran one after another. What a step reads is
 supplied by the earlier steps that write any part of it, and by later ones only if there are none.
@@ -221,6 +280,11 @@ what you declared to each stage's list of instructions, and **stop short of the 
 - **Settings.** A step's RUN is under the USER and WORKDIR that it declared, and is given just its
   own variables and commands. Its files are copied to the destinations that it gave, with its user
   as their owner. The launch has its own setting, and comes after every step.
+- **Arguments.** A step's arguments are declared just before its RUN, with its own defaults, and
+  that RUN is told to set those and no others. A project is refused if a step has a name twice among
+  its arguments and variables, or a default with a line break or a zero byte. The aliases that are
+  chosen for a list of arguments differ from each other and from those arguments' names. That the
+  value then reaches the commands is only tested.
 - **Marked paths.** No step, WORKDIR or copy in the final stage makes a marked file or folder. A
   copy with a marked path inside is taken from a stage whose last act was to remove it. If no
   builder has a setup, and each one's image is taken to be the run image, a project is refused
@@ -237,12 +301,14 @@ what you declared to each stage's list of instructions, and **stop short of the 
   the builder may have written or been given there, and that builder's image after its setup.
 - **Repeats.** A step is said to repeat if somewhere that it runs has by then copied the changed
   file in, or taken a copy from repeated work. The planner picks no other step.
-- No index is out of range. The seven explicit panics, each for a case that only a bug here could
+- No index is out of range. The nine explicit panics, each for a case that only a bug here could
   cause, are checked at run time.
 
 ## What's only tested
 - Writing the instructions as text: quoting, the names of stages and builders, and the script that
   sets a step's variables and runs its commands until one fails.
+- That a step's commands find the value that was given or else its default, that no other step finds
+  it, what another value repeats, and that arguments change none of the other answers.
 - That clearing a path leaves the run image's own files and the folder that's copied into, removes
   the rest, makes way for a file, and stops the build if a removal fails.
 - That a sound project is accepted, the refusals that aren't named above, and whether two names are
@@ -260,11 +326,11 @@ steps as listed: the files and their owners, the folders and the owners that the
 them, what each command saw, and what missed the cache. Their paths are spelled in many ways, some
 run images have files of their own, and some projects have late suppliers or cycles, which a
 separate model of the listing rules decides. Some have up to four builders, and that model also
-decides where each step runs and what's copied for it. Permissions and links aren't imitated. The
-scripts that run commands and clear paths are tried in a real /bin/sh, with `cp` in place of COPY
-and the mounts.
-**No recipe has been built by a real Docker engine,** so Dockerfile quoting, mounting, copying and
-caching follow Docker's rules as they were understood here.
+decides where each step runs and what's copied for it. Some take arguments, with odd defaults and
+values. Permissions and links aren't imitated. The scripts that run commands and clear paths are
+tried in a real /bin/sh, with `cp` in place of COPY and the mounts, and `env` in place of ARG.
+**No recipe has been built by a real Docker engine,** so Dockerfile quoting, arguments, mounting,
+copying and caching follow Docker's rules as they were understood here.
 
 Planning 500 steps takes a few hundredths of a second. At worst the time grows with the cube of
 their number, and 2,000 take about three seconds. Spreading them over builders adds little, unless
