@@ -262,64 +262,66 @@ The final image gets what the steps would write if they ran in one image, less t
   don't let one builder write inside an output that another ships, since that's cleared too.
 
 ## What's proved
-These hold for any project, and for the paths that its steps declare. They go from
-what you declared to each stage's list of instructions, and **stop short of the text.**
-- **Paths.** A path is read name by name, so every spelling of it is the same path, and paths are
-  compared by whole names. The planner's test of whether a step uses a path agrees with a separate
-  definition, in terms of single files.
-- **Order.** There's one order, which has each declared step once, and every builder and the final
-  stage keep it. A step comes after the steps that supply its inputs, as "Listing steps" defines
-  them, and steps that write overlapping paths keep their order. Every step is in the final stage,
-  or in one that's copied from, either to the final stage or for a later step.
+These hold for any project, and go by the paths that its steps declare. They cover the planning, up
+to each stage's list of instructions. **Writing that list as a Dockerfile, and what Docker and the
+shell then do with it, are only tested.**
+- **Paths.** Every spelling of a path is the same path, and /app doesn't contain /apple. A step
+  counts as using a path just if it could use a file there: one that it reads or writes, its
+  directory, or the account files unless it's root's.
+- **Order.** The steps are put in one order, which has each of them once, and every builder and the
+  final stage keep it. A step comes after the steps that supply its inputs, as "Listing steps"
+  defines them. Steps that write overlapping paths keep their listed order.
+- **No step is skipped.** Each runs in the final stage, or in a stage that something is later copied
+  from.
 - **Builders.** A step runs in just the builders that "Where a step runs" gives. Each builder starts
   from its own image, runs its setup as root in /, and then does only its own steps and the copies
   for them.
 - **Stable work.** No step goes next while a more stable one is ready, and a step waits only for the
-  reasons in NOTES.md. A cycle that's reported is a real one, and needs a supplier that's listed
-  late.
-- **Settings.** A step's RUN is under the USER and WORKDIR that it declared, and is given just its
-  own variables and commands. Its files are copied to the destinations that it gave, with its user
-  as their owner. The launch has its own setting, and comes after every step.
-- **Arguments.** A step's arguments are declared just before its RUN, with its own defaults, and
-  that RUN is told to set those and no others. A project is refused if a step has a name twice among
-  its arguments and variables, or a default with a line break or a zero byte. The aliases that are
-  chosen for a list of arguments differ from each other and from those arguments' names. That the
-  value then reaches the commands is only tested.
-- **Marked paths.** No step, WORKDIR or copy in the final stage makes a marked file or folder. A
-  copy with a marked path inside is taken from a stage whose last act was to remove it. If no
-  builder has a setup, and each one's image is taken to be the run image, a project is refused
-  unless each marked path overlaps an output.
-- **Copies to the final stage.** Each unmarked path that only builders write is copied, before the
-  next step in the final stage that uses it, from a stage that has run one builder just that far.
-  That builder wrote the copied path, and ran every step that has written any of it since. The paths
-  that are given to the clearing script are exactly those that the final stage may have written
-  there.
-- **Copies between builders.** Every earlier output that a builder's step uses was written in that
-  builder, or has been copied in, alone or inside a newer one. A copy is of a whole output, from a
-  stage that has run its builder just as far as its step. It comes just before the first step that
-  uses it, and never after newer work that it overlaps. The clearing script is given exactly what
-  the builder may have written or been given there, and that builder's image after its setup.
-- **Repeats.** A step is said to repeat if somewhere that it runs has by then copied the changed
-  file in, or taken a copy from repeated work. The planner picks no other step.
-- No index is out of range. The nine explicit panics, each for a case that only a bug here could
-  cause, are checked at run time.
+  reasons in NOTES.md. A project is refused for a cycle only if it really has one, which takes a
+  supplier that's listed late.
+- **Settings.** A step's commands are given its own user, directory and variables, and never another
+  step's. Its files are copied to the destinations that it gave, with its user as their owner. The
+  launch comes after every step, with its own user, directory and variables.
+- **Arguments.** The plan for a step sets its own arguments, with its own defaults, and no others.
+  An argument is refused if the step takes it twice or has a variable of that name, or if its
+  default has a line break or a zero byte. No alias is the same as another, or as the name of an
+  argument that's in use.
+- **Marked paths.** Nothing that the final stage does makes a marked file or folder, though one that
+  comes with the run image stays. A marked path inside an output is removed before that's copied. If
+  every builder has the run image and no setup, a marked path is refused unless some step writes at
+  least part of it.
+- **Copies to the final stage.** Each unmarked output of a step that runs only in builders is copied
+  to the final stage, alone or inside a larger one, before the next step there that uses it. A copy
+  comes from a builder that wrote that path, and that has missed no later write to it by then.
+- **Copies between builders.** Before a step runs in a builder, each earlier output that it uses has
+  been written there or copied in, alone or inside a newer one. A copy is of a whole output, as it
+  stood just after its step. It comes just before the first step that uses it, and never overwrites
+  newer work.
+- **Clearing.** Before either kind of copy, the paths that are picked for clearing are exactly those
+  that the receiving builder or final stage may already have written or copied there.
+- **Repeats.** `repeated_by` names a step if a builder that runs it, or the final stage if it runs
+  there, has by then copied the changed file in, or taken a copy from repeated work.
+- **Crashes.** No index is out of range. Nine other checks, which only a bug here could fail, are
+  made at run time and panic if they fail.
 
 ## What's only tested
 - Writing the instructions as text: quoting, the names of stages and builders, and the script that
   sets a step's variables and runs its commands until one fails.
-- That a step's commands find the value that was given or else its default, that no other step finds
-  it, what another value repeats, and that arguments change none of the other answers.
+- That a step's commands find an argument's given value or else its default, that no other step
+  finds it, what another value repeats, and that arguments change none of the other answers.
 - That clearing a path leaves the run image's own files and the folder that's copied into, removes
   the rest, makes way for a file, and stops the build if a removal fails.
-- That a sound project is accepted, the refusals that aren't named above, and whether two names are
-  for the same image.
-- That no step is kept out of the final stage without need, and `repeated_by` names only the steps
-  that the planner picked.
+- That a sound project is accepted, and whether two names are for the same image.
+- The refusals that aren't named above, such as of a bad name, or a variable that's set twice.
+- That steps which change equally often keep the order of the list, and that no step is kept out of
+  the final stage without need.
+- That `repeated_by` names no other steps, and takes a changed .dockerignore for a change to every
+  file.
 - The lists that `build_steps`, `final_steps`, `copied_paths`, `steps_in` and `paths_copied_into`
   return.
-- What Docker does with a recipe: where a copied file lands, that each copy's source exists, what
-  misses the cache, and that the image, and the files that each step finds, are what running the
-  steps in one image would give.
+- What Docker does with a recipe: where a copied file lands, that each copy's source exists, and
+  what misses the cache. So too that the final image, and the files that each step finds, are what
+  running the steps in one image would give.
 
 Thousands of random recipes are built by a small imitation of Docker, and compared with running the
 steps as listed: the files and their owners, the folders and the owners that the final stage gave
