@@ -59,3 +59,78 @@ warning, and could hurt. Should any be refused, or done another way?
    step that writes /go/pkg is enough for the project to be accepted, and the image's own /go stays.
 7. **Stable work can sit behind a step that it doesn't need.** Daily templates, listed before a
    daily package.json, come before the rare `npm install`, so each template edit repeats it.
+
+## 2027-01-09, a second look: links, owners and README.md's advice
+The program hasn't changed, so the two bugs above are still open.
+
+**Tried,** through a package that imports this one and isn't committed. There was no Docker engine,
+so the recipes were followed with a stand-in for COPY and the mounts, and a real shell for clearing.
+- 8,451 random projects of up to 15 steps and four builders, where any step may delete a path, leave
+  a link, or swap a file and a folder. Each gave what the listed order gives, through 18,522 runs of
+  the clearing script in dash or bash. None of those had a link on the way to a declared path.
+- Links on the way to an output (bugs 1 and 2), and outputs that are links.
+- README.md's three examples, its advice on owners (bug 3) and on deleting, and users other than root.
+- 40 steps with 500 files each, and 20,000 calls of `repeated_by`, which took two seconds in all.
+
+### Bugs
+**1. The run image's own files are deleted, with no warning, if a step makes a link that's on the way
+to a build step's output.**
+- Input: the run image `python:3.13-slim`, which has python3 and pip in /usr/local/bin, no marks, and
+  two daily steps:
+  1. "prefix" runs `ln -s /usr/local /opt/app`, and writes /opt/app.
+  2. "tool" sets `needs_build_image`, runs `touch /opt/app/bin/tool`, and writes /opt/app/bin.
+- Right answer: /usr/local/bin has python3, pip and tool, as it does if the steps run in one image.
+  Rule 5 in NOTES.md says that a copy never deletes a file that came with the run image. README.md
+  says that links aren't followed, which doesn't warn of this: it's the recipe's own RUN that follows
+  one and deletes them, and the COPY alone would be right.
+- What happened: every instruction succeeds, and /usr/local/bin has only tool. It's the same with the
+  relative link `../usr/local`, and if "tool" also declares /usr/local/bin/tool. All three files are
+  there if the link comes with both images, and no step makes it.
+
+**2. A file that a build step deleted still ships, with no warning, if it's below one of the run
+image's absolute links.** Debian has some, such as /var/run, which leads to /run, and
+/usr/lib/ssl/private.
+- Input: the run image `debian:13-slim`, no marks, and two daily steps that both write /var/run/app:
+  1. "seed" runs `mkdir /var/run/app` and `touch /var/run/app/old`.
+  2. "build" sets `needs_build_image`, and runs `mv /var/run/app/old /var/run/app/new`.
+- Right answer: the folder has only new. NOTES.md says that what the final stage had written is
+  removed before a copy, so that deleted files stay deleted. Both steps spell the path the same way,
+  so the package needn't follow a link to see that they overlap.
+- What happened: the final image has both old and new. It's right if the link is `../run`.
+- If "build" replaces the folder with a file, that lands at /var/run/app/app, beside old. Rule 10 says
+  that it's at /var/run/app, and neither of its exceptions applies.
+
+**3. README.md's step for giving a folder an owner can run before that user exists.**
+- Input: demo/main.stet's project, with "account" changing monthly, and this step listed last, as
+  "What to watch for" advises:
+  `Step { name: "own", changes: :rarely, directory: "/app", commands: ["chown app ."] }`.
+- Right answer: a recipe that builds, as the listed order does, or advice that covers this case.
+  README.md says to declare no reads or writes, and that the directory keeps the step after the copy.
+- What happened: "own" is the first step of the final stage, before `useradd`, and `chown` fails for
+  an invalid user. Adding `reads: ["/etc/passwd"]`, against the advice, puts it after "account".
+- Even then, and with the demo's own frequencies, it's before the copies of /app/templates and
+  /app/server that would have made /app. So `chown -R` there would miss them, with no warning.
+
+### For the owner to decide
+These follow from README.md or NOTES.md, so they aren't counted as bugs. Each could hurt, and all but
+the last are accepted with no warning.
+1. **An output that's a link ships as what it leads to.** A link at /usr/local/bin/tool, such as `npm
+   install -g` makes, becomes a plain file, away from the files that it loads. And if /srv/www links
+   to /src/site, those files ship as /srv/www, although /src is marked.
+2. **A copied file can bring the builder's whole /etc.** With /src marked, one step with
+   `files: [("cmd", "/src/cmd"), ("app.yml", "/etc/")]` gives `COPY --from=build /etc /etc`, which
+   replaces the run image's accounts and settings.
+3. **No step can be kept out of a builder.** Deleting nginx's 50x.html in the final stage, as README.md
+   advises, also runs in node:22 if a build step then writes that folder, and `rm` finds no such file.
+   An `apk add` that writes /etc runs there too, just because a later step there isn't root's.
+4. **One builder's accounts replace another's.** If `useradd` sets `needs_build_image`, as advised for
+   a run image with no shell, golang's /etc/passwd is copied into a node:22 builder just before
+   `USER node`, and over the run image's too.
+5. **A folder can lose its owner before a step needs it.** The user node copies in /app, runs `npm ci`
+   there, and then builds with `needs_build_image`, writing /app. The final stage gets /app by a
+   `COPY --from`, which may make it root's, and then runs `npm ci` in it as node. README.md warns only
+   about the container writing there, and doesn't say that the folder's permissions are lost too.
+6. **The launch can lack what it needs.** `["node", "/src/index.js"]` is accepted with /src marked. And
+   a launch that keeps the image's own command still gets `WORKDIR /`, in place of the image's.
+7. **A list that works can be refused as a cycle.** "compile" reads the image's /usr/local/lib and
+   writes /src/out. "install" reads /src/out and writes /usr/local/lib/libx.so.
