@@ -2,6 +2,7 @@
 
 ## Open questions
 - Is it all right that a value given under the exact name of one of the recipe's aliases, as in `--build-arg RECIPE_ARG_VERSION_d55997bc=x`, overrides that argument? Docker lets any ARG be overridden, and a recipe can't refuse that. Without aliases, an argument would clash with an image's own variable of the same name, which is far likelier.
+- Is it all right that nothing is cleared beyond a link that's inside an output and leads out of it? Say a step makes /var/run/app/old, and a build step deletes it but declares all of /var. The copy of /var has only the link, so clearing /run/app would also lose the files that the build kept. Rule 5 wins, and old stays.
 
 ## Rules that must always hold
 1. Every step comes after the steps that supply its inputs.
@@ -18,6 +19,7 @@
 12. A changed file repeats a step in a builder only if that builder has by then copied the file in, or taken a copy from repeated work.
 13. A step's commands get exactly the value that I gave for an argument, or else that step's default, whatever characters it has.
 14. Building with another value repeats the steps that take it, and none that comes before the first of them.
+15. A copy never deletes a file that came with the image, or leaves one that a build step deleted from my own outputs, whatever links are on the way to the path that I declared.
 
 ## Other rules
 - A read is supplied by the earlier steps that write any part of it, and by later ones only if there are none.
@@ -35,8 +37,10 @@
 - An output isn't copied into a builder if a later output that contains it is copied in its place.
 - Outputs that are copied into a builder for the same step arrive in the order that they were written.
 - If a step writes inside another builder's output, the final stage copies each from its own builder, the outer one first.
-- The rules for clearing and copying, here and in rules 5, 9 and 10, hold for a copy into a builder too. Its image, after its setup, stands in for the run image.
+- The rules for clearing and copying, here and in rules 5, 9, 10 and 15, hold for a copy into a builder too. Its image, after its setup, stands in for the run image.
 - Before a copy, what the final stage had already written there is removed, with the folders inside the copy that only led to it, so that deleted files stay deleted. If a removal fails, the build stops.
+- If the image has a link to a folder at an output's own path, the link stays and that folder is cleared. A link that a step made there is removed.
+- A file still counts as the image's if a step has moved its folder, and left a link that's on the way to the output.
 - A folder also gives way to a file that's copied with a folder above it. There, either exception in rule 10 stops the build.
 - The folders inside a copy take the owners and permissions that they have in the builder that it's from.
 - Build steps that ship nothing, such as tests, still run: the final stage copies an empty folder from each builder that ends with some. That's /.recipe-empty, which is cleared first if a step or the builder's setup may have left something there.

@@ -226,11 +226,17 @@ The final image gets what the steps would write if they ran in one image, less t
   it, that's removed first, in a stage of its own, so that it's in no layer of the final image.
 - **Clearing.** What the final stage had written there is removed before the copy. If the output is
   a folder, the final stage's folder at that path stays, with its owner and permissions. If it's a
-  file, that folder is removed whole, so the file is at exactly the path that you declared.
+  file, that folder is removed whole, so the file is at exactly the path that you declared. Symbolic
+  links on the way to the output make no difference, whether a step made them or the image has them.
 
 ## What to watch for
-- It believes your declarations. It doesn't read commands, follow symbolic links or look inside an
-  image.
+- It believes your declarations. In planning, it doesn't read commands, follow symbolic links or look
+  inside an image.
+- **Keep to one spelling of each place,** in every step and mark. Where /var/run is a link to /run,
+  /var/run/app and /run/app aren't known to overlap. So a step that uses one doesn't wait for a step
+  that writes the other, and a copy to one may clear what was written to the other.
+- A link inside an output ships as a link. What it leads to outside that output is neither copied nor
+  cleared, so a build step that changes /var/run/app should declare that path, and not /var.
 - What comes with the run image is your choice: a marked path that it already has, such as /tmp,
   stays in the final image, and nothing checks for that while building.
 - Declare narrow outputs. A build step that writes /usr/local ships all of its builder's
@@ -310,7 +316,8 @@ shell then do with it, are only tested.**
 - That a step's commands find an argument's given value or else its default, that no other step
   finds it, what another value repeats, and that arguments change none of the other answers.
 - That clearing a path leaves the run image's own files and the folder that's copied into, removes
-  the rest, makes way for a file, and stops the build if a removal fails.
+  the rest, makes way for a file, and stops the build if a removal fails, whatever links are on the
+  way.
 - That a sound project is accepted, and whether two names are for the same image.
 - The refusals that aren't named above, such as of a bad name, or a variable that's set twice.
 - That steps which change equally often keep the order of the list, and that no step is kept out of
@@ -330,7 +337,9 @@ run images have files of their own, and some projects have late suppliers or cyc
 separate model of the listing rules decides. Some have up to four builders, and that model also
 decides where each step runs and what's copied for it. Some take arguments, with odd defaults and
 values. Permissions and links aren't imitated. The scripts that run commands and clear paths are
-tried in a real /bin/sh, with `cp` in place of COPY and the mounts, and `env` in place of ARG.
+tried in a real /bin/sh, with `cp` in place of COPY and the mounts, and `env` in place of ARG. Some
+hundreds of recipes with real links are followed in that way under dash and bash, and compared with
+running the steps as listed.
 **No recipe has been built by a real Docker engine,** so Dockerfile quoting, arguments, mounting,
 copying and caching follow Docker's rules as they were understood here.
 

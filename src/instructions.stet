@@ -3,7 +3,7 @@ import ./argument { Aliases, Argument, alias_of }
 import ./clearing { base_image_mount, build_stage_mount, clearing_script }
 import ./location { Location }
 import ./quoting {
-  copy_arguments, docker_word, json_array, nearest_plain_path, script_opening, shell_script,
+  copy_arguments, docker_word, json_array, mount_source, script_opening, shell_script,
 }
 import ./setting { Setting }
 import ./stage { Base, Stage, StageName, Work, directory_of }
@@ -207,7 +207,7 @@ fn text_of(instruction: Instruction, aliases: Aliases, in_scope: [Text]) -> Text
 // Docker follows the links on the way to a mount's source, as it does for the copy.
 fn mounts_for(program: Program) -> Text {
   :clear(stage, top, _, base) = program else return ""
-  source = nearest_plain_path(top.path())
+  source = mount_source(top.path())
   "--mount=type=bind,from={base},target={base_image_mount} "
     + "--mount=type=bind,from={stage},source={source},target={build_stage_mount}{source} "
 }

@@ -58,16 +58,13 @@ pub fn copy_arguments(source: Str, destination: Str) -> Text {
   json_array([escape(pattern, `"'$`), escape(destination, `"'$`)])
 }
 
-// The absolute path itself if it needs no quoting, or else the nearest folder above it that needs
-// none. That's for a flag, which Docker splits at commas and doesn't read as it does an argument.
-pub fn nearest_plain_path(path: Str) -> Text {
-  var plain = ""
-  for name in path.trim_prefix("/").split('/') {
-    if not is_plain("/{name}") { break }
-    plain.add("/{name}")
-  }
-
-  if plain.is_empty() { "/" } else { plain }
+// What to mount to see an absolute path. A flag can only have one that needs no quoting, since
+// Docker splits it at commas and doesn't read it as it does an argument. So this is the path
+// itself, or the folder that it's in, or else the root, since a link further up could lead
+// anywhere.
+pub fn mount_source(path: Str) -> Text {
+  folder = path.cut_last('/').0
+  if is_plain(path) { path } else if is_plain(folder) { folder } else { "/" }
 }
 
 fn is_plain(text: Str) -> Bool { is_word(text, "/._-+") and not text.starts_with("-") }

@@ -273,14 +273,15 @@ fn random_scene(route: Route, reach: Reach, seed: Int) -> Scene {
     :above_both | :above_the_link_alone => "opt"
   }
 
-  seeding = "mkdir -p '{app}/sub'; chmod 700 '{app}'; touch '{app}/old' '{app}/sub/old'"
-  declarations: List<List<Text>> = [[app], [way.path], ["{app}/old", "{app}/sub/old"]]
+  seeding = "mkdir -p '{app}/sub'; chmod 700 '{app}'; touch '{app}/old' '{app}/sub/old'; "
+    + "ln -s /stage/srv '{app}/away'"
+  declarations: List<List<Text>> = [[app], [way.path], ["{app}/old", "{app}/sub/old", "{app}/away"]]
   seeded = declarations[rng.below(declarations.size)]
 
   var native: Text = "true"
   var changes: List<Text> = [
     "mv '{app}/old' '{app}/new'",
-    "rm -r '{app}/sub'",
+    "rm -r '{app}/sub' '{app}/away'",
     "rm -r '{app}/sub'; touch '{app}/sub'",
   ]
 
