@@ -84,9 +84,67 @@ fn check_rarer_names(shell: Str) {
   }
 }
 
+// A shell can only treat a name specially if it's in the shell's program. One that's stored as the
+// end of a longer word, as UID may be, is still among the variables that bash can list.
+fn names_known_to(shell: Str) -> List<Text> {
+  script = `LC_ALL=C grep -aoE '[A-Z_][A-Z0-9_]+' "$0"; compgen -v 2>/dev/null; true`
+  words: List<Text> = ["env", "-i", "PATH=/usr/bin:/bin", shell, "-c", script, shell]
+  exec.output(exec.any_command(words), timeout: 30s).lines().map(name => "{name}")
+}
+
+// Whether a step's commands find this value in each of the names, wherever they look for it.
+fn arrives(names: [Text], value: Str, shell: Str) -> Bool {
+  // A shell makes some of its variables only after it has run something, such as another export.
+  values: Values = [("first_of_all", "1")] + names.map(name => (name, "{value}"))
+  printing = "printf '%s\\n' {names.map(name => "\"${name}\"").join(" ")}"
+  in_child = "/usr/bin/printenv {names.join(" ")}"
+  scripts: List<List<Text>> = [
+    [in_child],
+    [printing, in_child, "({printing})", "f() \{ {printing}; }; f | /bin/cat", printing],
+  ]
+
+  scripts.all(commands => steps_with(values, commands).all(step => {
+    run_last([step], values, shell) == "{value}\n".repeat(names.size * commands.size) + "[0]"
+  }))
+}
+
+fn all_arrive(names: [Text], shells: [Text]) -> Bool {
+  ["1000", "dev", "", "0", `it's "$a" *`].all(
+    value => shells.all(shell => arrives(names, value, shell))
+  )
+}
+
+// Every name is either refused or gets its value. README.md lists just those that are refused.
+fn check_every_name(shells: [Text]) {
+  readme = io.read_text("README.md")
+  paragraph = (readme.cut_text("**Refused names.**").1 else "").cut_text("\n- ").0
+  listed =
+    paragraph.split('`').list().chunks(2).filter_map(pair => pair.get(1)).map(name => "{name}")
+  names = Set.of(shells.flat_map(shell => names_known_to(shell)) + listed).keys().sorted()
+  if names.size < 500 { panic("only {names.size} names were found") }
+
+  refused =
+    names.filter(name => steps_with([(name, "1")], ["true"]).all(step => is_refused(step, name)))
+
+  var wrong = List<Text>()
+  for batch in names.filter(name => not refused.has(name)).chunks(50) {
+    if not all_arrive(batch, shells) {
+      wrong.append(batch.filter(name => not all_arrive([name], shells)))
+      if wrong.is_empty() { panic("{batch} go wrong together") }
+    }
+  }
+
+  if not wrong.is_empty() {
+    panic("{wrong.size} of {names.size} go wrong: {wrong.join(" ")}")
+  }
+
+  check("{refused}", "{listed.sorted()}")
+}
+
 fn main() {
   io.with_temp_folder(temp => {
     shells = Shell.all.map(shell => shell.install("{temp}"))
+    check_every_name(shells)
     for shell in shells { check_uid_and_groups(shell) }
     for shell in shells { check_rarer_names(shell) }
   })
