@@ -55,6 +55,7 @@
 - A declared path can't have a backslash or a control character, begin with `~` or `$`, or climb above its top folder.
 - A variable's name is letters, digits and underscores, doesn't begin with a digit, and is set once in a step or the launch.
 - An argument's name follows the same rules, and a step has it once among its arguments and variables. Its default has no line feed, carriage return or zero byte.
+- A step that has UID or GROUPS, as an argument or a variable, needs `env` in its image.
 - A step with no commands ignores its arguments and variables, but a bad one is still refused.
 - Arguments change neither the order nor where a step runs.
 - An argument wins over a variable of the same name that comes with the image, but only in the steps that take it.

@@ -2,9 +2,7 @@
 import ./argument { Aliases, Argument, alias_of }
 import ./clearing { base_image_mount, build_stage_mount, clearing_script }
 import ./location { Location }
-import ./quoting {
-  copy_arguments, docker_word, json_array, mount_source, script_opening, shell_script,
-}
+import ./quoting { copy_arguments, docker_word, json_array, mount_source, step_script }
 import ./setting { Setting }
 import ./stage { Base, Stage, StageName, Work, directory_of }
 import ./task { ContextFile, Task }
@@ -216,7 +214,7 @@ fn words_of(program: Program, aliases: Aliases, in_scope: [Text]) -> List<Text> 
   match program {
     :script(arguments, environment, commands) => {
       aliased = arguments.map(argument => (argument.0, alias_of(argument, aliases)))
-      ["/bin/sh", "-c", script_opening(aliased, in_scope) + shell_script(environment, commands)]
+      ["/bin/sh", "-c", step_script(aliased, in_scope, environment, commands)]
     }
     :remove(paths) => with_paths(["rm", "-rf"], paths)
     :clear(_, top, paths, _) =>

@@ -50,6 +50,11 @@ fn check_uid_and_groups(shell: Str) {
     check(run_last([step, copy later], defaults, shell), "[1]")
   }
 
+  // The first command that fails still stops the step, with its own code.
+  for step in steps_with(defaults, ["echo a", "(exit 3)", "echo b"]) {
+    check(run_last([step], defaults, shell), "a\n[3]")
+  }
+
   given: Values = [("UID", "1234"), ("GROUPS", "audio")]
   check(run_last(steps[..1], given, shell), "1234 audio\n1234\naudio\n[0]")
 }

@@ -33,7 +33,7 @@ fn taking(name: Str, commands: List<Text>) -> Step {
 
 fn check_arguments() {
   // A value arrives exactly as it was given, even under a name that a shell sets when it starts.
-  for name in ["VERSION", "PATH", "IFS", "PWD"] {
+  for name in ["VERSION", "PATH", "IFS", "PWD", "UID", "GROUPS"] {
     for value in ["", "a b; $(id) *", `it's "$HOME" \ #1`, " two\nlines\n", "~", "a:~", "-n", "é"] {
       check(run_last([taking(name, ["/usr/bin/printenv {name}"])], value), "{value}\n[0]")
     }

@@ -15,7 +15,7 @@ pub const tool = "/b/tool"
 pub const context_files: List<Text> = ["p/file", "p/x/file", "q/file", "q/my file", "unused/file"]
 
 const first_commands: List<Text> = ["configure", "make"]
-const variables: List<Text> = ["MODE", "CC", "LANG"]
+const variables: List<Text> = ["MODE", "CC", "LANG", "GROUPS"]
 
 fn pick(edit rng: random.Rng, items: [Text]) -> Text { items[rng.below(items.size)] }
 
@@ -153,7 +153,7 @@ pub fn with_builders(take project: Project, seed: Int) -> Project {
 }
 
 // Some are also the names of variables, and one is much like another's alias.
-pub const argument_names: List<Text> = ["VERSION", "MODE", "LANG", "RECIPE_ARG_VERSION_1"]
+pub const argument_names: List<Text> = ["VERSION", "MODE", "LANG", "UID", "RECIPE_ARG_VERSION_1"]
 
 const value_pieces: List<Text> = [
   "dev",

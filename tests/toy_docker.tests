@@ -27,7 +27,7 @@ pub type Stopped =
 
 pub type Variables = Map<Text, Text>
 
-// What's left of a RUN's script after the `export`s and `unset`s that it begins with.
+// What's left of a RUN's script after the `exec env`, `export`s and `unset`s that it begins with.
 pub data Script { variables: Variables, commands: Text }
 
 // One instruction that a step caused, with its key in the cache, and what it saw if it was a RUN.
@@ -250,6 +250,16 @@ fn start_script(script: Str, image: Image) -> Script {
       (names, after) = operands.cut_text(" && ")
       for name in names.words() { _ = variables.swap_remove(name) }
       rest = after else panic("can't run {script}")
+    } else if rest.strip_prefix("exec env ") is some(operands) {
+      var (word, after) = cut_word(operands)
+      while word.cut('=') is (name, some(value)) {
+        variables[name] = value_of(value, variables)
+        (word, after) = cut_word(after.trim_prefix(" "))
+      }
+
+      (inner, left) = cut_word(after.trim_prefix(" -c "))
+      if word != "/bin/sh" or not left.is_empty() { panic("can't run {script}") }
+      return start_script(unquoted(inner), Image { base_variables: variables })
     } else {
       return Script { variables, commands: rest }
     }
@@ -447,6 +457,13 @@ test "the toy keeps an ARG before the first FROM from the stages that don't ask 
 test "the toy follows the exports and unsets that a script begins with" {
   start = `export B="$A" && unset A OWN && export C='it'\''s && "$A"' && `
   expect found_after("", "ARG A=x", start: start) == ["B=x", `C=it's && "$A"`]
+}
+
+test "the toy follows a script that starts another shell with more variables" {
+  text = running(`exec env B="$A" C='y z' /bin/sh -c 'unset A && true'`)
+  script = layers_after("", "ARG A=x\n{text}").last()?.script else panic("it's a RUN")
+  expect script.variables == Map.of_pairs([("OWN", "1"), ("B", "x"), ("C", "y z")])
+  expect script.commands == "true"
 }
 
 test "the toy misses the cache from the first RUN after an ARG that has changed" {
