@@ -1,7 +1,6 @@
 # Notes
 
 ## Open questions
-- Is it all right that a value given under the exact name of one of the recipe's aliases, as in `--build-arg RECIPE_ARG_VERSION_d55997bc=x`, overrides that argument? Docker lets any ARG be overridden, and a recipe can't refuse that. Without aliases, an argument would clash with an image's own variable of the same name, which is far likelier.
 - Is it all right that nothing is cleared beyond a link that's inside an output and leads out of it? Say a step makes /var/run/app/old, and a build step deletes it but declares all of /var. The copy of /var has only the link, so clearing /run/app would also lose the files that the build kept. Rule 5 wins, and old stays.
 
 ## Rules that must always hold
@@ -20,6 +19,7 @@
 13. A step's commands get exactly the value that I gave for an argument, or else that step's default, whatever characters it has.
 14. Building with another value repeats the steps that take it, and none that comes before the first of them.
 15. A copy never deletes a file that came with the image, or leaves one that a build step deleted from my own outputs, whatever links are on the way to the path that I declared.
+16. A step's commands get exactly the value of each argument and variable that's accepted, under dash and under bash.
 
 ## Other rules
 - A read is supplied by the earlier steps that write any part of it, and by later ones only if there are none.
@@ -59,6 +59,7 @@
 - A step with no commands ignores its arguments and variables, but a bad one is still refused.
 - Arguments change neither the order nor where a step runs.
 - An argument wins over a variable of the same name that comes with the image, but only in the steps that take it.
+- A value that's given under an alias's exact name overrides that argument.
 - A new refusal may add a case to `Place` or `Reason`.
 - `repeated_by` may name too many steps: it doesn't read .dockerignore, and supposes that a repeated step writes different bytes.
 - A change to a file whose name ends in .dockerignore counts as a change to every file that's copied in.

@@ -179,6 +179,12 @@ docker build --build-arg VERSION=1.4.2 .  # This repeats "compile", and "deps" s
 - **Aliases.** Docker's ARG would reach every later step. So the recipe reads each argument into an
   alias, `RECIPE_ARG_` with its name and a hash, which each script unsets before its commands. Don't
   give a value for an alias itself, since that overrides it.
+- **Refused names.** A step can't have an argument or a variable with one of these names, since dash
+  or bash sets it for itself: `_`, `BASHOPTS`, `BASHPID`, `BASH_ALIASES`, `BASH_ARGC`, `BASH_ARGV`,
+  `BASH_CMDS`, `BASH_COMMAND`, `BASH_LINENO`, `BASH_MONOSECONDS`, `BASH_SOURCE`, `BASH_SUBSHELL`,
+  `BASH_VERSINFO`, `DIRSTACK`, `EPOCHREALTIME`, `EPOCHSECONDS`, `EUID`, `FUNCNAME`, `HISTCMD`,
+  `LINENO`, `OPTIND`, `PIPESTATUS`, `PPID`, `RANDOM`, `SECONDS`, `SHELLOPTS`, `SHLVL` and `SRANDOM`.
+  Any other works under both, including UID, GROUPS and IFS. The launch may have any of them.
 - **Limits.** Don't pass a secret, since Docker records arguments in an image's history. A name that
   Docker knows keeps that meaning too, so a value for HTTP_PROXY reaches every step. And one that it
   would fill in by itself, such as TARGETARCH, gets your default unless you give a value.
@@ -315,6 +321,8 @@ shell then do with it, are only tested.**
   sets a step's variables and runs its commands until one fails.
 - That a step's commands find an argument's given value or else its default, that no other step
   finds it, what another value repeats, and that arguments change none of the other answers.
+- That each name of an argument or a variable is refused, or gets its value under dash and bash.
+  Every name that's found in those two programs is tried.
 - That clearing a path leaves the run image's own files and the folder that's copied into, removes
   the rest, makes way for a file, and stops the build if a removal fails, whatever links are on the
   way.

@@ -45,7 +45,8 @@ pub data Step {
   // A name or a number, with an optional group, as in "app" or "1000:1000". It owns `files` too.
   user: Text = "root",
   directory: Text = "/",
-  // Names and values. A value is literal, so $PATH in one isn't expanded.
+  // Names and values. A value is literal, so $PATH in one isn't expanded. Here and in `arguments`,
+  // README.md lists the names that are refused because a shell sets them, such as RANDOM.
   environment: List<(Text, Text)> = [],
   // Names and defaults. The commands find each as a variable, which holds what was given with
   // `--build-arg`, or else the default. A default is literal, and has to fit on one line.

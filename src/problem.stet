@@ -20,6 +20,8 @@ pub type Reason =
   | comes_with_run_image(Text)
   | unknown_builder(Text)
   | bad_argument(Text, ArgumentFault)
+  // The name of one of a step's arguments or variables.
+  | reserved_name(Text)
 
 pub table ArgumentFault | message: Str {
   bad_name              | "needs a name of letters, digits and underscores that doesn't begin with a digit"
@@ -63,5 +65,6 @@ fn explain(reason: Reason, place: Place) -> Text {
       "no step writes {path}, so it comes with the build image, which is also the run image"
     :unknown_builder(name) => "no builder is named \"{name}\""
     :bad_argument(name, fault) => "the argument \"{name}\" {fault.message}"
+    :reserved_name(name) => "the name \"{name}\" is one that a shell sets for itself, so the commands might not get its value"
   }
 }

@@ -56,6 +56,22 @@ pub fn is_variable_name(name: Str) -> Bool {
   is_word(name, "_") and name.get(0) is not some('0'..='9')
 }
 
+// Dash or bash would refuse a value for each of these, change it, or keep it from other programs.
+// BASH_MONOSECONDS is new in bash 5.3.
+const reserved_names: List<Text> = [
+  "_", "BASHOPTS", "BASHPID", "BASH_ALIASES", "BASH_ARGC", "BASH_ARGV", "BASH_CMDS", "BASH_COMMAND",
+  "BASH_LINENO", "BASH_MONOSECONDS", "BASH_SOURCE", "BASH_SUBSHELL", "BASH_VERSINFO", "DIRSTACK",
+  "EPOCHREALTIME", "EPOCHSECONDS", "EUID", "FUNCNAME", "HISTCMD", "LINENO", "OPTIND", "PIPESTATUS",
+  "PPID", "RANDOM", "SECONDS", "SHELLOPTS", "SHLVL", "SRANDOM",
+]
+
+// This is for a step's arguments and variables. The launch's aren't set by a shell.
+pub fn check_none_is_reserved(place: Place, variables: [(Text, Text)]) fails Problem {
+  for (name, _) in variables {
+    if reserved_names.has(name) { fail Problem { place, reason: :reserved_name(name) } }
+  }
+}
+
 // The launch's values go in ENV instructions, which have no way to write a line break.
 fn is_value(place: Place, value: Str) -> Bool {
   not value.bytes.has(0) and not (place is :launch and (value.has('\n') or value.has('\r')))

@@ -4,7 +4,7 @@ import ./builder { Builder, find_builder }
 import ./declared { Frequency, Step }
 import ./location { Location }
 import ./problem { Place, Problem }
-import ./setting { Setting, check_command, check_name }
+import ./setting { Setting, check_command, check_name, check_none_is_reserved }
 
 pub data ContextFile {
   source: Location,
@@ -63,6 +63,7 @@ pub fn Task.read(step: Step, builders: [Builder] = []) -> Task fails Problem {
   check_command(place, step.commands)
   setting = Setting.read(place, step.user, step.directory, step.environment)
   check_arguments(place, step.arguments, step.environment)
+  check_none_is_reserved(place, step.arguments + step.environment)
   files = step.files.map(
     ((source, destination)) => read_file(place, setting.directory, source, destination)
   )

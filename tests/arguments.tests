@@ -80,6 +80,14 @@ test "a step has each name once, among its arguments and variables" {
     == `in step "stamp", the argument "VERSION" is also one of the step's variables`
 }
 
+test "a name that a shell sets for itself is refused, even with no commands" {
+  values: List<(Text, Text)> = [("MODE", "fast"), ("RANDOM", "4")]
+  plain = each(stamp([]), Step { ..site, name: "stamp" })
+  expect refusal(each(Step { ..plain, arguments: values }, Step { ..plain, environment: values }))
+    == `in step "stamp", the name "RANDOM" is one that a shell sets for itself, so the commands `
+      + "might not get its value"
+}
+
 test "a default has no line break and no zero byte" {
   expect refusal(stamp([("NOTE", each("a\nb", "a\n", "a\rb", "\0"))]))
     == `in step "stamp", the argument "NOTE" has a line break or a zero byte in its default`
