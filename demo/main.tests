@@ -1,3 +1,5 @@
+import ../tests/advice { advised_owning_step }
+
 test "the demo's recipe fetches modules first, and ships only the server" {
   expect Recipe.of(go_service()).dockerfile() == """
     FROM golang:1.23 AS build
@@ -41,4 +43,28 @@ test "a change to the demo's sources keeps its modules" {
   expect planned.repeated_by("cmd/server/main.go") == ["sources", "compile"]
   expect planned.repeated_by("go.mod") == ["modules", "sources", "compile"]
   expect planned.repeated_by("templates/home.html") == ["templates"]
+}
+
+test "README.md's step for an owner comes after the account, and all that's copied to /app" {
+  var project = go_service()
+  edit account = project.steps.first_where(step => step.name == "account") else panic("it's there")
+  account.changes = each(:rarely, :monthly, :every_build)
+  if each(false, true) {
+    project.steps.insert(0, Step {
+      name: "key",
+      changes: :daily,
+      files: [(".npmrc", "/app/.npmrc")],
+    })
+
+    project.build_only.push("/app/.npmrc")
+  }
+
+  project.steps.push(advised_owning_step())
+  text = Recipe.of(project).dockerfile()
+  (before, after) = (text.cut_text(" AS final\n").1 else "").cut_text("# own\n")
+  for earlier in ["useradd", "COPY templates /app/templates", "/app/server /app/server"] {
+    expect before.contains(earlier)
+  }
+
+  expect after?.contains("chown -R app .") == true
 }
