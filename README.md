@@ -261,11 +261,12 @@ The final image gets what the steps would write if they ran in one image, less t
   part. That holds for the step's later commands too, since they share a shell.
 - Set `needs_build_image` on a step that mustn't run twice, such as one that makes a key. Give a new
   user a fixed uid, since copied files keep their owner's number.
-- A folder that only a copy makes may be root's. If the container writes there, list a later step
-  that runs as root, has the folder as its `directory`, and declares no reads or writes:
-  `Step { name: "own", changes: :rarely, directory: "/app", commands: ["chown node ."] }`. The
-  directory keeps it after the copy. Declaring the folder as written would move it to the build
-  stage, if anything in the folder is marked.
+- A folder that only a copy makes may be root's. To give it and all that's in it to a user, **list
+  this step last,** with your own folder and user:
+  `Step { name: "own", changes: :every_build, directory: "/app", commands: ["chown -R app ."] }`.
+  Keep `:every_build`, which puts it after every other step and copy, and doesn't stop it from being
+  cached. Keep it as root's, with no reads or writes, or a marked path in the folder could move it to
+  the build stage. It needs a shell in the run image.
 - Where a copy lands on something that the final stage wrote, the recipe uses `RUN --mount` to tell
   that from the run image's own files, and to see whether the output is a file or a folder. That
   needs BuildKit, which is the default since Docker 23.
