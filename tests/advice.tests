@@ -1,9 +1,9 @@
 // Follows the advice in README.md, and checks that it gives what it promises.
 import json
-import recipe { Frequency, Project, Recipe, Step }
+import recipe { Frequency, Launch, Project, Recipe, Step }
 import ./listing { working_order }
 import ./random_projects { folders, project_in_any_order, with_builders }
-import ./toy_docker { is_under }
+import ./toy_docker { File, Image, build, is_under }
 
 const readme: Str = embed "../README.md"
 
@@ -47,4 +47,58 @@ test "the step for an owner runs in the final stage, after all else that makes a
   }
 
   expect checked_count >= 1000
+}
+
+// README.md's rule for a run image with no shell.
+fn for_no_shell(take project: Project) -> Project {
+  written = project.steps.flat_map(step => step.writes)
+  for edit step in project.steps {
+    is_written_in = step.files.any(file => written.any(path => path.starts_with("{file.1}/")))
+    if not step.commands.is_empty() or is_written_in { step.needs_build_image = true }
+  }
+
+  project
+}
+
+// Each command makes the file that it's named after.
+fn making(name: Str, file: Str, writes: List<Text>) -> Step {
+  Step { name, changes: :daily, commands: [file], writes, needs_build_image: true }
+}
+
+// The files in the final image, which has to be built with no RUN.
+fn files_without_a_shell(steps: List<Step>) -> List<Text> {
+  run_image: Text = "gcr.io/distroless/static"
+  project = Project { build_image: "gcc", run_image, steps, launch: Launch { user: "65532" } }
+  planned = Recipe.of(for_no_shell(project))
+  expect not final_stage_of(planned).contains("\nRUN ")
+
+  images: Map<Text, Image> = Map.of_pairs([("gcc", Image {}), (run_image, Image {})])
+  context = Map.of(["robots.txt", "app.conf", "LICENSE"], path => ("{path}", File { contents: 0 }))
+  image = build(planned.dockerfile(), images, context, (script, _, _, edit tree) => {
+    tree.put(script.commands, File { contents: 1 })
+    0
+  })
+
+  image.tree.files.keys().sorted()
+}
+
+test "the rule for no shell covers a file that's copied in between two build steps" {
+  steps = [
+    making("site", "/app/www/index.html", ["/app"]),
+    Step { name: "robots", changes: :daily, files: [("robots.txt", "/app/www/robots.txt")] },
+    making("server", "/app/bin/server", ["/app/bin/server"]),
+  ]
+
+  expect files_without_a_shell(steps)
+    == ["/app/bin/server", "/app/www/index.html", "/app/www/robots.txt"]
+}
+
+test "the rule for no shell covers a file that's copied in with another, and then edited" {
+  files: List<(Text, Text)> = [("app.conf", "/etc/app.conf"), ("LICENSE", "/LICENSE")]
+  steps = [
+    Step { name: "conf", changes: :daily, files },
+    Step { ..making("edit", "/etc/app.conf", ["/etc/app.conf"]), reads: ["/etc/app.conf"] },
+  ]
+
+  expect files_without_a_shell(steps) == ["/LICENSE", "/etc/app.conf"]
 }
