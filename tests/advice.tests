@@ -2,7 +2,8 @@
 import json
 import recipe { Frequency, Launch, Project, Recipe, Step }
 import ./listing { working_order }
-import ./random_projects { folders, project_in_any_order, with_builders }
+import ./model { check_image }
+import ./random_projects { folders, outputs, overlap, project_in_any_order, with_builders }
 import ./toy_docker { File, Image, build, is_under }
 
 const readme: Str = embed "../README.md"
@@ -101,4 +102,31 @@ test "the rule for no shell covers a file that's copied in with another, and the
   ]
 
   expect files_without_a_shell(steps) == ["/LICENSE", "/etc/app.conf"]
+}
+
+// README.md's limit for several builders.
+fn keeps_builders_apart(project: Project) -> Bool {
+  project.steps.all(step => {
+    shipped =
+      outputs(step).filter(path => not project.build_only.any(marked => is_under(path, marked)))
+    elsewhere = project.steps.filter(other => other.builder != step.builder).flat_map(outputs)
+    not shipped.any(path => elsewhere.any(other => overlap(path, other)))
+  })
+}
+
+test "with the rule for no shell, the final stage has no RUN, and the image has every output" {
+  var single_count = 0, several_count = 0
+  for seed in 0..6000 {
+    project = for_no_shell(any_project(seed) else continue)
+    if not keeps_builders_apart(project) { continue }
+
+    planned = Recipe.of(project)
+    expect not final_stage_of(planned).contains("\nRUN ")
+    check_image(project, working_order(project.steps) else panic("it has no cycle"), seed)
+
+    builders = Set.of(project.steps.map(step => step.builder else ""))
+    if builders.size > 1 { several_count += 1 } else { single_count += 1 }
+  }
+
+  expect single_count >= 1000 and several_count >= 300
 }

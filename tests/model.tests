@@ -166,7 +166,7 @@ fn leads_to_a_directory(project: Project, folder: Str) -> Bool {
 }
 
 // Builds the project's recipe, and compares that with running its steps in the given order.
-fn check_image(
+pub fn check_image(
   project: Project,
   in_order: [Step],
   seed: Int,
