@@ -236,13 +236,13 @@ The final image gets what the steps would write if they ran in one image, less t
   links on the way to the output make no difference, whether a step made them or the image has them.
 
 ## What to watch for
-- It believes your declarations. In planning, it doesn't read commands, follow symbolic links or look
-  inside an image.
+- It believes your declarations. In planning, it doesn't read commands, follow symbolic links or
+  look inside an image.
 - **Keep to one spelling of each place,** in every step and mark. Where /var/run is a link to /run,
   /var/run/app and /run/app aren't known to overlap. So a step that uses one doesn't wait for a step
   that writes the other, and a copy to one may clear what was written to the other.
-- A link inside an output ships as a link. What it leads to outside that output is neither copied nor
-  cleared, so a build step that changes /var/run/app should declare that path, and not /var.
+- A link inside an output ships as a link. What it leads to outside that output is neither copied
+  nor cleared, so a build step that changes /var/run/app should declare that path, and not /var.
 - What comes with the run image is your choice: a marked path that it already has, such as /tmp,
   stays in the final image, and nothing checks for that while building.
 - Declare narrow outputs. A build step that writes /usr/local ships all of its builder's
@@ -265,14 +265,17 @@ The final image gets what the steps would write if they ran in one image, less t
   this step last,** with your own folder and user:
   `Step { name: "own", changes: :every_build, directory: "/app", commands: ["chown -R app ."] }`.
   Keep `:every_build`, which puts it after every other step and copy, and doesn't stop it from being
-  cached. Keep it as root's, with no reads or writes, or a marked path in the folder could move it to
-  the build stage. It needs a shell in the run image.
+  cached. Keep it as root's, with no reads or writes, or a marked path in the folder could move it
+  to the build stage. It needs a shell in the run image.
 - Where a copy lands on something that the final stage wrote, the recipe uses `RUN --mount` to tell
   that from the run image's own files, and to see whether the output is a file or a folder. That
   needs BuildKit, which is the default since Docker 23.
-- If the run image has no shell, set `needs_build_image` on every step that has commands, and on any
-  that copies in a folder which a build step then writes in. Naming a builder will also do. And
-  don't let one builder write inside an output that another ships, since that's cleared too.
+- If the run image has no shell, **set `needs_build_image` on every step,** even one that only
+  copies files. Naming a builder will also do. The final stage then has no RUN. With several
+  builders there's one limit: an output that ships mustn't overlap any path, even a marked one, that
+  a step in another builder writes. And since outputs should be narrow, give each copied file its
+  full path, as in `("LICENSE", "/LICENSE")`. A build step can't write /, and one that copies into
+  `/etc/` ships its builder's whole /etc.
 
 ## What's proved
 These hold for any project, and go by the paths that its steps declare. They cover the planning, up
@@ -327,6 +330,7 @@ shell then do with it, are only tested.**
 - That clearing a path leaves the run image's own files and the folder that's copied into, removes
   the rest, makes way for a file, and stops the build if a removal fails, whatever links are on the
   way.
+- That the advice on owners, and on a run image with no shell, gives what it promises.
 - That a sound project is accepted, and whether two names are for the same image.
 - The refusals that aren't named above, such as of a bad name, or a variable that's set twice.
 - That steps which change equally often keep the order of the list, and that no step is kept out of

@@ -52,12 +52,7 @@ test "the step for an owner runs in the final stage, after all else that makes a
 
 // README.md's rule for a run image with no shell.
 fn for_no_shell(take project: Project) -> Project {
-  written = project.steps.flat_map(step => step.writes)
-  for edit step in project.steps {
-    is_written_in = step.files.any(file => written.any(path => path.starts_with("{file.1}/")))
-    if not step.commands.is_empty() or is_written_in { step.needs_build_image = true }
-  }
-
+  for edit step in project.steps { step.needs_build_image = true }
   project
 }
 
