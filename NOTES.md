@@ -39,7 +39,8 @@
 - If a step writes inside another builder's output, the final stage copies each from its own builder, the outer one first.
 - The rules for clearing and copying, here and in rules 5, 9, 10 and 15, hold for a copy into a builder too. Its image, after its setup, stands in for the run image.
 - Before a copy, what the final stage had already written there is removed, with the folders inside the copy that only led to it, so that deleted files stay deleted. If a removal fails, the build stops.
-- If the image has a link to a folder at an output's own path, the link stays and that folder is cleared. A link that a step made there is removed.
+- If the image has a link to a folder at an output's own path, the link stays and that folder is cleared. A link that a step made there is removed, unless the image had something at that path.
+- If a folder above an output has a name that needs quoting, clearing for it misses the cache whenever its builder changes. It also needs `readlink`, if the builder has a link on the way.
 - A file still counts as the image's if a step has moved its folder, and left a link that's on the way to the output.
 - A folder also gives way to a file that's copied with a folder above it. There, either exception in rule 10 stops the build.
 - The folders inside a copy take the owners and permissions that they have in the builder that it's from.

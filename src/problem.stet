@@ -65,6 +65,7 @@ fn explain(reason: Reason, place: Place) -> Text {
       "no step writes {path}, so it comes with the build image, which is also the run image"
     :unknown_builder(name) => "no builder is named \"{name}\""
     :bad_argument(name, fault) => "the argument \"{name}\" {fault.message}"
-    :reserved_name(name) => "the name \"{name}\" is one that a shell sets for itself, so the commands might not get its value"
+    :reserved_name(name) =>
+      "the name \"{name}\" is one that a shell sets for itself, so a value for it could be lost"
   }
 }

@@ -84,8 +84,8 @@ test "a name that a shell sets for itself is refused, even with no commands" {
   values: List<(Text, Text)> = [("MODE", "fast"), ("RANDOM", "4")]
   plain = each(stamp([]), Step { ..site, name: "stamp" })
   expect refusal(each(Step { ..plain, arguments: values }, Step { ..plain, environment: values }))
-    == `in step "stamp", the name "RANDOM" is one that a shell sets for itself, so the commands `
-      + "might not get its value"
+    == `in step "stamp", the name "RANDOM" is one that a shell sets for itself, so a value for it `
+      + "could be lost"
 }
 
 test "a default has no line break and no zero byte" {
