@@ -194,6 +194,23 @@ fn check_a_link_that_came_with_the_image(target: Str) {
   check(Scene { ..scene, steps: [seed, replacing] }, shown, ["run/app", "var/run@"])
 }
 
+// The copy of var has only the link, so clearing beyond it would also lose what the build kept.
+fn check_a_link_that_leads_out_of_an_output() {
+  app: Text = "var/run/app"
+  image: Text = "mkdir run var; ln -s /stage/run var/run"
+  seed = step("seed", "mkdir {app} && touch {app}/old {app}/kept", [app])
+  check(
+    Scene { image, steps: [seed, built("build", "rm {app}/old", [app])] },
+    ["run/app/"],
+    ["run/app/", "run/app/kept"],
+  )
+  check(
+    Scene { image, steps: [seed, built("build", "rm {app}/old", ["var"])] },
+    ["run/app/"],
+    ["run/app/", "run/app/kept", "run/app/old"],
+  )
+}
+
 // How a path comes to lead to a folder. A chain has a second link, which is always the image's.
 type Route =
   | image_link
@@ -332,4 +349,5 @@ fn main() {
   check_every_way()
   for target in ["/stage/run", "../run"] { check_a_link_that_came_with_the_image(target) }
   check_a_link_that_a_step_made()
+  check_a_link_that_leads_out_of_an_output()
 }

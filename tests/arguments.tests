@@ -190,6 +190,12 @@ test "an argument or a variable may have the name that an alias would" {
   expect found_by("stamp", layers_of(with_variable)) == ["A=a", "{name}=b"]
 }
 
+test "a value that's given under an alias's exact name overrides that argument" {
+  given: List<(Text, Text)> = [("VERSION", "1"), ("RECIPE_ARG_VERSION_d55997bc", "2")]
+  expect found_by("stamp", layers_of(project_of([stamp([("VERSION", "dev")])]), given))
+    == ["VERSION=2"]
+}
+
 test "a value for a name that no step takes reaches none, even if it's much like an alias" {
   name = each("OTHER", "RECIPE_ARG_VERSION", "RECIPE_ARG_VERSION_1")
   expect found_by("compile", layers_of(project_of([deps, compile()]), [(name, "x")]))
