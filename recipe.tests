@@ -114,7 +114,7 @@ test "what the build may have deleted is cleared before a copy" {
     + "--mount=type=bind,from=build,source=/app,target=/dev/build-stage/app"
   expect Recipe.of(project_of(steps)).dockerfile().contains("""
     # Built by bundle
-    RUN {mounts} ["/bin/sh", "-c", {json.encode(clearing_script())}, "sh", "/app", "/app/data"]
+    RUN {mounts} ["/bin/sh", "-c", {json.encode(clearing_script)}, "sh", "/app", "/app/data"]
     COPY --from=build /app /app
     """)
 }

@@ -1,8 +1,8 @@
 // Turns a stage's work into instructions, and those into text.
 import ./argument { Aliases, Argument, alias_of }
-import ./clearing { base_image_mount, build_stage_mount, clearing_script }
+import ./clearing { clearing_command, clearing_mounts }
 import ./location { Location }
-import ./quoting { copy_arguments, docker_word, json_array, mount_source, step_script }
+import ./quoting { copy_arguments, docker_word, json_array, step_script }
 import ./setting { Setting }
 import ./stage { Base, Stage, StageName, Work, directory_of }
 import ./task { ContextFile, Task }
@@ -174,7 +174,7 @@ fn text_of(instruction: Instruction, aliases: Aliases, in_scope: [Text]) -> Text
     :user(user) => "USER {user}\n"
     :directory(directory) => "WORKDIR {docker_word(directory.path())}\n"
     :argument(argument) => "ARG {alias_of(argument, aliases)}\n"
-    :run(program) => "RUN {mounts_for(program)}{json_array(words_of(program, aliases, in_scope))}\n"
+    :run(program) => "RUN {operands_of(program, aliases, in_scope)}\n"
     :copy_file(file, owner) => {
       flag = owner.map(user => "--chown={user} ") else ""
       source = if file.source.is_root() { "." } else { file.source.path().trim_prefix("/") }
@@ -201,29 +201,16 @@ fn text_of(instruction: Instruction, aliases: Aliases, in_scope: [Text]) -> Text
   }
 }
 
-// Mounting the whole build stage would miss the cache even if the output came out the same. And
-// Docker follows the links on the way to a mount's source, as it does for the copy.
-fn mounts_for(program: Program) -> Text {
-  :clear(stage, top, _, base) = program else return ""
-  source = mount_source(top.path())
-  "--mount=type=bind,from={base},target={base_image_mount} "
-    + "--mount=type=bind,from={stage},source={source},target={build_stage_mount}{source} "
-}
-
-fn words_of(program: Program, aliases: Aliases, in_scope: [Text]) -> List<Text> {
+fn operands_of(program: Program, aliases: Aliases, in_scope: [Text]) -> Text {
   match program {
     :script(arguments, environment, commands) => {
       aliased = arguments.map(argument => (argument.0, alias_of(argument, aliases)))
-      ["/bin/sh", "-c", step_script(aliased, in_scope, environment, commands)]
+      json_array(["/bin/sh", "-c", step_script(aliased, in_scope, environment, commands)])
     }
-    :remove(paths) => with_paths(["rm", "-rf"], paths)
-    :clear(_, top, paths, _) =>
-      with_paths(["/bin/sh", "-c", clearing_script(), "sh", top.path()], paths)
+    :remove(paths) => json_array(["rm", "-rf"] + paths.map(path => "{path.path()}"))
+    :clear(source, top, paths, base) =>
+      "{clearing_mounts(base, source, top)} {json_array(clearing_command(top, paths))}"
   }
-}
-
-fn with_paths(words: List<Text>, paths: [Location]) -> List<Text> {
-  words + paths.map(path => "{path.path()}")
 }
 
 // An instruction that does something, with the USER and WORKDIR that it's under if they matter.

@@ -86,16 +86,8 @@ pub fn copy_arguments(source: Str, destination: Str) -> Text {
   json_array([escape(pattern, `"'$`), escape(destination, `"'$`)])
 }
 
-// What to mount to see an absolute path. A flag can only have one that needs no quoting, since
-// Docker splits it at commas and doesn't read it as it does an argument. So this is the path
-// itself, or the folder that it's in, or else the root, since a link further up could lead
-// anywhere.
-pub fn mount_source(path: Str) -> Text {
-  folder = path.cut_last('/').0
-  if is_plain(path) { path } else if is_plain(folder) { folder } else { "/" }
-}
-
-fn is_plain(text: Str) -> Bool { is_word(text, "/._-+") and not text.starts_with("-") }
+// Whether Docker reads it as it is, even in a flag.
+pub fn is_plain(text: Str) -> Bool { is_word(text, "/._-+") and not text.starts_with("-") }
 
 fn escape(text: Str, special: Str) -> Text {
   var escaped = ""

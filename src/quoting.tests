@@ -23,12 +23,3 @@ test "a copy names just one file, whatever is in its name" {
   expect copy_arguments("/out/[id].js", "/app/[id].js") == `["/out/[[]id].js", "/app/[id].js"]`
   expect copy_arguments("it's $5", "/app/a b") == `["./it\\'s \\$5", "/app/a b"]`
 }
-
-test mount_source {
-  "/app/data"       => "/app/data"
-  "/app/-x/.y"      => "/app/-x/.y"
-  "/app/my data/db" => "/"
-  "/app/a,rw=true"  => "/app"
-  "/app/web/é"      => "/app/web"
-  "/$HOME/data"     => "/"
-}
