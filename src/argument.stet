@@ -6,7 +6,7 @@
 // the alias, and the step's script moves the value back to the argument's name.
 import fnv
 import ./problem { ArgumentFault, Place, Problem }
-import ./setting { is_variable_name }
+import ./variable { is_variable_name }
 
 // A name and a default.
 pub type Argument = (Text, Text)

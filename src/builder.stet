@@ -1,8 +1,8 @@
 // The builders of a project, once they've been checked. Elsewhere each is known by its index.
 import ./declared { Project }
-import ./image { is_same_image }
+import ./image { check_image, is_same_image }
 import ./problem { Place, Problem }
-import ./setting { check_command, check_name, is_word }
+import ./words { check_command, check_name }
 
 // Only the main builder has no name.
 pub data Builder { name: Text?, image: Text, setup: List<Text> }
@@ -47,12 +47,6 @@ pub fn find_builder(place: Place, builders: [Builder], name: Str) -> Int fails P
 // Whether the builder starts with just what this image has.
 pub fn Builder.starts_as(self, image: Str) -> Bool {
   @setup.is_empty() and is_same_image(@image, image)
-}
-
-pub fn check_image(place: Place, image: Str) fails Problem {
-  if not is_word(image, "._-/:@") or image.starts_with("-") {
-    fail Problem { place, reason: :bad_image(image) }
-  }
 }
 
 pub spec fn are_builders_of(builders: [Builder], project: Project) -> Bool {

@@ -1,7 +1,16 @@
-// Compares the names of images as Docker reads them, where gcc is docker.io/library/gcc:latest.
+// Checks the names of images, and compares them as Docker reads them, where gcc is
+// docker.io/library/gcc:latest.
+import ./problem { Place, Problem }
+import ./words { is_word }
 
 // `tag` is none if only a digest says which version it is.
 type Reference { repository: Str, tag: Str?, digest: Str? }
+
+pub fn check_image(place: Place, image: Str) fails Problem {
+  if not is_word(image, "._-/:@") or image.starts_with("-") {
+    fail Problem { place, reason: :bad_image(image) }
+  }
+}
 
 // Whether the names alone show that they're one image. Two different tags may be too.
 pub fn is_same_image(one_name: Str, other_name: Str) -> Bool {

@@ -1,19 +1,18 @@
 // Checks a project, and makes every decision about its recipe.
-import ./builder {
-  Builder, are_builders_of, check_image, find_builder, main_builder, read_builders,
-}
+import ./builder { Builder, are_builders_of, find_builder, main_builder, read_builders }
 import ./declared { Project }
 import ./handover { Handover, are_handovers_for, derive_handovers }
-import ./image { is_same_image }
+import ./image { check_image, is_same_image }
 import ./location { Location }
 import ./order { keeps_dependencies, puts_stable_first, running_order }
 import ./placement { Placed, build_has_what_it_needs, has_the_right_builders, place, stays_clear }
 import ./problem { Problem }
-import ./setting { Setting, check_command }
+import ./setting { Setting }
 import ./task { Task, are_read_from, read_tasks }
 import ./transfer {
   Transfer, are_in_order, derive_transfers, is_all_delivered, is_called_for, is_marked,
 }
+import ./words { check_command }
 
 pub type Plan {
   pub readonly builders: List<Builder>,

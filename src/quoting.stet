@@ -1,10 +1,8 @@
 // Writes text so that a shell or a Dockerfile's parser reads it back unchanged.
 import json
 import shlex
-import ./setting { is_word }
-
-// Bash won't let a script set these, but takes them from its environment when it starts.
-const inherited_names: List<Text> = ["UID", "GROUPS"]
+import ./variable { changes_splitting, must_be_inherited }
+import ./words { is_word }
 
 // The whole script for a step's RUN. `aliased` has each argument's name and alias, and `in_scope`
 // has all the aliases that the RUN is given.
@@ -14,7 +12,7 @@ pub fn step_script(
   environment: [(Text, Text)],
   commands: [Text],
 ) -> Text {
-  sets_ifs = aliased.any(own => own.0 == "IFS") or environment.any(own => own.0 == "IFS")
+  sets_ifs = (aliased + environment).any(own => changes_splitting(own.0))
   script = script_opening(aliased.filter(own => not is_inherited(own)), in_scope)
     + shell_script(environment.filter(own => not is_inherited(own)), commands, sets_ifs)
   inherited =
@@ -23,7 +21,7 @@ pub fn step_script(
   "exec env {inherited.join(" ")} /bin/sh -c {shlex.quote(script)}"
 }
 
-fn is_inherited(variable: (Text, Text)) -> Bool { inherited_names.has(variable.0) }
+fn is_inherited(variable: (Text, Text)) -> Bool { must_be_inherited(variable.0) }
 
 fn from_alias(argument: (Text, Text)) -> Text { "{argument.0}=\"${argument.1}\"" }
 

@@ -4,7 +4,9 @@ import ./builder { Builder, find_builder }
 import ./declared { Frequency, Step }
 import ./location { Location }
 import ./problem { Place, Problem }
-import ./setting { Setting, check_command, check_name, check_none_is_reserved }
+import ./setting { Setting }
+import ./variable { check_none_is_reserved }
+import ./words { check_command, check_name }
 
 pub data ContextFile {
   source: Location,
