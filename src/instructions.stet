@@ -6,6 +6,7 @@ import ./quoting { copy_arguments, docker_word, json_array, step_script }
 import ./setting { Setting }
 import ./stage { Base, Stage, StageName, Work, directory_of }
 import ./task { ContextFile, Task }
+import ./variable { Variable }
 
 type Instruction =
   // A blank line and a comment.
@@ -20,11 +21,11 @@ type Instruction =
   // A stage, a path in that stage, and where it goes in this one.
   | copy_from(StageName, Location, Location)
   // A container's variables and command. No other has an ENV, which would reach every later step.
-  | start(List<(Text, Text)>, List<Text>)
+  | start(List<Variable>, List<Text>)
 
 type Program =
   // Arguments and variables, and commands to run with them.
-  | script(List<Argument>, List<(Text, Text)>, List<Text>)
+  | script(List<Argument>, List<Variable>, List<Text>)
   | remove(List<Location>)
   // A copy's stage and path, and the paths to remove there, apart from what the base has.
   | clear(StageName, Location, List<Location>, Base)
@@ -56,8 +57,9 @@ pub fn recipe_text(stages: [Stage], aliases: Aliases) -> Text {
 // Declaring a name again replaces its default, and never a value that was given for the build.
 fn aliases_text(aliases: Aliases) -> Text {
   var text = "# Build arguments, each with the alias that carries it to its steps\n"
-  for (name, value), alias in aliases {
-    text.add("ARG {name}={docker_word(value)}\nARG {alias}=\"${name}\"\n")
+  for argument, alias in aliases {
+    Argument { name, default } = argument
+    text.add("ARG {name}={docker_word(default)}\nARG {alias}=\"${name}\"\n")
   }
 
   text
@@ -192,7 +194,7 @@ fn text_of(instruction: Instruction, aliases: Aliases, in_scope: [Text]) -> Text
       "COPY --from={stage} {copy_arguments(source.path(), destination.path())}\n"
     :start(environment, command) => {
       var text = ""
-      for (name, value) in environment { text.add("ENV {name}={docker_word(value)}\n") }
+      for own in environment { text.add("ENV {own.name}={docker_word(own.value)}\n") }
 
       // A CMD would only be passed as arguments, if the run image has an entry point of its own.
       if not command.is_empty() { text.add("ENTRYPOINT {json_array(command)}\n") }
@@ -204,8 +206,9 @@ fn text_of(instruction: Instruction, aliases: Aliases, in_scope: [Text]) -> Text
 fn operands_of(program: Program, aliases: Aliases, in_scope: [Text]) -> Text {
   match program {
     :script(arguments, environment, commands) => {
-      aliased = arguments.map(argument => (argument.0, alias_of(argument, aliases)))
-      json_array(["/bin/sh", "-c", step_script(aliased, in_scope, environment, commands)])
+      aliased = arguments.map(argument => (argument.name, alias_of(argument, aliases)))
+      variables = environment.map(variable => (variable.name, variable.value))
+      json_array(["/bin/sh", "-c", step_script(aliased, in_scope, variables, commands)])
     }
     :remove(paths) => json_array(["rm", "-rf"] + paths.map(path => "{path.path()}"))
     :clear(source, top, paths, base) =>

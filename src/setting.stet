@@ -1,10 +1,10 @@
 // The user, directory and environment that a step or the launch runs with.
 import ./location { Location }
 import ./problem { Place, Problem }
-import ./variable { is_variable_name }
+import ./variable { Variable, is_variable_name }
 import ./words { is_word }
 
-pub data Setting { user: Text, directory: Location, environment: List<(Text, Text)> }
+pub data Setting { user: Text, directory: Location, environment: List<Variable> }
 
 pub fn Setting.read(place: Place, user: Str, directory: Str, environment: [(Text, Text)]) -> Setting
     fails Problem {
@@ -25,7 +25,8 @@ pub fn Setting.read(place: Place, user: Str, directory: Str, environment: [(Text
     fail Problem { place, reason: :bad_path(directory, fault) }
   }
 
-  Setting { user, directory: location, environment }
+  variables = environment.map(((name, value)) => Variable { name, value })
+  Setting { user, directory: location, environment: variables }
 }
 
 pub fn Setting.is_root(self) -> Bool { @user == "root" or @user == "0" }
@@ -48,5 +49,7 @@ pub spec fn Setting.is_read_from(
   directory: Str,
   environment: [(Text, Text)],
 ) -> Bool {
-  @user == user and @directory.is_at([], directory) and @environment == environment
+  @user == user
+    and @directory.is_at([], directory)
+    and @environment.map(variable => (variable.name, variable.value)) == environment
 }

@@ -5,7 +5,7 @@ import ./declared { Frequency, Step }
 import ./location { Location }
 import ./problem { Place, Problem }
 import ./setting { Setting }
-import ./variable { check_none_is_reserved }
+import ./variable { check_not_reserved }
 import ./words { check_command, check_name }
 
 pub data ContextFile {
@@ -64,8 +64,11 @@ pub fn Task.read(step: Step, builders: [Builder] = []) -> Task fails Problem {
 
   check_command(place, step.commands)
   setting = Setting.read(place, step.user, step.directory, step.environment)
-  check_arguments(place, step.arguments, step.environment)
-  check_none_is_reserved(place, step.arguments + step.environment)
+  arguments = step.arguments.map(((name, default)) => Argument { name, default })
+  check_arguments(place, arguments, setting.environment)
+  for argument in arguments { check_not_reserved(place, argument.name) }
+  for variable in setting.environment { check_not_reserved(place, variable.name) }
+
   files = step.files.map(
     ((source, destination)) => read_file(place, setting.directory, source, destination)
   )
@@ -79,7 +82,7 @@ pub fn Task.read(step: Step, builders: [Builder] = []) -> Task fails Problem {
       + step.writes.map(path => locate(place, setting.directory, path)),
     files,
     setting,
-    arguments: step.arguments,
+    arguments,
     needs_build_image: step.needs_build_image,
     builder: if step.builder is some(name) { find_builder(place, builders, name) } else { none },
   }
@@ -170,8 +173,8 @@ pub spec fn Task.is_read_from(self, step: Step) -> Bool {
   @name == step.name
     and @changes == step.changes
     and @commands == step.commands
-    and @arguments == step.arguments
-    and can_be_taken(@arguments, step.environment)
+    and @arguments.map(argument => (argument.name, argument.default)) == step.arguments
+    and can_be_taken(@arguments, @setting.environment)
     and @needs_build_image == step.needs_build_image
     and @setting.is_read_from(step.user, step.directory, step.environment)
     and @files.size == step.files.size

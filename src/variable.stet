@@ -1,6 +1,9 @@
-// The names of variables and arguments, and all that's known about what shells do with them.
+// Variables, and all that's known about what shells do with their names. An argument's name follows
+// the same rules, since a step finds it as a variable.
 import ./problem { Place, Problem }
 import ./words { is_word }
+
+pub data Variable { name: Text, value: Text }
 
 pub fn is_variable_name(name: Str) -> Bool {
   is_word(name, "_") and name.get(0) is not some('0'..='9')
@@ -16,10 +19,8 @@ const reserved_names: List<Text> = [
 ]
 
 // This is for a step's arguments and variables. The launch's aren't set by a shell.
-pub fn check_none_is_reserved(place: Place, variables: [(Text, Text)]) fails Problem {
-  for (name, _) in variables {
-    if reserved_names.has(name) { fail Problem { place, reason: :reserved_name(name) } }
-  }
+pub fn check_not_reserved(place: Place, name: Text) fails Problem {
+  if reserved_names.has(name) { fail Problem { place, reason: :reserved_name(name) } }
 }
 
 // Bash won't let a script set these, but takes them from its environment when it starts.
