@@ -2,7 +2,8 @@
 import ./argument { Aliases, Argument, alias_of }
 import ./clearing { clearing_command, clearing_mounts }
 import ./location { Location }
-import ./quoting { copy_arguments, docker_word, json_array, step_script }
+import ./quoting { copy_arguments, docker_word, json_array }
+import ./script { Script }
 import ./setting { Setting }
 import ./stage { Base, Stage, StageName, Work, directory_of }
 import ./task { ContextFile, Task }
@@ -24,8 +25,7 @@ type Instruction =
   | start(List<Variable>, List<Text>)
 
 type Program =
-  // Arguments and variables, and commands to run with them.
-  | script(List<Argument>, List<Variable>, List<Text>)
+  | script(Script)
   | remove(List<Location>)
   // A copy's stage and path, and the paths to remove there, apart from what the base has.
   | clear(StageName, Location, List<Location>, Base)
@@ -99,7 +99,7 @@ fn Writer.add(edit self, work: Work) {
 
   match work {
     :comment(title) => @instructions.push(:heading(title))
-    :setup(commands) => @run_as_root(:script([], [], commands))
+    :setup(commands) => @run_as_root(:script(Script { commands }))
     :step(task) => @add_task(task)
     :transfer(stale, base, source, transfer) => {
       if not stale.is_empty() { @run_as_root(:clear(source, transfer.path, stale, base)) }
@@ -136,7 +136,13 @@ fn Writer.add_task(edit self, task: Task) {
   if not task.commands.is_empty() {
     @enter(setting.user, setting.directory)
     @declare(task.arguments)
-    @instructions.push(:run(:script(task.arguments, setting.environment, task.commands)))
+    script = Script {
+      arguments: task.arguments,
+      environment: setting.environment,
+      commands: task.commands,
+    }
+
+    @instructions.push(:run(:script(script)))
   }
 }
 
@@ -205,11 +211,7 @@ fn text_of(instruction: Instruction, aliases: Aliases, in_scope: [Text]) -> Text
 
 fn operands_of(program: Program, aliases: Aliases, in_scope: [Text]) -> Text {
   match program {
-    :script(arguments, environment, commands) => {
-      aliased = arguments.map(argument => (argument.name, alias_of(argument, aliases)))
-      variables = environment.map(variable => (variable.name, variable.value))
-      json_array(["/bin/sh", "-c", step_script(aliased, in_scope, variables, commands)])
-    }
+    :script(script) => json_array(["/bin/sh", "-c", script.shell_text(aliases, in_scope)])
     :remove(paths) => json_array(["rm", "-rf"] + paths.map(path => "{path.path()}"))
     :clear(source, top, paths, base) =>
       "{clearing_mounts(base, source, top)} {json_array(clearing_command(top, paths))}"
@@ -222,7 +224,7 @@ spec type Action = under(Text?, Location?, Instruction) | copying(Instruction) |
 spec fn actions_for(work: Work) -> [Action] {
   match work {
     :comment(_) | :new_folder(_) => []
-    :setup(commands) => [as_root(:script([], [], commands))]
+    :setup(commands) => [as_root(:script(Script { commands }))]
     :step(task) => actions_of_step(task)
     :transfer(stale, base, source, transfer) => {
       copying = Action.copying(:copy_from(source, transfer.path, transfer.path))
@@ -245,9 +247,11 @@ spec fn actions_of_step(task: Task) -> [Action] {
   owner = if user == "root" or user == "0" { none } else { some(user) }
   copies = task.files.map(file => Action.copying(:copy_file(file, owner)))
   if task.commands.is_empty() { return copies }
+
+  script = Script { arguments: task.arguments, environment, commands: task.commands }
   copies
     + task.arguments.map(argument => Action.declaring(argument))
-    + [:under(user, directory, :run(:script(task.arguments, environment, task.commands)))]
+    + [:under(user, directory, :run(:script(script)))]
 }
 
 spec fn as_root(program: Program) -> Action { :under("root", Location.root(), :run(program)) }

@@ -1,16 +1,3 @@
-test "simple commands are written as they are" {
-  expect shell_script([("CC", "gcc"), ("FLAGS", "-O2 $x")], ["./configure", "make -j4"])
-    == "export CC=gcc && export FLAGS='-O2 $x' && ./configure && make -j4"
-}
-
-test "any other command is kept apart from its neighbors" {
-  expect shell_script([], ["a", "b || c", "d # e", "", "f"])
-    == ["a", "eval 'b || c'", "eval 'd # e'", "eval ''", "f"].join("; (exit $?) && ")
-}
-
-// test/shell.stet can't try this one, since only some images' /bin/sh has it.
-expect shell_script([], ["source a", "b"]) == "source a; (exit $?) && b"
-
 expect json_array(["sh", "a\n\"b\""]) == `["sh", "a\n\"b\""]`
 expect docker_word("/app/bin") == "/app/bin"
 expect docker_word("") == `""`
