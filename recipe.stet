@@ -46,7 +46,7 @@ pub fn Recipe.dockerfile(self) -> Text {
 
 // The names of the steps that run in any builder, in order and once each.
 pub fn Recipe.build_steps(self) -> List<Text> {
-  @plan.tasks.filter(placed => placed.placement.is_in_build).map(placed => placed.task.name)
+  @plan.tasks.filter(placed => placed.is_in_build()).map(placed => placed.task.name)
 }
 
 // The names of the steps that one builder runs, in order. With no name, it's the main builder.
@@ -57,7 +57,7 @@ pub fn Recipe.steps_in(self, builder: Str? = none) -> List<Text> fails Problem {
 
 // The names of the steps that run in the final stage, in order. A step may run in both.
 pub fn Recipe.final_steps(self) -> List<Text> {
-  @plan.tasks.filter(placed => placed.placement.is_in_final).map(placed => placed.task.name)
+  @plan.tasks.filter(placed => placed.is_in_final).map(placed => placed.task.name)
 }
 
 // The paths that are copied from the builders to the final stage, in order.

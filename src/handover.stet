@@ -43,7 +43,7 @@ pub fn derive_handovers(tasks: [Placed], builder: Int) -> List<Handover> {
       waiting.retain(transfer => not placed.task.touches(transfer.path))
       written.extend(placed.task.writes)
       proof after_own_task(tasks, builder, at, made_before, waiting_before, made)
-    } else if placed.placement.is_in_build {
+    } else if placed.is_in_build() {
       for index, path in placed.task.writes {
         invariant are_waiting(tasks, builder, waiting, at + 1) and can_follow(made, waiting)
         invariant stand_for(waiting, waiting_before)
@@ -133,7 +133,7 @@ spec fn finds_its_inputs(tasks: [Placed], builder: Int, handovers: [Handover], a
 }
 
 spec fn is_elsewhere(placed: Placed, builder: Int) -> Bool {
-  placed.placement.is_in_build and not placed.runs_in(builder)
+  placed.is_in_build() and not placed.runs_in(builder)
 }
 
 spec fn covers(transfer: Transfer, written_at: Int, path: Location) -> Bool {

@@ -35,7 +35,7 @@ pub fn lay_out(plan: Plan) -> List<Stage> {
     invariant has_transfers_before(plan, final, at) and is_in_place(plan, final)
 
     prove plan.tasks[..at + 1] == plan.tasks[..at] + [placed]
-    if placed.placement.is_in_final { final.push(:step(placed.task)) }
+    if placed.is_in_final { final.push(:step(placed.task)) }
     is_shipped = plan.transfers.any(transfer => transfer.after == at)
     if not is_shipped and not is_handed_over(plan, at) { continue }
 
@@ -285,7 +285,7 @@ fn may_fill_empty_folder(plan: Plan, builder: Int) -> Bool {
 
   not plan.builders[builder].setup.is_empty()
     or plan.tasks.any(
-      placed => placed.placement.is_in_build
+      placed => placed.is_in_build()
         and (placed.task.writes_to(empty_folder)
           or empty_folder.contains(placed.task.setting.directory))
     )

@@ -116,7 +116,7 @@ spec fn ends_with_empty_folder(plan: Plan, builder: Int, done: [Deed], folder: L
     [:new_folder(made)] => made == folder
       and plan.builders.get(builder)?.setup == []
       and every placed in plan.tasks {
-        if placed.placement.is_in_build { leaves_alone(placed.task, folder) }
+        if placed.is_in_build() { leaves_alone(placed.task, folder) }
       }
     else => false
   }
@@ -235,7 +235,7 @@ spec fn have_different_names(stages: [Stage]) -> Bool {
 }
 
 spec fn final_tasks(tasks: [Placed]) -> [Task] {
-  tasks.filter(placed => placed.placement.is_in_final).map(placed => placed.task)
+  tasks.filter(placed => placed.is_in_final).map(placed => placed.task)
 }
 
 spec fn tasks_in(all_work: [Work]) -> [Task] {

@@ -3,21 +3,14 @@ import ./builder { main_builder }
 import ./location { Location }
 import ./task { Task }
 
-// What a `build` task writes is copied to the final stage. A task that the build needs, but that's
-// fit for the final stage, runs in `both`. It may install a library or add a user, and copying what
-// it declared would leave out the rest of what that takes.
-pub table Placement | is_in_build: Bool | is_in_final: Bool {
-  build             | true              | false
-  both              | true              | true
-  final             | false             | true
-}
+// `builders` are those that run the task, in order. If the final stage doesn't run it too, what it
+// writes is copied there. A task that a builder needs, but that's fit for the final stage, runs in
+// both. It may install a library or add a user, and copying what it declared would leave out the
+// rest of what that takes.
+pub data Placed { task: Task, builders: List<Int>, is_in_final: Bool }
+  where is_in_final or builders.size > 0
 
-// No task is left out of both stages.
-claim every placement: Placement { placement.is_in_build or placement.is_in_final }
-
-// `builders` are those that run the task, in order.
-pub data Placed { task: Task, placement: Placement, builders: List<Int> }
-  where placement.is_in_build == (builders.size > 0)
+pub fn Placed.is_in_build(self) -> Bool { @builders.size > 0 }
 
 pub fn Placed.runs_in(self, builder: Int) -> Bool { @builders.has(builder) }
 
@@ -30,14 +23,11 @@ pub fn place(tasks: [Task], build_only: [Location]) -> List<Placed> {
 
   // No task in the final stage reads or writes a path that's for building only.
   claim every placed in result {
-    if placed.placement.is_in_final { stays_clear(placed.task, build_only) }
+    if placed.is_in_final { stays_clear(placed.task, build_only) }
   }
 
-  claim every placed in result {
-    not (placed.task.needs_build_image and placed.placement.is_in_final)
-  }
-
-  claim build_has_what_it_needs(result)
+  // No task is left out of every stage.
+  claim every placed in result { placed.is_in_final or placed.is_in_build() }
   claim every at in 0..result.size {
     has_the_right_builders(result[at], result[at + 1..], build_only)
   }
@@ -47,19 +37,11 @@ pub fn place(tasks: [Task], build_only: [Location]) -> List<Placed> {
     every builder in placed.builders { is_known(builder, tasks) }
   }
 
-  var placed = tasks.map(task => Placed { task, placement: :final, builders: [] })
+  var placed = tasks.map(task => only_in_final(task))
   for at in reverse 0..tasks.size {
     invariant placed.size == tasks.size and every index, own in placed { own.task == tasks[index] }
     invariant every done in at..tasks.size {
       has_the_right_builders(placed[done], placed[done + 1..], build_only)
-    }
-
-    invariant every done in at..tasks.size {
-      every later in done + 1..tasks.size {
-        if placed[later].placement.is_in_build and tasks[done].affects(tasks[later]) {
-          placed[done].placement.is_in_build
-        }
-      }
     }
 
     placed[at] = place_before(tasks[at], placed[at + 1..], build_only)
@@ -70,14 +52,7 @@ pub fn place(tasks: [Task], build_only: [Location]) -> List<Placed> {
 
 fn place_before(task: Task, later: [Placed], build_only: [Location]) -> Placed {
   claim result.task == task and has_the_right_builders(result, later, build_only)
-  claim if result.placement.is_in_final {
-    stays_clear(task, build_only) and not task.needs_build_image
-  }
-
-  claim every other in later {
-    if other.placement.is_in_build and task.affects(other.task) { result.placement.is_in_build }
-  }
-
+  claim if result.is_in_final { stays_clear(task, build_only) }
   claim every builder in result.builders {
     builder == main_builder
       or builder == task.builder
@@ -94,24 +69,22 @@ fn place_before(task: Task, later: [Placed], build_only: [Location]) -> Placed {
   builders = builders_that_need(task, later)
   prove if builders.size > 0 { is_needed_in(builders[0], task, later) }
   if builders.is_empty() {
-    if uses_mark { return only_in(main_builder, task) }
-    return Placed { task, placement: :final, builders }
+    return if uses_mark { only_in(main_builder, task) } else { only_in_final(task) }
   }
 
   // There's no use in copying files to the final stage if they'd all be replaced.
   is_replaced = task.commands.is_empty() and task.writes.all(path => is_built(path, later))
-  Placed { task, placement: if uses_mark or is_replaced { :build } else { :both }, builders }
+  Placed { task, builders, is_in_final: not uses_mark and not is_replaced }
 }
 
 fn only_in(builder: Int, task: Task) -> Placed {
-  Placed { task, placement: :build, builders: [builder] }
+  Placed { task, builders: [builder], is_in_final: false }
 }
+
+fn only_in_final(task: Task) -> Placed { Placed { task, builders: [], is_in_final: true } }
 
 fn builders_that_need(task: Task, later: [Placed]) -> List<Int> {
   claim every builder: Int { result.has(builder) == is_needed_in(builder, task, later) }
-  claim every other in later {
-    if other.placement.is_in_build and task.affects(other.task) { result.size > 0 }
-  }
 
   var found = Set<Int>()
   for at, other in later {
@@ -130,15 +103,11 @@ fn builders_that_need(task: Task, later: [Placed]) -> List<Int> {
     }
   }
 
-  prove every other in later {
-    if other.placement.is_in_build { other.runs_in(other.builders[0]) }
-  }
-
   found.keys().sorted()
 }
 
 fn is_built(path: Location, later: [Placed]) -> Bool {
-  later.any(other => other.placement == :build and other.task.writes.any(own => own.contains(path)))
+  later.any(other => not other.is_in_final and other.task.writes.any(own => own.contains(path)))
 }
 
 pub spec fn stays_clear(task: Task, build_only: [Location]) -> Bool {
@@ -146,17 +115,6 @@ pub spec fn stays_clear(task: Task, build_only: [Location]) -> Bool {
     not marked.contains(task.setting.directory)
       and (every path in task.reads { not marked.contains(path) and not path.contains(marked) })
       and every path in task.writes { not marked.contains(path) and not path.contains(marked) }
-  }
-}
-
-// Some builder runs every task that one in a builder depends on.
-pub spec fn build_has_what_it_needs(tasks: [Placed]) -> Bool {
-  every at in 0..tasks.size {
-    every later in at + 1..tasks.size {
-      if tasks[later].placement.is_in_build and tasks[at].task.affects(tasks[later].task) {
-        tasks[at].placement.is_in_build
-      }
-    }
   }
 }
 
@@ -168,10 +126,10 @@ pub spec fn has_the_right_builders(
   build_only: [Location],
 ) -> Bool {
   opaque
-  Placed { task, placement, builders } = placed
-  if task.builder is some(named) { return builders == [named] and not placement.is_in_final }
+  Placed { task, builders, is_in_final } = placed
+  if task.builder is some(named) { return builders == [named] and not is_in_final }
 
-  is_only_in_main = builders == [main_builder] and not placement.is_in_final
+  is_only_in_main = builders == [main_builder] and not is_in_final
   uses_mark = any marked in build_only { task.touches(marked) }
   if task.needs_build_image or (uses_mark and task.commands.size > 0) { return is_only_in_main }
 

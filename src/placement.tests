@@ -2,9 +2,13 @@ import ./declared { Step }
 import ./examples { copying, step }
 import ./task { read_tasks }
 
+type Placement = build | both | final
+
 fn placements(steps: [Step]) -> List<Placement> {
   build_only = [Location.absolute("/src"), Location.absolute("/usr/bin/cc")]
-  place(read_tasks(steps), build_only).map(placed => placed.placement)
+  place(read_tasks(steps), build_only).map(placed => {
+    if not placed.is_in_final { :build } else if placed.is_in_build() { :both } else { :final }
+  })
 }
 
 test "a step that touches a marked path in any way runs only in the build stage" {

@@ -5,7 +5,7 @@ import ./handover { Handover, are_handovers_for, derive_handovers }
 import ./image { check_image, is_same_image }
 import ./location { Location }
 import ./order { keeps_dependencies, puts_stable_first, running_order }
-import ./placement { Placed, build_has_what_it_needs, has_the_right_builders, place, stays_clear }
+import ./placement { Placed, has_the_right_builders, place, stays_clear }
 import ./problem { Problem }
 import ./setting { Setting }
 import ./task { Task, are_read_from, read_tasks }
@@ -34,7 +34,6 @@ pub type Plan {
     and every at, placed in @tasks { @listed.get(@order[at]) == placed.task }
 
   claim main_builder < @builders.size
-  claim build_has_what_it_needs(@tasks)
   claim every at in 0..@tasks.size {
     has_the_right_builders(@tasks[at], @tasks[at + 1..], @build_only)
   }
@@ -42,13 +41,9 @@ pub type Plan {
     every builder in placed.builders { 0 <= builder < @builders.size }
   }
 
-  claim every placed in @tasks {
-    not (placed.task.needs_build_image and placed.placement.is_in_final)
-  }
-
   // The final stage neither makes nor copies a path that's for building only.
   claim every placed in @tasks {
-    if placed.placement.is_in_final { stays_clear(placed.task, @build_only) }
+    if placed.is_in_final { stays_clear(placed.task, @build_only) }
   }
 
   claim every transfer in @transfers {
@@ -152,7 +147,7 @@ fn check_launch(setting: Setting, command: [Text], build_only: [Location]) fails
 
 fn check_root_is_not_copied(tasks: [Placed]) fails Problem {
   for placed in tasks {
-    if not placed.placement.is_in_final and placed.task.writes.any(path => path.is_root()) {
+    if not placed.is_in_final and placed.task.writes.any(path => path.is_root()) {
       fail Problem { place: :step(placed.task.name), reason: :copies_whole_image }
     }
   }

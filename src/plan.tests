@@ -8,8 +8,9 @@ test "steps are ordered, then placed, and then their outputs are copied" {
     step("fonts", :rarely),
   ]))
 
-  expect plan.tasks.map(placed => "{placed.task.name}: {placed.placement.name}")
-    == ["fonts: final", "code: build", "compile: build"]
+  expect plan.tasks.map(placed => placed.task.name) == ["fonts", "code", "compile"]
+  expect plan.tasks.map(placed => placed.is_in_build()) == [false, true, true]
+  expect plan.tasks.map(placed => placed.is_in_final) == [true, false, false]
   expect plan.transfers == [Transfer { path: Location.absolute("/app"), after: 2 }]
 }
 

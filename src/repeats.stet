@@ -60,11 +60,10 @@ pub fn repeated_tasks(plan: Plan, file: Location) -> List<Bool> {
       is_stale[builder] == is_stale_in(plan, file, builder, at + 1)
     }
 
-    if is_changed and placed.placement.is_in_final { is_final_stale = true }
+    if is_changed and placed.is_in_final { is_final_stale = true }
     prove is_final_stale == is_stale_in_final(plan, file, at + 1, at)
     is_repeated.push(
-      placed.builders.any(builder => is_stale[builder])
-        or (placed.placement.is_in_final and is_final_stale)
+      placed.builders.any(builder => is_stale[builder]) or (placed.is_in_final and is_final_stale)
     )
 
     is_output_stale.push(placed.home() is some(home) and is_stale[home])
@@ -92,7 +91,7 @@ fn is_ignore_list(file: Location) -> Bool { file.folder_path().ends_with(".docke
 pub spec fn must_repeat(plan: Plan, file: Location, at: Int) -> Bool {
   placed = plan.tasks.get(at) else return false
   (any builder in placed.builders { is_stale_in(plan, file, builder, at + 1) })
-    or (placed.placement.is_in_final and is_stale_in_final(plan, file, at + 1, at))
+    or (placed.is_in_final and is_stale_in_final(plan, file, at + 1, at))
 }
 
 // For one of the first `count` tasks, the builder copied the file in, or took a copy from repeated
@@ -121,7 +120,7 @@ spec fn is_from_repeated_work(plan: Plan, file: Location, at: Int) -> Bool {
 
 spec fn is_stale_in_final(plan: Plan, file: Location, count: Int, copied_count: Int) -> Bool {
   (any at, placed in plan.tasks {
-    at < count and placed.placement.is_in_final and copies_in(placed, file)
+    at < count and placed.is_in_final and copies_in(placed, file)
   })
     or any transfer in plan.transfers {
       0 <= transfer.after < copied_count and is_from_repeated_work(plan, file, transfer.after)

@@ -31,7 +31,7 @@ pub fn derive_transfers(tasks: [Placed], build_only: [Location]) -> List<Transfe
     invariant every transfer in open { is_called_for(tasks, transfer) }
     invariant is_all_delivered(tasks, at, build_only, settled + open)
 
-    if placed.placement.is_in_final {
+    if placed.is_in_final {
       settled.append(open.filter(transfer => placed.task.touches(transfer.path)))
       open.retain(transfer => not placed.task.touches(transfer.path))
       continue
@@ -128,7 +128,7 @@ pub fn Transfer.stale_paths(self, tasks: [Placed], earlier: [Transfer]) -> List<
         == is_in_final_stage(file, tasks, min(at, @after), earlier)
     }
 
-    if at < @after and placed.placement.is_in_final { written.extend(placed.task.writes) }
+    if at < @after and placed.is_in_final { written.extend(placed.task.writes) }
   }
 
   @parts_within(written)
@@ -167,9 +167,7 @@ spec fn is_in_final_stage(
   transfers: [Transfer],
 ) -> Bool {
   (any transfer in transfers { transfer.path.contains(file) }) or any at, placed in tasks {
-    at < count
-      and placed.placement.is_in_final
-      and any path in placed.task.writes { path.contains(file) }
+    at < count and placed.is_in_final and any path in placed.task.writes { path.contains(file) }
   }
 }
 
@@ -178,7 +176,7 @@ spec fn is_in_final_stage(
 pub spec fn is_called_for(tasks: [Placed], transfer: Transfer) -> Bool {
   0 <= transfer.after < tasks.size and any at, placed in tasks {
     at <= transfer.after
-      and not placed.placement.is_in_final
+      and not placed.is_in_final
       and placed.task.writes.has(transfer.path)
       and is_one_builders(tasks, transfer.path, at, transfer.after)
   }
@@ -199,7 +197,7 @@ pub spec fn is_all_delivered(
 ) -> Bool {
   every at, placed in tasks {
     every path in placed.task.writes {
-      if at < count and not placed.placement.is_in_final and not is_marked(path, build_only) {
+      if at < count and not placed.is_in_final and not is_marked(path, build_only) {
         any transfer in transfers { delivers(tasks, transfer, at, path) }
       }
     }
@@ -216,7 +214,7 @@ spec fn delivers(tasks: [Placed], transfer: Transfer, at: Int, path: Location) -
 
 spec fn is_untouched(tasks: [Placed], path: Location, start: Int, end: Int) -> Bool {
   every at, placed in tasks {
-    if start <= at < end and placed.placement.is_in_final { not placed.task.touches(path) }
+    if start <= at < end and placed.is_in_final { not placed.task.touches(path) }
   }
 }
 

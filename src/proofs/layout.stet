@@ -153,7 +153,7 @@ proof fn final_stage_is_clean(plan: Plan, stages: [Stage], final: Stage, path: L
   prove every work in final.work { not may_make(plan, stages, work, path) } by {
     is_listed(final.work, work)
     if work is :step(task) {
-      prove any placed in plan.tasks { placed.task == task and placed.placement.is_in_final }
+      prove any placed in plan.tasks { placed.task == task and placed.is_in_final }
       prove not may_make(plan, stages, work, path)
     } else if work is :transfer(_, _, source, transfer) and history(stages, source) is some(done) {
       removes_marked_path(plan, done, transfer, path)
