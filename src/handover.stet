@@ -7,14 +7,12 @@ part proofs/handover
 import ./location { Location }
 import ./placement { Placed }
 import ./task { Task }
-import ./transfer { Transfer }
+import ./transfer { Output, Transfer }
 
 pub data Handover {
   transfer: Transfer,
   // The position of the task that it's made for.
   before: Int,
-  // The paths to clear first, as for a copy to the final stage.
-  stale: List<Location>,
 }
 
 // Returns the handovers in the order that they're made.
@@ -28,7 +26,7 @@ pub fn derive_handovers(tasks: [Placed], builder: Int) -> List<Handover> {
     prove List.filled_by(tasks.size, own => own)[at] == at
   }
 
-  var made = List<Handover>(), waiting = List<Transfer>(), written = List<Location>()
+  var made = List<Handover>(), waiting = List<Output>(), written = List<Location>()
   for at, placed in tasks {
     invariant are_made(tasks, builder, made, at)
     invariant are_waiting(tasks, builder, waiting, at) and can_follow(made, waiting)
@@ -38,9 +36,9 @@ pub fn derive_handovers(tasks: [Placed], builder: Int) -> List<Handover> {
 
     spec (made_before, waiting_before) = (made, waiting)
     if placed.runs_in(builder) {
-      needed = waiting.filter(transfer => placed.task.touches(transfer.path))
+      needed = waiting.filter(output => placed.task.touches(output.path))
       hand_over(edit made, edit written, needed, proof_only(tasks), builder, at)
-      waiting.retain(transfer => not placed.task.touches(transfer.path))
+      waiting.retain(output => not placed.task.touches(output.path))
       written.extend(placed.task.writes)
       proof after_own_task(tasks, builder, at, made_before, waiting_before, made)
     } else if placed.is_in_build() {
@@ -49,7 +47,7 @@ pub fn derive_handovers(tasks: [Placed], builder: Int) -> List<Handover> {
         invariant stand_for(waiting, waiting_before)
         invariant every done in placed.task.writes[..index] {
           if is_wanted(tasks, builder, done, at + 1) {
-            any transfer in waiting { covers(transfer, at, done) }
+            any output in waiting { covers(output, at, done) }
           }
         }
 
@@ -71,7 +69,7 @@ pub fn derive_handovers(tasks: [Placed], builder: Int) -> List<Handover> {
 fn hand_over(
   edit made: List<Handover>,
   edit written: List<Location>,
-  transfers: [Transfer],
+  outputs: [Output],
   tasks: ProofOnly<List<Placed>>,
   builder: Int,
   at: Int,
@@ -80,34 +78,33 @@ fn hand_over(
     and are_cleared_for(tasks, builder, made)
 
   claim is_all_written(written, tasks, builder, at, made) and are_cleared_for(tasks, builder, made)
-  claim adds(old made, made, transfers, at)
+  claim adds(old made, made, outputs, at)
 
-  for transfer in transfers {
+  for output in outputs {
     invariant is_all_written(written, tasks, builder, at, made)
       and are_cleared_for(tasks, builder, made)
 
-    handover = Handover { transfer, before: at, stale: transfer.parts_within(written) }
+    handover = Handover { transfer: output.copied_over(written), before: at }
     prove clears_what_was_there(tasks, builder, made, handover)
     made.push(handover)
-    written.push(transfer.path)
+    written.push(output.path)
   }
 }
 
 // An output takes the place of the older ones inside it, which its own builder was given first. If
 // one of those were copied after it, that would overwrite newer work.
-fn offer(edit waiting: List<Transfer>, path: Location, after: Int) {
-  proved require are_nested_in_order(waiting)
-    and every transfer in waiting { transfer.after <= after }
+fn offer(edit waiting: List<Output>, path: Location, after: Int) {
+  proved require are_nested_in_order(waiting) and every output in waiting { output.after <= after }
 
   claim are_nested_in_order(waiting) and stand_for(waiting, old waiting)
-  claim any transfer in waiting { covers(transfer, after, path) }
-  claim every transfer in waiting {
-    (old waiting).has(transfer) or transfer == Transfer { path, after }
+  claim any output in waiting { covers(output, after, path) }
+  claim every output in waiting {
+    (old waiting).has(output) or output == Output { path, after }
   }
 
-  if waiting.any(transfer => transfer.after == after and transfer.path.contains(path)) { return }
-  waiting.retain(transfer => not path.contains(transfer.path))
-  waiting.push(Transfer { path, after })
+  if waiting.any(output => output.after == after and output.path.contains(path)) { return }
+  waiting.retain(output => not path.contains(output.path))
+  waiting.push(Output { path, after })
 }
 
 pub spec fn are_handovers_for(tasks: [Placed], builder: Int, handovers: [Handover]) -> Bool {
@@ -125,7 +122,7 @@ spec fn finds_its_inputs(tasks: [Placed], builder: Int, handovers: [Handover], a
     every path in writer.task.writes {
       if written_at < at and is_elsewhere(writer, builder) and user.task.touches(path) {
         any handover in handovers {
-          handover.before <= at and covers(handover.transfer, written_at, path)
+          handover.before <= at and covers(handover.transfer.output(), written_at, path)
         }
       }
     }
@@ -136,27 +133,27 @@ spec fn is_elsewhere(placed: Placed, builder: Int) -> Bool {
   placed.is_in_build() and not placed.runs_in(builder)
 }
 
-spec fn covers(transfer: Transfer, written_at: Int, path: Location) -> Bool {
-  written_at <= transfer.after and transfer.path.contains(path)
+spec fn covers(output: Output, written_at: Int, path: Location) -> Bool {
+  written_at <= output.after and output.path.contains(path)
 }
 
 // It copies a whole output from elsewhere, just before the builder's first task since then that
 // uses it. So it overwrites nothing that the builder's own tasks wrote later.
 spec fn is_called_for(tasks: [Placed], builder: Int, handover: Handover) -> Bool {
-  is_waiting(tasks, builder, handover.transfer, handover.before)
+  is_waiting(tasks, builder, handover.transfer.output(), handover.before)
     and tasks.get(handover.before) is some(user)
     and user.runs_in(builder)
     and user.task.touches(handover.transfer.path)
 }
 
-spec fn is_waiting(tasks: [Placed], builder: Int, transfer: Transfer, now: Int) -> Bool {
-  0 <= transfer.after < now
-    and tasks.get(transfer.after) is some(writer)
+spec fn is_waiting(tasks: [Placed], builder: Int, output: Output, now: Int) -> Bool {
+  0 <= output.after < now
+    and tasks.get(output.after) is some(writer)
     and is_elsewhere(writer, builder)
-    and writer.task.writes.has(transfer.path)
+    and writer.task.writes.has(output.path)
     and every at, placed in tasks {
-      if transfer.after < at < now and placed.runs_in(builder) {
-        not placed.task.touches(transfer.path)
+      if output.after < at < now and placed.runs_in(builder) {
+        not placed.task.touches(output.path)
       }
     }
 }
@@ -166,12 +163,12 @@ spec fn are_in_order(handovers: [Handover]) -> Bool {
   every at, handover in handovers {
     every earlier in 0..at {
       handovers[earlier].before <= handover.before
-        and may_precede(handovers[earlier].transfer, handover.transfer)
+        and may_precede(handovers[earlier].transfer.output(), handover.transfer.output())
     }
   }
 }
 
-spec fn may_precede(first: Transfer, second: Transfer) -> Bool {
+spec fn may_precede(first: Output, second: Output) -> Bool {
   first.after <= second.after or not first.path.overlaps(second.path)
 }
 
@@ -181,7 +178,7 @@ spec fn are_cleared_for(tasks: [Placed], builder: Int, handovers: [Handover]) ->
   }
 }
 
-// Its stale paths cover just what the builder's tasks or earlier copies may have written there.
+// It clears just what the builder's tasks or earlier copies may have written there.
 spec fn clears_what_was_there(
   tasks: [Placed],
   builder: Int,
@@ -190,7 +187,7 @@ spec fn clears_what_was_there(
 ) -> Bool {
   opaque
   every file: Location {
-    (any path in handover.stale { path.contains(file) })
+    (any path in handover.transfer.cleared { path.contains(file) })
       == (handover.transfer.path.contains(file)
         and is_in_builder(file, tasks, builder, handover.before, earlier))
   }

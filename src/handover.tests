@@ -11,7 +11,7 @@ fn task_in(builder: Int, reads: List<Text> = [], writes: List<Text> = []) -> Tas
 // the one that it's for, and what's cleared for it (!).
 fn handovers(tasks: [Task]) -> List<Text> {
   derive_handovers(place(tasks, []), 0).map(handover => {
-    cleared = handover.stale.map(path => " !{path.path()}").join("")
+    cleared = handover.transfer.cleared.map(path => " !{path.path()}").join("")
     "{handover.transfer.path.path()} from {handover.transfer.after} for {handover.before}{cleared}"
   })
 }

@@ -174,7 +174,7 @@ fn copies_for(plan: Plan, cuts: [Cut], builder: Int, at: Int) -> List<Work> {
     cut = cuts.first_where(cut => cut.end == transfer.after + 1)
       else panic("a builder is cut after each task that's copied from")
     work.push(:comment("Built by {plan.tasks[transfer.after].task.name}"))
-    work.push(:transfer(handover.stale, origin_of(plan, builder), :build(cut.part), transfer))
+    work.push(:transfer(transfer.cleared, origin_of(plan, builder), :build(cut.part), transfer))
   }
 
   work
@@ -308,8 +308,7 @@ fn add_transfers(edit final: List<Work>, plan: Plan, at: Int, source: StageName)
 
     if transfer.after == at {
       prove transfers_in(final) == plan.transfers[..index]
-      stale = transfer.stale_paths(plan.tasks, plan.transfers[..index])
-      final.push(:transfer(stale, :image(plan.run_image), source, transfer))
+      final.push(:transfer(transfer.cleared, :image(plan.run_image), source, transfer))
     }
   }
 }

@@ -53,7 +53,7 @@ spec fn is_in_place(plan: Plan, work: [Work]) -> Bool {
     :transfer(stale, base, _, transfer) => base == :image(plan.run_image)
       and 0 <= transfer.after < plan.tasks.size
       and tasks_in(before) == final_tasks(plan.tasks[..transfer.after + 1])
-      and transfer.is_cleared_by(stale, plan.tasks, transfers_in(before))
+      and stale == transfer.cleared
     :setup(_) | :removal(_) | :new_folder(_) | :launch(_, _) => false
   }
 }
@@ -191,7 +191,9 @@ spec fn handovers_for(plan: Plan, builder: Int, at: Int) -> [Handover] {
   own.filter(handover => handover.before == at)
 }
 
-spec fn deed_of(handover: Handover) -> Deed { :transfer(handover.stale, handover.transfer) }
+spec fn deed_of(handover: Handover) -> Deed {
+  :transfer(handover.transfer.cleared, handover.transfer)
+}
 
 spec fn first_deeds(plan: Plan, builder: Int) -> [Deed] {
   own = plan.builders.get(builder) else return []

@@ -1,4 +1,5 @@
-// Checks a project, and makes every decision about its recipe.
+// Checks a project, and decides the order of its steps, where each runs, and what's copied and
+// cleared between them. layout.stet then divides that work among the stages of a Dockerfile.
 import ./builder { Builder, are_builders_of, find_builder, main_builder, read_builders }
 import ./declared { Project }
 import ./handover { Handover, are_handovers_for, derive_handovers }
@@ -9,9 +10,7 @@ import ./placement { Placed, has_the_right_builders, place, stays_clear }
 import ./problem { Problem }
 import ./setting { Setting }
 import ./task { Task, are_read_from, read_tasks }
-import ./transfer {
-  Transfer, are_in_order, derive_transfers, is_all_delivered, is_called_for, is_marked,
-}
+import ./transfer { Transfer, are_transfers_for, derive_transfers, is_marked }
 import ./words { check_command }
 
 pub type Plan {
@@ -60,9 +59,7 @@ pub type Plan {
   }
 
   // The final stage gets all the rest of what the builders write, in time for its steps.
-  claim is_all_delivered(@tasks, @tasks.size, @build_only, @transfers)
-  claim are_in_order(@transfers)
-    and every transfer in @transfers { is_called_for(@tasks, transfer) }
+  claim are_transfers_for(@tasks, @build_only, @transfers)
 
   // Each builder gets what its tasks use from the others.
   claim @handovers.size == @builders.size

@@ -11,7 +11,7 @@ test "steps are ordered, then placed, and then their outputs are copied" {
   expect plan.tasks.map(placed => placed.task.name) == ["fonts", "code", "compile"]
   expect plan.tasks.map(placed => placed.is_in_build()) == [false, true, true]
   expect plan.tasks.map(placed => placed.is_in_final) == [true, false, false]
-  expect plan.transfers == [Transfer { path: Location.absolute("/app"), after: 2 }]
+  expect plan.transfers == [Transfer { path: Location.absolute("/app"), after: 2, cleared: [] }]
 }
 
 test "an image's name can't carry anything else into the recipe" {

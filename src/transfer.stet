@@ -7,43 +7,96 @@
 import ./location { Location }
 import ./placement { Placed }
 
+// What a builder has at a path, just after one of its tasks.
+pub data Output {
+  path: Location,
+  // The position of that task.
+  after: Int,
+}
+
+// A copy of an output, into the final stage or another builder.
 pub data Transfer {
   path: Location,
-  // The position of the build task that it follows, and whose builder it's from.
   after: Int,
+  // The paths to clear first. A COPY only adds and replaces, so it would leave the files that the
+  // build has since deleted.
+  cleared: List<Location>,
 }
 
 // Returns the transfers in the order that they're made.
 pub fn derive_transfers(tasks: [Placed], build_only: [Location]) -> List<Transfer> {
-  claim every transfer in result { not is_marked(transfer.path, build_only) }
+  claim are_transfers_for(tasks, build_only, result)
+
+  outputs = outputs_to_ship(tasks, build_only)
+
+  // `written` has the earlier copies, and then the writes of the first `count` tasks that are in
+  // the final stage. That's the order in which a recipe lists the paths to clear.
+  var transfers = List<Transfer>(), written = List<Location>(), count = 0
+  for index, output in outputs {
+    invariant transfers.map(transfer => transfer.output()) == outputs[..index]
+    invariant 0 <= count
+      and index <= written.size
+      and every later in outputs[index..] { count <= later.after }
+    invariant is_all_written(written, tasks, count, transfers) and are_cleared_for(tasks, transfers)
+
+    add_final_writes(edit written, tasks, count, output.after, proof_only(transfers))
+    count = output.after
+    transfers.push(output.copied_over(written))
+    written.insert(index, output.path)
+  }
+
+  transfers
+}
+
+fn add_final_writes(
+  edit written: List<Location>,
+  tasks: [Placed],
+  start: Int,
+  end: Int,
+  transfers: ProofOnly<List<Transfer>>,
+) {
+  proved require 0 <= start <= end <= tasks.size
+  proved require is_all_written(written, tasks, start, transfers)
+
+  claim is_all_written(written, tasks, end, transfers) and written.size >= (old written).size
+
+  for at in start..end {
+    invariant is_all_written(written, tasks, at, transfers) and written.size >= (old written).size
+
+    if tasks[at].is_in_final { written.extend(tasks[at].task.writes) }
+  }
+}
+
+fn outputs_to_ship(tasks: [Placed], build_only: [Location]) -> List<Output> {
+  claim every output in result { not is_marked(output.path, build_only) }
   claim is_all_delivered(tasks, tasks.size, build_only, result)
-  claim every transfer in result { is_called_for(tasks, transfer) }
+  claim every output in result { is_called_for(tasks, output) }
   claim are_in_order(result)
 
-  // A transfer is open until a task in the final stage touches it.
-  var settled = List<Transfer>(), open = List<Transfer>()
+  // An output is open until a task in the final stage touches it.
+  var settled = List<Output>(), open = List<Output>()
   for at, placed in tasks {
     // Neither list ever has a marked path.
-    invariant every transfer in settled { not is_marked(transfer.path, build_only) }
-    invariant every transfer in open { not is_marked(transfer.path, build_only) }
-    invariant every transfer in open { is_open(tasks, transfer, at) }
-    invariant every transfer in settled { is_called_for(tasks, transfer) }
-    invariant every transfer in open { is_called_for(tasks, transfer) }
+    invariant every output in settled { not is_marked(output.path, build_only) }
+    invariant every output in open { not is_marked(output.path, build_only) }
+    invariant every output in open { is_open(tasks, output, at) }
+    invariant every output in settled { is_called_for(tasks, output) }
+    invariant every output in open { is_called_for(tasks, output) }
     invariant is_all_delivered(tasks, at, build_only, settled + open)
 
     if placed.is_in_final {
-      settled.append(open.filter(transfer => placed.task.touches(transfer.path)))
-      open.retain(transfer => not placed.task.touches(transfer.path))
+      settled.append(open.filter(output => placed.task.touches(output.path)))
+      open.retain(output => not placed.task.touches(output.path))
       continue
     }
 
     for index, path in placed.task.writes {
-      invariant every transfer in open { not is_marked(transfer.path, build_only) }
-      invariant every transfer in open { is_open(tasks, transfer, at + 1) }
-      invariant every transfer in open { is_called_for(tasks, transfer) }
+      invariant every output in open { not is_marked(output.path, build_only) }
+      invariant every output in open { is_open(tasks, output, at + 1) }
+      invariant every output in open { is_called_for(tasks, output) }
       invariant is_all_delivered(tasks, at, build_only, settled + open)
       invariant every done in placed.task.writes[..index] {
-        is_marked(done, build_only) or any transfer in open { delivers(tasks, transfer, at, done) }
+        is_marked(done, build_only) or any output in open { delivers(tasks, output, at, done) }
       }
 
       if is_marked(path, build_only) { continue }
@@ -51,16 +104,16 @@ pub fn derive_transfers(tasks: [Placed], build_only: [Location]) -> List<Transfe
       spec before = open
       absorb(edit open, tasks, path, at)
 
-      // A transfer that was absorbed is replaced by one that delivers as much.
+      // An output that was absorbed is replaced by one that delivers as much.
       proof still_delivered(tasks, at, build_only, settled, before, open)
     }
   }
 
-  (settled + open).sorted_by(transfer => transfer.after)
+  (settled + open).sorted_by(output => output.after)
 }
 
-// Adds a transfer that covers `path`, in place of those that it can stand for.
-fn absorb(edit open: List<Transfer>, tasks: [Placed], path: Location, after: Int) {
+// Adds an output that covers `path`, in place of those that it can stand for.
+fn absorb(edit open: List<Output>, tasks: [Placed], path: Location, after: Int) {
   claim any added in open { added.after == after and added.path.contains(path) }
   claim every before in old open {
     open.has(before)
@@ -76,12 +129,12 @@ fn absorb(edit open: List<Transfer>, tasks: [Placed], path: Location, after: Int
   }
 
   outer = open.first_where(
-    transfer => transfer.path.contains(path)
-      and is_one_builders(tasks, transfer.path, transfer.after, after)
+    output => output.path.contains(path)
+      and is_one_builders(tasks, output.path, output.after, after)
   )?.path else path
 
-  open.retain(transfer => not outer.contains(transfer.path))
-  open.push(Transfer { path: outer, after })
+  open.retain(output => not outer.contains(output.path))
+  open.push(Output { path: outer, after })
 }
 
 // Whether the tasks at `first` and `last`, and all between that write any of the path, are copied
@@ -109,6 +162,23 @@ pub fn is_marked(path: Location, build_only: [Location]) -> Bool {
   build_only.any(marked => marked.contains(path))
 }
 
+// The copy of this output into a stage that may already have written these paths.
+pub fn Output.copied_over(self, written: [Location]) -> Transfer {
+  claim result.output() == self
+  claim every file: Location {
+    (any path in result.cleared { path.contains(file) })
+      == (@path.contains(file) and any path in written { path.contains(file) })
+  }
+
+  cleared: List<Location> = if written.any(path => path.contains(@path)) {
+    [@path]
+  } else {
+    Set.of(written.filter(path => @path.contains(path))).keys()
+  }
+
+  Transfer { path: @path, after: @after, cleared }
+}
+
 // The paths to take out of the builder before the copy is made.
 pub fn Transfer.exclusions(self, build_only: [Location]) -> List<Location> {
   claim every marked in build_only { result.has(marked) == @path.contains(marked) }
@@ -116,46 +186,45 @@ pub fn Transfer.exclusions(self, build_only: [Location]) -> List<Location> {
   build_only.filter(marked => @path.contains(marked))
 }
 
-// The paths to clear in the final stage before the copy is made. A COPY only adds and replaces,
-// so it would leave the files that the build has since deleted.
-pub fn Transfer.stale_paths(self, tasks: [Placed], earlier: [Transfer]) -> List<Location> {
-  claim @is_cleared_by(result, tasks, earlier)
+pub spec fn Transfer.output(self) -> Output { Output { path: @path, after: @after } }
 
-  var written = earlier.map(transfer => transfer.path)
-  for at, placed in tasks {
-    invariant every file: Location {
-      (any path in written { path.contains(file) })
-        == is_in_final_stage(file, tasks, min(at, @after), earlier)
-    }
-
-    if at < @after and placed.is_in_final { written.extend(placed.task.writes) }
-  }
-
-  @parts_within(written)
-}
-
-// The parts of these paths that the copy goes over.
-pub fn Transfer.parts_within(self, written: [Location]) -> List<Location> {
-  claim every file: Location {
-    (any path in result { path.contains(file) })
-      == (@path.contains(file) and any path in written { path.contains(file) })
-  }
-
-  if written.any(path => path.contains(@path)) { return [@path] }
-  Set.of(written.filter(path => @path.contains(path))).keys()
-}
-
-// These paths cover just what the final stage may have written where the copy goes.
-pub spec fn Transfer.is_cleared_by(
-  self,
-  paths: [Location],
+// The final stage gets no marked path, and all the rest of what the builders write, in time for its
+// tasks.
+pub spec fn are_transfers_for(
   tasks: [Placed],
-  earlier: [Transfer],
+  build_only: [Location],
+  transfers: [Transfer],
 ) -> Bool {
+  outputs = transfers.map(transfer => transfer.output())
+  (every transfer in transfers { not is_marked(transfer.path, build_only) })
+    and is_all_delivered(tasks, tasks.size, build_only, outputs)
+    and (every transfer in transfers { is_called_for(tasks, transfer.output()) })
+    and are_in_order(outputs)
+    and are_cleared_for(tasks, transfers)
+}
+
+spec fn are_cleared_for(tasks: [Placed], transfers: [Transfer]) -> Bool {
+  every at, transfer in transfers { clears_what_was_there(tasks, transfers[..at], transfer) }
+}
+
+// It clears just what the final stage may have written where the copy goes.
+spec fn clears_what_was_there(tasks: [Placed], earlier: [Transfer], transfer: Transfer) -> Bool {
   opaque
   every file: Location {
-    (any path in paths { path.contains(file) })
-      == (@path.contains(file) and is_in_final_stage(file, tasks, @after, earlier))
+    (any path in transfer.cleared { path.contains(file) })
+      == (transfer.path.contains(file) and is_in_final_stage(file, tasks, transfer.after, earlier))
+  }
+}
+
+spec fn is_all_written(
+  written: [Location],
+  tasks: [Placed],
+  count: Int,
+  transfers: [Transfer],
+) -> Bool {
+  every file: Location {
+    (any path in written { path.contains(file) })
+      == is_in_final_stage(file, tasks, count, transfers)
   }
 }
 
@@ -171,45 +240,45 @@ spec fn is_in_final_stage(
   }
 }
 
-// It follows a task, and copies a path that was written by then in builders alone. No other builder
+// It follows a task, and is of a path that was written by then in builders alone. No other builder
 // has written any of it since.
-pub spec fn is_called_for(tasks: [Placed], transfer: Transfer) -> Bool {
-  0 <= transfer.after < tasks.size and any at, placed in tasks {
-    at <= transfer.after
+spec fn is_called_for(tasks: [Placed], output: Output) -> Bool {
+  0 <= output.after < tasks.size and any at, placed in tasks {
+    at <= output.after
       and not placed.is_in_final
-      and placed.task.writes.has(transfer.path)
-      and is_one_builders(tasks, transfer.path, at, transfer.after)
+      and placed.task.writes.has(output.path)
+      and is_one_builders(tasks, output.path, at, output.after)
   }
 }
 
-pub spec fn are_in_order(transfers: [Transfer]) -> Bool {
-  every at, transfer in transfers {
-    every earlier in 0..at { transfers[earlier].after <= transfer.after }
+spec fn are_in_order(outputs: [Output]) -> Bool {
+  every at, output in outputs {
+    every earlier in 0..at { outputs[earlier].after <= output.after }
   }
 }
 
 // All that the first `count` tasks wrote in builders alone is delivered, unless it's marked.
-pub spec fn is_all_delivered(
+spec fn is_all_delivered(
   tasks: [Placed],
   count: Int,
   build_only: [Location],
-  transfers: [Transfer],
+  outputs: [Output],
 ) -> Bool {
   every at, placed in tasks {
     every path in placed.task.writes {
       if at < count and not placed.is_in_final and not is_marked(path, build_only) {
-        any transfer in transfers { delivers(tasks, transfer, at, path) }
+        any output in outputs { delivers(tasks, output, at, path) }
       }
     }
   }
 }
 
-// The transfer covers a path that was written at `at`, and is made after that, but before any later
+// The output covers a path that was written at `at`, and is copied after that, but before any later
 // task in the final stage touches the path.
-spec fn delivers(tasks: [Placed], transfer: Transfer, at: Int, path: Location) -> Bool {
-  transfer.path.contains(path)
-    and at <= transfer.after < tasks.size
-    and is_untouched(tasks, path, at, transfer.after + 1)
+spec fn delivers(tasks: [Placed], output: Output, at: Int, path: Location) -> Bool {
+  output.path.contains(path)
+    and at <= output.after < tasks.size
+    and is_untouched(tasks, path, at, output.after + 1)
 }
 
 spec fn is_untouched(tasks: [Placed], path: Location, start: Int, end: Int) -> Bool {
@@ -218,37 +287,35 @@ spec fn is_untouched(tasks: [Placed], path: Location, start: Int, end: Int) -> B
   }
 }
 
-spec fn is_open(tasks: [Placed], transfer: Transfer, now: Int) -> Bool {
-  transfer.after < now and is_untouched(tasks, transfer.path, transfer.after, now)
+spec fn is_open(tasks: [Placed], output: Output, now: Int) -> Bool {
+  output.after < now and is_untouched(tasks, output.path, output.after, now)
 }
 
 proof fn still_delivered(
   tasks: [Placed],
   at: Int,
   build_only: [Location],
-  settled: [Transfer],
-  before: [Transfer],
-  now: [Transfer],
+  settled: [Output],
+  before: [Output],
+  now: [Output],
 ) {
   require 0 <= at < tasks.size and is_all_delivered(tasks, at, build_only, settled + before)
-  require every transfer in before { is_open(tasks, transfer, at + 1) }
-  require every transfer in before {
-    now.has(transfer)
-      or any added in now { added.after == at and added.path.contains(transfer.path) }
+  require every output in before { is_open(tasks, output, at + 1) }
+  require every output in before {
+    now.has(output) or any added in now { added.after == at and added.path.contains(output.path) }
   }
 
   claim is_all_delivered(tasks, at, build_only, settled + now)
 
   prove every written_at, placed in tasks {
     every path in placed.task.writes {
-      if (settled + before).any(transfer => delivers(tasks, transfer, written_at, path)) {
-        any transfer in settled + now { delivers(tasks, transfer, written_at, path) }
+      if (settled + before).any(output => delivers(tasks, output, written_at, path)) {
+        any output in settled + now { delivers(tasks, output, written_at, path) }
       }
     }
   } by {
-    if before.first_where(transfer => delivers(tasks, transfer, written_at, path))
-        is some(transfer) {
-      prove is_untouched(tasks, path, transfer.after, at + 1)
+    if before.first_where(output => delivers(tasks, output, written_at, path)) is some(output) {
+      prove is_untouched(tasks, path, output.after, at + 1)
       prove is_untouched(tasks, path, written_at, at + 1)
       prove any other in now { delivers(tasks, other, written_at, path) }
     }

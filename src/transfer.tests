@@ -8,12 +8,11 @@ import ./task { read_tasks }
 fn transfers(steps: [Step]) -> List<Text> {
   build_only = [Location.absolute("/src"), Location.absolute("/lib/cache")]
   tasks = place(read_tasks(steps), build_only)
-  derived = derive_transfers(tasks, build_only)
   var lines = List<Text>()
-  for index, transfer in derived {
+  for transfer in derive_transfers(tasks, build_only) {
     var line = "{transfer.path.path()} after {steps[transfer.after].name}"
     for path in transfer.exclusions(build_only) { line.add(" -{path.path()}") }
-    for path in transfer.stale_paths(tasks, derived[..index]) { line.add(" !{path.path()}") }
+    for path in transfer.cleared { line.add(" !{path.path()}") }
     lines.push(line)
   }
 

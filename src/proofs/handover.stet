@@ -10,13 +10,13 @@ spec fn are_made(tasks: [Placed], builder: Int, made: [Handover], count: Int) ->
     and are_in_order(made)
 }
 
-spec fn are_waiting(tasks: [Placed], builder: Int, waiting: [Transfer], now: Int) -> Bool {
+spec fn are_waiting(tasks: [Placed], builder: Int, waiting: [Output], now: Int) -> Bool {
   are_nested_in_order(waiting)
-    and every transfer in waiting { is_waiting(tasks, builder, transfer, now) }
+    and every output in waiting { is_waiting(tasks, builder, output, now) }
 }
 
 // The oldest is first, and none is inside a newer one.
-spec fn are_nested_in_order(waiting: [Transfer]) -> Bool {
+spec fn are_nested_in_order(waiting: [Output]) -> Bool {
   are_oldest_first(waiting) and every outer in waiting {
     every inner in waiting {
       if outer.path.contains(inner.path) { outer.after <= inner.after }
@@ -24,15 +24,15 @@ spec fn are_nested_in_order(waiting: [Transfer]) -> Bool {
   }
 }
 
-spec fn are_oldest_first(transfers: [Transfer]) -> Bool {
-  every at, transfer in transfers {
-    every earlier in 0..at { transfers[earlier].after <= transfer.after }
+spec fn are_oldest_first(outputs: [Output]) -> Bool {
+  every at, output in outputs {
+    every earlier in 0..at { outputs[earlier].after <= output.after }
   }
 }
 
-spec fn can_follow(made: [Handover], waiting: [Transfer]) -> Bool {
+spec fn can_follow(made: [Handover], waiting: [Output]) -> Bool {
   every handover in made {
-    every transfer in waiting { may_precede(handover.transfer, transfer) }
+    every output in waiting { may_precede(handover.transfer.output(), output) }
   }
 }
 
@@ -41,7 +41,7 @@ spec fn are_all_kept(
   tasks: [Placed],
   builder: Int,
   made: [Handover],
-  waiting: [Transfer],
+  waiting: [Output],
   count: Int,
 ) -> Bool {
   every at, placed in tasks {
@@ -53,9 +53,9 @@ spec fn are_all_kept(
   }
 }
 
-spec fn is_kept(made: [Handover], waiting: [Transfer], at: Int, path: Location) -> Bool {
-  (any handover in made { covers(handover.transfer, at, path) })
-    or any transfer in waiting { covers(transfer, at, path) }
+spec fn is_kept(made: [Handover], waiting: [Output], at: Int, path: Location) -> Bool {
+  (any handover in made { covers(handover.transfer.output(), at, path) })
+    or any output in waiting { covers(output, at, path) }
 }
 
 spec fn is_wanted(tasks: [Placed], builder: Int, path: Location, start: Int) -> Bool {
@@ -64,9 +64,9 @@ spec fn is_wanted(tasks: [Placed], builder: Int, path: Location, start: Int) -> 
   }
 }
 
-spec fn stand_for(now: [Transfer], before: [Transfer]) -> Bool {
+spec fn stand_for(now: [Output], before: [Output]) -> Bool {
   every earlier in before {
-    any transfer in now { covers(transfer, earlier.after, earlier.path) }
+    any output in now { covers(output, earlier.after, earlier.path) }
   }
 }
 
@@ -83,11 +83,11 @@ spec fn is_all_written(
   }
 }
 
-spec fn adds(before: [Handover], now: [Handover], transfers: [Transfer], at: Int) -> Bool {
-  now.size == before.size + transfers.size
+spec fn adds(before: [Handover], now: [Handover], outputs: [Output], at: Int) -> Bool {
+  now.size == before.size + outputs.size
     and before.is_prefix_of(now)
-    and every index, transfer in transfers {
-      now[before.size + index].transfer == transfer and now[before.size + index].before == at
+    and every index, output in outputs {
+      now[before.size + index].transfer.output() == output and now[before.size + index].before == at
     }
 }
 
@@ -96,39 +96,39 @@ proof fn after_own_task(
   builder: Int,
   at: Int,
   before: [Handover],
-  waiting: [Transfer],
+  waiting: [Output],
   made: [Handover],
 ) {
   require 0 <= at < tasks.size and tasks[at].runs_in(builder)
   require are_made(tasks, builder, before, at)
   require are_waiting(tasks, builder, waiting, at) and can_follow(before, waiting)
   require are_all_kept(tasks, builder, before, waiting, at)
-  require adds(before, made, waiting.filter(transfer => tasks[at].task.touches(transfer.path)), at)
+  require adds(before, made, waiting.filter(output => tasks[at].task.touches(output.path)), at)
 
-  spec left = waiting.filter(transfer => not tasks[at].task.touches(transfer.path))
+  spec left = waiting.filter(output => not tasks[at].task.touches(output.path))
 
   claim are_made(tasks, builder, made, at + 1)
   claim are_waiting(tasks, builder, left, at + 1) and can_follow(made, left)
   claim are_all_kept(tasks, builder, made, left, at + 1)
 
   task = tasks[at].task
-  needed = waiting.filter(transfer => task.touches(transfer.path))
+  needed = waiting.filter(output => task.touches(output.path))
   prove are_oldest_first(needed) and are_oldest_first(left)
   prove every handover in before { made.has(handover) }
   prove every index, handover in made {
     if index < before.size {
       handover == before[index]
     } else {
-      handover.before == at and handover.transfer == needed[index - before.size]
+      handover.before == at and handover.transfer.output() == needed[index - before.size]
     }
   }
 
   prove every handover in made {
-    before.has(handover) or (handover.before == at and needed.has(handover.transfer))
+    before.has(handover) or (handover.before == at and needed.has(handover.transfer.output()))
   }
 
-  prove every transfer in needed {
-    any handover in made { handover.transfer == transfer }
+  prove every output in needed {
+    any handover in made { handover.transfer.output() == output }
   }
 
   prove every outer: Location {
@@ -159,15 +159,15 @@ proof fn after_other_task(
   builder: Int,
   at: Int,
   made: [Handover],
-  before: [Transfer],
-  waiting: [Transfer],
+  before: [Output],
+  waiting: [Output],
 ) {
   require 0 <= at < tasks.size
     and are_all_kept(tasks, builder, made, before, at)
     and stand_for(waiting, before)
   require every path in tasks[at].task.writes {
     if is_wanted(tasks, builder, path, at + 1) {
-      any transfer in waiting { covers(transfer, at, path) }
+      any output in waiting { covers(output, at, path) }
     }
   }
 
