@@ -116,7 +116,8 @@ pub fn Location.overlaps(self, other: Location) -> Bool {
   claim result
     == any shared_path: Location { @contains(shared_path) and other.contains(shared_path) }
 
-  @contains(other) or other.contains(self)
+  // Only the shorter can contain the other. Planning asks this of every two paths.
+  if @key.size <= other.key.size { @contains(other) } else { other.contains(self) }
 }
 
 pub fn Location.is_root(self) -> Bool { @key == "/" }

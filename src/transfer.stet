@@ -170,13 +170,23 @@ pub fn Output.copied_over(self, written: [Location]) -> Transfer {
       == (@path.contains(file) and any path in written { path.contains(file) })
   }
 
-  cleared: List<Location> = if written.any(path => path.contains(@path)) {
-    [@path]
-  } else {
-    Set.of(written.filter(path => @path.contains(path))).keys()
+  var cleared = Set<Location>()
+  for at, path in written {
+    invariant every own: Location {
+      cleared.has(own) == (written[..at].has(own) and @path.contains(own))
+    }
+
+    invariant every done in written[..at] { not done.contains(@path) }
+
+    if not path.overlaps(@path) { continue }
+    if path.contains(@path) {
+      return Transfer { path: @path, after: @after, cleared: [@path] }
+    }
+
+    cleared.add(path)
   }
 
-  Transfer { path: @path, after: @after, cleared }
+  Transfer { path: @path, after: @after, cleared: cleared.keys() }
 }
 
 // The paths to take out of the builder before the copy is made.
