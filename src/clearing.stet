@@ -16,19 +16,22 @@
 // A link on the way to `top` is followed, and so is one at `top` that came with the image. Any link
 // that's found in a folder is removed or left like a file. The script can't leave it to the system
 // to follow a link in a mount, where an absolute one would lead back into the stage being cleared.
-import ./location { Location }
-import ./quoting { is_plain }
-import ./stage { Base, StageName }
+import ./quoting { is_plain, json_array }
+import ./stage { StagedTransfer }
 
 // No step's output can be hidden by these, since /dev isn't part of an image.
 const base_image_mount = "/dev/base-image"
 const build_stage_mount = "/dev/build-stage"
 
-// The RUN's flags, for a copy of `top` from `source` into a stage that started as `base`.
-pub fn clearing_mounts(base: Base, source: StageName, top: Location) -> Text {
-  visible = mount_source(top.path())
+// All that follows the word RUN.
+pub fn clearing_operands(staged: StagedTransfer) -> Text {
+  StagedTransfer { transfer, source, base } = staged
+  top = transfer.path.path()
+  visible = mount_source(top)
+  words: List<Text> = ["/bin/sh", "-c", clearing_script, "sh", top]
   "--mount=type=bind,from={base},target={base_image_mount} "
-    + "--mount=type=bind,from={source},source={visible},target={build_stage_mount}{visible}"
+    + "--mount=type=bind,from={source},source={visible},target={build_stage_mount}{visible} "
+    + json_array(words + transfer.cleared.map(path => "{path.path()}"))
 }
 
 // What to mount to see an absolute path. Mounting the whole stage would miss the cache even if the
@@ -38,12 +41,6 @@ pub fn clearing_mounts(base: Base, source: StageName, top: Location) -> Text {
 fn mount_source(path: Str) -> Text {
   folder = path.cut_last('/').0
   if is_plain(path) { path } else if is_plain(folder) { folder } else { "/" }
-}
-
-// The RUN's program and arguments.
-pub fn clearing_command(top: Location, paths: [Location]) -> List<Text> {
-  start: List<Text> = ["/bin/sh", "-c", clearing_script, "sh", top.path()]
-  start + paths.map(path => "{path.path()}")
 }
 
 // Any change to this text, even to its order or a variable's name, discards users' caches. Line

@@ -1,11 +1,11 @@
 // Turns a stage's work into instructions, and those into text.
 import ./argument { Aliases, Argument, alias_of }
-import ./clearing { clearing_command, clearing_mounts }
+import ./clearing { clearing_operands }
 import ./location { Location }
 import ./quoting { copy_arguments, docker_word, json_array }
 import ./script { Script }
 import ./setting { Setting }
-import ./stage { Base, Stage, StageName, Work, directory_of }
+import ./stage { Stage, StageName, StagedTransfer, Work, directory_of }
 import ./task { ContextFile, Task }
 import ./variable { Variable }
 
@@ -24,11 +24,7 @@ type Instruction =
   // A container's variables and command. No other has an ENV, which would reach every later step.
   | start(List<Variable>, List<Text>)
 
-type Program =
-  | script(Script)
-  | remove(List<Location>)
-  // A copy's stage and path, and the paths to remove there, apart from what the base has.
-  | clear(StageName, Location, List<Location>, Base)
+type Program = script(Script) | remove(List<Location>) | clear(StagedTransfer)
 
 // `user` and `directory` are none until the stage sets them, since its base may have any.
 type Writer {
@@ -101,8 +97,9 @@ fn Writer.add(edit self, work: Work) {
     :comment(title) => @instructions.push(:heading(title))
     :setup(commands) => @run_as_root(:script(Script { commands }))
     :step(task) => @add_task(task)
-    :transfer(stale, base, source, transfer) => {
-      if not stale.is_empty() { @run_as_root(:clear(source, transfer.path, stale, base)) }
+    :transfer(staged) => {
+      StagedTransfer { transfer, source, .. } = staged
+      if not transfer.cleared.is_empty() { @run_as_root(:clear(staged)) }
       @instructions.push(:copy_from(source, transfer.path, transfer.path))
     }
     :removal(paths) => @run_as_root(:remove(paths))
@@ -213,8 +210,7 @@ fn operands_of(program: Program, aliases: Aliases, in_scope: [Text]) -> Text {
   match program {
     :script(script) => json_array(["/bin/sh", "-c", script.shell_text(aliases, in_scope)])
     :remove(paths) => json_array(["rm", "-rf"] + paths.map(path => "{path.path()}"))
-    :clear(source, top, paths, base) =>
-      "{clearing_mounts(base, source, top)} {json_array(clearing_command(top, paths))}"
+    :clear(staged) => clearing_operands(staged)
   }
 }
 
@@ -226,13 +222,10 @@ spec fn actions_for(work: Work) -> [Action] {
     :comment(_) | :new_folder(_) => []
     :setup(commands) => [as_root(:script(Script { commands }))]
     :step(task) => actions_of_step(task)
-    :transfer(stale, base, source, transfer) => {
+    :transfer(staged) => {
+      StagedTransfer { transfer, source, .. } = staged
       copying = Action.copying(:copy_from(source, transfer.path, transfer.path))
-      if stale.is_empty() {
-        [copying]
-      } else {
-        [as_root(:clear(source, transfer.path, stale, base)), copying]
-      }
+      if transfer.cleared.is_empty() { [copying] } else { [as_root(:clear(staged)), copying] }
     }
     :removal(paths) => [as_root(:remove(paths))]
     :unpacking(source, folder) => [:copying(:copy_from(source, folder, Location.root()))]

@@ -8,7 +8,7 @@ import ./handover { Handover }
 import ./location { Location, compared_by_names }
 import ./placement { Placed }
 import ./plan { Plan }
-import ./stage { Base, Part, Stage, StageName, Work, directory_of }
+import ./stage { Base, Part, Stage, StageName, StagedTransfer, Work, directory_of }
 import ./task { Task }
 import ./transfer { Transfer, is_marked }
 
@@ -104,7 +104,7 @@ fn add_part(
   proved require 0 <= builder < plan.builders.size and is_used(plan, builder)
   proved require 0 <= end <= plan.tasks.size
   proved require are_sound(plan, stages) and are_cuts_in(plan, stages, cuts, end)
-  proved require every work in ending { work is not :transfer(_, _, _, _) }
+  proved require every work in ending { work is not :transfer(_) }
 
   claim are_sound(plan, stages) and keeps_histories(old stages, stages)
   claim result.builder == builder and can_be_trimmed(stages, result)
@@ -174,7 +174,8 @@ fn copies_for(plan: Plan, cuts: [Cut], builder: Int, at: Int) -> List<Work> {
     cut = cuts.first_where(cut => cut.end == transfer.after + 1)
       else panic("a builder is cut after each task that's copied from")
     work.push(:comment("Built by {plan.tasks[transfer.after].task.name}"))
-    work.push(:transfer(transfer.cleared, origin_of(plan, builder), :build(cut.part), transfer))
+    base = origin_of(plan, builder)
+    work.push(:transfer(StagedTransfer { transfer, source: :build(cut.part), base }))
   }
 
   work
@@ -308,7 +309,7 @@ fn add_transfers(edit final: List<Work>, plan: Plan, at: Int, source: StageName)
 
     if transfer.after == at {
       prove transfers_in(final) == plan.transfers[..index]
-      final.push(:transfer(transfer.cleared, :image(plan.run_image), source, transfer))
+      final.push(:transfer(StagedTransfer { transfer, source, base: :image(plan.run_image) }))
     }
   }
 }

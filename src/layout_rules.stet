@@ -20,7 +20,7 @@ spec fn may_make(plan: Plan, stages: [Stage], work: Work, path: Location) -> Boo
   (directory_of(work) is some(directory) and path.contains(directory)) or match work {
     :setup(_) => true
     :step(task) => any own in task.writes { own.overlaps(path) }
-    :transfer(_, _, source, transfer) => path.contains(transfer.path)
+    :transfer(StagedTransfer { transfer, source, .. }) => path.contains(transfer.path)
       or (transfer.path.contains(path)
         and not (history(stages, source) is some(done) and ends_by_removing(done, path)))
     :unpacking(source, folder) => not has_empty_folder(plan, stages, source, folder)
@@ -43,17 +43,16 @@ spec fn is_final_stage(plan: Plan, stage: Stage) -> Bool {
     and is_in_place(plan, stage.work[..stage.work.size - 1])
 }
 
-// Each transfer is between the right two tasks, and clears just what the stage had written there.
+// Each transfer is between the right two tasks, and clearing for it keeps what the run image has.
 // The stage removes nothing else, and makes no other folder.
 spec fn is_in_place(plan: Plan, work: [Work]) -> Bool {
   last = work.last() else return true
   before = work[..work.size - 1]
   is_in_place(plan, before) and match last {
     :comment(_) | :step(_) | :unpacking(_, _) => true
-    :transfer(stale, base, _, transfer) => base == :image(plan.run_image)
+    :transfer(StagedTransfer { transfer, base, .. }) => base == :image(plan.run_image)
       and 0 <= transfer.after < plan.tasks.size
       and tasks_in(before) == final_tasks(plan.tasks[..transfer.after + 1])
-      and stale == transfer.cleared
     :setup(_) | :removal(_) | :new_folder(_) | :launch(_, _) => false
   }
 }
@@ -61,7 +60,7 @@ spec fn is_in_place(plan: Plan, work: [Work]) -> Bool {
 spec fn copies_from_the_right_stages(plan: Plan, stages: [Stage], all_work: [Work]) -> Bool {
   every work in all_work {
     match work {
-      :transfer(_, _, source, transfer) =>
+      :transfer(StagedTransfer { transfer, source, .. }) =>
         history(stages, source) is some(done) and is_source_of(plan, done, transfer)
       :unpacking(source, folder) => has_empty_folder(plan, stages, source, folder)
       else => true
@@ -75,14 +74,14 @@ spec fn are_given_the_right_copies(plan: Plan, stages: [Stage]) -> Bool {
   last = stages.last() else return true
   before = stages[..stages.size - 1]
   are_given_the_right_copies(plan, before) and every work in last.work {
-    if work is :transfer(_, _, _, _) {
+    if work is :transfer(_) {
       last.name is :build(part) and is_right_copy(plan, before, part.builder, work)
     }
   }
 }
 
 spec fn is_right_copy(plan: Plan, stages: [Stage], builder: Int, work: Work) -> Bool {
-  :transfer(_, base, source, transfer) = work else return true
+  :transfer(StagedTransfer { transfer, source, base }) = work else return true
   history_of(stages, base) == first_deeds(plan, builder)
     and history(stages, source) is some(done)
     and done == deeds_through(plan, transfer.after)
@@ -156,7 +155,7 @@ spec type Deed =
   | start(Text)
   | setup(List<Text>)
   | step(Task)
-  | transfer(List<Location>, Transfer)
+  | transfer(Transfer)
   | removal(List<Location>)
   | new_folder(Location)
   | other
@@ -168,7 +167,7 @@ spec fn deeds_for(work: Work) -> [Deed] {
     :comment(_) => []
     :setup(commands) => [:setup(commands)]
     :step(task) => [:step(task)]
-    :transfer(stale, _, _, transfer) => [:transfer(stale, transfer)]
+    :transfer(staged) => [:transfer(staged.transfer)]
     :removal(paths) => [:removal(paths)]
     :new_folder(folder) => [:new_folder(folder)]
     :unpacking(_, _) | :launch(_, _) => [:other]
@@ -191,9 +190,7 @@ spec fn handovers_for(plan: Plan, builder: Int, at: Int) -> [Handover] {
   own.filter(handover => handover.before == at)
 }
 
-spec fn deed_of(handover: Handover) -> Deed {
-  :transfer(handover.transfer.cleared, handover.transfer)
-}
+spec fn deed_of(handover: Handover) -> Deed { :transfer(handover.transfer) }
 
 spec fn first_deeds(plan: Plan, builder: Int) -> [Deed] {
   own = plan.builders.get(builder) else return []
@@ -245,5 +242,5 @@ spec fn tasks_in(all_work: [Work]) -> [Task] {
 }
 
 spec fn transfers_in(all_work: [Work]) -> [Transfer] {
-  all_work.flat_map(work => if work is :transfer(_, _, _, transfer) { [transfer] } else { [] })
+  all_work.flat_map(work => if work is :transfer(staged) { [staged.transfer] } else { [] })
 }

@@ -13,13 +13,17 @@ pub type StageName = setup(Int) | build(Part) | trimmed(Part) | final
 
 pub type Base = image(Text) | stage(StageName)
 
+// A transfer, with the stage that it's from. `base` is what the receiving builder or final stage
+// started as, whose own files aren't cleared.
+pub data StagedTransfer { transfer: Transfer, source: StageName, base: Base }
+
 pub type Work =
   | comment(Text)
   // A builder's setup commands.
   | setup(List<Text>)
   | step(Task)
-  // Clears these paths of all but what that base has, and then makes the copy from that stage.
-  | transfer(List<Location>, Base, StageName, Transfer)
+  // Clears the way for the copy, and then makes it.
+  | transfer(StagedTransfer)
   | removal(List<Location>)
   | new_folder(Location)
   // Copies all that's in another stage's folder to the root.
@@ -72,7 +76,7 @@ pub spec fn directory_of(work: Work) -> Location? {
   match work {
     :comment(_) | :unpacking(_, _) => none
     :step(task) => task.setting.directory
-    :setup(_) | :transfer(_, _, _, _) | :removal(_) => Location.root()
+    :setup(_) | :transfer(_) | :removal(_) => Location.root()
     :new_folder(folder) => folder
     :launch(setting, _) => setting.directory
   }

@@ -16,10 +16,10 @@ spec fn only_adds_transfers(
 ) -> Bool {
   every work in now {
     before.has(work)
-      or (work is :transfer(_, _, from, transfer)
-        and from == source
-        and transfer.after == at
-        and plan.transfers.has(transfer))
+      or (work is :transfer(staged)
+        and staged.source == source
+        and staged.transfer.after == at
+        and plan.transfers.has(staged.transfer))
   }
 }
 
@@ -56,7 +56,7 @@ spec fn is_cut_of(plan: Plan, cut: Cut) -> Bool {
 }
 
 spec fn is_from_a_cut(plan: Plan, cuts: [Cut], builder: Int, work: Work) -> Bool {
-  :transfer(_, base, source, transfer) = work else return true
+  :transfer(StagedTransfer { transfer, source, base }) = work else return true
   own = plan.builders.get(builder) else return false
   base == (if own.setup.is_empty() { Base.image(own.image) } else { Base.stage(:setup(builder)) })
     and any cut in cuts { source == :build(cut.part) and cut.end == transfer.after + 1 }
@@ -102,7 +102,7 @@ proof fn new_part(plan: Plan, stages: [Stage], new: Stage, part: Part) {
 
 proof fn new_branch(plan: Plan, stages: [Stage], new: Stage, part: Part) {
   require are_sound(plan, stages) and new.name == :trimmed(part) and can_be_trimmed(stages, part)
-  require every work in new.work { work is not :transfer(_, _, _, _) }
+  require every work in new.work { work is not :transfer(_) }
 
   claim are_sound(plan, stages + [new]) and keeps_histories(stages, stages + [new])
   claim if history_of(stages, new.base) is some(done) {
@@ -136,7 +136,7 @@ proof fn is_listed(all_work: [Work], work: Work) {
   require all_work.has(work)
 
   claim if work is :step(task) { tasks_in(all_work).has(task) }
-  claim if work is :transfer(_, _, _, transfer) { transfers_in(all_work).has(transfer) }
+  claim if work is :transfer(staged) { transfers_in(all_work).has(staged.transfer) }
 }
 
 proof fn final_stage_is_clean(plan: Plan, stages: [Stage], final: Stage, path: Location) {
@@ -155,7 +155,8 @@ proof fn final_stage_is_clean(plan: Plan, stages: [Stage], final: Stage, path: L
     if work is :step(task) {
       prove any placed in plan.tasks { placed.task == task and placed.is_in_final }
       prove not may_make(plan, stages, work, path)
-    } else if work is :transfer(_, _, source, transfer) and history(stages, source) is some(done) {
+    } else if work is :transfer(StagedTransfer { transfer, source, .. })
+        and history(stages, source) is some(done) {
       removes_marked_path(plan, done, transfer, path)
     }
   }
