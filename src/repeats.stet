@@ -16,28 +16,28 @@ pub fn repeated_tasks(plan: Plan, file: Location) -> List<Bool> {
     }
   }
 
-  var is_repeated = List<Bool>(), is_output_stale = List<Bool>()
-  var is_stale = List.filled(plan.builders.size, false), is_final_stale = false
+  var is_repeated = List<Bool>(), is_output_rebuilt = List<Bool>()
+  var is_uncached = List.filled(plan.builders.size, false), is_final_uncached = false
   for at, placed in plan.tasks {
     invariant is_repeated.size == at
-      and is_output_stale.size == at
-      and is_stale.size == plan.builders.size
+      and is_output_rebuilt.size == at
+      and is_uncached.size == plan.builders.size
 
     // The flags so far are right.
     invariant every done in 0..at { is_repeated[done] == must_repeat(plan, file, done) }
     invariant every done in 0..at {
-      is_output_stale[done] == is_from_repeated_work(plan, file, done)
+      is_output_rebuilt[done] == is_from_repeated_work(plan, file, done)
     }
 
-    invariant is_final_stale == is_stale_in_final(plan, file, at, at)
-    invariant if is_final_stale or is_stale.has(true) or is_output_stale.has(true) {
+    invariant is_final_uncached == final_stage_lost_cache(plan, file, at, at)
+    invariant if is_final_uncached or is_uncached.has(true) or is_output_rebuilt.has(true) {
       any first in 0..at { copies_in(plan.tasks[first], file) }
     }
 
     is_changed = copies_in(placed, file)
     for index, builder in placed.builders {
-      invariant every own in 0..is_stale.size {
-        is_stale[own] == is_stale_in(
+      invariant every own in 0..is_uncached.size {
+        is_uncached[own] == builder_lost_cache(
           plan,
           file,
           own,
@@ -45,30 +45,31 @@ pub fn repeated_tasks(plan: Plan, file: Location) -> List<Bool> {
         )
       }
 
-      invariant if is_stale.has(true) {
+      invariant if is_uncached.has(true) {
         any first in 0..=at { copies_in(plan.tasks[first], file) }
       }
 
-      is_stale[builder] = is_stale[builder]
+      is_uncached[builder] = is_uncached[builder]
         or is_changed
         or plan.handovers[builder].any(
-          handover => handover.before == at and is_output_stale[handover.transfer.after]
+          handover => handover.before == at and is_output_rebuilt[handover.transfer.after]
         )
     }
 
-    prove every builder in 0..is_stale.size {
-      is_stale[builder] == is_stale_in(plan, file, builder, at + 1)
+    prove every builder in 0..is_uncached.size {
+      is_uncached[builder] == builder_lost_cache(plan, file, builder, at + 1)
     }
 
-    if is_changed and placed.is_in_final { is_final_stale = true }
-    prove is_final_stale == is_stale_in_final(plan, file, at + 1, at)
+    if is_changed and placed.is_in_final { is_final_uncached = true }
+    prove is_final_uncached == final_stage_lost_cache(plan, file, at + 1, at)
     is_repeated.push(
-      placed.builders.any(builder => is_stale[builder]) or (placed.is_in_final and is_final_stale)
+      placed.builders.any(builder => is_uncached[builder])
+        or (placed.is_in_final and is_final_uncached)
     )
 
-    is_output_stale.push(placed.home() is some(home) and is_stale[home])
-    if is_output_stale[at] and plan.transfers.any(transfer => transfer.after == at) {
-      is_final_stale = true
+    is_output_rebuilt.push(placed.home() is some(home) and is_uncached[home])
+    if is_output_rebuilt[at] and plan.transfers.any(transfer => transfer.after == at) {
+      is_final_uncached = true
     }
   }
 
@@ -90,19 +91,19 @@ fn is_ignore_list(file: Location) -> Bool { file.folder_path().ends_with(".docke
 // A task is repeated if it runs anywhere that has lost its cache by then.
 pub spec fn must_repeat(plan: Plan, file: Location, at: Int) -> Bool {
   placed = plan.tasks.get(at) else return false
-  (any builder in placed.builders { is_stale_in(plan, file, builder, at + 1) })
-    or (placed.is_in_final and is_stale_in_final(plan, file, at + 1, at))
+  (any builder in placed.builders { builder_lost_cache(plan, file, builder, at + 1) })
+    or (placed.is_in_final and final_stage_lost_cache(plan, file, at + 1, at))
 }
 
 // For one of the first `count` tasks, the builder copied the file in, or took a copy from repeated
 // work.
-spec fn is_stale_in(plan: Plan, file: Location, builder: Int, count: Int) -> Bool {
+spec fn builder_lost_cache(plan: Plan, file: Location, builder: Int, count: Int) -> Bool {
   decreases (count, 0)
 
   at = count - 1
   placed = plan.tasks.get(at) else return false
   handovers = plan.handovers.get(builder) else return false
-  is_stale_in(plan, file, builder, at)
+  builder_lost_cache(plan, file, builder, at)
     or (placed.runs_in(builder)
       and (copies_in(placed, file) or any handover in handovers {
         handover.before == at
@@ -115,10 +116,10 @@ spec fn is_stale_in(plan: Plan, file: Location, builder: Int, count: Int) -> Boo
 spec fn is_from_repeated_work(plan: Plan, file: Location, at: Int) -> Bool {
   decreases (at + 1, 1)
 
-  plan.tasks.get(at)?.home() is some(home) and is_stale_in(plan, file, home, at + 1)
+  plan.tasks.get(at)?.home() is some(home) and builder_lost_cache(plan, file, home, at + 1)
 }
 
-spec fn is_stale_in_final(plan: Plan, file: Location, count: Int, copied_count: Int) -> Bool {
+spec fn final_stage_lost_cache(plan: Plan, file: Location, count: Int, copied_count: Int) -> Bool {
   (any at, placed in plan.tasks {
     at < count and placed.is_in_final and copies_in(placed, file)
   })

@@ -122,16 +122,16 @@ fn copy_files(from: Tree, source: Str, edit to: Tree, destination: Str, owner: T
 }
 
 // What a recipe's clearing script does. test/clearing.stet tries the real one.
-fn Tree.clear(edit self, top: Str, stale: [Text], base: Tree, built: Tree) {
+fn Tree.clear(edit self, top: Str, paths: [Text], base: Tree, built: Tree) {
   for path in @files.keys() + @folders.keys() {
     if path == top and @folders.has(top) { continue }
 
     is_in_base = base.files.has(path) or base.folders.has(path)
-    if not is_in_base and stale.any(own => is_under(path, own)) { @remove(path) }
+    if not is_in_base and paths.any(own => is_under(path, own)) { @remove(path) }
   }
 
   for _, folder in reverse @folders.keys().sorted() {
-    is_reached = stale.any(own => is_under(own, folder) or is_under(folder, own))
+    is_reached = paths.any(own => is_under(own, folder) or is_under(folder, own))
     if not is_under(folder, top) or not is_reached or base.folders.has(folder) { continue }
 
     is_empty = not (@files.keys() + @folders.keys()).any(path => path.starts_with("{folder}/"))
