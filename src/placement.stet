@@ -8,7 +8,7 @@ import ./task { Task }
 // both. It may install a library or add a user, and copying what it declared would leave out the
 // rest of what that takes.
 pub data Placed { task: Task, builders: List<Int>, is_in_final: Bool }
-  where is_in_final or builders.size > 0
+  where is_in_final or builders.size > 0  // No task is left out of every stage.
 
 pub fn Placed.is_in_build(self) -> Bool { @builders.size > 0 }
 
@@ -26,8 +26,6 @@ pub fn place(tasks: [Task], build_only: [Location]) -> List<Placed> {
     if placed.is_in_final { stays_clear(placed.task, build_only) }
   }
 
-  // No task is left out of every stage.
-  claim every placed in result { placed.is_in_final or placed.is_in_build() }
   claim every at in 0..result.size {
     has_the_right_builders(result[at], result[at + 1..], build_only)
   }
