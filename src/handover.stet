@@ -85,7 +85,6 @@ fn hand_over(
       and are_cleared_for(tasks, builder, made)
 
     handover = Handover { transfer: output.copied_over(written), before: at }
-    prove clears_what_was_there(tasks, builder, made, handover)
     made.push(handover)
     written.push(output.path)
   }

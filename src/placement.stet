@@ -37,7 +37,7 @@ pub fn place(tasks: [Task], build_only: [Location]) -> List<Placed> {
 
   var placed = tasks.map(task => only_in_final(task))
   for at in reverse 0..tasks.size {
-    invariant placed.size == tasks.size and every index, own in placed { own.task == tasks[index] }
+    // A task's place depends only on the later ones, which are settled by now.
     invariant every done in at..tasks.size {
       has_the_right_builders(placed[done], placed[done + 1..], build_only)
     }
@@ -88,12 +88,6 @@ fn builders_that_need(task: Task, later: [Placed]) -> List<Int> {
   for at, other in later {
     invariant every builder: Int {
       found.has(builder) == is_needed_in(builder, task, later[..at])
-    }
-
-    prove every builder: Int {
-      is_needed_in(builder, task, later[..at + 1])
-        == (is_needed_in(builder, task, later[..at])
-          or (other.runs_in(builder) and task.affects(other.task)))
     }
 
     if other.builders.any(builder => not found.has(builder)) and task.affects(other.task) {

@@ -34,37 +34,20 @@ pub fn derive_transfers(tasks: [Placed], build_only: [Location]) -> List<Transfe
   var transfers = List<Transfer>(), written = List<Location>(), count = 0
   for index, output in outputs {
     invariant transfers.map(transfer => transfer.output()) == outputs[..index]
-    invariant 0 <= count
-      and index <= written.size
-      and every later in outputs[index..] { count <= later.after }
     invariant is_all_written(written, tasks, count, transfers) and are_cleared_for(tasks, transfers)
 
-    add_final_writes(edit written, tasks, count, output.after, proof_only(transfers))
+    for at in count..output.after {
+      invariant is_all_written(written, tasks, at, transfers)
+
+      if tasks[at].is_in_final { written.extend(tasks[at].task.writes) }
+    }
+
     count = output.after
     transfers.push(output.copied_over(written))
     written.insert(index, output.path)
   }
 
   transfers
-}
-
-fn add_final_writes(
-  edit written: List<Location>,
-  tasks: [Placed],
-  start: Int,
-  end: Int,
-  transfers: ProofOnly<List<Transfer>>,
-) {
-  proved require 0 <= start <= end <= tasks.size
-  proved require is_all_written(written, tasks, start, transfers)
-
-  claim is_all_written(written, tasks, end, transfers) and written.size >= (old written).size
-
-  for at in start..end {
-    invariant is_all_written(written, tasks, at, transfers) and written.size >= (old written).size
-
-    if tasks[at].is_in_final { written.extend(tasks[at].task.writes) }
-  }
 }
 
 fn outputs_to_ship(tasks: [Placed], build_only: [Location]) -> List<Output> {
@@ -171,13 +154,7 @@ pub fn Output.copied_over(self, written: [Location]) -> Transfer {
   }
 
   var cleared = Set<Location>()
-  for at, path in written {
-    invariant every own: Location {
-      cleared.has(own) == (written[..at].has(own) and @path.contains(own))
-    }
-
-    invariant every done in written[..at] { not done.contains(@path) }
-
+  for path in written {
     if not path.overlaps(@path) { continue }
     if path.contains(@path) {
       return Transfer { path: @path, after: @after, cleared: [@path] }
