@@ -13,5 +13,5 @@ test "any other command is kept apart from its neighbors" {
     == ["a", "eval 'b || c'", "eval 'd # e'", "eval ''", "f"].join("; (exit $?) && ")
 }
 
-// test/shell.stet can't try this one, since only some images' /bin/sh has it.
+// test/commands.stet can't try this one, since only some images' /bin/sh has it.
 expect text_for(["source a", "b"]) == "source a; (exit $?) && b"

@@ -7,7 +7,7 @@ import io
 import json
 import random
 import recipe { Builder, Launch, Project, Recipe, Step }
-import ./shells { Shell }
+import ./support/shells { Shell }
 
 // `image` makes what every image has, and `native` adds to the one that's copied into. That's the
 // run image, or else the image of a builder whose one step reads `read_by_builder`.

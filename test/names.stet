@@ -1,16 +1,9 @@
 // Gives steps arguments and variables whose names mean something to dash or bash, and runs them in
 // both.
-import exec
 import io
-import json
 import recipe { Launch, Project, Recipe, Step }
-import ./shells { Shell }
-
-type Values = List<(Text, Text)>
-
-fn project_of(steps: [Step]) -> Project {
-  Project { build_image: "gcc", run_image: "fedora", steps, launch: Launch { user: "root" } }
-}
+import ./support/shells { Shell, check, output_of }
+import ./support/steps { Values, project_of, run_last }
 
 // The two ways for a step to have these.
 fn steps_with(values: Values, commands: List<Text>) -> List<Step> {
@@ -18,45 +11,22 @@ fn steps_with(values: Values, commands: List<Text>) -> List<Step> {
   [Step { ..plain, arguments: values }, Step { ..plain, environment: values }]
 }
 
-// Returns what the last step printed, and then its exit code, in an image whose /bin/sh is `shell`.
-// As in Docker, it gets each alias, with the value that was given for that argument.
-fn run_last(steps: [Step], given: Values, shell: Str) -> Text {
-  text = Recipe.of(project_of(steps)).dockerfile()
-  var words: List<Text> = ["env", "-i", "PATH=/usr/bin:/bin"]
-  for line in text.lines() {
-    for (name, value) in given {
-      if line.strip_prefix("ARG ")?.strip_suffix("=\"${name}\"") is some(alias) {
-        words.push("{alias}={value}")
-      }
-    }
-  }
-
-  run = text.lines().last_where(line => line.starts_with("RUN ")) else panic("there's a RUN")
-  words += json.decode<List<Text>>(run[4..]).map(word => word.replace("/bin/sh", shell))
-  ran = exec.run(exec.any_command(words), timeout: 30s)
-  "{ran.unchecked_output.utf8_lossy()}[{ran.code()}]"
-}
-
-fn check(found: Str, expected: Str) {
-  if found != expected { panic("expected {expected}, but found {found}") }
-}
-
 fn check_uid_and_groups(shell: Str) {
   defaults: Values = [("UID", "1000"), ("GROUPS", "audio")]
   steps = steps_with(defaults, [`echo "$UID" "$GROUPS"`, "printenv UID GROUPS"])
   later = Step { name: "later", changes: :daily, commands: ["printenv UID GROUPS"] }
   for step in steps {
-    check(run_last([step], defaults, shell), "1000 audio\n1000\naudio\n[0]")
-    check(run_last([step, copy later], defaults, shell), "[1]")
+    check(run_last([step], defaults, shell: shell), "1000 audio\n1000\naudio\n[0]")
+    check(run_last([step, copy later], defaults, shell: shell), "[1]")
   }
 
   // The first command that fails still stops the step, with its own code.
   for step in steps_with(defaults, ["echo a", "(exit 3)", "echo b"]) {
-    check(run_last([step], defaults, shell), "a\n[3]")
+    check(run_last([step], defaults, shell: shell), "a\n[3]")
   }
 
   given: Values = [("UID", "1234"), ("GROUPS", "audio")]
-  check(run_last(steps[..1], given, shell), "1234 audio\n1234\naudio\n[0]")
+  check(run_last(steps[..1], given, shell: shell), "1234 audio\n1234\naudio\n[0]")
 }
 
 // Whether the step is refused, with a message that names it and the name.
@@ -79,7 +49,7 @@ fn check_rarer_names(shell: Str) {
       values: Values = [(name, value)]
       for step in steps_with(values, List.filled(2, "echo \"${name}\"")) {
         if is_refused(step, name) { continue }
-        check("{name}: {run_last([step], values, shell)}", "{name}: {value}\n{value}\n[0]")
+        check("{name}: {run_last([step], values, shell: shell)}", "{name}: {value}\n{value}\n[0]")
       }
 
       launch = Launch { user: "root", environment: values }
@@ -94,7 +64,7 @@ fn check_rarer_names(shell: Str) {
 fn names_known_to(shell: Str) -> List<Text> {
   script = `LC_ALL=C grep -aoE '[A-Z_][A-Z0-9_]+' "$0"; compgen -v 2>/dev/null; true`
   words: List<Text> = ["env", "-i", "PATH=/usr/bin:/bin", shell, "-c", script, shell]
-  exec.output(exec.any_command(words), timeout: 30s).lines().map(name => "{name}")
+  output_of(words).lines().map(name => "{name}")
 }
 
 // Whether a step's commands find this value in each of the names, wherever they look for it.
@@ -109,7 +79,7 @@ fn arrives(names: [Text], value: Str, shell: Str) -> Bool {
   ]
 
   scripts.all(commands => steps_with(values, commands).all(step => {
-    run_last([step], values, shell) == "{value}\n".repeat(names.size * commands.size) + "[0]"
+    run_last([step], values, shell: shell) == "{value}\n".repeat(names.size * commands.size) + "[0]"
   }))
 }
 

@@ -231,7 +231,7 @@ fn declare(line: Str, edit arguments: Variables, given: Variables, global: Varia
   }
 }
 
-// Does what a shell in this image would, up to the script's first other command. test/shell.stet
+// Does what a shell in this image would, up to the script's first other command. test/commands.stet
 // tries a real one.
 fn start_script(script: Str, image: Image) -> Script {
   var variables = copy image.base_variables, rest = script

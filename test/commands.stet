@@ -1,30 +1,12 @@
 // Gives the RUN instructions of a recipe to the real /bin/sh, to check their quoting.
-import exec
 import io
-import json
-import recipe { Launch, Project, Recipe, Step }
+import recipe { Step }
+import ./support/shells { check, outcome_of }
+import ./support/steps { Values, run_last }
 
 // Returns what the step printed, and then its exit code.
-fn run_step(commands: List<Text>, environment: List<(Text, Text)> = []) -> Text {
+fn run_step(commands: List<Text>, environment: Values = []) -> Text {
   run_last([Step { name: "only", changes: :daily, commands, environment }])
-}
-
-// Runs the last step's RUN. As in Docker, that gets each ARG of its stage as a variable, which here
-// holds `given`. It also gets the image's `own` variables, and no others.
-fn run_last(steps: List<Step>, given: Str = "", own: List<Text> = []) -> Text {
-  project = Project {
-    build_image: "debian",
-    run_image: "debian",
-    steps,
-    launch: Launch { user: "root" },
-  }
-
-  text = Recipe.of(project).dockerfile()
-  lines = (text.cut_text("FROM ").1 else panic("there's a stage")).lines()
-  variables = lines.filter_map(line => line.strip_prefix("ARG ")).map(name => "{name}={given}")
-  line = lines.last_where(line => line.starts_with("RUN ")) else panic("there's a RUN")
-  start: List<Text> = ["env", "-i", "PATH=/usr/bin:/bin"]
-  run(start + own + variables + json.decode<List<Text>>(line[4..]))
 }
 
 fn taking(name: Str, commands: List<Text>) -> Step {
@@ -35,29 +17,25 @@ fn check_arguments() {
   // A value arrives exactly as it was given, even under a name that a shell sets when it starts.
   for name in ["VERSION", "PATH", "IFS", "PWD", "UID", "GROUPS"] {
     for value in ["", "a b; $(id) *", `it's "$HOME" \ #1`, " two\nlines\n", "~", "a:~", "-n", "é"] {
-      check(run_last([taking(name, ["/usr/bin/printenv {name}"])], value), "{value}\n[0]")
+      printing = taking(name, ["/usr/bin/printenv {name}"])
+      check(run_last([printing], [(name, value)]), "{value}\n[0]")
     }
   }
 
   // The step finds just what it would with a variable in the argument's place.
   listing: List<Text> = ["env | sort"]
-  own: List<Text> = ["VERSION=image"]
-  check(run_last([taking("VERSION", listing)], "2", own), run_step(listing, [("VERSION", "2")]))
+  given: Values = [("VERSION", "2")]
+  own: Values = [("VERSION", "image")]
+  check(run_last([taking("VERSION", listing)], given, own), run_step(listing, given))
 
   // A later step finds just what it would alone.
   later = Step { name: "later", changes: :daily, commands: listing }
-  check(run_last([taking("VERSION", ["true"]), later], "2", own), run_last([later], own: own))
+  check(run_last([taking("VERSION", ["true"]), later], given, own), run_last([later], own: own))
 
-  check(run_last([taking("VERSION", ["set -e; false; printf a", "printf b"])]), "[1]")
-}
-
-fn run(words: [Text]) -> Text {
-  ran = exec.run(exec.any_command(words), timeout: 30s)
-  "{ran.unchecked_output.utf8_lossy()}[{ran.code()}]"
-}
-
-fn check(found: Str, expected: Str) {
-  if found != expected { panic("expected {expected}, but found {found}") }
+  check(
+    run_last([taking("VERSION", ["set -e; false; printf a", "printf b"])], [("VERSION", "")]),
+    "[1]",
+  )
 }
 
 // Any three of these do just what they would on lines of their own, in a script that stops at the
@@ -83,7 +61,7 @@ fn check_against_a_plain_script(library: Str) {
       for third in commands {
         chosen: List<Text> = [first, second, third]
         script = chosen.map(line => "{line}\ncode=$?\n[ $code = 0 ] || exit $code\n").join("")
-        check("{chosen}: {run_step(chosen)}", "{chosen}: {run(["/bin/sh", "-c", script])}")
+        check("{chosen}: {run_step(chosen)}", "{chosen}: {outcome_of(["/bin/sh", "-c", script])}")
       }
     }
   }
