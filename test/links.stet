@@ -1,12 +1,8 @@
 // Follows whole recipes with real shells and real links, in a temporary folder.
-//
-// Every step works in /stage, which stands for an image's root. The stage that's being built is put
-// at that path in the folder, so an absolute link leads into it, as in Docker, even from a mount.
-import exec
 import io
-import json
 import random
 import recipe { Builder, Launch, Project, Recipe, Step }
+import ./support/engine { Engine }
 import ./support/shells { Shell }
 
 // `image` makes what every image has, and `native` adds to the one that's copied into. That's the
@@ -21,70 +17,16 @@ fn built(name: Str, command: Str, writes: List<Text>) -> Step {
   Step { ..step(name, command, writes), needs_build_image: true }
 }
 
-// Each image or finished stage is in the folder's images/, under its name.
-data Engine { folder: Text, shell: Text }
-
-fn Engine.run(self, words: [Text]) -> Text {
-  here = words.map(
-    word => word.replace("/stage", "{@folder}/stage").replace("=/dev/", "={@folder}/dev/")
-  )
-
-  exec.output(exec.any_command([@shell] + here[1..]), timeout: 30s)
-}
-
-// Runs a script in the stage, with the folder in $temp.
-fn Engine.script(self, script: Str, arguments: List<Text> = []) -> Text {
-  opening = `set -e; umask 022; temp=$0; mkdir -p /stage; cd /stage; `
-  @run(["/bin/sh", "-c", opening + script, @folder] + arguments)
-}
-
-// Copies a path of an image to the folder's dev/. Like Docker, it follows links within that image.
-fn Engine.mount(self, image: Str, source: Str, target: Str) {
-  script = `cd "$temp"; mv stage aside; mv "images/$1" stage; mkdir -p "$temp${3%/*}"; `
-    + `cp -RH "$2" "$temp$3"; mv stage "images/$1"; mv aside stage`
-  _ = @script(script, [image, source, target])
-}
-
-fn field_of(flag: Str, name: Str) -> Text { (flag.cut_text(",{name}=").1 else "").cut(',').0 }
-
-// Like COPY, this merges a folder with one that's there, and puts a file inside one.
-const copy_script = `from=$temp/dev/copy; if [ -d "$from" ]; then mkdir -p "$1"; `
-  + `cp -RP "$from/." "$1"; else mkdir -p "${1%/*}"; cp "$from" "$1"; fi`
-
-fn Engine.follow(self, line: Str) {
-  start = line.find_or_end('[')
-  words = line[..start].words().list()
-  array: List<Text> = if start < line.size { json.decode<List<Text>>(line[start..]) } else { [] }
-  match words {
-    ["COPY", from, ..] => {
-      path: Text = array.first() else words[2]
-      @mount(from.trim_prefix("--from="), path, "/dev/copy")
-      _ = @script(copy_script + `; rm -r "$temp/dev"`, [path])
-    }
-    ["RUN"] => _ = @script(array[2])
-    ["RUN", ..] => {
-      for flag in words[1..] {
-        (source, target) = (field_of(flag, "source"), field_of(flag, "target"))
-        if source.starts_with("/stage") {
-          @mount(field_of(flag, "from"), source, target)
-        } else {
-          @mount(field_of(flag, "from"), "/stage", "{target.trim_suffix("/")}/stage")
-        }
-      }
-
-      _ = @run(array)
-      _ = @script(`rm -r "$temp/dev"`)
-    }
-    else => {}
-  }
-}
-
 // A folder ends in a slash, a link in an @, and a folder that has mode 700 in "/ (private)".
 const listing_script = `find . -type f; find . -type l | sed 's,$,@,'; `
   + `find . -type d ! -perm 700 | sed 's,$,/,'; find . -type d -perm 700 | sed 's,$,/ (private),'`
 
-fn Engine.listing(self) -> List<Text> {
-  @script(listing_script).lines().map(path => "{path[2..]}").filter(path => path != "").sorted()
+fn listing_of(engine: Engine) -> List<Text> {
+  engine.script(listing_script)
+    .lines()
+    .map(path => "{path[2..]}")
+    .filter(path => path != "")
+    .sorted()
 }
 
 fn dockerfile_of(scene: Scene) -> Text {
@@ -105,41 +47,41 @@ fn dockerfile_of(scene: Scene) -> Text {
 // All that the image has if the steps run in it, one after another, with no recipe.
 fn image_as_listed(scene: Scene) -> List<Text> {
   io.with_temp_folder(temp => {
-    engine = Engine { shell: "/bin/sh", folder: io.real_path(temp) }
+    engine = Engine.in_folder(temp)
     commands = scene.steps.flat_map(own => own.commands)
     _ = engine.script([scene.image, scene.native, commands.join("; ")].join("; "))
-    engine.listing()
+    listing_of(engine)
   })
 }
 
 // All that the image which is copied into has, by the end of its stage.
 fn image_after(scene: Scene, shell: Shell) -> List<Text> {
   io.with_temp_folder(temp => {
-    folder = io.real_path(temp)
-    engine = Engine { shell: shell.install(folder), folder }
-    _ = engine.script(`mkdir "$temp/images"`)
-    _ = engine.script(scene.image + `; cp -a . "$temp/images/tools"`)
-    _ = engine.script(scene.native + `; cp -a /stage "$temp/images/native"`)
+    var engine = Engine.in_folder(temp)
+    engine.shell = shell.install(engine.folder)
+    _ = engine.script(scene.image)
+    engine.finish_stage("tools", base: "tools")
+    _ = engine.script(scene.native)
 
     last = if scene.read_by_builder is none { "final" } else { "build-b1" }
-    var name: Text = "none"
+    var name: Text = "native"
     for line in dockerfile_of(scene).lines() {
       if line.words().list() is ["FROM", base, "AS", next] {
         if name == last { break }
 
-        _ = engine.script(`cd "$temp"; mv stage "images/$1"; cp -a "images/$2" stage`, [name, base])
+        engine.finish_stage(name, base)
         name = next
       } else if not line.contains("/.recipe-empty") {
         engine.follow(line)
       }
     }
 
-    engine.listing()
+    listing_of(engine)
   })
 }
 
 // Checks what's at or below these paths.
-fn check(scene: Scene, paths: List<Text>, expected: List<Text>) {
+fn check_paths(scene: Scene, paths: List<Text>, expected: List<Text>) {
   for shell in Shell.all {
     found = image_after(scene, shell).filter(own => paths.any(path => own.starts_with(path)))
     if found != expected.sorted() {
@@ -165,8 +107,8 @@ fn check_a_link_that_a_step_made() {
         ],
       }
 
-      check(scene, ["opt/app", "usr/local/bin"], expected)
-      check(
+      check_paths(scene, ["opt/app", "usr/local/bin"], expected)
+      check_paths(
         Scene { ..scene, read_by_builder: "opt/app/bin" },
         ["opt/app", "usr/local/bin"],
         expected,
@@ -185,13 +127,13 @@ fn check_a_link_that_came_with_the_image(target: Str) {
 
   shown: List<Text> = ["run/app", "var/run"]
   expected: List<Text> = ["run/app/ (private)", "run/app/new", "var/run@"]
-  check(scene, shown, expected)
+  check_paths(scene, shown, expected)
 
   with_keep = Scene { ..scene, native: "mkdir run/app; touch run/app/keep" }
-  check(with_keep, shown, expected + ["run/app/keep"])
+  check_paths(with_keep, shown, expected + ["run/app/keep"])
 
   replacing = built("build", "rm -r {app} && touch {app}", [app])
-  check(Scene { ..scene, steps: [seed, replacing] }, shown, ["run/app", "var/run@"])
+  check_paths(Scene { ..scene, steps: [seed, replacing] }, shown, ["run/app", "var/run@"])
 }
 
 // The copy of var has only the link, so clearing beyond it would also lose what the build kept.
@@ -199,12 +141,12 @@ fn check_a_link_that_leads_out_of_an_output() {
   app: Text = "var/run/app"
   image: Text = "mkdir run var; ln -s /stage/run var/run"
   seed = step("seed", "mkdir {app} && touch {app}/old {app}/kept", [app])
-  check(
+  check_paths(
     Scene { image, steps: [seed, built("build", "rm {app}/old", [app])] },
     ["run/app/"],
     ["run/app/", "run/app/kept"],
   )
-  check(
+  check_paths(
     Scene { image, steps: [seed, built("build", "rm {app}/old", ["var"])] },
     ["run/app/"],
     ["run/app/", "run/app/kept", "run/app/old"],
