@@ -1,9 +1,9 @@
 import json
 import ./src/clearing { clearing_script }
-import ./src/examples { built, copying, project_of, step }
+import ./src/examples { built, copying, marked_project, step }
 
 test "a project with nothing to build has one stage" {
-  expect Recipe.of(project_of([copying("site", "/www")])).dockerfile() == """
+  expect Recipe.of(marked_project([copying("site", [("site", "/www")])])).dockerfile() == """
     FROM debian AS final
 
     # site
@@ -19,8 +19,12 @@ test "a project with nothing to build has one stage" {
 test "a recipe lists each stage's steps, and what's copied between them" {
   compile = step("compile", :daily, ["/src", "/lib/libpq.so"], ["/app"])
   library = step("library", :rarely, writes: ["/lib/libpq.so"])
-  recipe =
-    Recipe.of(project_of([copying("code", "/src"), compile, library, step("fonts", :weekly)]))
+  recipe = Recipe.of(marked_project([
+    copying("code", [("code", "/src")]),
+    compile,
+    library,
+    step("fonts", :weekly),
+  ]))
   expect recipe.build_steps() == ["library", "code", "compile"]
   expect recipe.final_steps() == ["library", "fonts"]
   expect recipe.copied_paths() == ["/app"]
@@ -28,7 +32,7 @@ test "a recipe lists each stage's steps, and what's copied between them" {
 
 test "marked paths are removed before a copy, and a test that comes after it still runs" {
   check = step("check", :daily, ["/lib/cache"])
-  expect Recipe.of(project_of([built("install", ["/lib"]), check])).dockerfile() == """
+  expect Recipe.of(marked_project([built("install", ["/lib"]), check])).dockerfile() == """
     FROM gcc AS build
 
     # install
@@ -77,7 +81,7 @@ test "an argument is read before the first stage, and reaches its steps through 
   ]
 
   (first, second) = ("RECIPE_ARG_VERSION_d55997bc", "RECIPE_ARG_VERSION_3b5126e2")
-  expect Recipe.of(project_of(steps)).dockerfile() == """
+  expect Recipe.of(marked_project(steps)).dockerfile() == """
     # Build arguments, each with the alias that carries it to its steps
     ARG VERSION=dev
     ARG {first}="$VERSION"
@@ -112,7 +116,7 @@ test "what the build may have deleted is cleared before a copy" {
   steps = [step("seed", :daily, writes: ["/app/data"]), built("bundle", ["/app"])]
   mounts = "--mount=type=bind,from=debian,target=/dev/base-image "
     + "--mount=type=bind,from=build,source=/app,target=/dev/build-stage/app"
-  expect Recipe.of(project_of(steps)).dockerfile().contains("""
+  expect Recipe.of(marked_project(steps)).dockerfile().contains("""
     # Built by bundle
     RUN {mounts} ["/bin/sh", "-c", {json.encode(clearing_script)}, "sh", "/app", "/app/data"]
     COPY --from=build /app /app
@@ -122,19 +126,19 @@ test "what the build may have deleted is cleared before a copy" {
 test "an image that's named like a stage isn't taken for one" {
   run_image = each("build", "build-2", "build-trimmed", "final", "Build")
   steps = [step("seed", :daily, writes: ["/app/data"]), built("compile", ["/app"])]
-  text = Recipe.of(Project { ..project_of(steps), run_image }).dockerfile()
+  text = Recipe.of(Project { ..marked_project(steps), run_image }).dockerfile()
   expect text.contains("FROM {run_image}:latest AS final")
   expect text.contains(",from={run_image}:latest,")
 }
 
 fn web_app() -> Recipe {
-  Recipe.of(project_of([
-    copying("code", "/src/code", :every_build),
-    copying("lock", "/src/lock", :weekly),
+  Recipe.of(marked_project([
+    copying("code", [("code", "/src/code")], :every_build),
+    copying("lock", [("lock", "/src/lock")], :weekly),
     step("fetch", :rarely, ["/src/lock"], ["/lib/modules"]),
     step("compile", :rarely, ["/src", "/lib/modules"], ["/app"]),
-    copying("fonts", "/fonts", :monthly),
-    copying("pages", "/pages", :daily),
+    copying("fonts", [("fonts", "/fonts")], :monthly),
+    copying("pages", [("pages", "/pages")], :daily),
     step("warm up", :rarely, ["/app"], ["/warm"]),
   ]))
 }

@@ -38,7 +38,7 @@ test "what the build depends on runs in both stages, however indirectly" {
 
 test "files that the build replaces aren't copied to the final stage first" {
   bundle = step("bundle", :daily, ["/src"], ["/app"])
-  expect placements([copying("site", "/app/site"), bundle]) == [:build, :build]
-  expect placements([copying("site", "/app"), Step { ..bundle, writes: ["/app/dist"] }])
+  expect placements([copying("site", [("site", "/app/site")]), bundle]) == [:build, :build]
+  expect placements([copying("site", [("site", "/app")]), Step { ..bundle, writes: ["/app/dist"] }])
     == [:both, :build]
 }

@@ -1,10 +1,10 @@
 import ./declared { Launch, Step }
-import ./examples { built, copying, project_of, step }
+import ./examples { built, copying, marked_project, refusal, step }
 
 test "steps are ordered, then placed, and then their outputs are copied" {
-  plan = Plan.of(project_of([
+  plan = Plan.of(marked_project([
     built("compile", ["/app"]),
-    copying("code", "/src"),
+    copying("code", [("code", "/src")]),
     step("fonts", :rarely),
   ]))
 
@@ -16,19 +16,19 @@ test "steps are ordered, then placed, and then their outputs are copied" {
 
 test "an image's name can't carry anything else into the recipe" {
   image = each("", "debian AS x", "debian\nRUN x", "--platform", "$BASE")
-  expect Plan.of(Project { ..project_of([]), build_image: image }) fails Problem {
+  expect Plan.of(Project { ..marked_project([]), build_image: image }) fails Problem {
     reason: :bad_image(_),
     ..,
   }
 
-  expect Plan.of(Project { ..project_of([]), run_image: image }) fails Problem {
+  expect Plan.of(Project { ..marked_project([]), run_image: image }) fails Problem {
     reason: :bad_image(_),
     ..,
   }
 }
 
 test "a mark has to be absolute" {
-  expect Plan.of(Project { ..project_of([]), build_only: ["src"] }) fails Problem {
+  expect Plan.of(Project { ..marked_project([]), build_only: ["src"] }) fails Problem {
     place: :project,
     reason: :bad_path("src", :not_absolute),
   }
@@ -41,7 +41,7 @@ test "a container can't start from a path that's for building only" {
     Launch { user: "app", command: ["../src/run"], directory: "/app" },
   )
 
-  expect Plan.of(Project { ..project_of([]), launch }) fails Problem {
+  expect Plan.of(Project { ..marked_project([]), launch }) fails Problem {
     place: :launch,
     reason: :needs_build_only("/src/run"),
   }
@@ -49,7 +49,7 @@ test "a container can't start from a path that's for building only" {
 
 test "nor can it get there by climbing above the root" {
   launch = Launch { user: "app", command: ["../../src/run"], directory: "/app" }
-  expect Plan.of(Project { ..project_of([]), launch }) fails Problem {
+  expect Plan.of(Project { ..marked_project([]), launch }) fails Problem {
     place: :launch,
     reason: :bad_path("../../src/run", :above_top),
   }
@@ -57,21 +57,21 @@ test "nor can it get there by climbing above the root" {
 
 test "the launch's variables fit on one line" {
   launch = Launch { user: "app", environment: [("A", each("a\nUSER root", "a\rb"))] }
-  expect Plan.of(Project { ..project_of([]), launch }) fails Problem {
+  expect Plan.of(Project { ..marked_project([]), launch }) fails Problem {
     place: :launch,
     reason: :bad_variable("A"),
   }
 }
 
 test "the whole build image is never copied" {
-  expect Plan.of(project_of([built("install", ["/"])])) fails Problem {
+  expect Plan.of(marked_project([built("install", ["/"])])) fails Problem {
     place: :step("install"),
     reason: :copies_whole_image,
   }
 }
 
 test "a marked tool can't come in with the run image" {
-  project = Project { ..project_of([copying("code", "/src")]), run_image: "gcc" }
+  project = Project { ..marked_project([copying("code", [("code", "/src")])]), run_image: "gcc" }
   expect Plan.of(Project { ..project, build_only: ["/src"] }).transfers.is_empty()
   expect Plan.of(Project { ..project, build_only: ["/src", "/usr/bin/gcc"] }) fails Problem {
     place: :project,
@@ -89,26 +89,19 @@ test "nor can it if a step only reads it, works in it or has its account in it" 
   )
 
   project = Project {
-    ..project_of([listed]),
+    ..marked_project([listed]),
     build_image: "gcc:14",
     run_image: "gcc:14",
     build_only: [marked],
   }
 
-  refusal = {
-    _ = Plan.of(project)
-    "accepted"
-  } catch problem {
-    "{problem}"
-  }
-
-  expect refusal
+  expect refusal(project)
     == "in the project, no step writes {marked}, so it comes with the build image, "
       + "which is also the run image"
 }
 
 test "nor can it if that image's name is spelled another way" {
-  project = Project { ..project_of([]), run_image: "gcc:latest", build_only: ["/usr/bin/gcc"] }
+  project = Project { ..marked_project([]), run_image: "gcc:latest", build_only: ["/usr/bin/gcc"] }
   expect Plan.of(project) fails Problem { reason: :comes_with_run_image("/usr/bin/gcc"), .. }
 }
 
@@ -128,7 +121,12 @@ const image_names: List<List<Text>> = [
 
 test "an unwritten mark is refused just when both names are for one image" {
   (build_names, run_names) = (each(image_names), each(image_names))
-  project = Project { ..project_of([]), build_image: each(build_names), run_image: each(run_names) }
+  project = Project {
+    ..marked_project([]),
+    build_image: each(build_names),
+    run_image: each(run_names),
+  }
+
   if build_names == run_names {
     expect Plan.of(project) fails Problem { reason: :comes_with_run_image("/src"), .. }
   } else {

@@ -1,9 +1,6 @@
-const compile = Step { name: "compile", changes: :daily, commands: ["make"] }
+import ./examples { project_of, refusal }
 
-fn refusal(step: Step) -> Text {
-  _ = Task.read(step) catch refused { return "{refused}" }
-  "accepted"
-}
+const compile = Step { name: "compile", changes: :daily, commands: ["make"] }
 
 test "paths are resolved from the step's directory, and copied files count as written" {
   task = Task.read(Step {
@@ -31,7 +28,7 @@ test "a task that isn't root's touches the account files" {
 }
 
 test "a refusal says where and why" {
-  expect refusal(Step { ..compile, reads: ["/src/../.."] })
+  expect refusal(project_of([Step { ..compile, reads: ["/src/../.."] }]))
     == `in step "compile", the path "/src/../.." climbs above the top folder`
 }
 
@@ -62,7 +59,8 @@ test "a variable has a name that a shell accepts, and is set once" {
     ..,
   }
 
-  expect refusal(Step { ..compile, environment: [("_a1", "two\nlines")] }) == "accepted"
+  expect refusal(project_of([Step { ..compile, environment: [("_a1", "two\nlines")] }]))
+    == "accepted"
 }
 
 expect Task.read(Step { ..compile, commands: [] }) fails Problem { reason: :nothing_to_do, .. }

@@ -1,6 +1,7 @@
 // Follows the advice in README.md, and checks that it gives what it promises.
 import json
-import recipe { Frequency, Launch, Project, Recipe, Step }
+import recipe { Frequency, Project, Recipe, Step }
+import ../src/examples { copying, making, project_of, step }
 import ./listing { working_order }
 import ./model { check_image }
 import ./random_projects { folders, outputs, overlap, project_in_any_order, with_builders }
@@ -56,22 +57,17 @@ fn for_no_shell(take project: Project) -> Project {
   project
 }
 
-// Each command makes the file that it's named after.
-fn making(name: Str, file: Str, writes: List<Text>) -> Step {
-  Step { name, changes: :daily, commands: [file], writes, needs_build_image: true }
-}
-
 // The files in the final image, which has to be built with no RUN.
 fn files_without_a_shell(steps: List<Step>) -> List<Text> {
   run_image: Text = "gcr.io/distroless/static"
-  project = Project { build_image: "gcc", run_image, steps, launch: Launch { user: "65532" } }
+  project = Project { ..project_of(steps), run_image }
   planned = Recipe.of(for_no_shell(project))
   expect not final_stage_of(planned).contains("\nRUN ")
 
   images: Map<Text, Image> = Map.of_pairs([("gcc", Image {}), (run_image, Image {})])
   context = Map.of(["robots.txt", "app.conf", "LICENSE"], path => ("{path}", File { contents: 0 }))
   image = build(planned.dockerfile(), images, context, (script, _, _, edit tree) => {
-    tree.put(script.commands, File { contents: 1 })
+    tree.put(script.commands.trim_prefix("touch "), File { contents: 1 })
     0
   })
 
@@ -80,9 +76,9 @@ fn files_without_a_shell(steps: List<Step>) -> List<Text> {
 
 test "the rule for no shell covers a file that's copied in between two build steps" {
   steps = [
-    making("site", "/app/www/index.html", ["/app"]),
-    Step { name: "robots", changes: :daily, files: [("robots.txt", "/app/www/robots.txt")] },
-    making("server", "/app/bin/server", ["/app/bin/server"]),
+    step("site", writes: ["/app"], commands: ["touch /app/www/index.html"]),
+    copying("robots", [("robots.txt", "/app/www/robots.txt")]),
+    making("server", ["/app/bin/server"]),
   ]
 
   expect files_without_a_shell(steps)
@@ -91,10 +87,7 @@ test "the rule for no shell covers a file that's copied in between two build ste
 
 test "the rule for no shell covers a file that's copied in with another, and then edited" {
   files: List<(Text, Text)> = [("app.conf", "/etc/app.conf"), ("LICENSE", "/LICENSE")]
-  steps = [
-    Step { name: "conf", changes: :daily, files },
-    Step { ..making("edit", "/etc/app.conf", ["/etc/app.conf"]), reads: ["/etc/app.conf"] },
-  ]
+  steps = [copying("conf", files), making("edit", ["/etc/app.conf"], reads: ["/etc/app.conf"])]
 
   expect files_without_a_shell(steps) == ["/LICENSE", "/etc/app.conf"]
 }

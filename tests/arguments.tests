@@ -1,32 +1,23 @@
 // Steps that take build arguments, as a caller sees them.
-import recipe { Builder, Launch, Problem, Project, Recipe, Step }
+import recipe { Builder, Problem, Project, Recipe, Step }
+import ../src/examples { copying, in_main, making, project_of, refusal, step }
 import ./toy_docker { File, Image, Layer, build }
 
-fn project_of(steps: [Step]) -> Project {
-  Project {
-    build_image: "golang:1.23",
-    run_image: "debian:13-slim",
-    build_only: ["/src", "/go"],
-    steps,
-    launch: Launch { user: "nobody" },
-  }
+const go_marks: List<Text> = ["/src", "/go"]
+
+fn stamp(arguments: List<(Text, Text)>) -> Step {
+  Step { ..making("stamp", ["/etc/release"]), arguments }
 }
 
-fn step(name: Str, writes: List<Text>, arguments: List<(Text, Text)> = []) -> Step {
-  Step { name, changes: :daily, commands: ["run {name}"], writes, arguments }
-}
+const site = copying("site", [("public", "/srv/www")])
 
-fn stamp(arguments: List<(Text, Text)>) -> Step { step("stamp", ["/etc/release"], arguments) }
-
-const site = Step { name: "site", changes: :daily, files: [("public", "/srv/www")] }
-
-const deps = Step { ..step("deps", ["/go/pkg"]), files: [("go.mod", "/src/go.mod")] }
+const deps = Step { ..making("deps", ["/go/pkg"]), files: [("go.mod", "/src/go.mod")] }
 
 fn compile(arguments: List<(Text, Text)> = [("VERSION", "dev")]) -> Step {
   Step {
-    ..step("compile", ["/srv/server"], arguments),
+    ..making("compile", ["/srv/server"], reads: ["/src", "/go/pkg"]),
     files: [("cmd", "/src/cmd")],
-    reads: ["/src", "/go/pkg"],
+    arguments,
   }
 }
 
@@ -37,7 +28,7 @@ fn layers_of(
   own: List<(Text, Text)> = [],
 ) -> List<Layer> {
   base = Image { base_variables: Map.of_pairs(own) }
-  images = Map.of(["golang:1.23", "node:22", "debian:13-slim"], name => ("{name}", base))
+  images = Map.of(["gcc", "node:22", "debian"], name => ("{name}", base))
   context = Map.of(["go.mod", "cmd/main.go"], path => ("{path}", File { contents: 0 }))
   text = Recipe.of(project).dockerfile()
   image = build(text, images, context, (script, _, _, edit tree) => {
@@ -58,38 +49,35 @@ fn found_by(name: Str, layers: [Layer]) -> List<Text> {
   first.variables.map((variable, value) => "{variable}={value}").sorted()
 }
 
-fn refusal(only: Step) -> Text {
-  _ = Recipe.of(project_of([only])) catch problem { return "{problem}" }
-  "accepted"
-}
-
 test "an argument's name follows the rules for a variable's" {
   name = each("1X", "A-B", "", "A B", "A=B", "A\nRUN b", "É")
-  expect refusal(stamp([(name, "dev")]))
+  expect refusal(project_of([stamp([(name, "dev")])]))
     == "in step \"stamp\", the argument \"{name}\" needs a name of letters, digits and underscores "
       + "that doesn't begin with a digit"
 
-  expect refusal(stamp([("_a1", "dev"), ("_A1", "")])) == "accepted"
+  expect refusal(project_of([stamp([("_a1", "dev"), ("_A1", "")])])) == "accepted"
 }
 
 test "a step has each name once, among its arguments and variables" {
-  expect refusal(stamp([("VERSION", "dev"), ("NOTE", ""), ("VERSION", each("dev", "other"))]))
-    == `in step "stamp", the argument "VERSION" is taken twice`
+  twice = stamp([("VERSION", "dev"), ("NOTE", ""), ("VERSION", each("dev", "other"))])
+  expect refusal(project_of([twice])) == `in step "stamp", the argument "VERSION" is taken twice`
 
-  expect refusal(Step { ..stamp([("VERSION", "dev")]), environment: [("VERSION", "dev")] })
+  as_both = Step { ..stamp([("VERSION", "dev")]), environment: [("VERSION", "dev")] }
+  expect refusal(project_of([as_both]))
     == `in step "stamp", the argument "VERSION" is also one of the step's variables`
 }
 
 test "a name that a shell sets for itself is refused, even with no commands" {
   values: List<(Text, Text)> = [("MODE", "fast"), ("RANDOM", "4")]
   plain = each(stamp([]), Step { ..site, name: "stamp" })
-  expect refusal(each(Step { ..plain, arguments: values }, Step { ..plain, environment: values }))
+  reserved = each(Step { ..plain, arguments: values }, Step { ..plain, environment: values })
+  expect refusal(project_of([reserved]))
     == `in step "stamp", the name "RANDOM" is one that a shell sets for itself, so a value for it `
       + "could be lost"
 }
 
 test "a default has no line break and no zero byte" {
-  expect refusal(stamp([("NOTE", each("a\nb", "a\n", "a\rb", "\0"))]))
+  expect refusal(project_of([stamp([("NOTE", each("a\nb", "a\n", "a\rb", "\0"))])]))
     == `in step "stamp", the argument "NOTE" has a line break or a zero byte in its default`
 }
 
@@ -101,7 +89,7 @@ test "a bad argument is refused even with no commands, as a bad variable is" {
 }
 
 test "a step's commands find the value that was given, even an empty one, or else the default" {
-  project = project_of([deps, compile()])
+  project = project_of([deps, compile()], go_marks)
   expect found_by("compile", layers_of(project)) == ["VERSION=dev"]
   expect found_by("compile", layers_of(project, [("VERSION", "1.4.2")])) == ["VERSION=1.4.2"]
   expect found_by("compile", layers_of(project, [("VERSION", "")])) == ["VERSION="]
@@ -109,14 +97,14 @@ test "a step's commands find the value that was given, even an empty one, or els
 }
 
 test "another value repeats the step that takes it, and not the one before" {
-  project = project_of([deps, compile()])
+  project = project_of([deps, compile()], go_marks)
   cache = layers_of(project, [("VERSION", "1.4.2")]).map(layer => layer.key)
   missed = layers_of(project, [("VERSION", "1.4.3")]).filter(layer => not cache.has(layer.key))
   expect missed.map(layer => layer.step) == ["compile"]
 }
 
 test "an argument changes none of the answers" {
-  planned = Recipe.of(project_of([deps, each(compile(), compile([]))]))
+  planned = Recipe.of(project_of([deps, each(compile(), compile([]))], go_marks))
   expect planned.build_steps() == ["deps", "compile"] and planned.final_steps() == []
   expect planned.copied_paths() == ["/srv/server"]
   expect planned.repeated_by("go.mod") == ["deps", "compile"]
@@ -133,7 +121,12 @@ test "a default and a given value are both literal, and sit beside the variables
 }
 
 test "each step has its own default, in a builder or in the final stage" {
-  bundle = Step { ..step("bundle", ["/srv/www"], [("VERSION", "web-dev")]), builder: "web" }
+  bundle = Step {
+    ..making("bundle", ["/srv/www"]),
+    arguments: [("VERSION", "web-dev")],
+    builder: "web",
+  }
+
   project = Project {
     ..project_of([bundle, stamp([("VERSION", "dev")])]),
     builders: [Builder { name: "web", image: "node:22" }],
@@ -155,8 +148,8 @@ test "a later step never finds the argument, even after its builder has been cut
   needs_build_image = each(false, true)
   steps = [
     stamp([("VERSION", "dev")]),
-    step("plain", ["/a"]),
-    Step { ..step("pinned", ["/b"]), environment: [("VERSION", "fixed")] },
+    making("plain", ["/a"]),
+    Step { ..making("pinned", ["/b"]), environment: [("VERSION", "fixed")] },
   ]
 
   project = project_of(steps.map(own => Step { ..own, needs_build_image }))
@@ -165,7 +158,7 @@ test "a later step never finds the argument, even after its builder has been cut
 }
 
 test "an argument wins over its image's variable, which a later step still finds" {
-  project = project_of([stamp([("NODE_VERSION", "dev")]), step("plain", ["/a"])])
+  project = project_of([stamp([("NODE_VERSION", "dev")]), making("plain", ["/a"])])
   own: List<(Text, Text)> = [("NODE_VERSION", "22")]
   expect found_by("stamp", layers_of(project, own: own)) == ["NODE_VERSION=dev"]
 
@@ -198,13 +191,13 @@ test "a value that's given under an alias's exact name overrides that argument" 
 
 test "a value for a name that no step takes reaches none, even if it's much like an alias" {
   name = each("OTHER", "RECIPE_ARG_VERSION", "RECIPE_ARG_VERSION_1")
-  expect found_by("compile", layers_of(project_of([deps, compile()]), [(name, "x")]))
+  expect found_by("compile", layers_of(project_of([deps, compile()], go_marks), [(name, "x")]))
     == ["VERSION=dev"]
 }
 
 test "editing one step's default doesn't repeat a step elsewhere that takes the same argument" {
   projects = ["dev", "other"].map(value => project_of([
-    Step { ..step("check", [], [("VERSION", value)]), needs_build_image: true },
+    Step { ..in_main(step("check")), arguments: [("VERSION", value)] },
     stamp([("VERSION", "dev")]),
   ]))
 

@@ -1,56 +1,38 @@
 // Projects with several builders, as a caller sees them.
-import recipe { Builder, Launch, Problem, Project, Recipe, Step }
+import recipe { Builder, Problem, Project, Recipe, Step }
+import ../src/examples { copying, in_main, making, project_of, refusal, step }
 import ./toy_docker { File, Files, Image, Tree, build, is_under }
 
 const web = Builder { name: "web", image: "node:22" }
 
-fn project_of(steps: [Step], build_only: List<Text> = []) -> Project {
+fn with_web(steps: [Step], build_only: List<Text> = []) -> Project {
   Project {
+    ..project_of(steps, build_only),
     build_image: "golang:1.23",
     builders: [web],
     run_image: "debian:13-slim",
-    build_only,
-    steps,
-    launch: Launch { user: "nobody" },
   }
 }
 
-// Unless it's given commands, it makes a file at each path that it writes.
-fn step(
-  name: Str,
-  reads: List<Text> = [],
-  writes: List<Text> = [],
-  commands: List<Text> = [],
-) -> Step {
-  made = if commands.is_empty() { writes.map(path => "touch {path}") } else { commands }
-  Step { name, changes: :daily, reads, writes, commands: ["run {name}"] + made }
-}
-
-fn in_web(step: Step) -> Step { Step { ..step, builder: "web" } }
-
-fn in_main(step: Step) -> Step { Step { ..step, needs_build_image: true } }
-
-fn copying(name: Str, source: Str, destination: Str) -> Step {
-  Step { name, changes: :daily, files: [(source, destination)] }
-}
+fn in_web(own: Step) -> Step { Step { ..own, builder: "web" } }
 
 // A front end that's built into `site`, and a server that also reads `embedded`.
 fn product(site: Str = "/srv/www", embedded: List<Text> = []) -> Project {
   steps = [
     Step {
-      ..in_web(step("web deps", writes: ["/web/node_modules"])),
+      ..in_web(making("web deps", ["/web/node_modules"])),
       files: [("web/package.json", "/web/package.json")],
     },
-    copying("web sources", "web/src", "/web/src"),
-    in_web(step("web build", ["/web"], [site])),
-    Step { ..step("server deps", writes: ["/go/pkg"]), files: [("go.mod", "/src/go.mod")] },
+    copying("web sources", [("web/src", "/web/src")]),
+    in_web(making("web build", [site], reads: ["/web"])),
+    Step { ..making("server deps", ["/go/pkg"]), files: [("go.mod", "/src/go.mod")] },
     Step {
-      ..step("server build", ["/src", "/go/pkg"] + embedded, ["/srv/server"]),
+      ..making("server build", ["/srv/server"], reads: ["/src", "/go/pkg"] + embedded),
       files: [("cmd", "/src/cmd")],
     },
   ]
 
-  project_of(steps, ["/web", "/src", "/go"])
+  with_web(steps, ["/web", "/src", "/go"])
 }
 
 const context_files: List<Text> = [
@@ -73,7 +55,7 @@ fn image_of(project: Project) -> Image {
   build(text, images, files_at(context_files), (script, _, _, edit tree) => {
     for command in script.commands.split_text(" && ") {
       match command.words().list() {
-        ["run", ..] => {}
+        ["true"] => {}
         ["touch", path] => tree.put(path, File { contents: 0 })
         ["rm", path] => tree.remove(path)
         ["note", folder, to] => {
@@ -91,38 +73,33 @@ fn image_of(project: Project) -> Image {
 
 fn files_of(project: Project) -> List<Text> { image_of(project).tree.files.keys().sorted() }
 
-fn refusal(project: Project) -> Text {
-  _ = Recipe.of(project) catch problem { return "{problem}" }
-  "accepted"
-}
-
 test "a step can't name a builder that isn't declared" {
   name = each("wbe", "Web", "")
-  expect refusal(project_of([Step { ..step("bundle"), builder: name }]))
+  expect refusal(with_web([Step { ..step("bundle"), builder: name }]))
     == "in step \"bundle\", no builder is named \"{name}\""
 }
 
 test "a builder needs a name of its own, on one line" {
-  expect refusal(Project { ..project_of([]), builders: [web, web] })
+  expect refusal(Project { ..with_web([]), builders: [web, web] })
     == `in builder "web", the name is also an earlier builder's`
 
   name = each("", " ", "a\nRUN b")
-  expect refusal(Project { ..project_of([]), builders: [Builder { ..web, name }] })
+  expect refusal(Project { ..with_web([]), builders: [Builder { ..web, name }] })
     == "in builder \"{name}\", the name is blank or has a control character"
 
-  expect refusal(project_of([in_web(step("web"))])) == "accepted"
+  expect refusal(with_web([in_web(step("web"))])) == "accepted"
 }
 
 test "a builder's image can't carry anything else into the recipe" {
   image = each("node 22", "", "--platform", "node\nRUN x")
-  expect refusal(Project { ..project_of([]), builders: [Builder { ..web, image }] })
+  expect refusal(Project { ..with_web([]), builders: [Builder { ..web, image }] })
     == "in builder \"web\", \"{image}\" isn't the name of an image"
 }
 
 test "a marked path that no step writes is refused only if every builder has the run image" {
   (build_image, image) = (each("debian:13-slim", "gcc"), each("library/debian:13-slim", "gcc"))
   project = Project {
-    ..project_of([], ["/usr/bin/gcc"]),
+    ..with_web([], ["/usr/bin/gcc"]),
     build_image,
     builders: [Builder { ..web, image }],
   }
@@ -131,7 +108,7 @@ test "a marked path that no step writes is refused only if every builder has the
 }
 
 test "a builder's step can't write the root" {
-  expect Recipe.of(project_of([in_web(step("install", writes: ["/"]))])) fails Problem {
+  expect Recipe.of(with_web([in_web(making("install", ["/"]))])) fails Problem {
     place: :step("install"),
     reason: :copies_whole_image,
   }
@@ -153,31 +130,32 @@ test "each builder runs its own steps, and the files that they need" {
 }
 
 test "a step that names a builder runs nowhere else, whoever depends on it" {
-  library = Step {
-    ..in_web(step("library", writes: ["/lib"])),
-    needs_build_image: each(false, true),
-  }
+  library = Step { ..in_web(making("library", ["/lib"])), needs_build_image: each(false, true) }
 
-  planned = Recipe.of(project_of([library, in_main(step("link", ["/lib"])), step("use", ["/lib"])]))
+  planned = Recipe.of(with_web([
+    library,
+    in_main(step("link", reads: ["/lib"])),
+    step("use", reads: ["/lib"]),
+  ]))
   expect planned.steps_in("web") == ["library"]
   expect planned.steps_in() == ["link"] and planned.final_steps() == ["use"]
 }
 
 test "commands that use a marked path run in the main builder, whoever depends on them" {
-  steps = [step("generate", writes: ["/src/api"]), in_web(step("bundle", ["/src/api"]))]
-  planned = Recipe.of(project_of(steps, ["/src"]))
+  steps = [making("generate", ["/src/api"]), in_web(step("bundle", reads: ["/src/api"]))]
+  planned = Recipe.of(with_web(steps, ["/src"]))
   expect planned.steps_in() == ["generate"] and planned.steps_in("web") == ["bundle"]
 }
 
 test "a step that two builders depend on runs in both, and is one of the build's steps" {
   steps = [
-    step("keys", writes: ["/keys"]),
-    Step { ..copying("schema", "api", "/src/api"), reads: ["/keys"] },
-    in_web(step("client", ["/src/api"])),
-    in_main(step("server", ["/src/api"])),
+    making("keys", ["/keys"]),
+    Step { ..copying("schema", [("api", "/src/api")]), reads: ["/keys"] },
+    in_web(step("client", reads: ["/src/api"])),
+    in_main(step("server", reads: ["/src/api"])),
   ]
 
-  planned = Recipe.of(project_of(steps, ["/src"]))
+  planned = Recipe.of(with_web(steps, ["/src"]))
   expect planned.steps_in("web") == ["keys", "schema", "client"]
   expect planned.steps_in() == ["keys", "schema", "server"]
   expect planned.build_steps() == ["keys", "schema", "client", "server"]
@@ -185,7 +163,8 @@ test "a step that two builders depend on runs in both, and is one of the build's
 }
 
 test "marked files that nothing depends on go to the main builder" {
-  planned = Recipe.of(project_of([copying("notes", "doc", "/src"), in_web(step("lint"))], ["/src"]))
+  planned =
+    Recipe.of(with_web([copying("notes", [("doc", "/src")]), in_web(step("lint"))], ["/src"]))
   expect planned.steps_in() == ["notes"] and planned.steps_in("web") == ["lint"]
 }
 
@@ -212,9 +191,9 @@ test "every step runs, a builder with none is left out, and a builder may have a
   )
 
   steps = [
-    step("account", writes: ["/etc/passwd"]),
-    Step { ..step("site", writes: ["/srv/www"]), builder: site, user: "app" },
-    in_main(step("server", writes: ["/srv/server"])),
+    making("account", ["/etc/passwd"]),
+    Step { ..making("site", ["/srv/www"]), builder: site, user: "app" },
+    in_main(making("server", ["/srv/server"])),
     Step { ..step("check"), builder: lint },
   ]
 
@@ -224,7 +203,7 @@ test "every step runs, a builder with none is left out, and a builder may have a
     Builder { name: spare, image: "ruby:3" },
   ]
 
-  project = Project { ..project_of(steps), builders }
+  project = Project { ..with_web(steps), builders }
   planned = Recipe.of(project)
   expect planned.steps_in(site) == ["account", "site"] and planned.final_steps() == ["account"]
   expect planned.steps_in() == ["server"] and planned.steps_in(lint) == ["check"]
@@ -246,32 +225,32 @@ test "every step runs, a builder with none is left out, and a builder may have a
 
 test "a builder's image that's named like a stage isn't taken for one" {
   image = each("build", "build-b1", "final")
-  steps = [in_main(step("server", writes: ["/a"])), in_web(step("site", writes: ["/b"]))]
-  project = Project { ..project_of(steps), builders: [Builder { ..web, image }] }
+  steps = [in_main(making("server", ["/a"])), in_web(making("site", ["/b"]))]
+  project = Project { ..with_web(steps), builders: [Builder { ..web, image }] }
   expect Recipe.of(project).dockerfile().contains("FROM {image}:latest AS build-b1\n")
 }
 
 test "the final image has what each builder wrote in one folder, less what's marked" {
   steps = [
     in_web(step("a", writes: ["/out"], commands: ["touch /out/a"])),
-    in_web(step("b", writes: ["/out/b"])),
-    in_main(step("c", writes: ["/out/c"])),
+    in_web(making("b", ["/out/b"])),
+    in_main(making("c", ["/out/c"])),
   ]
 
-  expect files_of(project_of(steps)) == ["/out/a", "/out/b", "/out/c"]
-  expect files_of(project_of(steps + [in_web(step("d", writes: ["/out/d"]))]))
+  expect files_of(with_web(steps)) == ["/out/a", "/out/b", "/out/c"]
+  expect files_of(with_web(steps + [in_web(making("d", ["/out/d"]))]))
     == ["/out/a", "/out/b", "/out/c", "/out/d"]
 
-  image = image_of(project_of(steps, ["/out/a"]))
+  image = image_of(with_web(steps, ["/out/a"]))
   expect image.tree.files.keys() == ["/out/b", "/out/c"] and not image.ever_had.has("/out/a")
 }
 
 test "a builder's setup installs a tool that doesn't ship, though all the images are one" {
   python = "python:3.12-slim"
   native = Builder { name: "native", image: python, setup: ["touch /usr/bin/gcc"] }
-  compile = Step { ..step("compile", ["/usr/bin/gcc"], ["/opt/venv"]), builder: "native" }
+  compile = Step { ..making("compile", ["/opt/venv"], reads: ["/usr/bin/gcc"]), builder: "native" }
   project = Project {
-    ..project_of([compile], ["/usr/bin/gcc"]),
+    ..with_web([compile], ["/usr/bin/gcc"]),
     build_image: python,
     builders: [native],
     run_image: python,
@@ -286,9 +265,9 @@ test "a builder's setup installs a tool that doesn't ship, though all the images
 }
 
 test "setup commands run first, as root in the root, and only in a builder that has steps" {
-  compile = Step { ..in_main(step("compile", writes: ["/out"])), user: "app", directory: "/src" }
+  compile = Step { ..in_main(making("compile", ["/out"])), user: "app", directory: "/src" }
   project = Project {
-    ..project_of([compile]),
+    ..with_web([compile]),
     build_setup: ["apt-get update", "apt-get install gcc"],
     builders: [Builder { ..web, setup: ["corepack enable"] }],
   }
@@ -306,7 +285,7 @@ test "setup commands run first, as root in the root, and only in a builder that 
     # compile
     USER app
     WORKDIR /src
-    RUN ["/bin/sh", "-c", "run compile && touch /out"]
+    RUN ["/bin/sh", "-c", "touch /out"]
 
     FROM debian:13-slim AS final
     """)
@@ -323,15 +302,15 @@ test "what a setup makes leaves only inside a declared output" {
     in_web(step("pack", writes: ["/opt"], commands: ["touch /opt/app"])),
     in_web(step("check")),
   ]
-  project = Project { ..project_of(steps, ["/opt/key"]), builders: [Builder { ..web, setup }] }
+  project = Project { ..with_web(steps, ["/opt/key"]), builders: [Builder { ..web, setup }] }
   expect image_of(project).ever_had == Set.of(["/opt", "/opt/app", "/opt/tool"])
 }
 
 test "a setup command can't have a zero byte" {
   setup: List<Text> = ["a\0b"]
-  expect refusal(Project { ..project_of([]), builders: [Builder { ..web, setup }] })
+  expect refusal(Project { ..with_web([]), builders: [Builder { ..web, setup }] })
     == `in builder "web", a command has a zero byte`
-  expect refusal(Project { ..project_of([]), build_setup: setup })
+  expect refusal(Project { ..with_web([]), build_setup: setup })
     == "in the project, a command has a zero byte"
 }
 
@@ -344,7 +323,7 @@ test "a marked output is copied into the builder that reads it, and no further" 
   expect planned.repeated_by("web/src/a.ts") == ["web sources", "web build", "server build"]
 
   expect planned.dockerfile().contains("""
-    RUN ["/bin/sh", "-c", "run server deps && touch /go/pkg"]
+    RUN ["/bin/sh", "-c", "touch /go/pkg"]
 
     # Built by web build
     COPY --from=build-b1 /web/dist /web/dist
@@ -356,10 +335,11 @@ test "a marked output is copied into the builder that reads it, and no further" 
   expect not planned.dockerfile().contains(".recipe-empty")
 }
 
-const report = in_web(step("report", ["/out"], ["/report"], ["note /out /report"]))
+const report =
+  in_web(step("report", reads: ["/out"], writes: ["/report"], commands: ["note /out /report"]))
 
 test "work passes back and forth, and what was deleted stays deleted" {
-  project = project_of([
+  project = with_web([
     in_web(step("make", writes: ["/out"], commands: ["touch /out/a", "touch /out/b"])),
     in_main(step("change", writes: ["/out"], commands: ["rm /out/a", "touch /out/c"])),
     report,
@@ -373,23 +353,23 @@ test "work passes back and forth, and what was deleted stays deleted" {
 
 test "a step finds a marked file in another builder's output, though the final stage doesn't" {
   make = in_main(step("make", writes: ["/out"], commands: ["touch /out/a", "touch /out/key"]))
-  image = image_of(project_of([make, report], ["/out/key"]))
+  image = image_of(with_web([make, report], ["/out/key"]))
   expect image.tree.files.keys() == ["/out/a", "/report/a", "/report/key"]
   expect not image.ever_had.has("/out/key")
 }
 
 test "clearing keeps what came with a builder's image and its setup" {
   bin = "/usr/local/bin"
-  tools = copying("tools", "bin", bin)
+  tools = copying("tools", [("bin", bin)])
   change = in_main(step("change", writes: [bin], commands: ["rm {bin}/old", "touch {bin}/gen"]))
-  look = in_web(step("look", [bin], ["/report"], ["note {bin} /report"]))
+  look = in_web(step("look", reads: [bin], writes: ["/report"], commands: ["note {bin} /report"]))
 
   // Shipping this cuts the builder, so that it goes on from a stage that has the old file.
-  early = in_web(step("early", [bin], ["/early"]))
+  early = in_web(making("early", ["/early"], reads: [bin]))
   is_cut = each(false, true)
   steps: List<Step> = if is_cut { [tools, early, change, look] } else { [tools, change, look] }
   project = Project {
-    ..project_of(steps, [bin]),
+    ..with_web(steps, [bin]),
     builders: [Builder { ..web, setup: ["touch {bin}/pnpm"] }],
   }
 
@@ -400,25 +380,25 @@ test "clearing keeps what came with a builder's image and its setup" {
 test "a step can't delete a file that came with another builder's image" {
   bin = "/usr/local/bin"
   tidy = in_main(step("tidy", writes: [bin], commands: ["touch {bin}/gen", "rm {bin}/node"]))
-  look = in_web(step("look", [bin], ["/report"], ["note {bin} /report"]))
+  look = in_web(step("look", reads: [bin], writes: ["/report"], commands: ["note {bin} /report"]))
   steps = [in_web(step("first", writes: [bin], commands: ["touch {bin}/a"])), tidy, look]
-  expect files_of(project_of(steps, [bin])) == ["/report/a", "/report/gen", "/report/node"]
+  expect files_of(with_web(steps, [bin])) == ["/report/a", "/report/gen", "/report/node"]
 }
 
 test "a file from one builder takes the place of a folder in another" {
   steps = [
-    in_web(step("seed", writes: ["/out/data/a"])),
+    in_web(making("seed", ["/out/data/a"])),
     in_main(step("pack", writes: ["/out/data"], commands: ["rm /out/data", "touch /out/data"])),
     report,
   ]
 
-  expect files_of(project_of(steps)) == ["/out/data", "/report/data"]
+  expect files_of(with_web(steps)) == ["/out/data", "/report/data"]
 }
 
 test "what's copied into a builder isn't shipped in the recipe's own empty folder" {
   steps = [
-    in_main(step("odd", writes: ["/.recipe-empty/a"])),
-    in_web(step("check", ["/.recipe-empty"])),
+    in_main(making("odd", ["/.recipe-empty/a"])),
+    in_web(step("check", reads: ["/.recipe-empty"])),
   ]
-  expect image_of(project_of(steps, ["/.recipe-empty"])).ever_had.is_empty()
+  expect image_of(with_web(steps, ["/.recipe-empty"])).ever_had.is_empty()
 }

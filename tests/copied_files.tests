@@ -1,6 +1,7 @@
 // Builds small projects in the toy Docker, to see where the files that they copy in end up.
 import fnv
-import recipe { Launch, Project, Recipe, Step }
+import recipe { Recipe, Step }
+import ../src/examples { copying, project_of }
 import ./toy_docker { File, Files, Image, build }
 
 const context_files: List<Text> = [
@@ -12,14 +13,9 @@ fn copy_of(source: Str, owner: Str = "root") -> File {
   File { contents: fnv.hash_64(source), owner }
 }
 
-fn recipe_of(steps: [Step], build_only: List<Text> = []) -> Recipe {
-  launch = Launch { user: "nobody" }
-  Recipe.of(Project { build_image: "node", run_image: "slim", build_only, steps, launch })
-}
-
 // The only command is `npm ci`, which makes node_modules if it finds all the files that it needs.
 fn image_of(planned: Recipe, needed: List<Text> = []) -> Image {
-  images: Map<Text, Image> = Map.of_pairs([("node", Image {}), ("slim", Image {})])
+  images: Map<Text, Image> = Map.of_pairs([("gcc", Image {}), ("debian", Image {})])
   context: Files = Map.of(context_files, path => (path, copy_of(path)))
   build(planned.dockerfile(), images, context, (_, _, directory, edit tree) => {
     if needed.all(path => tree.files.has(path)) {
@@ -30,17 +26,17 @@ fn image_of(planned: Recipe, needed: List<Text> = []) -> Image {
   })
 }
 
-fn copying(files: List<(Text, Text)>) -> Step { Step { name: "copy", changes: :daily, files } }
-
 fn deps(directory: Str, files: List<(Text, Text)>) -> Step {
-  Step { ..copying(files), name: "deps", directory, commands: ["npm ci"], writes: ["node_modules"] }
+  Step { ..copying("deps", files), directory, commands: ["npm ci"], writes: ["node_modules"] }
 }
 
 test "files copied to the step's directory, or to a folder above it, land inside" {
   (directory, first, second) =
     each(("/app", "./", "./"), ("/app", ".", "/app"), ("/app/web", "..", "/app"))
 
-  planned = recipe_of([deps(directory, [("package.json", first), ("package-lock.json", second)])])
+  planned = Recipe.of(project_of([
+    deps(directory, [("package.json", first), ("package-lock.json", second)]),
+  ]))
   expect image_of(planned, ["/app/package.json", "/app/package-lock.json"]).tree.files
     == Map.of_pairs([
       ("/app/package.json", copy_of("package.json")),
@@ -53,23 +49,26 @@ test "files copied to the step's directory, or to a folder above it, land inside
 }
 
 test "two files copied to one folder are both kept" {
-  planned = recipe_of([copying([("a.txt", "/srv/conf/"), ("b.txt", "/srv/conf/")])])
+  planned =
+    Recipe.of(project_of([copying("copy", [("a.txt", "/srv/conf/"), ("b.txt", "/srv/conf/")])]))
   expect image_of(planned).tree.files.keys() == ["/srv/conf/a.txt", "/srv/conf/b.txt"]
 }
 
 test "a folder copied to a folder has its contents land inside" {
-  planned = recipe_of([copying([("public", "/srv/www/")])])
+  planned = Recipe.of(project_of([copying("copy", [("public", "/srv/www/")])]))
   expect image_of(planned).tree.files.keys() == ["/srv/www/logo.png"]
 }
 
 test "any other destination is the exact path that the source gets" {
-  planned = recipe_of([copying([("conf/prod.toml", "/etc/app.toml")])])
+  planned = Recipe.of(project_of([copying("copy", [("conf/prod.toml", "/etc/app.toml")])]))
   expect planned.dockerfile().lines().has("COPY conf/prod.toml /etc/app.toml")
   expect image_of(planned).tree.files.keys() == ["/etc/app.toml"]
 }
 
 test "a marked file that's copied to a folder stays in the build stage" {
-  planned = recipe_of([deps("/app", [(".npmrc", "./"), ("package.json", "./")])], ["/app/.npmrc"])
+  planned = Recipe.of(
+    project_of([deps("/app", [(".npmrc", "./"), ("package.json", "./")])], ["/app/.npmrc"])
+  )
   expect planned.build_steps() == ["deps"] and planned.final_steps() == []
   expect planned.copied_paths() == ["/app"]
 
@@ -79,15 +78,17 @@ test "a marked file that's copied to a folder stays in the build stage" {
 }
 
 test "a file copied to a folder keeps its owner, and the spaces in both names" {
-  planned = recipe_of([Step { ..copying([("my notes.txt", "/srv/my docs/")]), user: "1000" }])
+  planned = Recipe.of(project_of([
+    Step { ..copying("copy", [("my notes.txt", "/srv/my docs/")]), user: "1000" },
+  ]))
   expect image_of(planned).tree.files
     == Map.of_pairs([("/srv/my docs/my notes.txt", copy_of("my notes.txt", "1000"))])
 }
 
 test "a step that replaces a file in a copied folder stays after the copy" {
-  first = Step { ..copying([("a.txt", "/srv/conf/"), ("b.txt", "/srv/conf/")]), name: "first" }
-  second = Step { name: "second", changes: :rarely, files: [("other/a.txt", "/srv/conf/a.txt")] }
-  planned = recipe_of([first, second])
+  first = copying("first", [("a.txt", "/srv/conf/"), ("b.txt", "/srv/conf/")])
+  second = copying("second", [("other/a.txt", "/srv/conf/a.txt")], :rarely)
+  planned = Recipe.of(project_of([first, second]))
   expect planned.final_steps() == ["first", "second"]
   expect image_of(planned).tree.files == Map.of_pairs([
     ("/srv/conf/a.txt", copy_of("other/a.txt")),
