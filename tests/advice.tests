@@ -5,7 +5,8 @@ import ../src/examples { copying, making, project_of, step }
 import ./listing { working_order }
 import ./model { check_image }
 import ./random_projects { folders, outputs, overlap, project_in_any_order, with_builders }
-import ./toy_docker { File, Image, build, is_under }
+import ./toy_builds { Host }
+import ./toy_docker { is_under }
 
 const readme: Str = embed "../README.md"
 
@@ -59,19 +60,11 @@ fn for_no_shell(take project: Project) -> Project {
 
 // The files in the final image, which has to be built with no RUN.
 fn files_without_a_shell(steps: List<Step>) -> List<Text> {
-  run_image: Text = "gcr.io/distroless/static"
-  project = Project { ..project_of(steps), run_image }
-  planned = Recipe.of(for_no_shell(project))
-  expect not final_stage_of(planned).contains("\nRUN ")
+  project = for_no_shell(Project { ..project_of(steps), run_image: "gcr.io/distroless/static" })
+  expect not final_stage_of(Recipe.of(project)).contains("\nRUN ")
 
-  images: Map<Text, Image> = Map.of_pairs([("gcc", Image {}), (run_image, Image {})])
-  context = Map.of(["robots.txt", "app.conf", "LICENSE"], path => ("{path}", File { contents: 0 }))
-  image = build(planned.dockerfile(), images, context, (script, _, _, edit tree) => {
-    tree.put(script.commands.trim_prefix("touch "), File { contents: 1 })
-    0
-  })
-
-  image.tree.files.keys().sorted()
+  host = Host { context: ["robots.txt", "app.conf", "LICENSE"] }
+  host.image_of(project).tree.files.keys().sorted()
 }
 
 test "the rule for no shell covers a file that's copied in between two build steps" {

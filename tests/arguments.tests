@@ -1,7 +1,8 @@
 // Steps that take build arguments, as a caller sees them.
 import recipe { Builder, Problem, Project, Recipe, Step }
 import ../src/examples { copying, in_main, making, project_of, refusal, step }
-import ./toy_docker { File, Image, Layer, build }
+import ./toy_builds { Host }
+import ./toy_docker { Layer }
 
 const go_marks: List<Text> = ["/src", "/go"]
 
@@ -27,18 +28,9 @@ fn layers_of(
   given: List<(Text, Text)> = [],
   own: List<(Text, Text)> = [],
 ) -> List<Layer> {
-  base = Image { base_variables: Map.of_pairs(own) }
-  images = Map.of(["gcc", "node:22", "debian"], name => ("{name}", base))
-  context = Map.of(["go.mod", "cmd/main.go"], path => ("{path}", File { contents: 0 }))
-  text = Recipe.of(project).dockerfile()
-  image = build(text, images, context, (script, _, _, edit tree) => {
-    running = project.steps.first_where(step => step.commands == [script.commands])
-      else panic("can't run {script.commands}")
-    for path in running.writes { tree.make_folder(path) }
-    0
-  }, Map.of_pairs(given))
-
-  image.layers
+  context: List<Text> = ["go.mod", "cmd/main.go"]
+  host = Host { context, base_variables: Map.of_pairs(own), given: Map.of_pairs(given) }
+  host.image_of(project).layers
 }
 
 // All the variables that this step's commands found, wherever they ran.

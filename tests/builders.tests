@@ -1,7 +1,7 @@
 // Projects with several builders, as a caller sees them.
 import recipe { Builder, Problem, Project, Recipe, Step }
 import ../src/examples { copying, in_main, making, project_of, refusal, step }
-import ./toy_docker { File, Files, Image, Tree, build, is_under }
+import ./toy_builds { Host }
 
 const web = Builder { name: "web", image: "node:22" }
 
@@ -35,43 +35,16 @@ fn product(site: Str = "/srv/www", embedded: List<Text> = []) -> Project {
   with_web(steps, ["/web", "/src", "/go"])
 }
 
-const context_files: List<Text> = [
-  "web/package.json", "web/src/a.ts", "go.mod", "cmd/main.go", "bin/old",
-]
-
-const image_files: List<(Text, List<Text>)> = [
-  ("golang:1.23", ["/usr/local/go/bin/go"]),
-  ("node:22", ["/usr/local/bin/node"]),
-  ("python:3.12-slim", ["/usr/local/bin/python"]),
-  ("debian:13-slim", []),
-]
-
-fn files_at(paths: [Text]) -> Files { Map.of(paths, path => (path, File { contents: 0 })) }
-
-// Builds the project in the toy Docker. `note DIR TO` makes a file below TO for each file in DIR.
-fn image_of(project: Project) -> Image {
-  images = Map.of(image_files, ((name, paths)) => (name, Image { tree: Tree.of(files_at(paths)) }))
-  text = Recipe.of(project).dockerfile()
-  build(text, images, files_at(context_files), (script, _, _, edit tree) => {
-    for command in script.commands.split_text(" && ") {
-      match command.words().list() {
-        ["true"] => {}
-        ["touch", path] => tree.put(path, File { contents: 0 })
-        ["rm", path] => tree.remove(path)
-        ["note", folder, to] => {
-          for path in tree.files.keys().filter(path => is_under(path, folder)) {
-            tree.put("{to}{path[folder.size..]}", File { contents: 0 })
-          }
-        }
-        else => panic("can't run {command}")
-      }
-    }
-
-    0
-  })
+const host = Host {
+  context: ["web/package.json", "web/src/a.ts", "go.mod", "cmd/main.go", "bin/old"],
+  image_files: [
+    ("golang:1.23", ["/usr/local/go/bin/go"]),
+    ("node:22", ["/usr/local/bin/node"]),
+    ("python:3.12-slim", ["/usr/local/bin/python"]),
+  ],
 }
 
-fn files_of(project: Project) -> List<Text> { image_of(project).tree.files.keys().sorted() }
+fn files_of(project: Project) -> List<Text> { host.image_of(project).tree.files.keys().sorted() }
 
 test "a step can't name a builder that isn't declared" {
   name = each("wbe", "Web", "")
@@ -209,7 +182,7 @@ test "every step runs, a builder with none is left out, and a builder may have a
   expect planned.steps_in() == ["server"] and planned.steps_in(lint) == ["check"]
   expect planned.steps_in(spare) == []
 
-  image = image_of(project)
+  image = host.image_of(project)
   expect image.tree.files.keys() == ["/etc/passwd", "/srv/www", "/srv/server"]
   expect image.layers.map(layer => layer.step) == ["account", "account", "site", "server", "check"]
 
@@ -241,7 +214,7 @@ test "the final image has what each builder wrote in one folder, less what's mar
   expect files_of(with_web(steps + [in_web(making("d", ["/out/d"]))]))
     == ["/out/a", "/out/b", "/out/c", "/out/d"]
 
-  image = image_of(with_web(steps, ["/out/a"]))
+  image = host.image_of(with_web(steps, ["/out/a"]))
   expect image.tree.files.keys() == ["/out/b", "/out/c"] and not image.ever_had.has("/out/a")
 }
 
@@ -303,7 +276,7 @@ test "what a setup makes leaves only inside a declared output" {
     in_web(step("check")),
   ]
   project = Project { ..with_web(steps, ["/opt/key"]), builders: [Builder { ..web, setup }] }
-  expect image_of(project).ever_had == Set.of(["/opt", "/opt/app", "/opt/tool"])
+  expect host.image_of(project).ever_had == Set.of(["/opt", "/opt/app", "/opt/tool"])
 }
 
 test "a setup command can't have a zero byte" {
@@ -319,7 +292,7 @@ test "a marked output is copied into the builder that reads it, and no further" 
   planned = Recipe.of(project)
   expect planned.paths_copied_into() == ["/web/dist"] and planned.paths_copied_into("web") == []
   expect planned.copied_paths() == ["/srv/server"]
-  expect image_of(project).ever_had == Set.of(["/srv", "/srv/server"])
+  expect host.image_of(project).ever_had == Set.of(["/srv", "/srv/server"])
   expect planned.repeated_by("web/src/a.ts") == ["web sources", "web build", "server build"]
 
   expect planned.dockerfile().contains("""
@@ -353,7 +326,7 @@ test "work passes back and forth, and what was deleted stays deleted" {
 
 test "a step finds a marked file in another builder's output, though the final stage doesn't" {
   make = in_main(step("make", writes: ["/out"], commands: ["touch /out/a", "touch /out/key"]))
-  image = image_of(with_web([make, report], ["/out/key"]))
+  image = host.image_of(with_web([make, report], ["/out/key"]))
   expect image.tree.files.keys() == ["/out/a", "/report/a", "/report/key"]
   expect not image.ever_had.has("/out/key")
 }
@@ -400,5 +373,5 @@ test "what's copied into a builder isn't shipped in the recipe's own empty folde
     in_main(making("odd", ["/.recipe-empty/a"])),
     in_web(step("check", reads: ["/.recipe-empty"])),
   ]
-  expect image_of(with_web(steps, ["/.recipe-empty"])).ever_had.is_empty()
+  expect host.image_of(with_web(steps, ["/.recipe-empty"])).ever_had.is_empty()
 }

@@ -1,27 +1,15 @@
 // Builds small projects in the toy Docker, to see which folders reach the final image.
 import recipe { Recipe, Step }
 import ../src/examples { copying, in_main, making, project_of, step }
-import ./toy_docker { File, Files, Image, Tree, build }
+import ./toy_builds { Host }
+import ./toy_docker { Image }
 
-// The only commands are `mkdir`, `touch` and `rm`, each with one absolute path, and `chown`.
-fn image_of(steps: [Step], build_only: List<Text> = [], run_files: List<Text> = []) -> Image {
-  planned = Recipe.of(project_of(steps, build_only))
-  slim = Image { tree: Tree.of(Map.of(run_files, path => (path, File { contents: 2 }))) }
-  images: Map<Text, Image> = Map.of_pairs([("gcc", Image {}), ("debian", slim)])
-  context: Files = Map.of(["key", ".npmrc"], path => ("{path}", File { contents: 1 }))
-  build(planned.dockerfile(), images, context, (script, _, directory, edit tree) => {
-    for command in script.commands.split_text(" && ") {
-      match command.words().list() {
-        ["mkdir", path] => tree.make_folder(path)
-        ["touch", path] => tree.put(path, File { contents: 0 })
-        ["rm", path] => tree.remove(path)
-        ["chown", owner, "."] => tree.owners[directory] = owner
-        else => panic("can't run {command}")
-      }
-    }
-
-    0
-  })
+// `run_files` come with the run image.
+fn final_image(steps: [Step], build_only: List<Text> = [], run_files: List<Text> = []) -> Image {
+  project = project_of(steps, build_only)
+  Host { context: ["key", ".npmrc"], image_files: [(project.run_image, run_files)] }.image_of(
+    project
+  )
 }
 
 test "a marked folder that a step only works in isn't shipped with the folder above it" {
@@ -30,17 +18,17 @@ test "a marked folder that a step only works in isn't shipped with the folder ab
     directory: "/app/src",
   }
 
-  expect image_of([compile], ["/app/src"]).ever_had == Set.of(["/app", "/app/run"])
+  expect final_image([compile], ["/app/src"]).ever_had == Set.of(["/app", "/app/run"])
 }
 
 test "an output that's an empty folder is shipped" {
   logs = in_main(step("logs", writes: ["/logs"], commands: ["mkdir /logs"]))
-  expect image_of([logs]).tree.folders.keys() == ["/logs"]
+  expect final_image([logs]).tree.folders.keys() == ["/logs"]
 }
 
 test "an output that doesn't exist after its step stops the build" {
   logs = in_main(step("logs", writes: ["/logs"], commands: ["mkdir /log"]))
-  expect image_of([logs]) fails :no_such_source("/logs")
+  expect final_image([logs]) fails :no_such_source("/logs")
 }
 
 test "nothing that a step leaves in the recipe's own empty folder is shipped" {
@@ -50,7 +38,7 @@ test "nothing that a step leaves in the recipe's own empty folder is shipped" {
     Step { ..step("works in it", commands: ["rm /none"]), directory: "/.recipe-empty/src" },
   )
 
-  expect image_of([secret], ["/.recipe-empty", "/src"]).ever_had.is_empty()
+  expect final_image([secret], ["/.recipe-empty", "/src"]).ever_had.is_empty()
 }
 
 test "a step may still ship a folder that's named like the recipe's own" {
@@ -59,7 +47,7 @@ test "a step may still ship a folder that's named like the recipe's own" {
     in_main(step("check", commands: ["rm /none"])),
   ]
 
-  expect image_of(steps, ["/src"]).tree.files.keys() == ["/.recipe-empty/src/a"]
+  expect final_image(steps, ["/src"]).tree.files.keys() == ["/.recipe-empty/src/a"]
 }
 
 test "the run image keeps its own files in a folder that both stages write" {
@@ -72,7 +60,7 @@ test "the run image keeps its own files in a folder that both stages write" {
     commands: ["touch /usr/bin/tool", "rm /usr/bin/old"],
   }
 
-  expect image_of([entry, tools], run_files: ["/usr/bin/python"]).tree.files.keys().sorted()
+  expect final_image([entry, tools], run_files: ["/usr/bin/python"]).tree.files.keys().sorted()
     == ["/usr/bin/entry", "/usr/bin/python", "/usr/bin/tool"]
 }
 
@@ -83,7 +71,7 @@ test "the run image keeps its own files in a folder that's copied twice" {
     in_main(step("server", writes: ["/bin"], commands: ["touch /bin/server", "rm /bin/tool"])),
   ]
 
-  expect image_of(steps, run_files: ["/bin/python"]).tree.files.keys().sorted()
+  expect final_image(steps, run_files: ["/bin/python"]).tree.files.keys().sorted()
     == ["/bin/python", "/bin/server", "/out"]
 }
 
@@ -95,19 +83,20 @@ test "only a step in the final stage can delete a file that came with the run im
     needs_build_image: is_built,
   }
 
-  expect image_of([seed, tidy], run_files: ["/doc/index"]).tree.files.size == left
+  expect final_image([seed, tidy], run_files: ["/doc/index"]).tree.files.size == left
 }
 
 test "a folder that the final stage made on the way to an output can be deleted" {
   seed = making("seed", ["/app/data/old/a"])
-  tree = image_of([seed, in_main(step("clean", writes: ["/app"], commands: ["rm /app/data"]))]).tree
+  tree =
+    final_image([seed, in_main(step("clean", writes: ["/app"], commands: ["rm /app/data"]))]).tree
   expect tree.files.is_empty() and tree.folders.keys() == ["/app"]
 }
 
 test "a file can replace such a folder, inside a folder that's copied" {
   seed = making("seed", ["/app/data/a"])
   pack = in_main(step("pack", writes: ["/app"], commands: ["rm /app/data", "touch /app/data"]))
-  expect image_of([seed, pack]).tree.files.keys() == ["/app/data"]
+  expect final_image([seed, pack]).tree.files.keys() == ["/app/data"]
 }
 
 test "a file replaces a folder from the final stage, however much of that was declared" {
@@ -117,7 +106,7 @@ test "a file replaces a folder from the final stage, however much of that was de
     directory: each("/", "/app/data/tmp"),
   }
 
-  expect image_of([seed, pack]).tree.files.keys() == ["/app/data"]
+  expect final_image([seed, pack]).tree.files.keys() == ["/app/data"]
 }
 
 test "it does so too if it's copied with the folder above, or an earlier copy made the old one" {
@@ -134,22 +123,23 @@ test "it does so too if it's copied with the folder above, or an earlier copy ma
     in_main(step("compile", writes: [each("/app/run", "/app")], commands: ["touch /app/run"])),
   ]
 
-  expect image_of(steps).tree.files.keys().sorted() == ["/app/data", "/app/run", "/out"]
+  expect final_image(steps).tree.files.keys().sorted() == ["/app/data", "/app/run", "/out"]
 }
 
 test "a file lands inside a folder that came with the run image, or that has no declared output" {
   pack = in_main(step("pack", writes: ["/data"], commands: ["rm /data", "touch /data"]))
   seed = step("seed", writes: ["/data"], commands: ["touch /data/a"])
-  expect image_of([seed, pack], run_files: ["/data/native"]).tree.files.keys()
+  expect final_image([seed, pack], run_files: ["/data/native"]).tree.files.keys()
     == ["/data/native", "/data/data"]
 
   visit = Step { ..step("visit", commands: ["rm /none"]), directory: "/data" }
-  expect image_of([visit, pack]).tree.files.keys() == ["/data/data"]
+  expect final_image([visit, pack]).tree.files.keys() == ["/data/data"]
 }
 
 test "a folder that the final stage only worked in outlasts its deletion" {
   seed = Step { ..making("seed", ["/app/a"]), directory: "/app/tmp" }
-  tree = image_of([seed, in_main(step("clean", writes: ["/app"], commands: ["rm /app/tmp"]))]).tree
+  tree =
+    final_image([seed, in_main(step("clean", writes: ["/app"], commands: ["rm /app/tmp"]))]).tree
   expect tree.folders.keys() == ["/app", "/app/tmp"]
 }
 
@@ -172,7 +162,7 @@ test "a step that works in a copied folder, and declares nothing, can give it an
     },
   ]
 
-  image = image_of(steps, ["/app/.npmrc"])
+  image = final_image(steps, ["/app/.npmrc"])
   expect image.tree.owners == Map.of_pairs([("/app", "node")])
   expect image.tree.files.keys() == ["/app/key", "/app/node_modules/m"]
   expect not image.ever_had.has("/app/.npmrc")

@@ -9,6 +9,7 @@ import ./random_projects {
   argument_names, project_in_any_order, context_files, folders, lone_files, meant_by, outputs,
   overlap, random_given, random_project, respelled, target_of, tool, with_arguments, with_builders,
 }
+import ./toy_builds { Host, file_from, files_at }
 import ./toy_docker { File, Files, Image, Script, Tree, Variables, build, is_under, name_of }
 
 // The name of each file that comes with the run image. No command depends on one, since the build
@@ -77,30 +78,33 @@ fn run_script(steps: [Step], script: Script, user: Str, directory: Str, edit tre
   saw
 }
 
-fn build_image_tree() -> Tree { Tree.of(Map.of_pairs([(tool, File { contents: 1 })])) }
-
-// It has a file of its own in a few of the folders that steps write, unless they're marked.
-fn random_run_image(project: Project, seed: Int) -> Tree {
+// The run image has a file of its own in a few of the folders that steps write, unless they're
+// marked.
+fn random_run_files(project: Project, seed: Int) -> List<Text> {
   var rng = random.new(-1 - seed)
   homes = rng.sample(folders, 1 + rng.below(5)).filter(folder => not is_marked(project, folder))
-  Tree.of(Map.of(homes, folder => ("{folder}/{native}", File { contents: 2 })))
+  homes.map(folder => "{folder}/{native}")
 }
 
-fn context(changed: Str = "") -> Files {
-  Map.of(context_files, path => (path, File { contents: fnv.hash_64("{path} {path == changed}") }))
+fn context(changed: Str? = none) -> Files {
+  var files = files_at(context_files)
+  if changed is some(path) { files[path] = file_from("an edit") }
+  files
 }
 
 fn docker_build(
   project: Project,
   dockerfile: Str,
-  changed: Str = "",
-  run_image: Tree = Tree {},
+  changed: Str? = none,
+  run_files: List<Text> = [],
   given: Variables = Map(),
 ) -> Image {
-  var images = Map<Text, Image>()
-  images["tools"] = Image { tree: build_image_tree(), base_variables, key: 1 }
-  images["more-tools"] = Image { tree: build_image_tree(), base_variables, key: 3 }
-  images["slim"] = Image { tree: run_image, base_variables, key: 2 }
+  host = Host {
+    image_files: [("tools", [tool]), ("more-tools", [tool]), ("slim", run_files)],
+    base_variables,
+  }
+
+  images = host.images_for(project)
   build(dockerfile, images, context(changed), (script, user, directory, edit tree) => {
     run_script(project.steps, script, user, directory, edit tree)
   }, given)
@@ -129,12 +133,11 @@ fn copy_in(step: Step, edit tree: Tree) {
 // stage can delete one of the run image's files.
 fn run_as_listed(
   steps: [Step],
-  run_image: Tree,
+  run_files: List<Text>,
   final_steps: [Text],
   given: Variables,
 ) -> (Tree, Map<Text, u64>) {
-  var tree = build_image_tree(), saw = Map<Text, u64>()
-  for path, file in run_image.files { tree.put(path, file) }
+  var tree = Tree.of(files_at([tool] + run_files)), saw = Map<Text, u64>()
   for step in steps {
     natives = tree.files.filter((path, _) => name_of(path) == native)
     copy_in(step, edit tree)
@@ -170,12 +173,12 @@ pub fn check_image(
   project: Project,
   in_order: [Step],
   seed: Int,
-  run_image: Tree = Tree {},
+  run_files: List<Text> = [],
   given: Variables = Map(),
 ) {
   planned = Recipe.of(respelled(project, seed))
-  image = docker_build(project, planned.dockerfile(), run_image: run_image, given: given)
-  (written, saw) = run_as_listed(in_order, run_image, planned.final_steps(), given)
+  image = docker_build(project, planned.dockerfile(), run_files: run_files, given: given)
+  (written, saw) = run_as_listed(in_order, run_files, planned.final_steps(), given)
 
   var shipped = copy written
   for marked in project.build_only { shipped.remove(marked) }
@@ -188,7 +191,7 @@ pub fn check_image(
   }
 
   for folder in image.tree.folders.difference(shipped.folders) {
-    expect leads_to_a_directory(project, folder) or run_image.folders.has(folder)
+    expect leads_to_a_directory(project, folder) or run_files.any(path => is_under(path, folder))
   }
 
   // A folder has the owner that the final stage gave it, until a step deletes it or gives another.
@@ -221,7 +224,7 @@ test "the image is what the listed order gives, and no layer ever has a marked p
 test "the run image's own files stay, unless a step in the final stage deletes them" {
   for seed in 0..3000 {
     project = random_project(seed)
-    check_image(project, project.steps, seed, random_run_image(project, seed))
+    check_image(project, project.steps, seed, random_run_files(project, seed))
   }
 }
 
@@ -229,7 +232,7 @@ test "the image is the same, and each step sees the same, if the steps are sprea
   for seed in 0..3000 {
     project = with_builders(random_project(seed), seed)
     check_image(project, project.steps, seed)
-    check_image(project, project.steps, seed, random_run_image(project, seed))
+    check_image(project, project.steps, seed, random_run_files(project, seed))
   }
 }
 
@@ -237,7 +240,7 @@ test "each step finds its own arguments and no other's, wherever it runs" {
   for seed in 0..2000 {
     plain = random_project(seed)
     project = with_arguments(if seed % 2 == 0 { plain } else { with_builders(plain, seed) }, seed)
-    check_image(project, project.steps, seed, random_run_image(project, seed), random_given(seed))
+    check_image(project, project.steps, seed, random_run_files(project, seed), random_given(seed))
   }
 }
 
@@ -249,13 +252,12 @@ fn own_files(tree: Tree, seed: Int) -> List<Text> {
 }
 
 test "a copy between builders never removes what came with the one that it's into" {
-  images = Map.of(["tools", "more-tools", "slim"], name => ("{name}", Image {}))
   for seed in 0..2000 {
     var project = with_builders(random_project(seed), seed)
     project.build_setup = ["setup 0"]
     for at, edit builder in project.builders { builder.setup = ["setup {at + 1}"] }
 
-    text = Recipe.of(project).dockerfile()
+    (text, images) = (Recipe.of(project).dockerfile(), Host {}.images_for(project))
     image = build(text, images, context(), (script, user, directory, edit tree) => {
       lost_count = own_files(tree, seed).count(path => not tree.files.has(path))
       if script.commands.strip_prefix("setup ")?.to_u64() is some(index) {
@@ -274,13 +276,13 @@ test "a copy between builders never removes what came with the one that it's int
 }
 
 // README.md's two limits on a file that takes a folder's place.
-fn is_beyond_replacing(folder: Str, project: Project, run_image: Tree) -> Bool {
+fn is_beyond_replacing(folder: Str, project: Project, run_files: [Text]) -> Bool {
   names = Recipe.of(project).final_steps()
   final_steps = project.steps.filter(step => names.has(step.name))
   is_worked_in =
     final_steps.any(step => not step.commands.is_empty() and is_under(step.directory, folder))
   is_declared = final_steps.flat_map(outputs).any(path => overlap(path, folder))
-  run_image.folders.has(folder) or (is_worked_in and not is_declared)
+  run_files.any(path => is_under(path, folder)) or (is_worked_in and not is_declared)
 }
 
 test "a build step's file takes the place of any folder, within the two limits" {
@@ -296,10 +298,10 @@ test "a build step's file takes the place of any folder, within the two limits" 
       needs_build_image: true,
     })
 
-    run_image = random_run_image(project, seed)
+    run_files = random_run_files(project, seed)
     if working_order(project.steps) == project.steps
-        and not is_beyond_replacing(folder, project, run_image) {
-      check_image(project, project.steps, seed, run_image)
+        and not is_beyond_replacing(folder, project, run_files) {
+      check_image(project, project.steps, seed, run_files)
       checked_count += 1
     }
   }
