@@ -3,7 +3,7 @@ import json
 import recipe { Frequency, Project, Recipe, Step }
 import ../src/examples { copying, making, project_of, step }
 import ./listing { working_order }
-import ./model { check_image }
+import ./model { check_against_model }
 import ./random_projects { folders, outputs, overlap, project_in_any_order, with_builders }
 import ./toy_builds { Host }
 import ./toy_docker { is_under }
@@ -103,7 +103,7 @@ test "with the rule for no shell, the final stage has no RUN, and the image has 
 
     planned = Recipe.of(project)
     expect not final_stage_of(planned).contains("\nRUN ")
-    check_image(project, working_order(project.steps) else panic("it has no cycle"), seed)
+    check_against_model(project, working_order(project.steps) else panic("it has no cycle"), seed)
 
     builders = Set.of(project.steps.map(step => step.builder else ""))
     if builders.size > 1 { several_count += 1 } else { single_count += 1 }
