@@ -16,13 +16,12 @@
 
 ## Other rules
 ### Order
-- A step never overwrites a path before an earlier step has read it, unless it's that step's supplier.
-- A step keeps its listed order with the steps that write its directory or a folder above it. One that has to own its directory should declare that it writes it.
-- A step that isn't root's keeps its listed order with those that write /etc/passwd or /etc/group. Only the users `root` and `0` count as root's, so `0:0` doesn't.
+- A step that has to own its directory should declare that it writes it.
+- Only the users `root` and `0` count as root's, so a step whose user is `0:0` uses the account files.
 
 ### Where a step runs
 - A step that only copies files stays out of the final stage if later build steps, in any builders, replace all of them.
-- A step that names a builder runs there, even if it also sets `needs_build_image`.
+- If a step names a builder and also sets `needs_build_image`, the builder wins.
 - Build steps that ship nothing, such as tests, still run: the final stage copies an empty folder from each builder that ends with some. That's /.recipe-empty, which is cleared first if a step or the builder's setup may have left something there.
 
 ### Copies
@@ -48,10 +47,9 @@
 - A step with no commands ignores its variables as it does its arguments, but a bad one of either is still refused.
 - A build step that writes / is refused, since its builder's whole image would be copied. With any path marked, so is copying files to /, which includes `./` in a step whose directory is /.
 - A marked path that no step writes is refused if every builder, the main one included, has the run image and no setup commands. A builder with no steps counts too. Names are read as Docker reads them, so `gcc` is `docker.io/library/gcc:latest`.
-- A launch whose directory, or whose program's path, is marked is refused. So is one whose program's path climbs above the root.
+- A launch whose program's path climbs above the root is refused.
 
 ### The recipe's text
-- A recipe is a Dockerfile for Linux images.
 - The launch's command is written as ENTRYPOINT, so it replaces the run image's own.
 - An image with no tag that's named like a stage, such as `build`, is written with `:latest`.
 - The recipe gives a builder's name in a comment. Its stages are named by its place in the list, as `build-b1`.
