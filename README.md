@@ -458,7 +458,8 @@ Dockerfile, and what Docker and the shell then do with it, are only tested.**
 - **What Docker does.** Tests cover where a copied file lands, that each copy's source exists, and
   what misses the cache. They check that the final image, and the files that each step finds, are
   what running the steps in one image would give.
-- **This page.** The advice on owners, and on a run image with no shell, gives what it promises.
+- **This page.** Its examples run as shown. Its advice on owners, and on a run image with no shell,
+  gives what it promises.
 
 Thousands of random recipes are built by a small imitation of Docker, and compared with running the
 steps as listed. That compares the files and their owners, the folders and the owners that the final

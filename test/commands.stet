@@ -32,10 +32,8 @@ fn check_arguments() {
   later = Step { name: "later", changes: :daily, commands: listing }
   check(run_last([taking("VERSION", ["true"]), later], given, own), run_last([later], own: own))
 
-  check(
-    run_last([taking("VERSION", ["set -e; false; printf a", "printf b"])], [("VERSION", "")]),
-    "[1]",
-  )
+  stopping = taking("VERSION", ["set -e; false; printf a", "printf b"])
+  check(run_last([stopping], [("VERSION", "")]), "[1]")
 }
 
 // Any three of these do just what they would on lines of their own, in a script that stops at the

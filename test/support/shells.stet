@@ -12,7 +12,9 @@ pub fn Shell.install(self, folder: Str) -> Text {
 }
 
 // What the program prints. This fails unless it succeeds.
-pub fn output_of(words: [Text]) -> Text { exec.output(exec.any_command(words), timeout: 30s) }
+pub fn output_of(words: [Text], timeout: Duration = 30s) -> Text {
+  exec.output(exec.any_command(words), timeout: timeout)
+}
 
 // What the program prints, and then its exit code in brackets.
 pub fn outcome_of(words: [Text]) -> Text {
